@@ -1,0 +1,34 @@
+test "case, punctuation and spacing don't make a different name" {
+  spelling = each("Acme Corp", "ACME-CORP", "a.c.m.e_corp!", "«Acme»—Corp", "Acme\u{a0}Corp+")
+  expect normalize(spelling) == "acmecorp"
+}
+
+test "nor do invisible characters, or the way that an accent was typed" {
+  expect normalize("ac\u{200b}me\u{fe0f}") == "acme"
+  expect normalize("CAFE\u{301}") == normalize("café")
+  expect normalize("Straße") == normalize("STRASSE")
+}
+
+test "letters, accents and digits do" {
+  expect normalize("café") != normalize("cafe")
+  expect normalize("acme 2") != normalize("acme")
+  expect normalize("東京") != normalize("京都")
+}
+
+test "a name keeps its spelling" { expect Name.parse("Acme, Inc.")?.text == "Acme, Inc." }
+
+test "a name needs more than punctuation, and has no control characters" {
+  expect Name.parse(each("", " ", "-.!", "\u{200b}", "a\u{1b}[2J", "a\u{202e}b")) is none
+}
+
+test "a fallback can be the same as another name" {
+  acme = Name.parse("Acme") else panic("it's a name")
+  expect acme.numbered(2).text == "Acme-2"
+  expect acme.numbered(2).key == normalize("acme2")
+}
+
+// The search for a free fallback ends because of this.
+test "each number gives a different fallback" (text: Text, a: u16, b: u16) {
+  name = Name.parse(text) else return
+  expect (name.numbered(a).key == name.numbered(b).key) == (a == b)
+}
