@@ -1,0 +1,109 @@
+// Who has which name. A directory depends only on the events that it was given and their order, so
+// regions that apply the same events in order of their stamps settle collisions the same way.
+import ./events { Event, Stamp }
+import ./names { Name }
+
+// The name that an owner asked for and didn't get, and who had it.
+pub data Loss { wanted: Name, winner: Text }
+
+// A generated name, which was made from `stem`.
+pub data Fallback { stem: Name }
+
+pub data Holding {
+  name: Name,
+  fallback: Fallback?,  // This is none if the owner chose the name.
+  asked: Stamp,         // The owner's latest claim or rename.
+  loss: Loss?,          // This is none if that request won.
+  changed: Int,         // The time of the latest event that changed this holding.
+}
+
+// A firm name can't be taken by anyone else's later claim.
+pub fn Holding.is_firm(self) -> Bool { @fallback is none }
+
+pub type Directory { pub readonly holdings: Map<Text, Holding>, owners_by_key: Map<Text, Text> }
+  // Each key leads to one owner, so no two owners have the same name.
+  claim every owner, holding in @holdings { @owners_by_key.get(holding.name.key) == owner }
+  claim every key, owner in @owners_by_key { @holdings.get(owner)?.name.key == key }
+
+pub proof fn names_are_unique(directory: Directory, a: Text, b: Text) {
+  claim if a != b and directory.holdings.has(a) and directory.holdings.has(b) {
+    names.normalize(directory.holdings[a].name.text)
+      != names.normalize(directory.holdings[b].name.text)
+  }
+}
+
+pub fn Directory.new() -> Directory { Directory { holdings: Map(), owners_by_key: Map() } }
+
+// Returns who has this name, unless that's nobody or `owner`.
+pub fn Directory.rival(self, owner: Str, name: Name) -> Text? {
+  holder = try @owners_by_key.get(name.key)
+  if holder == owner { none } else { holder }
+}
+
+pub fn Directory.apply(edit self, event: Event) {
+  match event.action {
+    :choose(name) => @choose(event.owner, name, event.stamp)
+    :release => @remove(event.owner)
+  }
+}
+
+fn Directory.choose(edit self, owner: Str, name: Name, stamp: Stamp) {
+  chosen = Holding { name, fallback: none, asked: stamp, loss: none, changed: stamp.time }
+  rival = @rival(owner, name) else return @put(owner, chosen)
+  held = @holdings[rival]
+  if held.is_firm() {
+    return @lose(owner, Loss { wanted: name, winner: rival }, stamp)
+  }
+
+  // The rival only had the name as a fallback, and so moves on to another.
+  fallback = held.fallback else panic("a chosen name is firm")
+  @remove(rival)
+  @put(owner, chosen)
+  @give_fallback(rival, fallback.stem, held.asked, held.loss, stamp)
+}
+
+fn Directory.lose(edit self, owner: Str, loss: Loss, stamp: Stamp) {
+  if @holdings.get(owner) is some(held) and held.is_firm() {
+    @put(owner, Holding { ..held, asked: stamp, loss, changed: stamp.time })
+  } else {
+    @remove(owner)
+    @give_fallback(owner, loss.wanted, stamp, loss, stamp)
+  }
+}
+
+fn Directory.give_fallback(
+  edit self,
+  owner: Str,
+  stem: Name,
+  asked: Stamp,
+  loss: Loss?,
+  now: Stamp,
+) {
+  name = @first_free_fallback(stem)
+  @put(owner, Holding { name, fallback: Fallback { stem }, asked, loss, changed: now.time })
+}
+
+fn Directory.first_free_fallback(self, stem: Name) -> Name {
+  claim not @owners_by_key.has(result.key)
+
+  var number = 2
+  loop {
+    name = stem.numbered(number)
+    if not @owners_by_key.has(name.key) { return name }
+    number += 1
+  }
+}
+
+// Frees any name that the owner had before.
+fn Directory.put(edit self, owner: Str, take holding: Holding) {
+  proved require (@owners_by_key.get(holding.name.key) else owner) == owner
+
+  @remove(owner)
+  @owners_by_key[holding.name.key] = owner
+  @holdings[owner] = holding
+}
+
+fn Directory.remove(edit self, owner: Str) {
+  holding = @holdings.swap_remove(owner) else return
+  _ = @owners_by_key.swap_remove(holding.name.key)
+}

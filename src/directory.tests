@@ -1,0 +1,60 @@
+import ./events { Action }
+import ./helpers { listing, name }
+
+// Applies steps such as "ann acme", which chooses a name, and "ann", which releases it. Their times
+// are 1, 2 and so on.
+fn after(steps: [Str]) -> Directory {
+  var directory = Directory.new()
+  for index, step in steps {
+    (owner, wanted) = step.cut(' ')
+    action: Action = if wanted is some(text) { :choose(name(text)) } else { :release }
+    directory.apply(Event { stamp: Stamp { time: index + 1, region: 0 }, owner, action })
+  }
+
+  directory
+}
+
+test "the earlier claim wins, and the loser gets a fallback in their own spelling" {
+  directory = after(["ann Acme", "bob a.c.m.e"])
+  expect listing(directory) == "ann=Acme bob=a.c.m.e-2"
+  expect directory.holdings["bob"].loss == Loss { wanted: name("a.c.m.e"), winner: "ann" }
+}
+
+test "a fallback skips chosen names and other fallbacks" {
+  expect listing(after(["ann acme", "bob ACME2", "cat acme", "dan acme"]))
+    == "ann=acme bob=ACME2 cat=acme-3 dan=acme-4"
+}
+
+test "a fallback gives way to a name that's chosen later, as often as it has to" {
+  expect listing(after(["ann acme", "bob acme", "cat acme2", "dan acme3"]))
+    == "ann=acme bob=acme-4 cat=acme2 dan=acme3"
+}
+
+test "a rename frees the old name" {
+  expect listing(after(["ann acme", "ann beta", "bob acme"])) == "ann=beta bob=acme"
+}
+
+test "an owner can respell a name, or choose their own fallback" {
+  expect listing(after(["ann acme", "ann A-C-M-E"])) == "ann=A-C-M-E"
+  expect listing(after(["ann acme", "bob acme", "bob acme-2", "cat acme2"]))
+    == "ann=acme bob=acme-2 cat=acme2-2"
+}
+
+test "the loser of a rename keeps the old name, against later claims too" {
+  expect listing(after(["ann acme", "bob beta", "bob acme", "cat beta"]))
+    == "ann=acme bob=beta cat=beta-2"
+}
+
+test "an owner who loses twice gets a fallback for the name that they wanted last" {
+  expect listing(after(["ann acme", "bob beta", "cat acme", "cat beta"]))
+    == "ann=acme bob=beta cat=beta-2"
+}
+
+test "a release frees the name, and doesn't hand it to the loser" {
+  expect listing(after(["ann acme", "bob acme", "ann"])) == "bob=acme-2"
+  expect listing(after(["ann acme", "bob acme", "ann", "cat acme"])) == "bob=acme-2 cat=acme"
+}
+
+test "two regions may both release the same name" {
+  expect listing(after(["ann acme", "ann", "bob acme", "ann"])) == "bob=acme"
+}

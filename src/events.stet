@@ -1,0 +1,17 @@
+// What regions tell each other, and the order that they all put it in.
+import ./names { Name }
+
+// A region's position in the list of regions, which is the same everywhere.
+pub type RegionId = Size
+
+// Identifies an event. Its time is in microseconds, by the clock of the region that recorded it.
+// Stamps are ordered by time, and the region breaks a tie.
+pub data Stamp { time: Int, region: RegionId }
+
+pub Stamp is Ordered
+
+pub type Action =
+  | choose(Name)  // A claim or a rename. Which it is may depend on events that haven't arrived.
+  | release
+
+pub data Event { stamp: Stamp, owner: Text, action: Action }
