@@ -1,13 +1,16 @@
 // Who has which name. A directory depends only on the events that it was given and their order, so
 // regions that apply the same events in order of their stamps settle collisions the same way.
-import ./events { Event, Stamp }
+import ./events { Event, RegionId, Stamp }
 import ./names { Name }
 
 // The name that an owner asked for and didn't get, and who had it.
 pub data Loss { wanted: Name, winner: Text }
 
-// A generated name, which was made from `stem`.
-pub data Fallback { stem: Name }
+pub data Fallback {
+  stem: Name,               // The name that it was made from.
+  given: Stamp,             // The event that caused it. An event causes at most one.
+  awaited: List<RegionId>,  // The regions that haven't reserved it, and so might still grant it.
+}
 
 pub data Holding {
   name: Name,
@@ -17,10 +20,17 @@ pub data Holding {
   changed: Int,         // The time of the latest event that changed this holding.
 }
 
-// A firm name can't be taken by anyone else's later claim.
-pub fn Holding.is_firm(self) -> Bool { @fallback is none }
+// A firm name can't be taken by anyone else's later claim. A fallback is only firm once no region
+// would grant such a claim.
+pub fn Holding.is_firm(self) -> Bool {
+  if @fallback is some(fallback) { fallback.awaited.is_empty() } else { true }
+}
 
-pub type Directory { pub readonly holdings: Map<Text, Holding>, owners_by_key: Map<Text, Text> }
+pub type Directory {
+  region_count: Size,
+  pub readonly holdings: Map<Text, Holding>,
+  owners_by_key: Map<Text, Text>,
+}
   // Each key leads to one owner, so no two owners have the same name.
   claim every owner, holding in @holdings { @owners_by_key.get(holding.name.key) == owner }
   claim every key, owner in @owners_by_key { @holdings.get(owner)?.name.key == key }
@@ -32,7 +42,9 @@ pub proof fn names_are_unique(directory: Directory, a: Text, b: Text) {
   }
 }
 
-pub fn Directory.new() -> Directory { Directory { holdings: Map(), owners_by_key: Map() } }
+pub fn Directory.new(region_count: Size) -> Directory {
+  Directory { region_count, holdings: Map(), owners_by_key: Map() }
+}
 
 // Returns who has this name, unless that's nobody or `owner`.
 pub fn Directory.rival(self, owner: Str, name: Name) -> Text? {
@@ -44,6 +56,7 @@ pub fn Directory.apply(edit self, event: Event) {
   match event.action {
     :choose(name) => @choose(event.owner, name, event.stamp)
     :release => @remove(event.owner)
+    :reserve(given) => @reserve(event.owner, given, event.stamp)
   }
 }
 
@@ -80,7 +93,19 @@ fn Directory.give_fallback(
   now: Stamp,
 ) {
   name = @first_free_fallback(stem)
-  @put(owner, Holding { name, fallback: Fallback { stem }, asked, loss, changed: now.time })
+  awaited = List.filled_by(@region_count, region => RegionId(region))
+  fallback = Fallback { stem, given: now, awaited }
+  @put(owner, Holding { name, fallback, asked, loss, changed: now.time })
+}
+
+// A promise counts for nothing if its fallback has gone, even if the owner has that name again.
+fn Directory.reserve(edit self, owner: Str, given: Stamp, stamp: Stamp) {
+  held = @holdings.get(owner) else return
+  fallback = held.fallback else return
+  if fallback.given != given or not fallback.awaited.has(stamp.region) { return }
+
+  awaited = fallback.awaited.filter(region => region != stamp.region)
+  @put(owner, Holding { ..held, fallback: Fallback { ..fallback, awaited }, changed: stamp.time })
 }
 
 fn Directory.first_free_fallback(self, stem: Name) -> Name {

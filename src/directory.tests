@@ -4,7 +4,7 @@ import ./helpers { listing, name }
 // Applies steps such as "ann acme", which chooses a name, and "ann", which releases it. Their times
 // are 1, 2 and so on.
 fn after(steps: [Str]) -> Directory {
-  var directory = Directory.new()
+  var directory = Directory.new(2)
   for index, step in steps {
     (owner, wanted) = step.cut(' ')
     action: Action = if wanted is some(text) { :choose(name(text)) } else { :release }
@@ -57,4 +57,25 @@ test "a release frees the name, and doesn't hand it to the loser" {
 
 test "two regions may both release the same name" {
   expect listing(after(["ann acme", "ann", "bob acme", "ann"])) == "bob=acme"
+}
+
+fn reserve_for_bob(edit directory: Directory, region: RegionId, given_at: Int) {
+  action: Action = :reserve(Stamp { time: given_at, region: 0 })
+  directory.apply(Event { stamp: Stamp { time: 100, region }, owner: "bob", action })
+}
+
+test "a fallback is firm once every region has reserved it" {
+  var directory = after(["ann acme", "bob acme"])
+  reserve_for_bob(edit directory, region: 1, given_at: 2)
+  reserve_for_bob(edit directory, region: 1, given_at: 2)
+  expect not directory.holdings["bob"].is_firm()
+  reserve_for_bob(edit directory, region: 0, given_at: 2)
+  expect directory.holdings["bob"].is_firm()
+}
+
+test "promises about an earlier fallback don't count, even for the same name" {
+  var directory = after(["ann acme", "bob acme", "bob", "bob acme"])
+  for region in 0..2 { reserve_for_bob(edit directory, region, given_at: 2) }
+  expect listing(directory) == "ann=acme bob=acme-2"
+  expect not directory.holdings["bob"].is_firm()
 }

@@ -13,5 +13,8 @@ pub Stamp is Ordered
 pub type Action =
   | choose(Name)  // A claim or a rename. Which it is may depend on events that haven't arrived.
   | release
+  // The event's region promises to refuse anyone else the fallback that the owner got at this
+  // stamp.
+  | reserve(Stamp)
 
 pub data Event { stamp: Stamp, owner: Text, action: Action }
