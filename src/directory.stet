@@ -52,7 +52,46 @@ pub fn Directory.rival(self, owner: Str, name: Name) -> Text? {
   if holder == owner { none } else { holder }
 }
 
+// Whether someone other than `owner` has a firm hold on this name.
+pub spec fn is_taken(directory: Directory, owner: Text, name: Name) -> Bool {
+  any other, held in directory.holdings {
+    other != owner and held.name.key == name.key and held.is_firm()
+  }
+}
+
 pub fn Directory.apply(edit self, event: Event) {
+  // A chosen or fully reserved name is left alone by everything but its owner's own requests.
+  claim every owner, held in old @holdings {
+    if held.is_firm() and not event.is_request_by(owner) { @holdings.get(owner) == held }
+  }
+
+  // A request wins unless the name is taken, so a fallback that isn't firm never stands in its way.
+  claim if event.action is :choose(name) and not is_taken(old self, event.owner, name) {
+    @holdings.get(event.owner) is some(now) and now.name == name and now.fallback is none
+  }
+
+  // A request that loses doesn't cost its owner a firm name.
+  claim if event.action is :choose(name) and is_taken(old self, event.owner, name) {
+    if (old @holdings).get(event.owner) is some(held) and held.is_firm() {
+      @holdings.get(event.owner) is some(now) and now.name == held.name and now.is_firm()
+    }
+  }
+
+  // Everyone who has asked has some name, until they release it.
+  claim every owner: Text {
+    @holdings.has(owner)
+      == if event.is_request_by(owner) {
+        event.action is :choose(_)
+      } else {
+        (old @holdings).has(owner)
+      }
+  }
+
+  // Whatever it changes bears its time.
+  claim every owner, now in @holdings {
+    (old @holdings).get(owner) == now or now.changed == event.stamp.time
+  }
+
   match event.action {
     :choose(name) => @choose(event.owner, name, event.stamp)
     :release => @remove(event.owner)
@@ -76,6 +115,12 @@ fn Directory.choose(edit self, owner: Str, name: Name, stamp: Stamp) {
 }
 
 fn Directory.lose(edit self, owner: Str, loss: Loss, stamp: Stamp) {
+  claim same_but_for(owner, old self, self)
+  claim @holdings.get(owner) is some(now) and now.changed == stamp.time
+  claim if (old @holdings).get(owner) is some(held) and held.is_firm() {
+    @holdings.get(owner) is some(now) and now.name == held.name and now.is_firm()
+  }
+
   if @holdings.get(owner) is some(held) and held.is_firm() {
     @put(owner, Holding { ..held, asked: stamp, loss, changed: stamp.time })
   } else {
@@ -92,6 +137,9 @@ fn Directory.give_fallback(
   loss: Loss?,
   now: Stamp,
 ) {
+  claim same_but_for(owner, old self, self)
+  claim @holdings.get(owner) is some(given) and given.changed == now.time
+
   name = @first_free_fallback(stem)
   awaited = List.filled_by(@region_count, region => RegionId(region))
   fallback = Fallback { stem, given: now, awaited }
@@ -119,9 +167,17 @@ fn Directory.first_free_fallback(self, stem: Name) -> Name {
   }
 }
 
+// Whether every owner but this one has the same holding in both, or has none in both.
+spec fn same_but_for(owner: Text, before: Directory, after: Directory) -> Bool {
+  every other: Text {
+    other == owner or after.holdings.get(other) == before.holdings.get(other)
+  }
+}
+
 // Frees any name that the owner had before.
 fn Directory.put(edit self, owner: Str, take holding: Holding) {
   proved require (@owners_by_key.get(holding.name.key) else owner) == owner
+  claim same_but_for(owner, old self, self) and @holdings.get(owner) == old holding
 
   @remove(owner)
   @owners_by_key[holding.name.key] = owner
@@ -129,6 +185,8 @@ fn Directory.put(edit self, owner: Str, take holding: Holding) {
 }
 
 fn Directory.remove(edit self, owner: Str) {
+  claim same_but_for(owner, old self, self) and not @holdings.has(owner)
+
   holding = @holdings.swap_remove(owner) else return
   _ = @owners_by_key.swap_remove(holding.name.key)
 }

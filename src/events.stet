@@ -18,3 +18,8 @@ pub type Action =
   | reserve(Stamp)
 
 pub data Event { stamp: Stamp, owner: Text, action: Action }
+
+// Returns true if this is that owner's own claim, rename or release.
+pub fn Event.is_request_by(self, owner: Str) -> Bool {
+  @owner == owner and @action is :choose(_) | :release
+}
