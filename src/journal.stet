@@ -1,0 +1,121 @@
+// One region's copy of every region's events, and the gossip that keeps the copies in step.
+//
+// Regions send each other whatever the other isn't known to have, including third regions' events,
+// until it says that it has them. So a message may be lost, repeated or overtaken without harm.
+import ./events { Action, Event, RegionId, Stamp }
+
+// A long backlog is sent in pieces of this many events from each region.
+const default_batch_size = 500
+
+// All the events that one region recorded with `after < time <= through`, in order. That region has
+// promised to record no more in that span.
+pub data Report { after: Int, through: Int, events: List<Event> }
+
+// Both lists have an item for each region.
+pub data Message {
+  from: RegionId,
+  heard: List<Int>,  // How far the sender has heard from each, which acknowledges earlier messages.
+  reports: List<Report>,
+}
+
+pub type Journal {
+  pub readonly id: RegionId,
+  // The time through which each region has reported. This region's own is its clock.
+  pub readonly heard: List<Int>,
+  feeds: List<List<Event>>,         // Each region's events up to that time, in order.
+  heard_by_peers: List<List<Int>>,  // The latest `heard` that each region has sent.
+}
+  claim @id < @heard.size
+
+pub fn Journal.new(id: RegionId, region_count: Size) -> Journal {
+  require id < region_count
+
+  heard = List.filled(region_count, 0)
+  Journal {
+    id,
+    heard,
+    feeds: List.filled(region_count, List<Event>()),
+    heard_by_peers: List.filled(region_count, heard),
+  }
+}
+
+// Returns the time that every region has reported past. No event up to it is still to come.
+pub fn Journal.horizon(self) -> Int {
+  claim @heard.has(result) and every time in @heard { result <= time }
+
+  @heard.min() else panic("a journal has its own region")
+}
+
+// Returns the regions that haven't reported as far as this time.
+pub fn Journal.behind(self, time: Int) -> List<RegionId> {
+  var regions = List<RegionId>()
+  for region, heard in @heard {
+    if heard < time { regions.push(region) }
+  }
+
+  regions
+}
+
+// The clock follows `now`, but never goes back, since other regions rely on what it has reported.
+pub fn Journal.advance_clock(edit self, now: Int) { @heard[@id] = max(@heard[@id], now) }
+
+// Records an event of this region's, which comes after every event that it knows of.
+pub fn Journal.record(edit self, now: Int, owner: Str, take action: Action) -> Event {
+  claim result.stamp.time > (old @heard)[@id]
+
+  @heard[@id] = max(@heard[@id] + 1, now)
+  event = Event { stamp: Stamp { time: @heard[@id], region: @id }, owner, action }
+  @feeds[@id].push(event)
+  event
+}
+
+pub fn Journal.message_for(self, peer: RegionId, batch_size: Size = default_batch_size) -> Message {
+  require batch_size > 0
+
+  // Every report is cut at the same time, so that no event arrives before one that led to it.
+  known = @heard_by_peers[peer]
+  var cutoff = Int.max_value()
+  for region, feed in @feeds {
+    if events_after(feed, known[region]).get(batch_size - 1) is some(last) {
+      cutoff = min(cutoff, last.stamp.time)
+    }
+  }
+
+  reports = List.filled_by(@feeds.size, region => {
+    unsent = events_after(@feeds[region], known[region])
+    Report {
+      after: known[region],
+      through: min(@heard[region], cutoff),
+      events: unsent.first_items(batch_size).filter(event => event.stamp.time <= cutoff),
+    }
+  })
+
+  Message { from: @id, heard: @heard, reports }
+}
+
+// Returns the events that are new to this region.
+pub fn Journal.receive(edit self, message: Message) -> List<Event> {
+  require message.reports.size == @heard.size and message.heard.size == @heard.size
+
+  var fresh = List<Event>()
+  for region, report in message.reports {
+    if report.after > @heard[region] { panic("a report starts from what this region acknowledged") }
+    unheard = events_after(report.events, @heard[region])
+    @feeds[region].extend(unheard)
+    fresh.extend(unheard)
+    @heard[region] = max(@heard[region], report.through)
+
+    // A slow clock catches up, so that this region's next event comes after those.
+    @heard[@id] = max(@heard[@id], report.through)
+  }
+
+  for region, edit known in @heard_by_peers[message.from] {
+    known = max(known, message.heard[region])
+  }
+
+  fresh
+}
+
+fn events_after(feed: [Event], time: Int) -> [Event] {
+  feed[feed.partition_point(event => event.stamp.time <= time)..]
+}
