@@ -1,0 +1,125 @@
+// The rules that one region follows. It has no clock or network of its own, and is given the time
+// and its messages.
+import ./directory { Directory }
+import ./events { Action, Event, RegionId }
+import ./journal { Journal, Message }
+import ./names { Name }
+
+pub type Request = claim_name(Name) | rename(Name) | release
+
+pub type Refusal =
+  | has_name(Name)      // A claim from an owner who should rename.
+  | has_no_name         // A rename or a release from an owner who isn't known here.
+  | taken_by(Text)      // Another owner has the name.
+  | reserved_for(Text)  // It's another owner's fallback, until their giving it up is settled.
+
+pub type Region {
+  pub readonly journal: Journal,
+  // The outcome of the events that every region has reported past. Nothing can come before those.
+  settled: Directory,
+  pending: List<Event>,           // The later events, in order.
+  pub readonly shown: Directory,  // The outcome of both.
+}
+
+pub fn Region.new(id: RegionId, region_count: Size) -> Region {
+  empty = Directory.new(region_count)
+  Region { journal: Journal.new(id, region_count), settled: empty, pending: [], shown: empty }
+}
+
+// Grants or refuses a request at once, without asking any other region.
+pub fn Region.request(edit self, now: Int, owner: Str, request: Request) fails Refusal {
+  if @refusal(owner, request) is some(reason) { fail reason }
+  @record(now, owner, match request {
+    :claim_name(name) | :rename(name) => :choose(name)
+    :release => :release
+  })
+
+  _ = @settle()  // A region that has no peers needn't wait.
+}
+
+fn Region.refusal(self, owner: Str, request: Request) -> Refusal? {
+  held = @shown.holdings.get(owner)
+  match request {
+    :claim_name(name) => if held is some(holding) {
+      :has_name(holding.name)
+    } else {
+      @obstacle(owner, name)
+    }
+    :rename(name) => if held is none { :has_no_name } else { @obstacle(owner, name) }
+    :release => if held is none { :has_no_name } else { none }
+  }
+}
+
+fn Region.obstacle(self, owner: Str, name: Name) -> Refusal? {
+  if @shown.rival(owner, name) is some(rival) { return :taken_by(rival) }
+
+  // This keeps the promise of a `reserve`. The fallback's owner seems to have moved on, but would
+  // be back if that rename lost.
+  rival = try @settled.rival(owner, name)
+  if @settled.holdings[rival].fallback is none { none } else { :reserved_for(rival) }
+}
+
+// Reports to a peer that this region has got as far as `now`.
+pub fn Region.gossip(edit self, now: Int, peer: RegionId) -> Message {
+  @journal.advance_clock(now)
+  @journal.message_for(peer)
+}
+
+// Returns true if a name may have changed or become final.
+pub fn Region.receive(edit self, now: Int, message: Message) -> Bool {
+  old_horizon = @journal.horizon()
+  fresh = @journal.receive(message)
+  if not fresh.is_empty() {
+    @pending.extend(fresh)
+    @pending.sort_by(event => event.stamp)
+    @shown = replayed(@settled, @pending)
+  }
+
+  has_settled = @settle()
+  if has_settled { @reserve_fallbacks(now, given_after: old_horizon) }
+  has_settled or not fresh.is_empty()
+}
+
+fn replayed(start: Directory, events: [Event]) -> Directory {
+  var directory = copy start
+  for event in events { directory.apply(event) }
+  directory
+}
+
+// Returns true if any event was ready to be settled.
+fn Region.settle(edit self) -> Bool {
+  horizon = @journal.horizon()
+  count = @pending.find_where(event => event.stamp.time > horizon) else @pending.size
+  for event in @pending[..count] { @settled.apply(event) }
+  @pending.remove_range(0, count)
+  count > 0
+}
+
+// Promises to refuse the fallbacks that have just been settled.
+fn Region.reserve_fallbacks(edit self, now: Int, given_after: Int) {
+  due = @settled.holdings.filter_map((owner, holding) => {
+    given = (try holding.fallback).given
+    if given.time > given_after { (copy owner, given) } else { none }
+  })
+
+  for (owner, given) in due { @record(now, owner, :reserve(given)) }
+}
+
+fn Region.record(edit self, now: Int, owner: Str, take action: Action) {
+  event = @journal.record(now, owner, action)
+  @shown.apply(event)
+  @pending.push(event)
+}
+
+// A name is final if it's firm and settled, and its owner hasn't since asked to change it.
+pub fn Region.is_final(self, owner: Str) -> Bool {
+  holding = @shown.holdings.get(owner) else return false
+  holding.is_firm() and @settled.holdings.get(owner) == holding
+}
+
+// Returns the regions that have to be heard from next, before this owner's name can be final.
+pub fn Region.waiting_for(self, owner: Str) -> List<RegionId> {
+  holding = @shown.holdings.get(owner) else return []
+  behind = @journal.behind(holding.changed)
+  if behind.is_empty() and holding.fallback is some(fallback) { fallback.awaited } else { behind }
+}

@@ -1,0 +1,117 @@
+import ./helpers { listing, name }
+
+const eu: RegionId = 0
+const us: RegionId = 1
+const ap: RegionId = 2
+
+// Regions whose messages are carried by hand.
+type Regions { all: List<Region>, now: Int = 0 }
+
+fn Regions.new(count: Size) -> Regions {
+  Regions { all: List.filled_by(count, id => Region.new(id, count)) }
+}
+
+fn Regions.ask(edit self, at: RegionId, owner: Str, request: Request) {
+  @now += 1000
+  @all[at].request(@now, owner, request)
+}
+
+fn Regions.claim_name(edit self, at: RegionId, owner: Str, text: Str) {
+  @ask(at, owner, :claim_name(name(text)))
+}
+
+fn Regions.send(edit self, from: RegionId, to: RegionId) {
+  @now += 1000
+  message = @all[from].gossip(@now, to)
+  _ = @all[to].receive(@now, message)
+}
+
+// Lets these regions talk until they have nothing new to say.
+fn Regions.sync(edit self, group: [RegionId]) {
+  for _ in 0..4 {
+    for from in group {
+      for to in group {
+        if from != to { @send(from, to) }
+      }
+    }
+  }
+}
+
+test "a region refuses what its own directory rules out" {
+  var regions = Regions(2)
+  regions.claim_name(eu, "ann", "Acme")
+  expect regions.claim_name(eu, "bob", "a-c-m-e") fails :taken_by("ann")
+  expect regions.claim_name(eu, "ann", "beta") fails :has_name(_)
+  expect regions.ask(eu, "bob", :rename(name("beta"))) fails :has_no_name
+  expect regions.ask(us, "ann", :release) fails :has_no_name
+  regions.ask(eu, "ann", :release)
+  regions.claim_name(eu, "bob", "a-c-m-e")
+}
+
+test "a region that has no peers makes a name final at once" {
+  var regions = Regions(1)
+  regions.claim_name(eu, "ann", "acme")
+  expect regions.all[eu].is_final("ann")
+}
+
+test "a name waits for the last region, which may have an earlier claim" {
+  var regions = Regions(3)
+  regions.claim_name(ap, "ann", "ACME")
+  regions.claim_name(eu, "bob", "acme")
+  expect regions.all[eu].waiting_for("bob") == [us, ap]
+  regions.sync([eu, us])
+  expect not regions.all[eu].is_final("bob") and regions.all[eu].waiting_for("bob") == [ap]
+  regions.sync([eu, us, ap])
+  for region in regions.all {
+    expect listing(region.shown) == "ann=ACME bob=acme-2"
+    expect region.is_final("ann") and region.is_final("bob")
+  }
+}
+
+test "of two claims at the same moment, the one in the first region wins" {
+  var regions = Regions(2)
+  regions.all[us].request(5, "ann", :claim_name(name("acme")))
+  regions.all[eu].request(5, "bob", :claim_name(name("acme")))
+  regions.sync([eu, us])
+  for region in regions.all { expect listing(region.shown) == "ann=acme-2 bob=acme" }
+}
+
+test "a settled fallback isn't final while a region that hasn't heard of it might grant it" {
+  var regions = Regions(3)
+  regions.claim_name(eu, "ann", "acme")
+  regions.claim_name(us, "bob", "acme")
+  for _ in 0..2 {
+    regions.send(ap, eu)  // This link only works one way.
+    regions.sync([eu, us])
+  }
+
+  regions.send(ap, eu)
+  expect regions.all[eu].is_final("ann") and not regions.all[eu].is_final("bob")
+  expect regions.all[eu].waiting_for("bob") == [ap]
+
+  regions.claim_name(ap, "cat", "Acme2")
+  regions.sync([eu, us, ap])
+  expect listing(regions.all[eu].shown) == "ann=acme bob=acme-3 cat=Acme2"
+  expect regions.all[eu].is_final("bob")
+}
+
+test "a reserved fallback isn't granted while its owner's rename may still lose" {
+  var regions = Regions(2)
+  regions.claim_name(eu, "ann", "acme")
+  regions.claim_name(us, "bob", "acme")
+  regions.sync([eu, us])
+  regions.ask(eu, "ann", :rename(name("beta")))
+  regions.ask(us, "bob", :rename(name("beta")))
+  expect regions.claim_name(us, "cat", "acme-2") fails :reserved_for("bob")
+  regions.sync([eu, us])
+  expect listing(regions.all[us].shown) == "ann=beta bob=acme-2"
+  expect regions.all[us].is_final("bob")
+}
+
+test "of an owner's requests in two regions, the later one counts" {
+  var regions = Regions(2)
+  regions.claim_name(us, "ann", "acme")
+  regions.claim_name(eu, "ann", "beta")
+  regions.sync([eu, us])
+  for region in regions.all { expect listing(region.shown) == "ann=beta" }
+}
