@@ -87,9 +87,13 @@ pub fn Directory.apply(edit self, event: Event) {
       }
   }
 
-  // Whatever it changes bears its time.
+  // A holding bears the stamp of its owner's latest request.
   claim every owner, now in @holdings {
-    (old @holdings).get(owner) == now or now.changed == event.stamp.time
+    if event.is_request_by(owner) {
+      now.asked == event.stamp
+    } else {
+      (old @holdings).get(owner)?.asked == now.asked
+    }
   }
 
   match event.action {
@@ -116,7 +120,7 @@ fn Directory.choose(edit self, owner: Str, name: Name, stamp: Stamp) {
 
 fn Directory.lose(edit self, owner: Str, loss: Loss, stamp: Stamp) {
   claim same_but_for(owner, old self, self)
-  claim @holdings.get(owner) is some(now) and now.changed == stamp.time
+  claim @holdings.get(owner) is some(now) and now.asked == stamp
   claim if (old @holdings).get(owner) is some(held) and held.is_firm() {
     @holdings.get(owner) is some(now) and now.name == held.name and now.is_firm()
   }
@@ -138,7 +142,7 @@ fn Directory.give_fallback(
   now: Stamp,
 ) {
   claim same_but_for(owner, old self, self)
-  claim @holdings.get(owner) is some(given) and given.changed == now.time
+  claim @holdings.get(owner) is some(given) and given.asked == asked
 
   name = @first_free_fallback(stem)
   awaited = List.filled_by(@region_count, region => RegionId(region))

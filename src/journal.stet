@@ -27,6 +27,11 @@ pub type Journal {
 }
   claim @id < @heard.size
 
+// Whether no region's report has gone back.
+pub spec fn has_advanced(before: [Int], after: [Int]) -> Bool {
+  after.size == before.size and every region in 0..before.size { before[region] <= after[region] }
+}
+
 pub fn Journal.new(id: RegionId, region_count: Size) -> Journal {
   require id < region_count
 
@@ -61,7 +66,8 @@ pub fn Journal.advance_clock(edit self, now: Int) { @heard[@id] = max(@heard[@id
 
 // Records an event of this region's, which comes after every event that it knows of.
 pub fn Journal.record(edit self, now: Int, owner: Str, take action: Action) -> Event {
-  claim result.stamp.time > (old @heard)[@id]
+  claim result.stamp.time > (old @heard)[@id] and has_advanced(old @heard, @heard)
+  claim result.owner == owner and result.action == old action
 
   @heard[@id] = max(@heard[@id] + 1, now)
   event = Event { stamp: Stamp { time: @heard[@id], region: @id }, owner, action }
@@ -96,9 +102,23 @@ pub fn Journal.message_for(self, peer: RegionId, batch_size: Size = default_batc
 // Returns the events that are new to this region.
 pub fn Journal.receive(edit self, message: Message) -> List<Event> {
   require message.reports.size == @heard.size and message.heard.size == @heard.size
+  claim every event in result { message.reports.any(report => report.events.has(event)) }
+  claim has_advanced(old @heard, @heard)
+
+  // Another region only counts as having reported as far as a message says that it has.
+  claim every region in 0..@heard.size {
+    region == @id or @heard[region] == max((old @heard)[region], message.reports[region].through)
+  }
 
   var fresh = List<Event>()
   for region, report in message.reports {
+    invariant every other in 0..@heard.size {
+      before = (old @heard)[other]
+      other == @id
+        or @heard[other]
+          == if other < region { max(before, message.reports[other].through) } else { before }
+    }
+
     if report.after > @heard[region] { panic("a report starts from what this region acknowledged") }
     unheard = events_after(report.events, @heard[region])
     @feeds[region].extend(unheard)

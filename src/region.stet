@@ -20,6 +20,33 @@ pub type Region {
   pending: List<Event>,           // The later events, in order.
   pub readonly shown: Directory,  // The outcome of both.
 }
+  claim is_within(@settled, @journal.heard)
+
+// Whether every region has reported past the request behind every holding.
+spec fn is_within(directory: Directory, heard: [Int]) -> Bool {
+  every _, holding in directory.holdings { heard.all(time => holding.asked.time <= time) }
+}
+
+spec fn has_request_by(events: [Event], owner: Text) -> Bool {
+  any event in events { event.is_request_by(owner) }
+}
+
+// Whether this owner has a final name, and no request that's still open.
+spec fn is_at_rest(region: Region, owner: Text) -> Bool {
+  region.is_final(owner) and not has_request_by(region.pending, owner)
+}
+
+spec fn stays_final(before: Region, after: Region, owner: Text) -> Bool {
+  if is_at_rest(before, owner) {
+    is_at_rest(after, owner) and after.shown.holdings.get(owner) == before.shown.holdings.get(owner)
+  }
+}
+
+spec fn keeps_firm(before: Directory, after: Directory, owner: Text) -> Bool {
+  if before.holdings.get(owner) is some(held) and held.is_firm() {
+    after.holdings.get(owner) == held
+  }
+}
 
 pub fn Region.new(id: RegionId, region_count: Size) -> Region {
   empty = Directory.new(region_count)
@@ -28,6 +55,16 @@ pub fn Region.new(id: RegionId, region_count: Size) -> Region {
 
 // Grants or refuses a request at once, without asking any other region.
 pub fn Region.request(edit self, now: Int, owner: Str, request: Request) fails Refusal {
+  // Nobody's request disturbs anyone else's final name.
+  claim every other: Text { other == owner or stays_final(old self, self, other) }
+
+  // A region never grants a name that it has settled as someone else's fallback.
+  claim if succeeds and request is :claim_name(name) | :rename(name) {
+    every other, held in (old @settled).holdings {
+      other == owner or held.fallback is none or held.name.key != name.key
+    }
+  }
+
   if @refusal(owner, request) is some(reason) { fail reason }
   @record(now, owner, match request {
     :claim_name(name) | :rename(name) => :choose(name)
@@ -61,12 +98,20 @@ fn Region.obstacle(self, owner: Str, name: Name) -> Refusal? {
 
 // Reports to a peer that this region has got as far as `now`.
 pub fn Region.gossip(edit self, now: Int, peer: RegionId) -> Message {
+  claim every owner: Text { stays_final(old self, self, owner) }
+
   @journal.advance_clock(now)
   @journal.message_for(peer)
 }
 
 // Returns true if a name may have changed or become final.
 pub fn Region.receive(edit self, now: Int, message: Message) -> Bool {
+  // No message disturbs a final name, unless it brings a request from that name's owner.
+  claim every owner: Text {
+    message.reports.any(report => has_request_by(report.events, owner))
+      or stays_final(old self, self, owner)
+  }
+
   old_horizon = @journal.horizon()
   fresh = @journal.receive(message)
   if not fresh.is_empty() {
@@ -81,6 +126,10 @@ pub fn Region.receive(edit self, now: Int, message: Message) -> Bool {
 }
 
 fn replayed(start: Directory, events: [Event]) -> Directory {
+  claim every owner: Text {
+    has_request_by(events, owner) or keeps_firm(start, result, owner)
+  }
+
   var directory = copy start
   for event in events { directory.apply(event) }
   directory
@@ -88,6 +137,8 @@ fn replayed(start: Directory, events: [Event]) -> Directory {
 
 // Returns true if any event was ready to be settled.
 fn Region.settle(edit self) -> Bool {
+  claim every owner: Text { stays_final(old self, self, owner) }
+
   horizon = @journal.horizon()
   count = @pending.find_where(event => event.stamp.time > horizon) else @pending.size
   for event in @pending[..count] { @settled.apply(event) }
@@ -97,6 +148,8 @@ fn Region.settle(edit self) -> Bool {
 
 // Promises to refuse the fallbacks that have just been settled.
 fn Region.reserve_fallbacks(edit self, now: Int, given_after: Int) {
+  claim every owner: Text { stays_final(old self, self, owner) }
+
   due = @settled.holdings.filter_map((owner, holding) => {
     given = (try holding.fallback).given
     if given.time > given_after { (copy owner, given) } else { none }
@@ -106,6 +159,10 @@ fn Region.reserve_fallbacks(edit self, now: Int, given_after: Int) {
 }
 
 fn Region.record(edit self, now: Int, owner: Str, take action: Action) {
+  claim every other: Text {
+    (other == owner and old action is not :reserve(_)) or stays_final(old self, self, other)
+  }
+
   event = @journal.record(now, owner, action)
   @shown.apply(event)
   @pending.push(event)
@@ -113,6 +170,11 @@ fn Region.record(edit self, now: Int, owner: Str, take action: Action) {
 
 // A name is final if it's firm and settled, and its owner hasn't since asked to change it.
 pub fn Region.is_final(self, owner: Str) -> Bool {
+  // Every region has reported past the owner's request.
+  claim if result {
+    @shown.holdings.get(owner) is some(held) and @journal.heard.all(time => held.asked.time <= time)
+  }
+
   holding = @shown.holdings.get(owner) else return false
   holding.is_firm() and @settled.holdings.get(owner) == holding
 }
