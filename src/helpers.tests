@@ -1,9 +1,48 @@
 import ./directory { Directory }
+import ./events { RegionId }
 import ./names { Name }
+import ./region { Region, Request }
 
 pub fn name(text: Str) -> Name { Name.parse(text) else panic("a test's names are valid") }
 
 // Lists a directory by owner, as in "ann=Acme bob=acme-2".
 pub fn listing(directory: Directory) -> Text {
   directory.holdings.map((owner, holding) => "{owner}={holding.name.text}").sorted().join(" ")
+}
+
+pub const eu: RegionId = 0
+pub const us: RegionId = 1
+pub const ap: RegionId = 2
+
+// Regions whose messages are carried by hand.
+pub data Regions { all: List<Region>, now: Int = 0 }
+
+pub fn Regions.new(count: Size) -> Regions {
+  Regions { all: List.filled_by(count, id => Region.new(id, count)) }
+}
+
+pub fn Regions.ask(edit self, at: RegionId, owner: Str, request: Request) {
+  @now += 1000
+  @all[at].request(@now, owner, request)
+}
+
+pub fn Regions.claim_name(edit self, at: RegionId, owner: Str, text: Str) {
+  @ask(at, owner, :claim_name(name(text)))
+}
+
+pub fn Regions.send(edit self, from: RegionId, to: RegionId) {
+  @now += 1000
+  message = @all[from].gossip(@now, to)
+  _ = @all[to].receive(@now, message)
+}
+
+// Lets these regions talk until they have nothing new to say.
+pub fn Regions.sync(edit self, group: [RegionId]) {
+  for _ in 0..4 {
+    for from in group {
+      for to in group {
+        if from != to { @send(from, to) }
+      }
+    }
+  }
 }

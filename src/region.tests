@@ -1,41 +1,4 @@
-import ./helpers { listing, name }
-
-const eu: RegionId = 0
-const us: RegionId = 1
-const ap: RegionId = 2
-
-// Regions whose messages are carried by hand.
-type Regions { all: List<Region>, now: Int = 0 }
-
-fn Regions.new(count: Size) -> Regions {
-  Regions { all: List.filled_by(count, id => Region.new(id, count)) }
-}
-
-fn Regions.ask(edit self, at: RegionId, owner: Str, request: Request) {
-  @now += 1000
-  @all[at].request(@now, owner, request)
-}
-
-fn Regions.claim_name(edit self, at: RegionId, owner: Str, text: Str) {
-  @ask(at, owner, :claim_name(name(text)))
-}
-
-fn Regions.send(edit self, from: RegionId, to: RegionId) {
-  @now += 1000
-  message = @all[from].gossip(@now, to)
-  _ = @all[to].receive(@now, message)
-}
-
-// Lets these regions talk until they have nothing new to say.
-fn Regions.sync(edit self, group: [RegionId]) {
-  for _ in 0..4 {
-    for from in group {
-      for to in group {
-        if from != to { @send(from, to) }
-      }
-    }
-  }
-}
+import ./helpers { Regions, ap, eu, listing, name, us }
 
 test "a region refuses what its own directory rules out" {
   var regions = Regions(2)

@@ -1,0 +1,74 @@
+// Tells owners what has become of their names. Each owner hears from one region only, which is the
+// one that took their latest claim or rename.
+import ./directory { Holding, Loss }
+import ./names { Name }
+import ./region { Region }
+
+pub type News =
+  | granted      // The name is the one that the owner asked for.
+  | lost(Loss)   // It's what they have in place of that.
+  | moved(Name)  // It replaces this one, which they were told of before.
+  | final
+
+pub data Notice { owner: Text, name: Name, news: News }
+
+data Told { holding: Holding, is_final: Bool }
+
+// Remembers what one region has told its owners, so that it says each thing once.
+pub type Notifier { told: Map<Text, Told> = Map() }
+
+pub fn Notifier.new() -> Notifier { Notifier {} }
+
+// Whether each notice that calls a name final is right about it.
+spec fn is_truthful(notices: [Notice], region: Region) -> Bool {
+  every notice in notices {
+    if notice.news is :final {
+      region.is_final(notice.owner) and region.shown.holdings.get(notice.owner)?.name == notice.name
+    }
+  }
+}
+
+pub fn Notifier.news_for_all(edit self, region: Region) -> List<Notice> {
+  claim is_truthful(result, region)
+
+  @told.retain((owner, _) => region.shown.holdings.has(owner))
+  var notices = List<Notice>()
+  for owner, _ in region.shown.holdings { notices.append(@news_for(region, owner)) }
+  notices
+}
+
+pub fn Notifier.news_for(edit self, region: Region, owner: Str) -> List<Notice> {
+  claim is_truthful(result, region)
+
+  holding = region.shown.holdings.get(owner) else return []
+  if holding.asked.region != region.journal.id { return [] }
+
+  told: read Told? = @told.get(owner)
+  change = change_since(told?.holding, holding)
+  is_final = region.is_final(owner)
+  var notices = List<Notice>()
+  if change is some(news) { notices.push(Notice { owner, name: holding.name, news }) }
+  if is_final and (change is not none or told?.is_final != true) {
+    notices.push(Notice { owner, name: holding.name, news: :final })
+  }
+
+  if not notices.is_empty() { @told[owner] = Told { holding, is_final } }
+  notices
+}
+
+fn change_since(told: Holding?, now: Holding) -> News? {
+  if told is some(was) and was.asked == now.asked and was.loss == now.loss {
+    return if was.name == now.name { none } else { :moved(was.name) }
+  }
+
+  if now.loss is some(loss) { :lost(loss) } else { :granted }
+}
+
+pub fn Notice.message(self) -> Text {
+  match @news {
+    :granted => "\"{@name.text}\" is yours for now"
+    :lost(loss) => "\"{loss.wanted.text}\" went to {loss.winner}, so you have \"{@name.text}\""
+    :moved(was) => "you now have \"{@name.text}\" in place of \"{was.text}\""
+    :final => "\"{@name.text}\" is final"
+  }
+}

@@ -1,0 +1,40 @@
+import ./helpers { Regions, ap, eu, name, us }
+
+fn Notifier.messages(edit self, region: Region) -> List<Text> {
+  @news_for_all(region).map(notice => "{notice.owner}: {notice.message()}")
+}
+
+test "an owner hears once of the grant and once that it's final, from their own region" {
+  var regions = Regions(2), at_eu = Notifier(), at_us = Notifier()
+  regions.claim_name(eu, "ann", "Acme")
+  expect at_eu.messages(regions.all[eu]) == [`ann: "Acme" is yours for now`]
+  expect at_eu.messages(regions.all[eu]).is_empty()
+  regions.sync([eu, us])
+  expect at_eu.messages(regions.all[eu]) == [`ann: "Acme" is final`]
+  expect at_eu.messages(regions.all[eu]).is_empty()
+  expect at_us.messages(regions.all[us]).is_empty()
+}
+
+test "a loser hears of each fallback" {
+  var regions = Regions(3), at_us = Notifier()
+  regions.claim_name(eu, "ann", "acme")
+  regions.claim_name(us, "bob", "acme")
+  regions.claim_name(ap, "cat", "acme2")
+  regions.sync([eu, us])
+  expect at_us.messages(regions.all[us]) == [`bob: "acme" went to ann, so you have "acme-2"`]
+  regions.sync([eu, us, ap])
+  expect at_us.messages(regions.all[us])
+    == [`bob: you now have "acme-3" in place of "acme-2"`, `bob: "acme-3" is final`]
+}
+
+test "the loser of a rename hears that the old name is final again" {
+  var regions = Regions(2), at_us = Notifier()
+  regions.claim_name(us, "bob", "beta")
+  regions.sync([eu, us])
+  expect at_us.messages(regions.all[us]).last() == `bob: "beta" is final`
+  regions.claim_name(eu, "ann", "acme")
+  regions.ask(us, "bob", :rename(name("acme")))
+  regions.sync([eu, us])
+  expect at_us.messages(regions.all[us])
+    == [`bob: "acme" went to ann, so you have "beta"`, `bob: "beta" is final`]
+}
