@@ -1,0 +1,93 @@
+// Runs regions on a simulated network and clock. Times are in microseconds from the start.
+import ./events { RegionId }
+import ./journal { Message }
+import ./network { Link, Network, Packet }
+import ./notices { Notice, Notifier }
+import ./region { Region, Request }
+
+const gossip_interval = 100ms
+
+// Each request takes this long, so that of two in a row, the first is the earlier.
+const request_time = 1ms
+
+pub data SentNotice { time: Int, region: RegionId, notice: Notice }
+
+pub type Simulation {
+  pub readonly now: Int = 0,
+  pub readonly regions: List<Region>,
+  pub network: Network<Message>,
+  notifiers: List<Notifier>,
+  skews: List<Duration>,
+  next_gossip: Int,
+  outbox: List<SentNotice> = [],
+}
+
+pub fn Simulation.new(region_count: Size, seed: Int) -> Simulation {
+  Simulation {
+    regions: List.filled_by(region_count, id => Region.new(id, region_count)),
+    network: Network.new<Message>(seed),
+    notifiers: List.filled(region_count, Notifier()),
+    skews: List.filled(region_count, 0s),
+    next_gossip: gossip_interval.micros(),
+  }
+}
+
+// Sets how far ahead of the true time a region's clock is.
+pub fn Simulation.set_skew(edit self, region: RegionId, skew: Duration) { @skews[region] = skew }
+
+pub fn Simulation.request(edit self, region: RegionId, owner: Str, request: Request) {
+  @wait(request_time)
+  @regions[region].request(@clock(region), owner, request)
+  @post(region, @notifiers[region].news_for(@regions[region], owner))
+}
+
+pub fn Simulation.wait(edit self, duration: Duration) {
+  require duration >= 0s
+
+  deadline = @now + duration.micros()
+  while @step(deadline) {}
+}
+
+// Returns the notices that regions have sent to owners since the last call.
+pub fn Simulation.take_notices(edit self) -> List<SentNotice> { replace(edit @outbox, []) }
+
+// Runs the next delivery or round of gossip. If none is due by the deadline, it moves the time
+// there and returns false.
+fn Simulation.step(edit self, deadline: Int) -> Bool {
+  if @network.deliver(min(deadline, @next_gossip)) is some(packet) {
+    @now = packet.arrival
+    @deliver(packet)
+  } else if @next_gossip <= deadline {
+    @now = @next_gossip
+    @next_gossip += gossip_interval.micros()
+    @gossip()
+  } else {
+    @now = deadline
+    return false
+  }
+
+  true
+}
+
+fn Simulation.deliver(edit self, packet: Packet<Message>) {
+  region = packet.link.to
+  if @regions[region].receive(@clock(region), packet.message) {
+    @post(region, @notifiers[region].news_for_all(@regions[region]))
+  }
+}
+
+fn Simulation.gossip(edit self) {
+  for from in 0..@regions.size {
+    for to in 0..@regions.size {
+      if from == to { continue }
+      message = @regions[from].gossip(@clock(from), to)
+      @network.send(@now, Link { from, to }, message)
+    }
+  }
+}
+
+fn Simulation.clock(self, region: RegionId) -> Int { @now + @skews[region].micros() }
+
+fn Simulation.post(edit self, region: RegionId, take notices: List<Notice>) {
+  for notice in take notices { @outbox.push(SentNotice { time: @now, region, notice }) }
+}
