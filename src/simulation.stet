@@ -53,7 +53,7 @@ pub fn Simulation.take_notices(edit self) -> List<SentNotice> { replace(edit @ou
 
 // Runs the next delivery or round of gossip. If none is due by the deadline, it moves the time
 // there and returns false.
-fn Simulation.step(edit self, deadline: Int) -> Bool {
+pub fn Simulation.step(edit self, deadline: Int) -> Bool {
   if @network.deliver(min(deadline, @next_gossip)) is some(packet) {
     @now = packet.arrival
     @deliver(packet)
