@@ -1,0 +1,61 @@
+import ./helpers { ap, eu, name, us }
+
+fn command(line: Str) -> Command { parse("regions eu us ap\n{line}").commands[0] }
+
+fn mistake(line: Str) -> Text {
+  _ = command(line) catch e { return "{e.line_number}: {e.reason}" }
+  "accepted"
+}
+
+test "a name is the rest of its line" {
+  expect command(" claim\tus  us  Acme  #1, Inc. ")
+    == :request(us, "us", :claim_name(name("Acme  #1, Inc.")))
+  expect command("rename eu ann b") == :request(eu, "ann", :rename(name("b")))
+  expect command("release ap ann") == :request(ap, "ann", :release)
+}
+
+test "the regions that a partition leaves out stay together" {
+  expect command("partition ap") == command("partition eu us|ap")
+  expect command("partition eu | us") is :partition(links) and links.size == 6
+}
+
+test "faults, clocks and waits" {
+  expect command("cut us eu") == :cut(Link { from: us, to: eu })
+  expect command("faults delay=1.5s loss=30%") == :faults(Faults { loss: 30, delay: 1500ms })
+  expect command("faults") == :faults(Faults {})
+  expect command("skew ap -2s") == :skew(ap, -2s)
+  expect command("wait 1m") == :wait(60s)
+}
+
+test "comments, blank lines and Windows line endings are skipped" {
+  expect parse("\u{feff}# Hello\r\n\r\nregions eu\r\n  # show\r\nheal\r\n")
+    == Script { regions: ["eu"], commands: [:heal] }
+}
+
+test "a script begins by listing its regions, once each" {
+  expect parse(each("", "show", "regions", "regions eu eu", "regions a|b")) fails InvalidScript {
+    line_number: 1,
+    ..,
+  }
+}
+
+test "a mistake is reported with its line" {
+  expect mistake("\nclaim mars ann acme") == "3: there's no region mars"
+  expect mistake("claim eu ann") == "2: expected: claim REGION OWNER NAME"
+  expect mistake("claim eu ann ?!") == "2: a name needs a letter or a digit, and has no tabs"
+  expect mistake("release eu a\u{1b}b") == "2: it has a control character"
+  expect mistake("partition eu | eu") == "2: eu is listed twice"
+  expect mistake("partition eu |") == "2: expected: partition REGION... | REGION..."
+  expect mistake("partition eu us ap") == "2: that leaves every region on one side"
+  expect mistake("cut eu eu") == "2: expected: cut FROM TO, with two different regions"
+  expect mistake("faults loss=101") == "2: 101 isn't a whole percentage from 0 to 100"
+  expect mistake("faults delay=-1s") == "2: -1s is negative"
+  expect mistake("wait soon") == "2: soon isn't a duration, such as 250ms or 2s"
+  expect mistake("skew eu -2y") == "2: -2y is more than a year"
+  expect mistake("dance").starts_with("2: expected claim, rename")
+}
+
+test "no line makes the parser panic" (rest: Text) {
+  start = each("", "claim eu ann ", "rename eu ", "partition ", "faults delay=", "skew eu ")
+  _ = parse("regions eu us\n{start}{rest}") catch _ { return }
+}
