@@ -1,0 +1,75 @@
+// Words what the simulation has done. Each function returns whole lines.
+import unicode
+import ./directory { Holding }
+import ./events { RegionId }
+import ./region { Refusal, Region }
+import ./simulation { SentNotice }
+
+// Shows each region's directory, its displaced owners and the regions that finality is waiting for.
+pub fn directories(now: Int, regions: [Region], region_names: [Text]) -> Text {
+  var text = "\n== Directories at {seconds(now)} ==\n"
+  for id, region in regions {
+    text.add("{region_names[id]}\n")
+    for line in directory_lines(region, region_names) { text.add("  {line}\n") }
+  }
+
+  text + "\n"
+}
+
+fn directory_lines(region: Region, region_names: [Text]) -> List<Text> {
+  entries = region.shown.holdings.entry_list().sorted_by(entry => entry.value.name.key[..])
+  if entries.is_empty() { return ["(no names)"] }
+
+  rows = entries.map(entry => row(region, entry.key, entry.value, region_names))
+  var lines = unicode.format_table(rows, []).lines().map(line => "{line}")
+  for entry in entries {
+    if entry.value.loss is some(loss) {
+      lines.push("displaced: {entry.key} lost \"{loss.wanted.text}\" to {loss.winner}")
+    }
+  }
+
+  lines
+}
+
+fn row(region: Region, owner: Str, holding: Holding, region_names: [Text]) -> List<Text> {
+  source = if holding.fallback is none { "chosen" } else { "fallback" }
+  status = if region.is_final(owner) {
+    "final"
+  } else {
+    "provisional, waiting for {listed(region.waiting_for(owner), region_names)}"
+  }
+
+  [holding.name.text, owner, source, status]
+}
+
+fn listed(ids: [RegionId], region_names: [Text]) -> Text {
+  ids.map(id => region_names[id]).join(", ")
+}
+
+pub fn notice(sent: SentNotice, region_names: [Text]) -> Text {
+  told(sent.time, region_names[sent.region], sent.notice.owner, sent.notice.message())
+}
+
+pub fn release(now: Int, region_name: Str, owner: Str) -> Text {
+  told(now, region_name, owner, "your name is released")
+}
+
+pub fn refusal(now: Int, region_name: Str, owner: Str, reason: Refusal) -> Text {
+  why = match reason {
+    :has_name(name) => "you already have \"{name.text}\", which you can rename"
+    :has_no_name => "you have no name here"
+    :taken_by(rival) => "{rival} has that name"
+    :reserved_for(rival) => "that name is still reserved for {rival}"
+  }
+
+  told(now, region_name, owner, "refused, since {why}")
+}
+
+fn told(now: Int, region_name: Str, owner: Str, message: Str) -> Text {
+  "{seconds(now)} {region_name} to {owner}: {message}\n"
+}
+
+fn seconds(micros: Int) -> Text {
+  ms = micros / 1000
+  "{ms / 1000}.{(ms % 1000).zero_pad(3)}s"
+}
