@@ -23,6 +23,8 @@ pub data Holding {
 // A firm name can't be taken by anyone else's later claim. A fallback is only firm once no region
 // would grant such a claim.
 pub fn Holding.is_firm(self) -> Bool {
+  claim result == (@fallback is none or @fallback?.awaited.size == 0)
+
   if @fallback is some(fallback) { fallback.awaited.is_empty() } else { true }
 }
 
@@ -59,6 +61,13 @@ pub spec fn is_taken(directory: Directory, owner: Text, name: Name) -> Bool {
   }
 }
 
+spec fn has_reserved(region: Int, directory: Directory, owner: Text, given: Stamp) -> Bool {
+  directory.holdings.get(owner) is some(held)
+    and held.fallback is some(fallback)
+    and fallback.given == given
+    and not fallback.awaited.any(awaited => awaited == region)
+}
+
 pub fn Directory.apply(edit self, event: Event) {
   // A chosen or fully reserved name is left alone by everything but its owner's own requests.
   claim every owner, held in old @holdings {
@@ -74,6 +83,16 @@ pub fn Directory.apply(edit self, event: Event) {
   claim if event.action is :choose(name) and is_taken(old self, event.owner, name) {
     if (old @holdings).get(event.owner) is some(held) and held.is_firm() {
       @holdings.get(event.owner) is some(now) and now.name == held.name and now.is_firm()
+    }
+  }
+
+  // A region only counts as having reserved a fallback after its own promise about that very one.
+  claim every owner, now in @holdings {
+    every region in 0..@region_count {
+      if now.fallback is some(fallback) and has_reserved(region, self, owner, fallback.given) {
+        has_reserved(region, old self, owner, fallback.given)
+          or (event.action == :reserve(fallback.given) and event.stamp.region == region)
+      }
     }
   }
 
@@ -122,7 +141,9 @@ fn Directory.lose(edit self, owner: Str, loss: Loss, stamp: Stamp) {
   claim same_but_for(owner, old self, self)
   claim @holdings.get(owner) is some(now) and now.asked == stamp
   claim if (old @holdings).get(owner) is some(held) and held.is_firm() {
-    @holdings.get(owner) is some(now) and now.name == held.name and now.is_firm()
+    @holdings.get(owner) is some(now) and now.name == held.name and now.fallback == held.fallback
+  } else {
+    awaits_all(self, owner)
   }
 
   if @holdings.get(owner) is some(held) and held.is_firm() {
@@ -143,6 +164,7 @@ fn Directory.give_fallback(
 ) {
   claim same_but_for(owner, old self, self)
   claim @holdings.get(owner) is some(given) and given.asked == asked
+  claim awaits_all(self, owner)
 
   name = @first_free_fallback(stem)
   awaited = List.filled_by(@region_count, region => RegionId(region))
@@ -176,6 +198,13 @@ spec fn same_but_for(owner: Text, before: Directory, after: Directory) -> Bool {
   every other: Text {
     other == owner or after.holdings.get(other) == before.holdings.get(other)
   }
+}
+
+spec fn awaits_all(directory: Directory, owner: Text) -> Bool {
+  directory.holdings.get(owner) is some(held)
+    and held.fallback is some(fallback)
+    and fallback.awaited.size == directory.region_count
+    and every region in 0..directory.region_count { fallback.awaited[region] == region }
 }
 
 // Frees any name that the owner had before.

@@ -42,6 +42,12 @@ spec fn stays_final(before: Region, after: Region, owner: Text) -> Bool {
   }
 }
 
+spec fn is_open_to(region: Region, owner: Text, name: Name) -> Bool {
+  not region.shown.holdings.has(owner)
+    and (every _, held in region.shown.holdings { held.name.key != name.key })
+    and (every _, held in region.settled.holdings { held.name.key != name.key })
+}
+
 spec fn keeps_firm(before: Directory, after: Directory, owner: Text) -> Bool {
   if before.holdings.get(owner) is some(held) and held.is_firm() {
     after.holdings.get(owner) == held
@@ -57,6 +63,13 @@ pub fn Region.new(id: RegionId, region_count: Size) -> Region {
 pub fn Region.request(edit self, now: Int, owner: Str, request: Request) fails Refusal {
   // Nobody's request disturbs anyone else's final name.
   claim every other: Text { other == owner or stays_final(old self, self, other) }
+
+  // A new owner always gets a name that nobody has here, and a refusal changes nothing.
+  claim if request is :claim_name(name) and is_open_to(old self, owner, name) {
+    succeeds and @shown.holdings.get(owner)?.name == name
+  }
+
+  claim if fails { identical(self, old self) }
 
   // A region never grants a name that it has settled as someone else's fallback.
   claim if succeeds and request is :claim_name(name) | :rename(name) {
