@@ -27,7 +27,7 @@ test "it shows each directory, who was displaced and what finality waits for" wi
   output = """
     0.001s eu to ann: "Acme" is yours for now
     0.002s us to bob: "a.c.m.e" is yours for now
-    0.110s us to bob: "a.c.m.e" went to ann, so you have "a.c.m.e-2"
+    0.110s us to bob: "a.c.m.e" went to ann, so you have "a.c.m.e-2" for now
 
     == Directories at 1.002s ==
     eu

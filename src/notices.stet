@@ -67,8 +67,9 @@ fn change_since(told: Holding?, now: Holding) -> News? {
 pub fn Notice.message(self) -> Text {
   match @news {
     :granted => "\"{@name.text}\" is yours for now"
-    :lost(loss) => "\"{loss.wanted.text}\" went to {loss.winner}, so you have \"{@name.text}\""
-    :moved(was) => "you now have \"{@name.text}\" in place of \"{was.text}\""
+    :lost(loss) =>
+      "\"{loss.wanted.text}\" went to {loss.winner}, so you have \"{@name.text}\" for now"
+    :moved(was) => "you have \"{@name.text}\" for now, in place of \"{was.text}\""
     :final => "\"{@name.text}\" is final"
   }
 }

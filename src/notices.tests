@@ -21,10 +21,11 @@ test "a loser hears of each fallback" {
   regions.claim_name(us, "bob", "acme")
   regions.claim_name(ap, "cat", "acme2")
   regions.sync([eu, us])
-  expect at_us.messages(regions.all[us]) == [`bob: "acme" went to ann, so you have "acme-2"`]
+  expect at_us.messages(regions.all[us])
+    == [`bob: "acme" went to ann, so you have "acme-2" for now`]
   regions.sync([eu, us, ap])
   expect at_us.messages(regions.all[us])
-    == [`bob: you now have "acme-3" in place of "acme-2"`, `bob: "acme-3" is final`]
+    == [`bob: you have "acme-3" for now, in place of "acme-2"`, `bob: "acme-3" is final`]
 }
 
 test "the loser of a rename hears that the old name is final again" {
@@ -36,5 +37,5 @@ test "the loser of a rename hears that the old name is final again" {
   regions.ask(us, "bob", :rename(name("acme")))
   regions.sync([eu, us])
   expect at_us.messages(regions.all[us])
-    == [`bob: "acme" went to ann, so you have "beta"`, `bob: "beta" is final`]
+    == [`bob: "acme" went to ann, so you have "beta" for now`, `bob: "beta" is final`]
 }
