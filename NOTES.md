@@ -18,3 +18,20 @@
 5. If I asked first, I win. If I lose, I still have a name.
 6. Once the network works again, every region shows the same directory, and I'm told that my name
    is final.
+
+## Other rules
+- "Earlier" goes by the regions' clocks, so a slow clock can win a race. A request always comes
+  after any that its region had heard of. A tie goes to the region that's listed first.
+- Accents count, so "café" and "cafe" differ. Symbols don't, so "C++" and "C" are the same.
+- A name can't be all punctuation or have control characters. It has no limit on its length.
+- Owners and regions are single words, and are compared exactly.
+- A region refuses a name that it shows for someone else, even as a provisional fallback.
+- A chosen name can be claimed again as soon as a region shows it given up. If that was by a rename
+  that then loses, the old owner keeps it and the new one gets a fallback.
+- A settled fallback can't be claimed by others until its owner's giving it up is settled.
+- If an owner makes requests in several regions, they count in order of time. A second claim acts as
+  a rename, and a release gives up whichever name the owner has by then.
+- A final name shows as provisional while a later request of its owner's is open, even a losing one.
+- An owner's notices come from the region that took their latest claim or rename.
+- An owner is listed as displaced until a later request of theirs wins, or they release the name.
+- A duration in a script is at most a year, which keeps the clocks from overflowing.
