@@ -77,8 +77,8 @@ These hold in each region, whatever messages it gets.
 - No directory has two owners with the same normalized name.
 - A name is only final, and its owner is only told so, when the region has had a report from every
   region that's at or past the request's time.
-- A final name stays final and unchanged until the region learns of a rename, a release or another
-  claim by its own owner.
+- A final name whose owner has no request open stays final and unchanged, until the region learns
+  of a new rename, release or claim by that owner.
 - When events are applied to a directory, a claim wins unless someone else has chosen that name, or
   has it as a fallback that every region has reserved. No event takes a chosen name from another
   owner, a lost rename keeps a chosen or fully reserved name, and a loser always has some name.

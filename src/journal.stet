@@ -32,8 +32,15 @@ pub spec fn has_advanced(before: [Int], after: [Int]) -> Bool {
   after.size == before.size and every region in 0..before.size { before[region] <= after[region] }
 }
 
+pub spec fn only_clock_advanced(before: Journal, after: Journal) -> Bool {
+  has_advanced(before.heard, after.heard) and every region in 0..before.heard.size {
+    region == before.id or after.heard[region] == before.heard[region]
+  }
+}
+
 pub fn Journal.new(id: RegionId, region_count: Size) -> Journal {
   require id < region_count
+  claim result.heard.size == region_count and result.heard.all(time => time == 0)
 
   heard = List.filled(region_count, 0)
   Journal {
@@ -62,11 +69,15 @@ pub fn Journal.behind(self, time: Int) -> List<RegionId> {
 }
 
 // The clock follows `now`, but never goes back, since other regions rely on what it has reported.
-pub fn Journal.advance_clock(edit self, now: Int) { @heard[@id] = max(@heard[@id], now) }
+pub fn Journal.advance_clock(edit self, now: Int) {
+  claim only_clock_advanced(old self, self)
+
+  @heard[@id] = max(@heard[@id], now)
+}
 
 // Records an event of this region's, which comes after every event that it knows of.
 pub fn Journal.record(edit self, now: Int, owner: Str, take action: Action) -> Event {
-  claim result.stamp.time > (old @heard)[@id] and has_advanced(old @heard, @heard)
+  claim result.stamp.time > (old @heard)[@id] and only_clock_advanced(old self, self)
   claim result.owner == owner and result.action == old action
 
   @heard[@id] = max(@heard[@id] + 1, now)
@@ -99,10 +110,17 @@ pub fn Journal.message_for(self, peer: RegionId, batch_size: Size = default_batc
   Message { from: @id, heard: @heard, reports }
 }
 
+// Whether the message has this event, and it's later than what was heard from its report's region.
+pub spec fn is_new_in(message: Message, heard: [Int], event: Event) -> Bool {
+  any region, report in message.reports {
+    report.events.has(event) and region < heard.size and event.stamp.time > heard[region]
+  }
+}
+
 // Returns the events that are new to this region.
 pub fn Journal.receive(edit self, message: Message) -> List<Event> {
   require message.reports.size == @heard.size and message.heard.size == @heard.size
-  claim every event in result { message.reports.any(report => report.events.has(event)) }
+  claim every event in result { is_new_in(message, old @heard, event) }
   claim has_advanced(old @heard, @heard)
 
   // Another region only counts as having reported as far as a message says that it has.
@@ -120,7 +138,7 @@ pub fn Journal.receive(edit self, message: Message) -> List<Event> {
     }
 
     if report.after > @heard[region] { panic("a report starts from what this region acknowledged") }
-    unheard = events_after(report.events, @heard[region])
+    unheard = report.events.filter(event => event.stamp.time > @heard[region])
     @feeds[region].extend(unheard)
     fresh.extend(unheard)
     @heard[region] = max(@heard[region], report.through)

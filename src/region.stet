@@ -31,6 +31,12 @@ spec fn has_request_by(events: [Event], owner: Text) -> Bool {
   any event in events { event.is_request_by(owner) }
 }
 
+spec fn brings_request_by(message: Message, heard: [Int], owner: Text) -> Bool {
+  any event: Event {
+    event.is_request_by(owner) and journal.is_new_in(message, heard, event)
+  }
+}
+
 // Whether this owner has a final name, and no request that's still open.
 spec fn is_at_rest(region: Region, owner: Text) -> Bool {
   region.is_final(owner) and not has_request_by(region.pending, owner)
@@ -119,10 +125,9 @@ pub fn Region.gossip(edit self, now: Int, peer: RegionId) -> Message {
 
 // Returns true if a name may have changed or become final.
 pub fn Region.receive(edit self, now: Int, message: Message) -> Bool {
-  // No message disturbs a final name, unless it brings a request from that name's owner.
+  // No message disturbs a final name, unless it brings a new request from that name's owner.
   claim every owner: Text {
-    message.reports.any(report => has_request_by(report.events, owner))
-      or stays_final(old self, self, owner)
+    brings_request_by(message, old @journal.heard, owner) or stays_final(old self, self, owner)
   }
 
   old_horizon = @journal.horizon()
