@@ -1,15 +1,5 @@
 # Notes
 
-## Open questions
-- **Can a fallback become final?** A final name is never taken away, yet a fallback has to give way
-  to a name that someone chose, perhaps in a region that hadn't heard of it. So a fallback needs one
-  more round: it's final once every region has promised to refuse that name to anyone else.
-- **What does the loser of a rename get?** The spec gives losers fallbacks, but that would take a
-  final name away. So an owner who loses a rename keeps the old name. Only one whose old name was a
-  fallback that could still move gets a new fallback.
-- **Does a release hand the name to whoever lost it?** No. Nobody is renamed without need, so the
-  loser keeps the fallback, and may ask for the name like anyone else.
-
 ## Rules that must always hold
 1. No region ever shows my name for someone else too, in any case or punctuation.
 2. My name is called final only when every region has reported past my claim.
@@ -25,6 +15,12 @@
 - Accents count, so "café" and "cafe" differ. Symbols don't, so "C++" and "C" are the same.
 - A name can't be all punctuation or have control characters. It has no limit on its length.
 - Owners and regions are single words, and are compared exactly.
+- A fallback is final once every region has promised to refuse that name to anyone else. Until then
+  it gives way to a name that someone chose.
+- An owner who loses a rename keeps the old name. Only one whose old name was a fallback that could
+  still move gets a new fallback.
+- A release doesn't hand the name to whoever lost it. The loser keeps the fallback, and may ask for
+  the name like anyone else.
 - A region refuses a name that it shows for someone else, even as a provisional fallback.
 - A chosen name can be claimed again as soon as a region shows it given up. If that was by a rename
   that then loses, the old owner keeps it and the new one gets a fallback.
