@@ -109,7 +109,12 @@ fn Trial.make_request(edit self) {
   }
 
   @simulation.request(region, owner, request) catch :taken_by(_) | :reserved_for(_) { return }
-  time = @simulation.regions[region].journal.heard[region]
+  heard = @simulation.regions[region].journal.heard
+  time = heard[region]
+
+  // The request comes after every one that its region took or has heard of.
+  known = @grants.filter(grant => grant.region == region or grant.time <= heard[grant.region])
+  expect known.all(grant => grant.time < time)
   @grants.push(Grant { time, region, owner, wanted: if request is :release { none } else { text } })
   @grants.sort_by(grant => (grant.time, grant.region))
 }
