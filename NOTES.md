@@ -8,10 +8,14 @@
 5. If I asked first, I win. If I lose, I still have a name.
 6. Once the network works again, every region shows the same directory, and I'm told that my name
    is final.
+7. If I asked first, another region's fast clock doesn't cost me my name, within the limits that
+   README.md gives under "Who was first".
+8. My request comes after any that my region had heard of.
+
+Rules 3 and 6 hold whatever the clocks do.
 
 ## Other rules
-- "Earlier" goes by the regions' clocks, so a slow clock can win a race. A request always comes
-  after any that its region had heard of. A tie goes to the region that's listed first.
+- Of two requests with the same stamp, the one in the region that's listed first is the earlier.
 - Accents count, so "café" and "cafe" differ. Symbols don't, so "C++" and "C" are the same.
 - A name can't be all punctuation or have control characters. It has no limit on its length.
 - Owners and regions are single words, and are compared exactly.

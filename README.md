@@ -50,7 +50,7 @@ prints what regions tell owners, and each directory:
 | `cut FROM TO` | Cuts a link in one direction. |
 | `heal` | Restores every link. |
 | `faults loss=30% duplicate=10% delay=200ms` | Sets the network's faults, and turns off those left out. Delays are random, so they reorder messages. |
-| `skew REGION -2s` | Sets how far ahead or behind a region's clock is. |
+| `skew REGION -2s` | Sets how far ahead or behind a region's clock is. Its timer isn't affected. |
 | `wait 2s` | Lets simulated time pass. |
 | `show` | Prints each directory, its displaced owners and the regions that each name is waiting for. |
 
@@ -63,14 +63,33 @@ or a file that can't be read. A refused request is an ordinary answer.
 ## How it works
 - **Names** are the same if they differ only in case, punctuation, symbols, spaces or invisible
   characters (src/names.stet).
-- **Each request is an event,** stamped by its region's clock. Regions gossip events, and how far
-  each region has reported (src/journal.stet).
+- **Each request is an event,** stamped with its region's time (src/timekeeper.stet). Regions
+  gossip events, and how far each region has reported (src/journal.stet).
 - **A directory is those events applied in order of their stamps** (src/directory.stet). The earlier
   claim wins, and the loser gets the first free one of NAME-2, NAME-3 and so on. If someone else
   chooses that name, the fallback moves on. The loser of a rename keeps the old name.
 - **A chosen name is final** once every region has reported past its claim, since no earlier claim
   can still turn up (src/region.stet). **A fallback** takes one more round, in which every region
   reserves it by promising to refuse it to anyone else.
+
+## Who was first
+A region has a clock, which may be wrong, and a timer, which only measures how long things take.
+**Its time is the latest that it has read on its clock or heard from another region, plus however
+long ago that was.** The request with the earlier time wins, and a request always comes after any
+that its region had heard of.
+
+So a fast clock moves everyone who hears from it ahead by the same amount, less the message's delay,
+and they stay ahead when it's put right. If two regions' clocks are right, and both have heard from
+the fast region since it became fast, directly or through others, then whoever really asks first
+wins, however long they're apart. The fast region can be one of the two, once its clock is put right.
+
+There are two limits.
+- Requests that are closer together than the messages' delays may go either way. If the fast time
+  came through other regions, the delays along the way add up.
+- If a claimant's own region has a wrong clock, or only one of the two regions has heard from the
+  fast one, nobody can know who was first. The same rule applies, so the region whose time is behind
+  can win with a request that's later by up to the difference. That lasts until it hears the later
+  time, even if the fast clock was put right long ago.
 
 ## What's proved
 These hold in each region, whatever messages it gets.
@@ -89,16 +108,18 @@ These hold in each region, whatever messages it gets.
 - How names are normalized.
 - That gossip delivers every event that a report covers, and that events are applied in order. So
   it's only tested that the earliest claim wins and that regions agree.
+- That the earlier time belongs to whoever really asked first, within the limits above.
 - That the promises add up: no region has granted a name that ends up as a fully reserved fallback.
 - That every name does become final once the network works, and that its owner is told.
 - The list of regions that a name waits for, the simulated network, the parser and the output.
 
 src/chaos.tests runs 300 random histories of requests, cuts, faults and skewed clocks. It checks the
 rules after every message, and compares the outcome with a model that knows nothing of fallbacks.
+src/races.tests runs 300 random races with wrong clocks, and judges them by the true time.
 
 ## Limits
-The regions are fixed, honest and don't crash. One that's cut off holds up finality everywhere, but
-never sign-ups. Nothing is saved between runs.
+The regions are fixed, honest and don't crash, and their timers don't drift. One that's cut off holds
+up finality everywhere, but never sign-ups. Nothing is saved between runs.
 
 A region copies its directory whenever events arrive, so time grows with the square of a script's
 length: 10,000 claims in three regions take a second, and 50,000 take 30. Every region relays to

@@ -4,7 +4,7 @@ import ./names { Name }
 // A region's position in the list of regions, which is the same everywhere.
 pub type RegionId = Size
 
-// Identifies an event. Its time is in microseconds, by the clock of the region that recorded it.
+// Identifies an event. Its time is in microseconds, and is that of the region that recorded it.
 // Stamps are ordered by time, and the region breaks a tie.
 pub data Stamp { time: Int, region: RegionId }
 

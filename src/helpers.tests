@@ -2,6 +2,7 @@ import ./directory { Directory }
 import ./events { RegionId }
 import ./names { Name }
 import ./region { Region, Request }
+import ./timekeeper { Reading }
 
 pub fn name(text: Str) -> Name { Name.parse(text) else panic("a test's names are valid") }
 
@@ -14,6 +15,9 @@ pub const eu: RegionId = 0
 pub const us: RegionId = 1
 pub const ap: RegionId = 2
 
+// What a region reads at this time, if its clock is right.
+pub fn right_at(time: Int) -> Reading { Reading { clock: time, timer: time } }
+
 // Regions whose messages are carried by hand.
 pub data Regions { all: List<Region>, now: Int = 0 }
 
@@ -23,7 +27,7 @@ pub fn Regions.new(count: Size) -> Regions {
 
 pub fn Regions.ask(edit self, at: RegionId, owner: Str, request: Request) {
   @now += 1000
-  @all[at].request(@now, owner, request)
+  @all[at].request(right_at(@now), owner, request)
 }
 
 pub fn Regions.claim_name(edit self, at: RegionId, owner: Str, text: Str) {
@@ -32,8 +36,8 @@ pub fn Regions.claim_name(edit self, at: RegionId, owner: Str, text: Str) {
 
 pub fn Regions.send(edit self, from: RegionId, to: RegionId) {
   @now += 1000
-  message = @all[from].gossip(@now, to)
-  _ = @all[to].receive(@now, message)
+  gossip = @all[from].gossip(right_at(@now), to)
+  _ = @all[to].receive(right_at(@now), gossip)
 }
 
 // Lets these regions talk until they have nothing new to say.

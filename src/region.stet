@@ -4,6 +4,7 @@ import ./directory { Directory }
 import ./events { Action, Event, RegionId }
 import ./journal { Journal, Message }
 import ./names { Name }
+import ./timekeeper { Reading, Timekeeper }
 
 pub type Request = claim_name(Name) | rename(Name) | release
 
@@ -13,8 +14,13 @@ pub type Refusal =
   | taken_by(Text)      // Another owner has the name.
   | reserved_for(Text)  // It's another owner's fallback, until their giving it up is settled.
 
+// The time is the sender's as it sends. The message can't stand in for it, since a piece of a
+// backlog stops short of that time, and a burst of events is stamped a little past it.
+pub data Gossip { time: Int, message: Message }
+
 pub type Region {
   pub readonly journal: Journal,
+  timekeeper: Timekeeper = Timekeeper(),
   // The outcome of the events that every region has reported past. Nothing can come before those.
   settled: Directory,
   pending: List<Event>,           // The later events, in order.
@@ -66,7 +72,7 @@ pub fn Region.new(id: RegionId, region_count: Size) -> Region {
 }
 
 // Grants or refuses a request at once, without asking any other region.
-pub fn Region.request(edit self, now: Int, owner: Str, request: Request) fails Refusal {
+pub fn Region.request(edit self, now: Reading, owner: Str, request: Request) fails Refusal {
   // Nobody's request disturbs anyone else's final name.
   claim every other: Text { other == owner or stays_final(old self, self, other) }
 
@@ -115,23 +121,26 @@ fn Region.obstacle(self, owner: Str, name: Name) -> Refusal? {
   if @settled.holdings[rival].fallback is none { none } else { :reserved_for(rival) }
 }
 
-// Reports to a peer that this region has got as far as `now`.
-pub fn Region.gossip(edit self, now: Int, peer: RegionId) -> Message {
+// Reports to a peer that this region has got as far as its present time.
+pub fn Region.gossip(edit self, now: Reading, peer: RegionId) -> Gossip {
   claim every owner: Text { stays_final(old self, self, owner) }
 
-  @journal.advance_clock(now)
-  @journal.message_for(peer)
+  time = @timekeeper.catch_up(now.clock, now.timer)
+  @journal.advance_clock(time)
+  Gossip { time, message: @journal.message_for(peer) }
 }
 
 // Returns true if a name may have changed or become final.
-pub fn Region.receive(edit self, now: Int, message: Message) -> Bool {
+pub fn Region.receive(edit self, now: Reading, gossip: Gossip) -> Bool {
   // No message disturbs a final name, unless it brings a new request from that name's owner.
   claim every owner: Text {
-    brings_request_by(message, old @journal.heard, owner) or stays_final(old self, self, owner)
+    brings_request_by(gossip.message, old @journal.heard, owner)
+      or stays_final(old self, self, owner)
   }
 
+  _ = @timekeeper.catch_up(gossip.time, now.timer)
   old_horizon = @journal.horizon()
-  fresh = @journal.receive(message)
+  fresh = @journal.receive(gossip.message)
   if not fresh.is_empty() {
     @pending.extend(fresh)
     @pending.sort_by(event => event.stamp)
@@ -165,7 +174,7 @@ fn Region.settle(edit self) -> Bool {
 }
 
 // Promises to refuse the fallbacks that have just been settled.
-fn Region.reserve_fallbacks(edit self, now: Int, given_after: Int) {
+fn Region.reserve_fallbacks(edit self, now: Reading, given_after: Int) {
   claim every owner: Text { stays_final(old self, self, owner) }
 
   due = @settled.holdings.filter_map((owner, holding) => {
@@ -176,12 +185,13 @@ fn Region.reserve_fallbacks(edit self, now: Int, given_after: Int) {
   for (owner, given) in due { @record(now, owner, :reserve(given)) }
 }
 
-fn Region.record(edit self, now: Int, owner: Str, take action: Action) {
+fn Region.record(edit self, now: Reading, owner: Str, take action: Action) {
   claim every other: Text {
     (other == owner and old action is not :reserve(_)) or stays_final(old self, self, other)
   }
 
-  event = @journal.record(now, owner, action)
+  time = @timekeeper.catch_up(now.clock, now.timer)
+  event = @journal.record(time, owner, action)
   @shown.apply(event)
   @pending.push(event)
 }

@@ -1,4 +1,4 @@
-import ./helpers { Regions, ap, eu, listing, name, us }
+import ./helpers { Regions, ap, eu, listing, name, right_at, us }
 
 test "a region refuses what its own directory rules out" {
   var regions = Regions(2)
@@ -33,8 +33,8 @@ test "a name waits for the last region, which may have an earlier claim" {
 
 test "of two claims at the same moment, the one in the first region wins" {
   var regions = Regions(2)
-  regions.all[us].request(5, "ann", :claim_name(name("acme")))
-  regions.all[eu].request(5, "bob", :claim_name(name("acme")))
+  regions.all[us].request(right_at(5), "ann", :claim_name(name("acme")))
+  regions.all[eu].request(right_at(5), "bob", :claim_name(name("acme")))
   regions.sync([eu, us])
   for region in regions.all { expect listing(region.shown) == "ann=acme-2 bob=acme" }
 }
@@ -77,4 +77,17 @@ test "of an owner's requests in two regions, the later one counts" {
   regions.claim_name(eu, "ann", "beta")
   regions.sync([eu, us])
   for region in regions.all { expect listing(region.shown) == "ann=beta" }
+}
+
+test "a burst of events that's stamped past the time doesn't put any region ahead for good" {
+  var regions = Regions(2)
+  for number in 0..50 {
+    regions.all[eu].request(right_at(5), "owner{number}", :claim_name(name("n{number}")))
+  }
+
+  _ = regions.all[us].receive(right_at(6), regions.all[eu].gossip(right_at(5), us))
+  regions.all[us].request(right_at(7), "ann", :claim_name(name("acme")))
+  expect regions.all[us].shown.holdings["ann"].asked.time == 55
+  regions.all[us].request(right_at(900), "bob", :claim_name(name("beta")))
+  expect regions.all[us].shown.holdings["bob"].asked.time == 900
 }

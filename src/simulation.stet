@@ -1,9 +1,9 @@
 // Runs regions on a simulated network and clock. Times are in microseconds from the start.
 import ./events { RegionId }
-import ./journal { Message }
 import ./network { Link, Network, Packet }
 import ./notices { Notice, Notifier }
-import ./region { Region, Request }
+import ./region { Gossip, Region, Request }
+import ./timekeeper { Reading }
 
 const gossip_interval = 100ms
 
@@ -15,7 +15,7 @@ pub data SentNotice { time: Int, region: RegionId, notice: Notice }
 pub type Simulation {
   pub readonly now: Int = 0,
   pub readonly regions: List<Region>,
-  pub network: Network<Message>,
+  pub network: Network<Gossip>,
   notifiers: List<Notifier>,
   skews: List<Duration>,
   next_gossip: Int,
@@ -25,7 +25,7 @@ pub type Simulation {
 pub fn Simulation.new(region_count: Size, seed: Int) -> Simulation {
   Simulation {
     regions: List.filled_by(region_count, id => Region.new(id, region_count)),
-    network: Network.new<Message>(seed),
+    network: Network.new<Gossip>(seed),
     notifiers: List.filled(region_count, Notifier()),
     skews: List.filled(region_count, 0s),
     next_gossip: gossip_interval.micros(),
@@ -37,7 +37,7 @@ pub fn Simulation.set_skew(edit self, region: RegionId, skew: Duration) { @skews
 
 pub fn Simulation.request(edit self, region: RegionId, owner: Str, request: Request) {
   @wait(request_time)
-  @regions[region].request(@clock(region), owner, request)
+  @regions[region].request(@reading(region), owner, request)
   @post(region, @notifiers[region].news_for(@regions[region], owner))
 }
 
@@ -69,9 +69,9 @@ pub fn Simulation.step(edit self, deadline: Int) -> Bool {
   true
 }
 
-fn Simulation.deliver(edit self, packet: Packet<Message>) {
+fn Simulation.deliver(edit self, packet: Packet<Gossip>) {
   region = packet.link.to
-  if @regions[region].receive(@clock(region), packet.message) {
+  if @regions[region].receive(@reading(region), packet.message) {
     @post(region, @notifiers[region].news_for_all(@regions[region]))
   }
 }
@@ -80,13 +80,16 @@ fn Simulation.gossip(edit self) {
   for from in 0..@regions.size {
     for to in 0..@regions.size {
       if from == to { continue }
-      message = @regions[from].gossip(@clock(from), to)
-      @network.send(@now, Link { from, to }, message)
+      gossip = @regions[from].gossip(@reading(from), to)
+      @network.send(@now, Link { from, to }, gossip)
     }
   }
 }
 
-fn Simulation.clock(self, region: RegionId) -> Int { @now + @skews[region].micros() }
+fn Simulation.reading(self, region: RegionId) -> Reading {
+  // The timers start apart, so that no region can get the true time from its own.
+  Reading { clock: @now + @skews[region].micros(), timer: @now + (1h * (region + 1)).micros() }
+}
 
 fn Simulation.post(edit self, region: RegionId, take notices: List<Notice>) {
   for notice in take notices { @outbox.push(SentNotice { time: @now, region, notice }) }
