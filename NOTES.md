@@ -16,6 +16,8 @@ Rules 3 and 6 hold whatever the clocks do.
 
 ## Other rules
 - Of two requests with the same stamp, the one in the region that's listed first is the earlier.
+- A region's events are stamped at least a microsecond apart. So if it reserves thousands of
+  fallbacks at once, a request right after that counts as a few milliseconds later than it was.
 - Accents count, so "café" and "cafe" differ. Symbols don't, so "C++" and "C" are the same.
 - A name can't be all punctuation or have control characters. It has no limit on its length.
 - Owners and regions are single words, and are compared exactly.

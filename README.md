@@ -103,6 +103,9 @@ These hold in each region, whatever messages it gets.
   owner, a lost rename keeps a chosen or fully reserved name, and a loser always has some name.
 - A region doesn't grant a name that it has settled as someone else's fallback. It does grant a new
   owner a name that's free in both its settled and its shown directory.
+- A claim or a rename is stamped after every report that its region has had. Its time is also no
+  earlier than any that the region has sent or been sent, plus what the timer has measured since,
+  whatever the clock does.
 
 ## What's only tested
 - How names are normalized.
@@ -110,7 +113,8 @@ These hold in each region, whatever messages it gets.
   it's only tested that the earliest claim wins and that regions agree.
 - That the earlier time belongs to whoever really asked first, within the limits above.
 - That the promises add up: no region has granted a name that ends up as a fully reserved fallback.
-- That every name does become final once the network works, and that its owner is told.
+- That every name does become final once the network works, and that its owner is told. On a sound
+  network, a chosen name takes at most two rounds of gossip, whatever the clocks do.
 - The list of regions that a name waits for, the simulated network, the parser and the output.
 
 src/chaos.tests runs 300 random histories of requests, cuts, faults and skewed clocks. It checks the

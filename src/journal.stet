@@ -25,7 +25,7 @@ pub type Journal {
   feeds: List<List<Event>>,         // Each region's events up to that time, in order.
   heard_by_peers: List<List<Int>>,  // The latest `heard` that each region has sent.
 }
-  claim @id < @heard.size
+  claim @id < @heard.size and every time in @heard { time <= @heard[@id] }
 
 // Whether no region's report has gone back.
 pub spec fn has_advanced(before: [Int], after: [Int]) -> Bool {
@@ -77,7 +77,8 @@ pub fn Journal.advance_clock(edit self, now: Int) {
 
 // Records an event of this region's, which comes after every event that it knows of.
 pub fn Journal.record(edit self, now: Int, owner: Str, take action: Action) -> Event {
-  claim result.stamp.time > (old @heard)[@id] and only_clock_advanced(old self, self)
+  claim every time in old @heard { time < result.stamp.time }
+  claim only_clock_advanced(old self, self)
   claim result.owner == owner and result.action == old action
 
   @heard[@id] = max(@heard[@id] + 1, now)

@@ -4,7 +4,7 @@ import ./directory { Directory }
 import ./events { Action, Event, RegionId }
 import ./journal { Journal, Message }
 import ./names { Name }
-import ./timekeeper { Reading, Timekeeper }
+import ./timekeeper { Reading, Timekeeper, keeps_pace }
 
 pub type Request = claim_name(Name) | rename(Name) | release
 
@@ -27,6 +27,7 @@ pub type Region {
   pub readonly shown: Directory,  // The outcome of both.
 }
   claim is_within(@settled, @journal.heard)
+  claim every method { keeps_pace(old @timekeeper, @timekeeper) }
 
 // Whether every region has reported past the request behind every holding.
 spec fn is_within(directory: Directory, heard: [Int]) -> Bool {
@@ -90,6 +91,14 @@ pub fn Region.request(edit self, now: Reading, owner: Str, request: Request) fai
     }
   }
 
+  // A claim or a rename comes after all that's been reported here. It also comes after any time
+  // that was read or heard, by at least as long as has passed since.
+  claim if succeeds and request is not :release {
+    @shown.holdings.get(owner) is some(held)
+      and (old @journal.heard).all(time => time < held.asked.time)
+      and (old @timekeeper).is_not_ahead_of(held.asked.time, now.timer)
+  }
+
   if @refusal(owner, request) is some(reason) { fail reason }
   @record(now, owner, match request {
     :claim_name(name) | :rename(name) => :choose(name)
@@ -124,6 +133,8 @@ fn Region.obstacle(self, owner: Str, name: Name) -> Refusal? {
 // Reports to a peer that this region has got as far as its present time.
 pub fn Region.gossip(edit self, now: Reading, peer: RegionId) -> Gossip {
   claim every owner: Text { stays_final(old self, self, owner) }
+  claim result.time >= now.clock and @timekeeper.has_reached(result.time, now.timer)
+  claim (old @timekeeper).is_not_ahead_of(result.time, now.timer)
 
   time = @timekeeper.catch_up(now.clock, now.timer)
   @journal.advance_clock(time)
@@ -137,6 +148,8 @@ pub fn Region.receive(edit self, now: Reading, gossip: Gossip) -> Bool {
     brings_request_by(gossip.message, old @journal.heard, owner)
       or stays_final(old self, self, owner)
   }
+
+  claim @timekeeper.has_reached(gossip.time, now.timer)
 
   _ = @timekeeper.catch_up(gossip.time, now.timer)
   old_horizon = @journal.horizon()

@@ -23,6 +23,14 @@ pub spec fn Timekeeper.has_reached(self, time: Int, timer: Int) -> Bool {
   @lead is some(lead) and timer + lead >= time
 }
 
+// Whether this time is later than each that's been reached, by at least as long as has passed
+// since.
+pub spec fn Timekeeper.is_not_ahead_of(self, time: Int, timer: Int) -> Bool {
+  every past: Int, then: Int {
+    if @has_reached(past, then) { time - past >= timer - then }
+  }
+}
+
 pub spec fn keeps_pace(before: Timekeeper, after: Timekeeper) -> Bool {
   every time: Int, timer: Int {
     if before.has_reached(time, timer) { after.has_reached(time, timer) }
@@ -34,9 +42,7 @@ pub fn Timekeeper.catch_up(edit self, time: Int, timer: Int) -> Int {
   claim result >= time and @has_reached(result, timer)
 
   // The time never stands still or goes back, whatever happens to a clock.
-  claim every past: Int, then: Int {
-    if (old self).has_reached(past, then) { result - past >= timer - then }
-  }
+  claim (old self).is_not_ahead_of(result, timer)
 
   // Nor does it run ahead of all that it's been given, so errors never add up.
   claim (result == time or (old self).has_reached(result, timer))
