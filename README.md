@@ -81,7 +81,7 @@ that its region had heard of.
 So a fast clock moves everyone who hears from it ahead by the same amount, less the message's delay,
 and they stay ahead when it's put right. If two regions' clocks are right, and both have heard from
 the fast region since it became fast, directly or through others, then whoever really asks first
-wins, however long they're apart. The fast region can be one of the two, once its clock is put right.
+wins, however long they're apart. The fast region can be one of the two once its clock is put right.
 
 There are two limits.
 - Requests that are closer together than the messages' delays may go either way. If the fast time
@@ -122,8 +122,8 @@ rules after every message, and compares the outcome with a model that knows noth
 src/races.tests runs 300 random races with wrong clocks, and judges them by the true time.
 
 ## Limits
-The regions are fixed, honest and don't crash, and their timers don't drift. One that's cut off holds
-up finality everywhere, but never sign-ups. Nothing is saved between runs.
+The regions are fixed, honest and don't crash, and their timers don't drift. One that's cut off
+holds up finality everywhere, but never sign-ups. Nothing is saved between runs.
 
 A region copies its directory whenever events arrive, so time grows with the square of a script's
 length: 10,000 claims in three regions take a second, and 50,000 take 30. Every region relays to
