@@ -12,20 +12,46 @@ const default_batch_size = 500
 pub data Report { after: Int, through: Int, events: List<Event> }
 
 // Both lists have an item for each region.
-pub data Message {
-  from: RegionId,
-  heard: List<Int>,  // How far the sender has heard from each, which acknowledges earlier messages.
-  reports: List<Report>,
+pub type Message {
+  pub readonly from: RegionId,
+  // How far the sender has heard from each, which acknowledges earlier messages.
+  pub readonly heard: List<Int>,
+  pub readonly reports: List<Report>,
 }
+  claim every region, report in @reports { is_feed(report.events, region, report.through) }
 
 pub type Journal {
   pub readonly id: RegionId,
   // The time through which each region has reported. This region's own is its clock.
   pub readonly heard: List<Int>,
-  feeds: List<List<Event>>,         // Each region's events up to that time, in order.
-  heard_by_peers: List<List<Int>>,  // The latest `heard` that each region has sent.
+  pub readonly feeds: List<List<Event>>,  // Each region's events up to that time, in order.
+  heard_by_peers: List<List<Int>>,        // The latest `heard` that each region has sent.
 }
   claim @id < @heard.size and every time in @heard { time <= @heard[@id] }
+  claim @feeds.size == @heard.size
+    and every region, feed in @feeds { is_feed(feed, region, @heard[region]) }
+
+// Whether these are events of one region, in order, and none is later than `through`.
+pub spec fn is_feed(feed: [Event], region: Int, through: Int) -> Bool {
+  (every event in feed { event.stamp.region == region and event.stamp.time <= through })
+    and every later in 0..feed.size {
+      every earlier in 0..later { feed[earlier].stamp.time < feed[later].stamp.time }
+    }
+}
+
+pub spec fn Journal.knows(self, event: Event) -> Bool {
+  event.stamp.region < @feeds.size and @feeds[event.stamp.region].has(event)
+}
+
+// Whether the message's report for the event's region spans the event's time.
+pub spec fn Message.covers(self, event: Event) -> Bool {
+  @reports.get(event.stamp.region) is some(report)
+    and report.after < event.stamp.time <= report.through
+}
+
+pub spec fn Message.carries(self, event: Event) -> Bool {
+  @reports.get(event.stamp.region) is some(report) and report.events.has(event)
+}
 
 // Whether no region's report has gone back.
 pub spec fn has_advanced(before: [Int], after: [Int]) -> Bool {
@@ -41,6 +67,7 @@ pub spec fn only_clock_advanced(before: Journal, after: Journal) -> Bool {
 pub fn Journal.new(id: RegionId, region_count: Size) -> Journal {
   require id < region_count
   claim result.heard.size == region_count and result.heard.all(time => time == 0)
+  claim result.id == id and every event: Event { not result.knows(event) }
 
   heard = List.filled(region_count, 0)
   Journal {
@@ -70,7 +97,7 @@ pub fn Journal.behind(self, time: Int) -> List<RegionId> {
 
 // The clock follows `now`, but never goes back, since other regions rely on what it has reported.
 pub fn Journal.advance_clock(edit self, now: Int) {
-  claim only_clock_advanced(old self, self)
+  claim only_clock_advanced(old self, self) and @feeds == old @feeds
 
   @heard[@id] = max(@heard[@id], now)
 }
@@ -80,6 +107,10 @@ pub fn Journal.record(edit self, now: Int, owner: Str, take action: Action) -> E
   claim every time in old @heard { time < result.stamp.time }
   claim only_clock_advanced(old self, self)
   claim result.owner == owner and result.action == old action
+  claim result.stamp.region == @id and result.stamp.time == @heard[@id]
+  claim every event: Event {
+    @knows(event) == ((old self).knows(event) or event == result)
+  }
 
   @heard[@id] = max(@heard[@id] + 1, now)
   event = Event { stamp: Stamp { time: @heard[@id], region: @id }, owner, action }
@@ -89,26 +120,52 @@ pub fn Journal.record(edit self, now: Int, owner: Str, take action: Action) -> E
 
 pub fn Journal.message_for(self, peer: RegionId, batch_size: Size = default_batch_size) -> Message {
   require batch_size > 0
+  claim result.from == @id and result.reports.size == @heard.size
+  claim every region, report in result.reports { report.through <= @heard[region] }
+
+  // A message has every event that its reports cover, even if it's a piece of a backlog.
+  claim every event: Event {
+    result.carries(event) == (@knows(event) and result.covers(event))
+  }
 
   // Every report is cut at the same time, so that no event arrives before one that led to it.
   known = @heard_by_peers[peer]
   var cutoff = Int.max_value()
   for region, feed in @feeds {
+    invariant every done in 0..region {
+      fits_in_batch(events_after(@feeds[done], known[done]), cutoff, batch_size)
+    }
+
     if events_after(feed, known[region]).get(batch_size - 1) is some(last) {
       cutoff = min(cutoff, last.stamp.time)
     }
   }
 
-  reports = List.filled_by(@feeds.size, region => {
-    unsent = events_after(@feeds[region], known[region])
-    Report {
-      after: known[region],
-      through: min(@heard[region], cutoff),
-      events: unsent.first_items(batch_size).filter(event => event.stamp.time <= cutoff),
-    }
-  })
+  reports =
+    List.filled_by(@feeds.size, region => { @report_on(region, known[region], cutoff, batch_size) })
 
   Message { from: @id, heard: @heard, reports }
+}
+
+// Whether a batch has room for all of these events that are no later than the cutoff.
+spec fn fits_in_batch(unsent: [Event], cutoff: Int, batch_size: Int) -> Bool {
+  if unsent.get(batch_size - 1) is some(last) { cutoff <= last.stamp.time }
+}
+
+fn Journal.report_on(self, region: RegionId, after: Int, cutoff: Int, batch_size: Size) -> Report {
+  require batch_size > 0
+  proved require region < @feeds.size
+    and fits_in_batch(events_after(@feeds[region], after), cutoff, batch_size)
+  claim result.after == after and result.through == min(@heard[region], cutoff)
+  claim is_feed(result.events, region, result.through)
+  claim every event in result.events { @feeds[region].has(event) and after < event.stamp.time }
+  claim every event in @feeds[region] {
+    if after < event.stamp.time <= cutoff { result.events.has(event) }
+  }
+
+  batch = events_after(@feeds[region], after).first_items(batch_size)
+  events = batch.filter(event => event.stamp.time <= cutoff)
+  Report { after, through: min(@heard[region], cutoff), events }
 }
 
 // Whether the message has this event, and it's later than what was heard from its report's region.
@@ -127,6 +184,26 @@ pub fn Journal.receive(edit self, message: Message) -> List<Event> {
   // Another region only counts as having reported as far as a message says that it has.
   claim every region in 0..@heard.size {
     region == @id or @heard[region] == max((old @heard)[region], message.reports[region].through)
+  }
+
+  // Reports leave no gap, so nothing that's skipped can count as heard.
+  claim every region in 0..@heard.size {
+    region == @id or message.reports[region].after <= (old @heard)[region]
+  }
+
+  // Every new event is kept, and is returned once.
+  claim every event: Event {
+    @knows(event) == ((old self).knows(event) or result.has(event))
+  }
+
+  claim every event: Event {
+    if message.carries(event) and event.stamp.region != @id {
+      result.has(event) == (event.stamp.time > (old @heard)[event.stamp.region])
+    }
+  }
+
+  claim every later in 0..result.size {
+    every earlier in 0..later { result[earlier].stamp != result[later].stamp }
   }
 
   var fresh = List<Event>()

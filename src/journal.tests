@@ -1,3 +1,5 @@
+import random
+
 fn three_journals() -> (Journal, Journal, Journal) {
   (Journal.new(0, 3), Journal.new(1, 3), Journal.new(2, 3))
 }
@@ -51,4 +53,41 @@ test "a piece of a backlog reports no further than it goes, for any region" {
   expect ap.heard == [20, 20, 20]
   _ = us.receive(ap.message_for(1))
   expect times(ap.receive(us.message_for(2, batch_size: 2))) == [30, 40]
+}
+
+// Each journal has just the events that it has heard past, and all that led to each of them.
+fn check_copies(journals: [Journal], causes: Map<Stamp, List<Int>>) {
+  for journal in journals {
+    for region, feed in journal.feeds {
+      recorded = journals[region].feeds[region]
+      expect feed == recorded.filter(event => event.stamp.time <= journal.heard[region])
+      for event in feed {
+        for other, time in causes[event.stamp] { expect time <= journal.heard[other] }
+      }
+    }
+  }
+}
+
+test "small batches that are lost, repeated and overtaken leave no gaps" (seed: Int) {
+  var rng = random.new(seed), journals = List.filled_by(3, id => Journal.new(id, 3))
+  var sent = List<(RegionId, Message)>(), causes = Map<Stamp, List<Int>>()
+  for _ in 0..120 {
+    at: RegionId = rng.below(3)
+    match rng.below(6) {
+      0 | 1 => {
+        heard = copy journals[at].heard
+        causes[journals[at].record(rng.below(99), "ann", :release).stamp] = heard
+      }
+      2 | 3 => {
+        peer: RegionId = (at + 1 + rng.below(2)) % 3
+        journals[at].advance_clock(rng.below(99))
+        sent.push((peer, journals[at].message_for(peer, batch_size: 1 + rng.below(3))))
+      }
+      else => if rng.choice(sent.last_items(6)) is some((to, message)) {
+        _ = journals[to].receive(message)
+      }
+    }
+
+    check_copies(journals, causes)
+  }
 }
