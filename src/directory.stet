@@ -29,7 +29,7 @@ pub fn Holding.is_firm(self) -> Bool {
 }
 
 pub type Directory {
-  region_count: Size,
+  pub readonly region_count: Size,
   pub readonly holdings: Map<Text, Holding>,
   owners_by_key: Map<Text, Text>,
 }

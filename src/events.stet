@@ -23,3 +23,14 @@ pub data Event { stamp: Stamp, owner: Text, action: Action }
 pub fn Event.is_request_by(self, owner: Str) -> Bool {
   @owner == owner and @action is :choose(_) | :release
 }
+
+// The order that events count in. It's spelled out here so that no proof takes it from the code.
+pub spec fn precedes(a: Event, b: Event) -> Bool {
+  a.stamp.time < b.stamp.time or (a.stamp.time == b.stamp.time and a.stamp.region < b.stamp.region)
+}
+
+pub spec fn is_in_order(events: [Event]) -> Bool {
+  every later in 0..events.size {
+    every earlier in 0..later { precedes(events[earlier], events[later]) }
+  }
+}

@@ -1,7 +1,8 @@
 // The rules that one region follows. It has no clock or network of its own, and is given the time
 // and its messages.
 import ./directory { Directory }
-import ./events { Action, Event, RegionId }
+import ./events { Action, Event, RegionId, is_in_order }
+import ./history { is_outcome }
 import ./journal { Journal, Message }
 import ./names { Name }
 import ./timekeeper { Reading, Timekeeper, keeps_pace }
@@ -23,11 +24,24 @@ pub type Region {
   timekeeper: Timekeeper = Timekeeper(),
   // The outcome of the events that every region has reported past. Nothing can come before those.
   settled: Directory,
+  settled_events: ProofOnly<List<Event>> = proof_only([]),
   pending: List<Event>,           // The later events, in order.
   pub readonly shown: Directory,  // The outcome of both.
 }
   claim is_within(@settled, @journal.heard)
   claim every method { keeps_pace(old @timekeeper, @timekeeper) }
+
+  // What's shown is the outcome of just the events that have arrived, in order of their stamps.
+  claim is_in_order(@history())
+  claim every event: Event { @history().has(event) == @journal.knows(event) }
+  claim is_outcome(@shown, @history()) and @shown.region_count == @journal.heard.size
+
+  // What's settled is the outcome of the first of those, which every region has reported past.
+  claim is_outcome(@settled, @settled_events) and @settled.region_count == @journal.heard.size
+  claim every event in @settled_events { @journal.heard.all(time => event.stamp.time <= time) }
+
+// Every event that this region knows of.
+pub spec fn Region.history(self) -> [Event] { @settled_events + @pending }
 
 // Whether every region has reported past the request behind every holding.
 spec fn is_within(directory: Directory, heard: [Int]) -> Bool {
@@ -157,7 +171,7 @@ pub fn Region.receive(edit self, now: Reading, gossip: Gossip) -> Bool {
   if not fresh.is_empty() {
     @pending.extend(fresh)
     @pending.sort_by(event => event.stamp)
-    @shown = replayed(@settled, @pending)
+    @shown = replayed(@settled, @pending, @settled_events)
   }
 
   has_settled = @settle()
@@ -165,13 +179,20 @@ pub fn Region.receive(edit self, now: Reading, gossip: Gossip) -> Bool {
   has_settled or not fresh.is_empty()
 }
 
-fn replayed(start: Directory, events: [Event]) -> Directory {
+fn replayed(start: Directory, events: [Event], earlier: ProofOnly<List<Event>>) -> Directory {
+  proved require is_outcome(start, earlier)
+  claim is_outcome(result, earlier + events) and result.region_count == start.region_count
   claim every owner: Text {
     has_request_by(events, owner) or keeps_firm(start, result, owner)
   }
 
   var directory = copy start
-  for event in events { directory.apply(event) }
+  for done, event in events {
+    invariant is_outcome(directory, earlier + events[..done])
+
+    directory.apply(event)
+  }
+
   directory
 }
 
@@ -181,7 +202,16 @@ fn Region.settle(edit self) -> Bool {
 
   horizon = @journal.horizon()
   count = @pending.find_where(event => event.stamp.time > horizon) else @pending.size
-  for event in @pending[..count] { @settled.apply(event) }
+  for done, event in @pending[..count] {
+    invariant is_outcome(@settled, @settled_events + @pending[..done])
+    invariant every owner: Text {
+      has_request_by(@pending, owner) or keeps_firm(old @settled, @settled, owner)
+    }
+
+    @settled.apply(event)
+  }
+
+  @settled_events = proof_only(@settled_events + @pending[..count])
   @pending.remove_range(0, count)
   count > 0
 }
