@@ -75,6 +75,13 @@ spec fn is_open_to(region: Region, owner: Text, name: Name) -> Bool {
     and (every _, held in region.settled.holdings { held.name.key != name.key })
 }
 
+spec fn is_event_of(event: Event, region: RegionId, owner: Text, request: Request) -> Bool {
+  event.stamp.region == region and event.owner == owner and match request {
+    :claim_name(name) | :rename(name) => event.action is :choose(chosen) and chosen == name
+    :release => event.action is :release
+  }
+}
+
 spec fn keeps_firm(before: Directory, after: Directory, owner: Text) -> Bool {
   if before.holdings.get(owner) is some(held) and held.is_firm() {
     after.holdings.get(owner) == held
@@ -113,6 +120,15 @@ pub fn Region.request(edit self, now: Reading, owner: Str, request: Request) fai
       and (old @timekeeper).is_not_ahead_of(held.asked.time, now.timer)
   }
 
+  // Every request, even a release, adds just one event to the history, which is as late as that.
+  claim if succeeds {
+    @history().last() is some(event)
+      and @history() == (old self).history() + [event]
+      and is_event_of(event, @journal.id, owner, request)
+      and (old @journal.heard).all(time => time < event.stamp.time)
+      and (old @timekeeper).is_not_ahead_of(event.stamp.time, now.timer)
+  }
+
   if @refusal(owner, request) is some(reason) { fail reason }
   @record(now, owner, match request {
     :claim_name(name) | :rename(name) => :choose(name)
@@ -147,6 +163,7 @@ fn Region.obstacle(self, owner: Str, name: Name) -> Refusal? {
 // Reports to a peer that this region has got as far as its present time.
 pub fn Region.gossip(edit self, now: Reading, peer: RegionId) -> Gossip {
   claim every owner: Text { stays_final(old self, self, owner) }
+  claim @history() == (old self).history()
   claim result.time >= now.clock and @timekeeper.has_reached(result.time, now.timer)
   claim (old @timekeeper).is_not_ahead_of(result.time, now.timer)
 
@@ -164,6 +181,15 @@ pub fn Region.receive(edit self, now: Reading, gossip: Gossip) -> Bool {
   }
 
   claim @timekeeper.has_reached(gossip.time, now.timer)
+
+  // No event is lost, and no request is made up.
+  claim every event: Event {
+    if (old @journal).knows(event) {
+      @journal.knows(event)
+    } else if @journal.knows(event) {
+      gossip.message.carries(event) or event.action is :reserve(_)
+    }
+  }
 
   _ = @timekeeper.catch_up(gossip.time, now.timer)
   old_horizon = @journal.horizon()
@@ -199,6 +225,7 @@ fn replayed(start: Directory, events: [Event], earlier: ProofOnly<List<Event>>) 
 // Returns true if any event was ready to be settled.
 fn Region.settle(edit self) -> Bool {
   claim every owner: Text { stays_final(old self, self, owner) }
+  claim @history() == (old self).history()
 
   horizon = @journal.horizon()
   count = @pending.find_where(event => event.stamp.time > horizon) else @pending.size
@@ -219,6 +246,7 @@ fn Region.settle(edit self) -> Bool {
 // Promises to refuse the fallbacks that have just been settled.
 fn Region.reserve_fallbacks(edit self, now: Reading, given_after: Int) {
   claim every owner: Text { stays_final(old self, self, owner) }
+  claim only_reserves(old self, self)
 
   due = @settled.holdings.filter_map((owner, holding) => {
     given = (try holding.fallback).given
@@ -226,6 +254,13 @@ fn Region.reserve_fallbacks(edit self, now: Reading, given_after: Int) {
   })
 
   for (owner, given) in due { @record(now, owner, :reserve(given)) }
+}
+
+spec fn only_reserves(before: Region, after: Region) -> Bool {
+  every event: Event {
+    after.journal.knows(event) == before.journal.knows(event)
+      or (after.journal.knows(event) and event.action is :reserve(_))
+  }
 }
 
 fn Region.record(edit self, now: Reading, owner: Str, take action: Action) {
