@@ -2,7 +2,7 @@
 // against a record of what every region has granted.
 import random
 import ./events { RegionId }
-import ./helpers { name }
+import ./helpers { name, plain }
 import ./network { Faults, Link }
 import ./notices { Notice }
 import ./region { Region, Request }
@@ -29,23 +29,11 @@ type Trial {
   last_notices: Map<(RegionId, Text), Notice> = Map(),
 }
 
-fn plain(text: Str) -> Text {
-  text.lower_ascii().replace("-", "").replace(".", "").replace(" ", "")
-}
-
-// The model: who has which chosen name at a time, if the first to ask gets it. It knows nothing of
-// fallbacks, so it only agrees with the regions if those never cost anyone a chosen name.
-fn chosen_names(grants: [Grant], time: Int) -> Map<Text, Text> {
+// Who has which chosen name at a time, according to the model.
+fn chosen_at(grants: [Grant], time: Int) -> Map<Text, Text> {
   var chosen = Map<Text, Text>()
   for grant in grants {
-    if grant.time > time { break }
-    if grant.wanted is some(wanted) {
-      if not chosen.any((owner, held) => owner != grant.owner and plain(held) == plain(wanted)) {
-        chosen[grant.owner] = wanted
-      }
-    } else {
-      _ = chosen.swap_remove(grant.owner)
-    }
+    if grant.time <= time { helpers.grant(edit chosen, grant.owner, grant.wanted) }
   }
 
   chosen
@@ -63,7 +51,7 @@ fn Trial.check_region(edit self, id: RegionId, region: Region) {
     asked = holding.asked
     expect @simulation.regions.all(other => other.journal.heard[other.journal.id] >= asked.time)
     chosen: Text? = if holding.fallback is none { holding.name.text } else { none }
-    expect chosen_names(@grants, asked.time).get(owner) == chosen
+    expect chosen_at(@grants, asked.time).get(owner) == chosen
     @promises.add(Promise {
       region: id,
       owner,
@@ -137,7 +125,7 @@ fn Trial.act(edit self) {
 }
 
 fn Trial.check_outcome(self) {
-  expected = chosen_names(@grants, Int.max_value())
+  expected = chosen_at(@grants, Int.max_value())
   for region in @simulation.regions {
     expect region.shown.holdings == @simulation.regions[0].shown.holdings
     for owner in owners {

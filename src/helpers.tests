@@ -11,6 +11,32 @@ pub fn listing(directory: Directory) -> Text {
   directory.holdings.map((owner, holding) => "{owner}={holding.name.text}").sorted().join(" ")
 }
 
+// Each owner's name, leaving out fallbacks.
+pub fn chosen_names(directory: Directory) -> Map<Text, Text> {
+  var chosen = Map<Text, Text>()
+  for owner, holding in directory.holdings {
+    if holding.fallback is none { chosen[owner] = holding.name.text }
+  }
+
+  chosen
+}
+
+pub fn plain(text: Str) -> Text {
+  text.lower_ascii().replace("-", "").replace(".", "").replace(" ", "")
+}
+
+// The model: the first to ask for a name gets it, and `none` releases it. It knows nothing of
+// fallbacks, so it only agrees with the regions if those never cost anyone a chosen name.
+pub fn grant(edit chosen: Map<Text, Text>, owner: Str, wanted: Text?) {
+  if wanted is some(text) {
+    if not chosen.any((other, held) => other != owner and plain(held) == plain(text)) {
+      chosen[owner] = text
+    }
+  } else {
+    _ = chosen.swap_remove(owner)
+  }
+}
+
 pub const eu: RegionId = 0
 pub const us: RegionId = 1
 pub const ap: RegionId = 2

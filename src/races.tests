@@ -2,7 +2,7 @@
 // look at a stamp. They go by who really asked first.
 import random
 import ./events { RegionId }
-import ./helpers { name }
+import ./helpers { chosen_names, grant, name }
 import ./network { Faults, Link }
 import ./region { Request }
 import ./simulation { Simulation }
@@ -14,7 +14,14 @@ const latency = 10ms
 // A race outlasts the small ones.
 const clock_errors: List<Duration> = [50ms, 700ms, 5s, 1h, 365 * 24h]
 
+// At this loss, a link that fails to deliver in this many rounds is one in fifty million.
+const loss = 25
+const lossy_rounds = 13
+
 type Race { simulation: Simulation, rng: random.Rng, bystanders: Int = 0 }
+
+// The two regions that race, and how far apart their requests have to be for the order to be known.
+data Course { anns: RegionId, bobs: RegionId, margin: Duration }
 
 fn Race.new(seed: Int) -> Race {
   Race { simulation: Simulation(2 + seed % 4, seed), rng: random.stream(seed, 1) }
@@ -71,50 +78,59 @@ fn Race.ask_for_acme(edit self, region: RegionId, owner: Str) {
   @simulation.request(region, owner, request)
 }
 
-// Returns who ends up with the name. Ann always asks first.
-fn winner(seed: Int) -> Text? {
-  var race = Race(seed)
-  [anns, bobs, ..] = race.shuffled_regions() else panic("a race has two regions")
-  order = race.shuffled_regions()
+// Lets every region hear from a fast one, and then parts them. The two that race have right clocks.
+fn Race.prepare(edit self, is_lossy: Bool, has_backlog: Bool) -> Course {
+  [anns, bobs, ..] = @shuffled_regions() else panic("a race has two regions")
+  order = @shuffled_regions()
   fast = order[0]
   slow = order[1]
 
-  race.simulation.set_skew(slow, race.any_error() * -race.rng.below(2))
+  @simulation.set_skew(slow, @any_error() * -@rng.below(2))
   for (region, owner) in [(anns, "ann"), (bobs, "bob")] {
-    if race.rng.chance(0.5) {
-      race.simulation.request(region, owner, :claim_name(name(owner)))
-    }
+    if @rng.chance(0.5) { @simulation.request(region, owner, :claim_name(name(owner))) }
   }
 
-  race.pause()
-  delay = race.rng.below(3) * 80ms
-  race.simulation.network.faults = Faults { duplicate: 20, delay }
-  hops = race.connect_from_first(order)
-  if seed % 50 == 0 { race.take_other_requests(fast, 510) }  // It's more than a message holds.
+  @pause()
+  delay = @rng.below(3) * 80ms
+  @simulation.network.faults = Faults {
+    loss: if is_lossy { loss } else { 0 },
+    duplicate: 20,
+    delay,
+  }
+
+  rounds = if is_lossy { lossy_rounds } else { 1 }
+  hops = @connect_from_first(order)
+  if has_backlog { @take_other_requests(fast, 510) }  // It's more than a message holds.
 
   // Every region hears from the fast one, each time that it becomes fast.
-  for _ in 0..race.rng.between(1, 3) {
-    race.simulation.set_skew(fast, 0s)
-    race.pause()
-    race.simulation.set_skew(fast, race.any_error())
-    race.simulation.wait((gossip_interval + latency + delay) * hops)
+  for _ in 0..@rng.between(1, 3) {
+    @simulation.set_skew(fast, 0s)
+    @pause()
+    @simulation.set_skew(fast, @any_error())
+    @simulation.wait((gossip_interval * rounds + latency + delay) * hops)
   }
 
-  race.cut_all_but([])
-  race.pause()
-  race.simulation.set_skew(slow, 0s)
-  if fast == anns or fast == bobs or race.rng.chance(0.5) { race.simulation.set_skew(fast, 0s) }
+  @cut_all_but([])
+  @pause()
+  @simulation.set_skew(slow, 0s)
+  if fast == anns or fast == bobs or @rng.chance(0.5) { @simulation.set_skew(fast, 0s) }
+  Course { anns, bobs, margin: (latency + delay) * hops }
+}
 
+// Returns who ends up with the name. Ann always asks first.
+fn winner(seed: Int, is_lossy: Bool) -> Text? {
+  var race = Race(seed)
+  Course { anns, bobs, margin } = race.prepare(is_lossy, has_backlog: seed % 50 == 0)
   race.pause()
   race.take_other_requests(anns, race.rng.below(4))
   race.ask_for_acme(anns, "ann")
-  race.simulation.wait((latency + delay) * hops)
+  race.simulation.wait(margin)
   race.pause()
   race.take_other_requests(bobs, race.rng.below(4))
   race.ask_for_acme(bobs, "bob")
 
   race.simulation.network.heal()
-  race.simulation.wait(2s)
+  race.simulation.wait(if is_lossy { 6s } else { 2s })
   regions = race.simulation.regions
   for region in regions {
     expect region.shown.holdings == regions[0].shown.holdings
@@ -128,10 +144,49 @@ test "whoever asks first wins, once both regions have heard from a fast one" {
   set_time_limit(120s)
   var lost_seeds = List<Int>()
   for seed in 0..300 {
-    if winner(seed) != "ann" { lost_seeds.push(seed) }
+    if winner(seed, is_lossy: false) != "ann" { lost_seeds.push(seed) }
   }
 
   expect lost_seeds == []
+}
+
+test "whoever asks first wins, though messages are lost" {
+  set_time_limit(120s)
+  expect List.filled_by(100, seed => seed).filter(seed => winner(seed, is_lossy: true) != "ann")
+    == []
+}
+
+// Two regions that are apart take claims, renames and releases, some of them from the same owner.
+// Returns true if every region ends up with the chosen names that the true order gives.
+fn follows_true_order(seed: Int) -> Bool {
+  var race = Race(seed), expected = Map<Text, Text>()
+  course = race.prepare(is_lossy: seed % 3 == 0, has_backlog: false)
+  for region in race.simulation.regions {
+    for owner, text in chosen_names(region.shown) { expected[owner] = text }
+  }
+
+  for _ in 0..10 {
+    race.simulation.wait(course.margin)
+    region = if race.rng.chance(0.5) { course.anns } else { course.bobs }
+    owner = if race.rng.chance(0.5) { "ann" } else { "bob" }
+    has_name = race.simulation.regions[region].shown.holdings.has(owner)
+    if has_name and race.rng.chance(0.7) {
+      race.simulation.request(region, owner, :release)
+      grant(edit expected, owner, none)
+    } else {
+      race.ask_for_acme(region, owner) catch :taken_by(_) { continue }
+      grant(edit expected, owner, "acme")
+    }
+  }
+
+  race.simulation.network.heal()
+  race.simulation.wait(3s)
+  race.simulation.regions.all(region => chosen_names(region.shown) == expected)
+}
+
+test "releases count in the order that they were really made, too" {
+  set_time_limit(120s)
+  expect List.filled_by(150, seed => seed).filter(seed => not follows_true_order(seed)) == []
 }
 
 test "on a sound network a name is final after two rounds of gossip, whatever the clocks do" {
