@@ -111,14 +111,14 @@ fn Trial.act(edit self) {
   match @rng.below(20) {
     0..=9 => @make_request()
     10..=14 => @run_for(@rng.below(400) * 1ms)
-    15 | 16 => @simulation.network.cut(Link { from: @any_region(), to: @any_region() })
-    17 => @simulation.network.heal()
+    15 | 16 => @simulation.cut(Link { from: @any_region(), to: @any_region() })
+    17 => @simulation.heal()
     18 => @simulation.set_skew(@any_region(), @rng.between(-500, 500) * 1ms)
-    else => @simulation.network.faults = Faults {
+    else => @simulation.set_faults(Faults {
       loss: @rng.below(70),
       duplicate: @rng.below(50),
       delay: @rng.below(400) * 1ms,
-    }
+    })
   }
 
   @check()
@@ -147,8 +147,8 @@ fn Trial.check_outcome(self) {
 fn run_trial(seed: Int) {
   var trial = Trial { simulation: Simulation(2 + seed % 3, seed), rng: random.stream(seed, 1) }
   for _ in 0..60 { trial.act() }
-  trial.simulation.network.heal()
-  trial.simulation.network.faults = Faults {}
+  trial.simulation.heal()
+  trial.simulation.set_faults(Faults {})
   trial.run_for(2s)
   trial.check_outcome()
 }

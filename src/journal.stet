@@ -53,6 +53,19 @@ pub spec fn Message.carries(self, event: Event) -> Bool {
   @reports.get(event.stamp.region) is some(report) and report.events.has(event)
 }
 
+pub spec fn Journal.has_heard_past(self, event: Event) -> Bool {
+  @heard.get(event.stamp.region) is some(time) and event.stamp.time <= time
+}
+
+// Whether the message reports no further than the journal has heard, and has every event that its
+// reports cover, even if it's a piece of a backlog.
+pub spec fn Message.is_taken_from(self, sender: Journal) -> Bool {
+  @from == sender.id
+    and @reports.size == sender.heard.size
+    and (every region, report in @reports { report.through <= sender.heard[region] })
+    and every event: Event { @carries(event) == (sender.knows(event) and @covers(event)) }
+}
+
 // Whether no region's report has gone back.
 pub spec fn has_advanced(before: [Int], after: [Int]) -> Bool {
   after.size == before.size and every region in 0..before.size { before[region] <= after[region] }
@@ -62,6 +75,38 @@ pub spec fn only_clock_advanced(before: Journal, after: Journal) -> Bool {
   has_advanced(before.heard, after.heard) and every region in 0..before.heard.size {
     region == before.id or after.heard[region] == before.heard[region]
   }
+}
+
+// Whether a region has added none of its own events to the time that it could have reported on, and
+// has dropped none.
+pub spec fn keeps_word(before: Journal, after: Journal) -> Bool {
+  after.id == before.id and has_advanced(before.heard, after.heard) and every event: Event {
+    if event.stamp.region == before.id and before.has_heard_past(event) {
+      after.knows(event) == before.knows(event)
+    }
+  }
+}
+
+pub spec fn has_only_recorded(before: Journal, after: Journal) -> Bool {
+  keeps_word(before, after) and only_clock_advanced(before, after) and every event: Event {
+    event.stamp.region == before.id or after.knows(event) == before.knows(event)
+  }
+}
+
+// Whether the other regions' reports have been joined to what was heard before, with no gap.
+pub spec fn has_taken_in(before: Journal, after: Journal, message: Message) -> Bool {
+  keeps_word(before, after)
+    and message.reports.size == before.heard.size
+    and (every region, report in message.reports {
+      region == before.id
+        or (report.after <= before.heard[region]
+          and after.heard[region] == max(before.heard[region], report.through))
+    })
+    and every event: Event {
+      event.stamp.region == before.id
+        or after.knows(event)
+          == if before.has_heard_past(event) { before.knows(event) } else { message.carries(event) }
+    }
 }
 
 pub fn Journal.new(id: RegionId, region_count: Size) -> Journal {
@@ -120,13 +165,7 @@ pub fn Journal.record(edit self, now: Int, owner: Str, take action: Action) -> E
 
 pub fn Journal.message_for(self, peer: RegionId, batch_size: Size = default_batch_size) -> Message {
   require batch_size > 0
-  claim result.from == @id and result.reports.size == @heard.size
-  claim every region, report in result.reports { report.through <= @heard[region] }
-
-  // A message has every event that its reports cover, even if it's a piece of a backlog.
-  claim every event: Event {
-    result.carries(event) == (@knows(event) and result.covers(event))
-  }
+  claim result.is_taken_from(self)
 
   // Every report is cut at the same time, so that no event arrives before one that led to it.
   known = @heard_by_peers[peer]
@@ -186,20 +225,10 @@ pub fn Journal.receive(edit self, message: Message) -> List<Event> {
     region == @id or @heard[region] == max((old @heard)[region], message.reports[region].through)
   }
 
-  // Reports leave no gap, so nothing that's skipped can count as heard.
-  claim every region in 0..@heard.size {
-    region == @id or message.reports[region].after <= (old @heard)[region]
-  }
-
   // Every new event is kept, and is returned once.
+  claim has_taken_in(old self, self, message)
   claim every event: Event {
     @knows(event) == ((old self).knows(event) or result.has(event))
-  }
-
-  claim every event: Event {
-    if message.carries(event) and event.stamp.region != @id {
-      result.has(event) == (event.stamp.time > (old @heard)[event.stamp.region])
-    }
   }
 
   claim every later in 0..result.size {

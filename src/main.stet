@@ -50,12 +50,12 @@ fn perform(edit simulation: Simulation, command: Command, region_names: [Text]) 
     :request(at, owner, request) =>
       return ask(edit simulation, at, region_names[at], owner, request)
     :partition(links) => {
-      simulation.network.heal()
-      for link in links { simulation.network.cut(link) }
+      simulation.heal()
+      for link in links { simulation.cut(link) }
     }
-    :cut(link) => simulation.network.cut(link)
-    :heal => simulation.network.heal()
-    :faults(faults) => simulation.network.faults = faults
+    :cut(link) => simulation.cut(link)
+    :heal => simulation.heal()
+    :faults(faults) => simulation.set_faults(faults)
     :skew(at, skew) => simulation.set_skew(at, skew)
     :wait(duration) => simulation.wait(duration)
     :show => return report.directories(simulation.now, simulation.regions, region_names)

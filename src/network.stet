@@ -25,6 +25,8 @@ pub type Network<T: Copy + Owned> {
   rng: random.Rng,
 }
 
+pub spec fn Network.packets(self) -> [Packet<T>] { @in_flight.items() }
+
 pub fn Network.new<T: Copy + Owned>(seed: Int) -> Network<T> {
   Network { in_flight: Heap<Packet<T>>(), rng: random.new(seed) }
 }
@@ -36,6 +38,10 @@ pub fn Network.heal(edit self) { @cut_links.clear() }
 
 pub fn Network.send(edit self, now: Int, link: Link, message: T) {
   from message
+  claim every packet in @packets() {
+    identical(packet.message, message)
+      or any sent in (old self).packets() { identical(packet, sent) }
+  }
 
   if @cut_links.has(link) or @happens(@faults.loss) { return }
   copies = if @happens(@faults.duplicate) { 2 } else { 1 }
@@ -47,6 +53,15 @@ pub fn Network.send(edit self, now: Int, link: Link, message: T) {
 
 // Returns the next message to arrive, if one does by the deadline.
 pub fn Network.deliver(edit self, deadline: Int) -> Packet<T>? {
+  // The network never makes up a message, or changes one.
+  claim if result is some(packet) {
+    any sent in (old self).packets() { identical(packet, sent) }
+  }
+
+  claim every packet in @packets() {
+    any sent in (old self).packets() { identical(packet, sent) }
+  }
+
   while @in_flight.peek() is some(next) and next.arrival <= deadline {
     packet = @in_flight.pop((a, b) => a.arrival < b.arrival) else panic("it was just seen")
     if not @cut_links.has(packet.link) { return packet }

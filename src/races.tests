@@ -52,7 +52,7 @@ fn Race.take_other_requests(edit self, region: RegionId, count: Int) {
 fn Race.cut_all_but(edit self, kept: [Link]) {
   for from in 0..@simulation.regions.size {
     for to in 0..@simulation.regions.size {
-      if not kept.has(Link { from, to }) { @simulation.network.cut(Link { from, to }) }
+      if not kept.has(Link { from, to }) { @simulation.cut(Link { from, to }) }
     }
   }
 }
@@ -92,11 +92,7 @@ fn Race.prepare(edit self, is_lossy: Bool, has_backlog: Bool) -> Course {
 
   @pause()
   delay = @rng.below(3) * 80ms
-  @simulation.network.faults = Faults {
-    loss: if is_lossy { loss } else { 0 },
-    duplicate: 20,
-    delay,
-  }
+  @simulation.set_faults(Faults { loss: if is_lossy { loss } else { 0 }, duplicate: 20, delay })
 
   rounds = if is_lossy { lossy_rounds } else { 1 }
   hops = @connect_from_first(order)
@@ -129,7 +125,7 @@ fn winner(seed: Int, is_lossy: Bool) -> Text? {
   race.take_other_requests(bobs, race.rng.below(4))
   race.ask_for_acme(bobs, "bob")
 
-  race.simulation.network.heal()
+  race.simulation.heal()
   race.simulation.wait(if is_lossy { 6s } else { 2s })
   regions = race.simulation.regions
   for region in regions {
@@ -179,7 +175,7 @@ fn follows_true_order(seed: Int) -> Bool {
     }
   }
 
-  race.simulation.network.heal()
+  race.simulation.heal()
   race.simulation.wait(3s)
   race.simulation.regions.all(region => chosen_names(region.shown) == expected)
 }

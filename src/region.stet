@@ -3,7 +3,7 @@
 import ./directory { Directory }
 import ./events { Action, Event, RegionId, is_in_order }
 import ./history { is_outcome }
-import ./journal { Journal, Message }
+import ./journal { Journal, Message, has_only_recorded, has_taken_in }
 import ./names { Name }
 import ./timekeeper { Reading, Timekeeper, keeps_pace }
 
@@ -104,6 +104,7 @@ pub fn Region.request(edit self, now: Reading, owner: Str, request: Request) fai
   }
 
   claim if fails { identical(self, old self) }
+  claim has_only_recorded(old @journal, @journal)
 
   // A region never grants a name that it has settled as someone else's fallback.
   claim if succeeds and request is :claim_name(name) | :rename(name) {
@@ -163,7 +164,8 @@ fn Region.obstacle(self, owner: Str, name: Name) -> Refusal? {
 // Reports to a peer that this region has got as far as its present time.
 pub fn Region.gossip(edit self, now: Reading, peer: RegionId) -> Gossip {
   claim every owner: Text { stays_final(old self, self, owner) }
-  claim @history() == (old self).history()
+  claim @history() == (old self).history() and has_only_recorded(old @journal, @journal)
+  claim result.message.is_taken_from(@journal)
   claim result.time >= now.clock and @timekeeper.has_reached(result.time, now.timer)
   claim (old @timekeeper).is_not_ahead_of(result.time, now.timer)
 
@@ -183,6 +185,7 @@ pub fn Region.receive(edit self, now: Reading, gossip: Gossip) -> Bool {
   claim @timekeeper.has_reached(gossip.time, now.timer)
 
   // No event is lost, and no request is made up.
+  claim has_taken_in(old @journal, @journal, gossip.message)
   claim every event: Event {
     if (old @journal).knows(event) {
       @journal.knows(event)
@@ -246,7 +249,7 @@ fn Region.settle(edit self) -> Bool {
 // Promises to refuse the fallbacks that have just been settled.
 fn Region.reserve_fallbacks(edit self, now: Reading, given_after: Int) {
   claim every owner: Text { stays_final(old self, self, owner) }
-  claim only_reserves(old self, self)
+  claim only_reserves(old self, self) and has_only_recorded(old @journal, @journal)
 
   due = @settled.holdings.filter_map((owner, holding) => {
     given = (try holding.fallback).given

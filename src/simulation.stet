@@ -1,6 +1,7 @@
 // Runs regions on a simulated network and clock. Times are in microseconds from the start.
+import ./agreement { are_in_step, is_true_message }
 import ./events { RegionId }
-import ./network { Link, Network, Packet }
+import ./network { Faults, Link, Network, Packet }
 import ./notices { Notice, Notifier }
 import ./region { Gossip, Region, Request }
 import ./timekeeper { Reading }
@@ -15,12 +16,15 @@ pub data SentNotice { time: Int, region: RegionId, notice: Notice }
 pub type Simulation {
   pub readonly now: Int = 0,
   pub readonly regions: List<Region>,
-  pub network: Network<Gossip>,
+  network: Network<Gossip>,
   notifiers: List<Notifier>,
   skews: List<Duration>,
   next_gossip: Int,
   outbox: List<SentNotice> = [],
 }
+  // Whatever is lost, repeated or overtaken, a region has every event that it has heard past.
+  claim are_in_step(@regions)
+  claim every packet in @network.packets() { is_true_message(packet.message.message, @regions) }
 
 pub fn Simulation.new(region_count: Size, seed: Int) -> Simulation {
   Simulation {
@@ -35,9 +39,18 @@ pub fn Simulation.new(region_count: Size, seed: Int) -> Simulation {
 // Sets how far ahead of the true time a region's clock is.
 pub fn Simulation.set_skew(edit self, region: RegionId, skew: Duration) { @skews[region] = skew }
 
+pub fn Simulation.set_faults(edit self, faults: Faults) { @network.faults = faults }
+
+pub fn Simulation.cut(edit self, link: Link) { @network.cut(link) }
+
+pub fn Simulation.heal(edit self) { @network.heal() }
+
 pub fn Simulation.request(edit self, region: RegionId, owner: Str, request: Request) {
   @wait(request_time)
+  spec before = @regions
   @regions[region].request(@reading(region), owner, request)
+  proof agreement.recording_keeps_step(before, @regions, region)
+  proof agreement.messages_stay_true(before, @regions, region)
   @post(region, @notifiers[region].news_for(@regions[region], owner))
 }
 
@@ -70,8 +83,13 @@ pub fn Simulation.step(edit self, deadline: Int) -> Bool {
 }
 
 fn Simulation.deliver(edit self, packet: Packet<Gossip>) {
+  proved require is_true_message(packet.message.message, @regions)
+
   region = packet.link.to
-  if @regions[region].receive(@reading(region), packet.message) {
+  has_news = @regions[region].receive(@reading(region), packet.message)
+  proof agreement.receiving_keeps_step(old @regions, @regions, region, packet.message.message)
+  proof agreement.messages_stay_true(old @regions, @regions, region)
+  if has_news {
     @post(region, @notifiers[region].news_for_all(@regions[region]))
   }
 }
@@ -79,11 +97,17 @@ fn Simulation.deliver(edit self, packet: Packet<Gossip>) {
 fn Simulation.gossip(edit self) {
   for from in 0..@regions.size {
     for to in 0..@regions.size {
-      if from == to { continue }
-      gossip = @regions[from].gossip(@reading(from), to)
-      @network.send(@now, Link { from, to }, gossip)
+      if from != to { @send(Link { from, to }) }
     }
   }
+}
+
+fn Simulation.send(edit self, link: Link) {
+  gossip = @regions[link.from].gossip(@reading(link.from), link.to)
+  proof agreement.recording_keeps_step(old @regions, @regions, link.from)
+  proof agreement.messages_stay_true(old @regions, @regions, link.from)
+  proof agreement.sent_message_is_true(@regions, link.from, gossip.message)
+  @network.send(@now, link, gossip)
 }
 
 fn Simulation.reading(self, region: RegionId) -> Reading {

@@ -22,13 +22,13 @@ test "which claim is earlier goes by the regions' clocks" {
 
 test "a backlog of several batches gets through a bad network" {
   var simulation = Simulation(2, seed: 1)
-  simulation.network.faults = Faults { loss: 100 }
+  simulation.set_faults(Faults { loss: 100 })
   for number in 0..600 {
     simulation.request(eu, "first{number}", :claim_name(name("n{number}x")))
     simulation.request(us, "second{number}", :claim_name(name("n{number}x")))
   }
 
-  simulation.network.faults = Faults { loss: 40, duplicate: 20, delay: 300ms }
+  simulation.set_faults(Faults { loss: 40, duplicate: 20, delay: 300ms })
   simulation.wait(20s)
   for region in simulation.regions {
     for number in 0..600 {
