@@ -115,6 +115,14 @@ pub fn Directory.apply(edit self, event: Event) {
     }
   }
 
+  // It also bears the time of the latest event that changed it. For a chosen name, that's the
+  // request.
+  claim every owner, now in @holdings {
+    (old @holdings).get(owner) == now
+      or (now.changed == event.stamp.time
+        and (now.fallback is not none or event.is_request_by(owner)))
+  }
+
   match event.action {
     :choose(name) => @choose(event.owner, name, event.stamp)
     :release => @remove(event.owner)
@@ -139,7 +147,7 @@ fn Directory.choose(edit self, owner: Str, name: Name, stamp: Stamp) {
 
 fn Directory.lose(edit self, owner: Str, loss: Loss, stamp: Stamp) {
   claim same_but_for(owner, old self, self)
-  claim @holdings.get(owner) is some(now) and now.asked == stamp
+  claim @holdings.get(owner) is some(now) and now.asked == stamp and now.changed == stamp.time
   claim if (old @holdings).get(owner) is some(held) and held.is_firm() {
     @holdings.get(owner) is some(now) and now.name == held.name and now.fallback == held.fallback
   } else {
@@ -163,7 +171,7 @@ fn Directory.give_fallback(
   now: Stamp,
 ) {
   claim same_but_for(owner, old self, self)
-  claim @holdings.get(owner) is some(given) and given.asked == asked
+  claim @holdings.get(owner) is some(given) and given.asked == asked and given.changed == now.time
   claim awaits_all(self, owner)
 
   name = @first_free_fallback(stem)

@@ -1,6 +1,6 @@
 // What a list of events comes to. Only proofs use this module.
-import ./directory { Directory }
-import ./events { Event }
+import ./directory { Directory, Holding }
+import ./events { Event, is_in_order, precedes }
 
 // The directory that these events give, if they're applied in turn to an empty one. It's none only
 // if memory would run out.
@@ -21,4 +21,84 @@ pub fn applied(directory: Directory, event: Event) -> Directory? {
   var next = copy directory
   next.apply(event)
   next
+}
+
+// The events up to and including a time.
+pub spec fn up_to(events: [Event], time: Int) -> [Event] {
+  events.filter(event => event.stamp.time <= time)
+}
+
+pub spec fn has_same_up_to(a: [Event], b: [Event], time: Int) -> Bool {
+  every event: Event { event.stamp.time > time or a.has(event) == b.has(event) }
+}
+
+// There's only one way to put the same events in order.
+pub proof fn order_is_unique(a: [Event], b: [Event]) {
+  require is_in_order(a), is_in_order(b), every event: Event { a.has(event) == b.has(event) }
+  claim identical(a, b)
+
+  same_members_sorted(a, b, (first, second) => precedes(first, second))
+}
+
+pub proof fn pasts_are_equal(a: [Event], b: [Event], time: Int) {
+  require is_in_order(a), is_in_order(b), has_same_up_to(a, b, time)
+  claim identical(up_to(a, time), up_to(b, time))
+
+  order_is_unique(up_to(a, time), up_to(b, time))
+}
+
+// The events up to a time are either all of them, or leave out the last.
+proof fn last_is_in_or_out(events: [Event], time: Int) {
+  require is_in_order(events), events.size > 0
+  claim if events[events.size - 1].stamp.time <= time {
+    identical(up_to(events, time), events)
+  } else {
+    identical(up_to(events, time), up_to(events[..events.size - 1], time))
+  }
+}
+
+pub spec fn holding_after(region_count: Size, events: [Event], owner: Text) -> Holding? {
+  (try outcome(region_count, events)).holdings.get(owner)
+}
+
+// A holding has been as it is ever since the time that it says it changed.
+pub proof fn dates_from_its_change(region_count: Size, events: [Event], owner: Text, time: Int) {
+  require is_in_order(events)
+  claim if holding_after(region_count, events, owner) is some(held) and held.changed <= time {
+    holding_after(region_count, up_to(events, time), owner) == held
+  }
+
+  if events.size > 0 {
+    last_is_in_or_out(events, time)
+    dates_from_its_change(region_count, events[..events.size - 1], owner, time)
+  }
+}
+
+// A firm holding outlasts all later events but its owner's own requests.
+pub proof fn firm_holding_lasts(region_count: Size, events: [Event], owner: Text, time: Int) {
+  require is_in_order(events), outcome(region_count, events) is not none
+  require every event in events { event.stamp.time <= time or not event.is_request_by(owner) }
+  claim if holding_after(region_count, up_to(events, time), owner) is some(held)
+      and held.is_firm() {
+    holding_after(region_count, events, owner) == held
+  }
+
+  if events.size > 0 {
+    last_is_in_or_out(events, time)
+    firm_holding_lasts(region_count, events[..events.size - 1], owner, time)
+  }
+}
+
+// A holding was asked for no later than it last changed, and that was the time of some event.
+pub proof fn times_are_of_events(region_count: Size, events: [Event], owner: Text) {
+  require is_in_order(events)
+  claim if holding_after(region_count, events, owner) is some(held) {
+    held.asked.time <= held.changed
+      and (held.fallback is not none or held.asked.time == held.changed)
+      and any event in events { event.stamp.time == held.changed }
+  }
+
+  if events.size > 0 {
+    times_are_of_events(region_count, events[..events.size - 1], owner)
+  }
 }

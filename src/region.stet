@@ -288,6 +288,16 @@ pub fn Region.is_final(self, owner: Str) -> Bool {
   holding.is_firm() and @settled.holdings.get(owner) == holding
 }
 
+// Every region has also reported past the last event that a final name depends on.
+pub proof fn final_name_is_reported_past(region: Region, owner: Text) {
+  require region.is_final(owner)
+  claim region.shown.holdings.get(owner) is some(held)
+    and held.is_firm()
+    and every time in region.journal.heard { held.changed <= time }
+
+  history.times_are_of_events(region.journal.heard.size, region.settled_events, owner)
+}
+
 // Returns the regions that have to be heard from next, before this owner's name can be final.
 pub fn Region.waiting_for(self, owner: Str) -> List<RegionId> {
   holding = @shown.holdings.get(owner) else return []

@@ -1,0 +1,112 @@
+// What's proved of the regions together. Each of these holds for any simulation, and so at every
+// moment of every script, whatever the network and the clocks do.
+import ./agreement { was_recorded }
+import ./events { Event, RegionId }
+import ./history { holding_after, up_to }
+import ./region { Region }
+import ./simulation { Simulation }
+
+// Whether the region has had a report from every region that's at or past this time.
+spec fn has_reports_past(region: Region, time: Int) -> Bool {
+  every heard in region.journal.heard { time <= heard }
+}
+
+spec fn is_up_to_date(region: Region, regions: [Region]) -> Bool {
+  every event: Event {
+    if was_recorded(event, regions) { region.journal.has_heard_past(event) }
+  }
+}
+
+// Whether the region knows of a request by this owner that's later than this time.
+spec fn knows_later_request(region: Region, owner: Text, time: Int) -> Bool {
+  any event in region.history() { event.is_request_by(owner) and event.stamp.time > time }
+}
+
+// A region applies only events that really happened, and all of those that it has heard past.
+pub proof fn no_event_is_missed(simulation: Simulation, id: RegionId, event: Event) {
+  require id < simulation.regions.size
+  claim simulation.regions[id].history().has(event)
+    == (was_recorded(event, simulation.regions)
+      and simulation.regions[id].journal.has_heard_past(event))
+}
+
+pub proof fn regions_agree_on_the_past(
+  simulation: Simulation,
+  a: RegionId,
+  b: RegionId,
+  time: Int,
+) {
+  require a < simulation.regions.size, b < simulation.regions.size
+  require has_reports_past(simulation.regions[a], time),
+    has_reports_past(simulation.regions[b], time)
+  claim identical(
+    up_to(simulation.regions[a].history(), time),
+    up_to(simulation.regions[b].history(), time),
+  )
+
+  history.pasts_are_equal(simulation.regions[a].history(), simulation.regions[b].history(), time)
+}
+
+// Two regions that have heard past every event show the same directory.
+pub proof fn regions_agree(simulation: Simulation, a: RegionId, b: RegionId) {
+  require a < simulation.regions.size, b < simulation.regions.size
+  require is_up_to_date(simulation.regions[a], simulation.regions)
+  require is_up_to_date(simulation.regions[b], simulation.regions)
+  claim identical(simulation.regions[a].shown, simulation.regions[b].shown)
+
+  history.order_is_unique(simulation.regions[a].history(), simulation.regions[b].history())
+}
+
+// A name that's final in one region is its owner's in every region that has heard as far, unless
+// the owner has asked for something else since.
+pub proof fn final_name_holds_everywhere(
+  simulation: Simulation,
+  a: RegionId,
+  b: RegionId,
+  owner: Text,
+) {
+  require a < simulation.regions.size, b < simulation.regions.size
+  require simulation.regions[a].is_final(owner)
+  claim simulation.regions[a].shown.holdings.get(owner) is some(held)
+    and if has_reports_past(simulation.regions[b], held.changed) {
+      simulation.regions[b].shown.holdings.get(owner) == held
+        or knows_later_request(simulation.regions[b], owner, held.asked.time)
+    }
+
+  spec here = simulation.regions[a]
+  spec there = simulation.regions[b]
+  spec count = simulation.regions.size
+  region.final_name_is_reported_past(here, owner)
+  if here.shown.holdings.get(owner) is some(held)
+      and has_reports_past(there, held.changed)
+      and not knows_later_request(there, owner, held.asked.time) {
+    history.times_are_of_events(count, here.history(), owner)
+    history.dates_from_its_change(count, here.history(), owner, held.changed)
+    regions_agree_on_the_past(simulation, a, b, held.changed)
+    history.firm_holding_lasts(count, there.history(), owner, held.changed)
+  }
+}
+
+// Two regions never call a name final for different owners, unless one of them is behind, and has
+// yet to hear that its owner asked for something else.
+pub proof fn no_name_is_final_for_two(
+  simulation: Simulation,
+  a: RegionId,
+  b: RegionId,
+  first: Text,
+  second: Text,
+) {
+  require a < simulation.regions.size, b < simulation.regions.size, first != second
+  require simulation.regions[a].is_final(first), simulation.regions[b].is_final(second)
+  claim simulation.regions[a].shown.holdings.get(first) is some(firsts)
+    and simulation.regions[b].shown.holdings.get(second) is some(seconds)
+    and if firsts.name.key == seconds.name.key {
+      knows_later_request(simulation.regions[b], first, firsts.asked.time)
+        or knows_later_request(simulation.regions[a], second, seconds.asked.time)
+    }
+
+  region.final_name_is_reported_past(simulation.regions[a], first)
+  region.final_name_is_reported_past(simulation.regions[b], second)
+  final_name_holds_everywhere(simulation, a, b, first)
+  final_name_holds_everywhere(simulation, b, a, second)
+}
