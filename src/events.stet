@@ -17,7 +17,13 @@ pub type Action =
   // stamp.
   | reserve(Stamp)
 
-pub data Event { stamp: Stamp, owner: Text, action: Action }
+pub data Event {
+  stamp: Stamp,
+  owner: Text,
+  action: Action,
+  // The time that every region had reported past, in this event's region, as it was recorded.
+  horizon: ProofOnly<Int> = proof_only(0),
+}
 
 // Returns true if this is that owner's own claim, rename or release.
 pub fn Event.is_request_by(self, owner: Str) -> Bool {

@@ -19,6 +19,12 @@ pub type Message {
   pub readonly reports: List<Report>,
 }
   claim every region, report in @reports { is_feed(report.events, region, report.through) }
+  claim every event: Event {
+    if @carries(event) {
+      event.horizon < event.stamp.time
+        and every report in @reports { event.horizon <= report.through }
+    }
+  }
 
 pub type Journal {
   pub readonly id: RegionId,
@@ -30,6 +36,13 @@ pub type Journal {
   claim @id < @heard.size and every time in @heard { time <= @heard[@id] }
   claim @feeds.size == @heard.size
     and every region, feed in @feeds { is_feed(feed, region, @heard[region]) }
+
+  // No event arrives ahead of what its region had settled when it recorded it.
+  claim every event: Event {
+    if @knows(event) {
+      event.horizon < event.stamp.time and every time in @heard { event.horizon <= time }
+    }
+  }
 
 // Whether these are events of one region, in order, and none is later than `through`.
 pub spec fn is_feed(feed: [Event], region: Int, through: Int) -> Bool {
@@ -153,12 +166,15 @@ pub fn Journal.record(edit self, now: Int, owner: Str, take action: Action) -> E
   claim only_clock_advanced(old self, self)
   claim result.owner == owner and result.action == old action
   claim result.stamp.region == @id and result.stamp.time == @heard[@id]
+  claim result.horizon == (old self).horizon()
   claim every event: Event {
     @knows(event) == ((old self).knows(event) or event == result)
   }
 
+  spec horizon = @horizon()
   @heard[@id] = max(@heard[@id] + 1, now)
-  event = Event { stamp: Stamp { time: @heard[@id], region: @id }, owner, action }
+  stamp = Stamp { time: @heard[@id], region: @id }
+  event = Event { stamp, owner, action, horizon: proof_only(horizon) }
   @feeds[@id].push(event)
   event
 }
