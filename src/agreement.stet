@@ -19,11 +19,12 @@ pub spec fn is_true_copy(copied: Journal, regions: [Region]) -> Bool {
     }
 }
 
-// The same, for a message.
+// The same, for a message. A region that has no peers never gets one.
 pub spec fn is_true_message(message: Message, regions: [Region]) -> Bool {
   opaque
 
   message.reports.size == regions.size
+    and regions.size > 1
     and (every id in 0..regions.size { has_reported(id, message.reports[id].through, regions) })
     and every event: Event {
       message.carries(event) == (message.covers(event) and was_recorded(event, regions))
@@ -72,7 +73,7 @@ pub proof fn receiving_keeps_step(before: [Region], after: [Region], moved: Int,
 }
 
 pub proof fn sent_message_is_true(regions: [Region], sender: Int, message: Message) {
-  require are_in_step(regions), 0 <= sender < regions.size
+  require are_in_step(regions), 0 <= sender < regions.size, regions.size > 1
   require message.is_taken_from(regions[sender].journal)
   claim is_true_message(message, regions)
 }

@@ -61,6 +61,12 @@ pub spec fn is_taken(directory: Directory, owner: Text, name: Name) -> Bool {
   }
 }
 
+pub spec fn is_others_fallback(name: Name, owner: Text, directory: Directory) -> Bool {
+  any other, held in directory.holdings {
+    other != owner and held.fallback is not none and held.name.key == name.key
+  }
+}
+
 spec fn has_reserved(region: Int, directory: Directory, owner: Text, given: Stamp) -> Bool {
   directory.holdings.get(owner) is some(held)
     and held.fallback is some(fallback)
@@ -123,6 +129,15 @@ pub fn Directory.apply(edit self, event: Event) {
         and (now.fallback is not none or event.is_request_by(owner)))
   }
 
+  // A fallback's stamp stands for one name, and once it's gone it doesn't come back.
+  claim every owner, now in @holdings {
+    if now.fallback is some(fallback) and fallback.given != event.stamp {
+      (old @holdings).get(owner) is some(held)
+        and held.name == now.name
+        and held.fallback?.given == fallback.given
+    }
+  }
+
   match event.action {
     :choose(name) => @choose(event.owner, name, event.stamp)
     :release => @remove(event.owner)
@@ -151,7 +166,7 @@ fn Directory.lose(edit self, owner: Str, loss: Loss, stamp: Stamp) {
   claim if (old @holdings).get(owner) is some(held) and held.is_firm() {
     @holdings.get(owner) is some(now) and now.name == held.name and now.fallback == held.fallback
   } else {
-    awaits_all(self, owner)
+    awaits_all(self, owner, stamp)
   }
 
   if @holdings.get(owner) is some(held) and held.is_firm() {
@@ -172,7 +187,7 @@ fn Directory.give_fallback(
 ) {
   claim same_but_for(owner, old self, self)
   claim @holdings.get(owner) is some(given) and given.asked == asked and given.changed == now.time
-  claim awaits_all(self, owner)
+  claim awaits_all(self, owner, now)
 
   name = @first_free_fallback(stem)
   awaited = List.filled_by(@region_count, region => RegionId(region))
@@ -208,9 +223,10 @@ spec fn same_but_for(owner: Text, before: Directory, after: Directory) -> Bool {
   }
 }
 
-spec fn awaits_all(directory: Directory, owner: Text) -> Bool {
+spec fn awaits_all(directory: Directory, owner: Text, given: Stamp) -> Bool {
   directory.holdings.get(owner) is some(held)
     and held.fallback is some(fallback)
+    and fallback.given == given
     and fallback.awaited.size == directory.region_count
     and every region in 0..directory.region_count { fallback.awaited[region] == region }
 }

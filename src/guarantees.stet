@@ -6,11 +6,6 @@ import ./history { holding_after, up_to }
 import ./region { Region }
 import ./simulation { Simulation }
 
-// Whether the region has had a report from every region that's at or past this time.
-spec fn has_reports_past(region: Region, time: Int) -> Bool {
-  every heard in region.journal.heard { time <= heard }
-}
-
 spec fn is_up_to_date(region: Region, regions: [Region]) -> Bool {
   every event: Event {
     if was_recorded(event, regions) { region.journal.has_heard_past(event) }
@@ -37,8 +32,7 @@ pub proof fn regions_agree_on_the_past(
   time: Int,
 ) {
   require a < simulation.regions.size, b < simulation.regions.size
-  require has_reports_past(simulation.regions[a], time),
-    has_reports_past(simulation.regions[b], time)
+  require simulation.regions[a].has_reports_past(time), simulation.regions[b].has_reports_past(time)
   claim identical(
     up_to(simulation.regions[a].history(), time),
     up_to(simulation.regions[b].history(), time),
@@ -68,7 +62,7 @@ pub proof fn final_name_holds_everywhere(
   require a < simulation.regions.size, b < simulation.regions.size
   require simulation.regions[a].is_final(owner)
   claim simulation.regions[a].shown.holdings.get(owner) is some(held)
-    and if has_reports_past(simulation.regions[b], held.changed) {
+    and if simulation.regions[b].has_reports_past(held.changed) {
       simulation.regions[b].shown.holdings.get(owner) == held
         or knows_later_request(simulation.regions[b], owner, held.asked.time)
     }
@@ -78,7 +72,7 @@ pub proof fn final_name_holds_everywhere(
   spec count = simulation.regions.size
   region.final_name_is_reported_past(here, owner)
   if here.shown.holdings.get(owner) is some(held)
-      and has_reports_past(there, held.changed)
+      and there.has_reports_past(held.changed)
       and not knows_later_request(there, owner, held.asked.time) {
     history.times_are_of_events(count, here.history(), owner)
     history.dates_from_its_change(count, here.history(), owner, held.changed)

@@ -89,11 +89,13 @@ pub proof fn firm_holding_lasts(region_count: Size, events: [Event], owner: Text
   }
 }
 
-// A holding was asked for no later than it last changed, and that was the time of some event.
+// A holding was asked for and given no later than it last changed, and that was the time of some
+// event.
 pub proof fn times_are_of_events(region_count: Size, events: [Event], owner: Text) {
   require is_in_order(events)
   claim if holding_after(region_count, events, owner) is some(held) {
     held.asked.time <= held.changed
+      and (if held.fallback is some(fallback) { fallback.given.time <= held.changed })
       and (held.fallback is not none or held.asked.time == held.changed)
       and any event in events { event.stamp.time == held.changed }
   }

@@ -1,9 +1,9 @@
 // The rules that one region follows. It has no clock or network of its own, and is given the time
 // and its messages.
-import ./directory { Directory }
+import ./directory { Directory, is_others_fallback }
 import ./events { Action, Event, RegionId, is_in_order }
-import ./history { is_outcome }
-import ./journal { Journal, Message, has_only_recorded, has_taken_in }
+import ./history { is_outcome, up_to }
+import ./journal { Journal, Message, has_only_recorded, has_taken_in, keeps_word }
 import ./names { Name }
 import ./timekeeper { Reading, Timekeeper, keeps_pace }
 
@@ -42,6 +42,39 @@ pub type Region {
 
 // Every event that this region knows of.
 pub spec fn Region.history(self) -> [Event] { @settled_events + @pending }
+
+// Whether every region has reported at least as far as this time.
+pub spec fn Region.has_reports_past(self, time: Int) -> Bool {
+  every heard in @journal.heard { time <= heard }
+}
+
+// Whether every event that could be settled has been.
+pub spec fn Region.is_caught_up(self) -> Bool {
+  every event in @pending { not @has_reports_past(event.stamp.time) }
+}
+
+// Whether a later state has all of this one's events, and no others that it had heard past.
+pub spec fn Region.is_followed_by(self, after: Region) -> Bool {
+  keeps_word(@journal, after.journal) and every event: Event {
+    if @journal.has_heard_past(event) { after.journal.knows(event) == @journal.knows(event) }
+  }
+}
+
+pub spec fn Region.is_due_promise(self, event: Event) -> Bool {
+  event.action is :reserve(given) and @has_reports_past(given.time)
+}
+
+// Whether a later state has one more request, which is for no fallback that's settled in this one.
+pub spec fn Region.has_granted_one(self, after: Region) -> Bool {
+  after.history().last() is some(event)
+    and after.history() == @history() + [event]
+    and event.horizon == @journal.horizon()
+    and match event.action {
+      :choose(name) => not is_others_fallback(name, event.owner, @settled)
+      :release => true
+      :reserve(_) => false
+    }
+}
 
 // Whether every region has reported past the request behind every holding.
 spec fn is_within(directory: Directory, heard: [Int]) -> Bool {
@@ -105,6 +138,7 @@ pub fn Region.request(edit self, now: Reading, owner: Str, request: Request) fai
 
   claim if fails { identical(self, old self) }
   claim has_only_recorded(old @journal, @journal)
+  claim if succeeds { (old self).has_granted_one(self) and @is_caught_up() }
 
   // A region never grants a name that it has settled as someone else's fallback.
   claim if succeeds and request is :claim_name(name) | :rename(name) {
@@ -166,6 +200,7 @@ pub fn Region.gossip(edit self, now: Reading, peer: RegionId) -> Gossip {
   claim every owner: Text { stays_final(old self, self, owner) }
   claim @history() == (old self).history() and has_only_recorded(old @journal, @journal)
   claim result.message.is_taken_from(@journal)
+  claim if @journal.heard.size > 1 and (old self).is_caught_up() { @is_caught_up() }
   claim result.time >= now.clock and @timekeeper.has_reached(result.time, now.timer)
   claim (old @timekeeper).is_not_ahead_of(result.time, now.timer)
 
@@ -190,9 +225,12 @@ pub fn Region.receive(edit self, now: Reading, gossip: Gossip) -> Bool {
     if (old @journal).knows(event) {
       @journal.knows(event)
     } else if @journal.knows(event) {
-      gossip.message.carries(event) or event.action is :reserve(_)
+      not (old @journal).has_heard_past(event)
+        and (gossip.message.carries(event) or @is_due_promise(event))
     }
   }
+
+  claim if @journal.heard.size > 1 { @is_caught_up() }
 
   _ = @timekeeper.catch_up(gossip.time, now.timer)
   old_horizon = @journal.horizon()
@@ -228,7 +266,7 @@ fn replayed(start: Directory, events: [Event], earlier: ProofOnly<List<Event>>) 
 // Returns true if any event was ready to be settled.
 fn Region.settle(edit self) -> Bool {
   claim every owner: Text { stays_final(old self, self, owner) }
-  claim @history() == (old self).history()
+  claim @history() == (old self).history() and @is_caught_up()
 
   horizon = @journal.horizon()
   count = @pending.find_where(event => event.stamp.time > horizon) else @pending.size
@@ -250,19 +288,25 @@ fn Region.settle(edit self) -> Bool {
 fn Region.reserve_fallbacks(edit self, now: Reading, given_after: Int) {
   claim every owner: Text { stays_final(old self, self, owner) }
   claim only_reserves(old self, self) and has_only_recorded(old @journal, @journal)
+  claim if @journal.heard.size > 1 and (old self).is_caught_up() { @is_caught_up() }
 
+  proof settled_is_reported_past(self)
   due = @settled.holdings.filter_map((owner, holding) => {
     given = (try holding.fallback).given
     if given.time > given_after { (copy owner, given) } else { none }
   })
 
-  for (owner, given) in due { @record(now, owner, :reserve(given)) }
+  for (owner, given) in due {
+    invariant if @journal.heard.size > 1 and (old self).is_caught_up() { @is_caught_up() }
+
+    @record(now, owner, :reserve(given))
+  }
 }
 
 spec fn only_reserves(before: Region, after: Region) -> Bool {
   every event: Event {
     after.journal.knows(event) == before.journal.knows(event)
-      or (after.journal.knows(event) and event.action is :reserve(_))
+      or (after.journal.knows(event) and after.is_due_promise(event))
   }
 }
 
@@ -271,10 +315,15 @@ fn Region.record(edit self, now: Reading, owner: Str, take action: Action) {
     (other == owner and old action is not :reserve(_)) or stays_final(old self, self, other)
   }
 
+  claim if @journal.heard.size > 1 and (old self).is_caught_up() { @is_caught_up() }
+
   time = @timekeeper.catch_up(now.clock, now.timer)
   event = @journal.record(time, owner, action)
   @shown.apply(event)
   @pending.push(event)
+  prove if @journal.heard.size > 1 {
+    @journal.heard[if @journal.id == 0 { 1 } else { 0 }] <= (old @journal.heard)[@journal.id]
+  }
 }
 
 // A name is final if it's firm and settled, and its owner hasn't since asked to change it.
@@ -293,9 +342,23 @@ pub proof fn final_name_is_reported_past(region: Region, owner: Text) {
   require region.is_final(owner)
   claim region.shown.holdings.get(owner) is some(held)
     and held.is_firm()
-    and every time in region.journal.heard { held.changed <= time }
+    and region.has_reports_past(held.changed)
 
-  history.times_are_of_events(region.journal.heard.size, region.settled_events, owner)
+  settled_is_reported_past(region)
+}
+
+proof fn settled_is_reported_past(region: Region) {
+  claim every owner, held in region.settled.holdings {
+    region.has_reports_past(held.changed)
+      and if held.fallback is some(fallback) { region.has_reports_past(fallback.given.time) }
+  } by {
+    history.times_are_of_events(region.journal.heard.size, region.settled_events, owner)
+  }
+}
+
+pub proof fn settled_is_up_to_horizon(region: Region) {
+  require region.is_caught_up()
+  claim is_outcome(region.settled, up_to(region.history(), region.journal.horizon()))
 }
 
 // Returns the regions that have to be heard from next, before this owner's name can be final.

@@ -3,6 +3,7 @@ import ./agreement { are_in_step, is_true_message }
 import ./events { RegionId }
 import ./network { Faults, Link, Network, Packet }
 import ./notices { Notice, Notifier }
+import ./promises { keeps_promises }
 import ./region { Gossip, Region, Request }
 import ./timekeeper { Reading }
 
@@ -25,6 +26,7 @@ pub type Simulation {
   // Whatever is lost, repeated or overtaken, a region has every event that it has heard past.
   claim are_in_step(@regions)
   claim every packet in @network.packets() { is_true_message(packet.message.message, @regions) }
+  claim every region in @regions { region.is_caught_up() and keeps_promises(region) }
 
 pub fn Simulation.new(region_count: Size, seed: Int) -> Simulation {
   Simulation {
@@ -51,6 +53,7 @@ pub fn Simulation.request(edit self, region: RegionId, owner: Str, request: Requ
   @regions[region].request(@reading(region), owner, request)
   proof agreement.recording_keeps_step(before, @regions, region)
   proof agreement.messages_stay_true(before, @regions, region)
+  proof promises.granting_keeps_promises(before[region], @regions[region])
   @post(region, @notifiers[region].news_for(@regions[region], owner))
 }
 
@@ -89,6 +92,7 @@ fn Simulation.deliver(edit self, packet: Packet<Gossip>) {
   has_news = @regions[region].receive(@reading(region), packet.message)
   proof agreement.receiving_keeps_step(old @regions, @regions, region, packet.message.message)
   proof agreement.messages_stay_true(old @regions, @regions, region)
+  proof promises.reserving_keeps_promises((old @regions)[region], @regions[region])
   if has_news {
     @post(region, @notifiers[region].news_for_all(@regions[region]))
   }
@@ -103,9 +107,12 @@ fn Simulation.gossip(edit self) {
 }
 
 fn Simulation.send(edit self, link: Link) {
+  proved require @regions.size > 1
+
   gossip = @regions[link.from].gossip(@reading(link.from), link.to)
   proof agreement.recording_keeps_step(old @regions, @regions, link.from)
   proof agreement.messages_stay_true(old @regions, @regions, link.from)
+  proof promises.reserving_keeps_promises((old @regions)[link.from], @regions[link.from])
   proof agreement.sent_message_is_true(@regions, link.from, gossip.message)
   @network.send(@now, link, gossip)
 }
