@@ -61,6 +61,12 @@ pub spec fn is_taken(directory: Directory, owner: Text, name: Name) -> Bool {
   }
 }
 
+// The owner's name, unless that's a fallback.
+pub spec fn Directory.chosen_name(self, owner: Text) -> Name? {
+  held = try @holdings.get(owner)
+  if held.fallback is none { held.name } else { none }
+}
+
 pub spec fn is_others_fallback(name: Name, owner: Text, directory: Directory) -> Bool {
   any other, held in directory.holdings {
     other != owner and held.fallback is not none and held.name.key == name.key
@@ -90,6 +96,11 @@ pub fn Directory.apply(edit self, event: Event) {
     if (old @holdings).get(event.owner) is some(held) and held.is_firm() {
       @holdings.get(event.owner) is some(now) and now.name == held.name and now.is_firm()
     }
+  }
+
+  // Nor does it get them a name that counts as chosen.
+  claim if event.action is :choose(name) and is_taken(old self, event.owner, name) {
+    @chosen_name(event.owner) == (old self).chosen_name(event.owner)
   }
 
   // A region only counts as having reserved a fallback after its own promise about that very one.

@@ -2,7 +2,9 @@
 // moment of every script, whatever the network and the clocks do.
 import ./agreement { was_recorded }
 import ./events { Event, RegionId }
-import ./history { holding_after, up_to }
+import ./first_come
+import ./history { up_to }
+import ./promises { respects_promises }
 import ./region { Region }
 import ./simulation { Simulation }
 
@@ -103,4 +105,34 @@ pub proof fn no_name_is_final_for_two(
   region.final_name_is_reported_past(simulation.regions[b], second)
   final_name_holds_everywhere(simulation, a, b, first)
   final_name_holds_everywhere(simulation, b, a, second)
+}
+
+// In every region, provisional or not, the chosen names are those that the plain rule gives. So the
+// earliest claim wins, and no fallback ever costs anyone a name that they chose.
+pub proof fn earliest_claim_wins(simulation: Simulation, id: RegionId, owner: Text) {
+  require id < simulation.regions.size
+  claim simulation.regions[id].shown.chosen_name(owner)
+    == first_come.winners(simulation.regions[id].history()).get(owner)
+
+  spec events = simulation.regions[id].history()
+  prove every event in events { respects_promises(event, simulation.regions.size, events) } by {
+    promises_add_up(simulation, id, event)
+  }
+
+  first_come.chosen_names_are_winners(simulation.regions.size, events)
+}
+
+// What justified a grant in the region that made it is known wherever that grant has arrived.
+proof fn promises_add_up(simulation: Simulation, id: RegionId, event: Event) {
+  require id < simulation.regions.size, simulation.regions[id].history().has(event)
+  claim respects_promises(event, simulation.regions.size, simulation.regions[id].history())
+
+  spec origin = event.stamp.region
+  no_event_is_missed(simulation, id, event)
+  regions_agree_on_the_past(simulation, id, origin, event.horizon)
+  prove every earlier in simulation.regions[id].history() {
+    if earlier.stamp.region == origin { simulation.regions[origin].history().has(earlier) }
+  } by {
+    no_event_is_missed(simulation, id, earlier)
+  }
 }

@@ -23,6 +23,14 @@ pub fn applied(directory: Directory, event: Event) -> Directory? {
   next
 }
 
+pub proof fn has_region_count(region_count: Size, events: [Event]) {
+  claim if outcome(region_count, events) is some(directory) {
+    directory.region_count == region_count
+  }
+
+  if events.size > 0 { has_region_count(region_count, events[..events.size - 1]) }
+}
+
 // The events up to and including a time.
 pub spec fn up_to(events: [Event], time: Int) -> [Event] {
   events.filter(event => event.stamp.time <= time)
@@ -48,7 +56,7 @@ pub proof fn pasts_are_equal(a: [Event], b: [Event], time: Int) {
 }
 
 // The events up to a time are either all of them, or leave out the last.
-proof fn last_is_in_or_out(events: [Event], time: Int) {
+pub proof fn last_is_in_or_out(events: [Event], time: Int) {
   require is_in_order(events), events.size > 0
   claim if events[events.size - 1].stamp.time <= time {
     identical(up_to(events, time), events)

@@ -1,0 +1,127 @@
+// The plain rule that the first to ask for a name gets it, and the proof that fallbacks make no
+// difference to that. Only proofs use this module.
+import ./directory { is_taken }
+import ./events { Event, is_in_order }
+import ./history { holding_after, outcome, up_to }
+import ./names { Name }
+import ./promises { respects_promises }
+
+// Who has which name after these events, in a world that has no fallbacks and no promises.
+pub spec fn winners(events: [Event]) -> SpecMap<Text, Name> {
+  last = events.last() else return SpecMap<Text, Name>()
+  before = winners(events[..events.size - 1])
+  match last.action {
+    :choose(name) => if any other, held in before { other != last.owner and held.key == name.key } {
+      before
+    } else {
+      before.with_entry(last.owner, name)
+    }
+    :release => before.without(last.owner)
+    :reserve(_) => before
+  }
+}
+
+// Whether each event came from one of the regions, and kept that region's promises.
+pub spec fn is_honest(region_count: Size, events: [Event]) -> Bool {
+  every event in events {
+    event.stamp.region < region_count
+      and event.horizon < event.stamp.time
+      and respects_promises(event, region_count, events)
+  }
+}
+
+pub proof fn chosen_names_are_winners(region_count: Size, events: [Event]) {
+  require is_in_order(events), is_honest(region_count, events)
+  claim if outcome(region_count, events) is some(directory) {
+    every owner: Text { directory.chosen_name(owner) == winners(events).get(owner) }
+  }
+
+  if events.last() is some(last) {
+    spec earlier = events[..events.size - 1]
+    earlier_events_are_honest(region_count, events)
+    chosen_names_are_winners(region_count, earlier)
+    if last.action is :choose(name) and outcome(region_count, earlier) is some(before) {
+      prove every other, held in before.holdings {
+        if other != last.owner and held.name.key == name.key and held.is_firm() {
+          held.fallback is none
+        }
+      } by {
+        last_request_meets_no_firm_fallback(region_count, events, other)
+      }
+
+      prove is_taken(before, last.owner, name)
+        == any other, held in winners(earlier) { other != last.owner and held.key == name.key }
+    }
+  }
+}
+
+proof fn earlier_events_are_honest(region_count: Size, events: [Event]) {
+  require is_in_order(events), is_honest(region_count, events), events.size > 0
+  claim is_honest(region_count, events[..events.size - 1])
+
+  prove every event in events[..events.size - 1] {
+    respects_promises(event, region_count, events[..events.size - 1])
+  } by {
+    history.last_is_in_or_out(events, event.horizon)
+  }
+}
+
+// If the fallback were firm, the request's own region would have reserved it. It would then have
+// had it settled when the request came, and refused that.
+proof fn last_request_meets_no_firm_fallback(region_count: Size, events: [Event], other: Text) {
+  require is_in_order(events), is_honest(region_count, events)
+  claim if events.last() is some(last)
+      and last.action is :choose(name)
+      and other != last.owner
+      and holding_after(region_count, events[..events.size - 1], other) is some(held)
+      and held.fallback is not none
+      and held.is_firm() {
+    held.name.key != name.key
+  }
+
+  if events.last() is some(last) {
+    spec earlier = events[..events.size - 1]
+    promise_was_made(region_count, earlier, other, last.stamp.region)
+    fallback_dates_from_its_stamp(region_count, earlier, other, last.horizon)
+    history.last_is_in_or_out(events, last.horizon)
+  }
+}
+
+// A fallback only stops waiting for a region when that region has reserved that very one.
+pub proof fn promise_was_made(region_count: Size, events: [Event], owner: Text, region: Int) {
+  require 0 <= region < region_count
+  claim if holding_after(region_count, events, owner) is some(held)
+      and held.fallback is some(fallback)
+      and not fallback.awaited.any(awaited => awaited == region) {
+    any event in events {
+      event.stamp.region == region and event.action == :reserve(fallback.given)
+    }
+  }
+
+  history.has_region_count(region_count, events)
+  if events.size > 0 {
+    promise_was_made(region_count, events[..events.size - 1], owner, region)
+  }
+}
+
+// A fallback has had its name ever since it was given.
+proof fn fallback_dates_from_its_stamp(
+  region_count: Size,
+  events: [Event],
+  owner: Text,
+  time: Int,
+) {
+  require is_in_order(events)
+  claim if holding_after(region_count, events, owner) is some(held)
+      and held.fallback is some(fallback)
+      and fallback.given.time <= time {
+    holding_after(region_count, up_to(events, time), owner) is some(then)
+      and then.name == held.name
+      and then.fallback is not none
+  }
+
+  if events.size > 0 {
+    history.last_is_in_or_out(events, time)
+    fallback_dates_from_its_stamp(region_count, events[..events.size - 1], owner, time)
+  }
+}
