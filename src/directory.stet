@@ -80,6 +80,18 @@ spec fn has_reserved(region: Int, directory: Directory, owner: Text, given: Stam
     and not fallback.awaited.any(awaited => awaited == region)
 }
 
+// Whether both are one fallback, from which the event has struck off its region if it reserves it.
+spec fn is_same_fallback(before: Holding, after: Holding, owner: Text, event: Event) -> Bool {
+  before.fallback is some(was)
+    and after.fallback is some(now)
+    and after.name == before.name
+    and now.given == was.given
+    and every region: RegionId {
+      now.awaited.has(region)
+        == (was.awaited.has(region) and not event.is_promise(region, owner, was.given))
+    }
+}
+
 pub fn Directory.apply(edit self, event: Event) {
   // A chosen or fully reserved name is left alone by everything but its owner's own requests.
   claim every owner, held in old @holdings {
@@ -140,13 +152,11 @@ pub fn Directory.apply(edit self, event: Event) {
         and (now.fallback is not none or event.is_request_by(owner)))
   }
 
-  // A fallback's stamp stands for one name, and once it's gone it doesn't come back.
+  // A fallback is either new, and awaits every region, or is the one that its owner had before.
   claim every owner, now in @holdings {
-    if now.fallback is some(fallback) and fallback.given != event.stamp {
-      (old @holdings).get(owner) is some(held)
-        and held.name == now.name
-        and held.fallback?.given == fallback.given
-    }
+    now.fallback is none
+      or awaits_all(self, owner, event.stamp)
+      or ((old @holdings).get(owner) is some(held) and is_same_fallback(held, now, owner, event))
   }
 
   match event.action {
@@ -239,7 +249,9 @@ spec fn awaits_all(directory: Directory, owner: Text, given: Stamp) -> Bool {
     and held.fallback is some(fallback)
     and fallback.given == given
     and fallback.awaited.size == directory.region_count
-    and every region in 0..directory.region_count { fallback.awaited[region] == region }
+    and every region in 0..directory.region_count {
+      fallback.awaited[region] == region and fallback.awaited.has(region)
+    }
 }
 
 // Frees any name that the owner had before.

@@ -30,13 +30,18 @@ pub fn Event.is_request_by(self, owner: Str) -> Bool {
   @owner == owner and @action is :choose(_) | :release
 }
 
+// Whether this is that region's promise about the fallback that this owner was given at this stamp.
+pub spec fn Event.is_promise(self, region: Int, owner: Text, given: Stamp) -> Bool {
+  @stamp.region == region and @owner == owner and @action == :reserve(given)
+}
+
 // The order that events count in. It's spelled out here so that no proof takes it from the code.
-pub spec fn precedes(a: Event, b: Event) -> Bool {
-  a.stamp.time < b.stamp.time or (a.stamp.time == b.stamp.time and a.stamp.region < b.stamp.region)
+pub spec fn precedes(a: Stamp, b: Stamp) -> Bool {
+  a.time < b.time or (a.time == b.time and a.region < b.region)
 }
 
 pub spec fn is_in_order(events: [Event]) -> Bool {
   every later in 0..events.size {
-    every earlier in 0..later { precedes(events[earlier], events[later]) }
+    every earlier in 0..later { precedes(events[earlier].stamp, events[later].stamp) }
   }
 }

@@ -81,26 +81,9 @@ proof fn last_request_meets_no_firm_fallback(region_count: Size, events: [Event]
 
   if events.last() is some(last) {
     spec earlier = events[..events.size - 1]
-    promise_was_made(region_count, earlier, other, last.stamp.region)
+    history.awaits_missing_promises(region_count, earlier, other, last.stamp.region)
     fallback_dates_from_its_stamp(region_count, earlier, other, last.horizon)
     history.last_is_in_or_out(events, last.horizon)
-  }
-}
-
-// A fallback only stops waiting for a region when that region has reserved that very one.
-pub proof fn promise_was_made(region_count: Size, events: [Event], owner: Text, region: Int) {
-  require 0 <= region < region_count
-  claim if holding_after(region_count, events, owner) is some(held)
-      and held.fallback is some(fallback)
-      and not fallback.awaited.any(awaited => awaited == region) {
-    any event in events {
-      event.stamp.region == region and event.action == :reserve(fallback.given)
-    }
-  }
-
-  history.has_region_count(region_count, events)
-  if events.size > 0 {
-    promise_was_made(region_count, events[..events.size - 1], owner, region)
   }
 }
 

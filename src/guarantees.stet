@@ -3,7 +3,7 @@
 import ./agreement { was_recorded }
 import ./events { Event, RegionId }
 import ./first_come
-import ./history { up_to }
+import ./history { has_promise, up_to }
 import ./promises { respects_promises }
 import ./region { Region }
 import ./simulation { Simulation }
@@ -135,4 +135,60 @@ proof fn promises_add_up(simulation: Simulation, id: RegionId, event: Event) {
   } by {
     no_event_is_missed(simulation, id, earlier)
   }
+}
+
+// A name waits for somebody until it's final, and no longer.
+pub proof fn waits_until_final(simulation: Simulation, id: RegionId, owner: Text) {
+  require id < simulation.regions.size, simulation.regions[id].shown.holdings.has(owner)
+  claim simulation.regions[id].waiting_for(owner).is_empty()
+    == simulation.regions[id].is_final(owner)
+
+  spec here = simulation.regions[id]
+  if here.is_final(owner) { region.final_name_is_reported_past(here, owner) }
+  region.settled_is_up_to_horizon(here)
+  history.dates_from_its_change(
+    simulation.regions.size,
+    here.history(),
+    owner,
+    here.journal.horizon(),
+  )
+}
+
+// A name waits for every region that hasn't reported past its request. A chosen name waits for no
+// other.
+pub proof fn waits_for_reports(simulation: Simulation, id: RegionId, owner: Text, peer: RegionId) {
+  require id < simulation.regions.size, peer < simulation.regions.size
+  claim if simulation.regions[id].shown.holdings.get(owner) is some(held) {
+    is_listed = simulation.regions[id].waiting_for(owner).has(peer)
+    if simulation.regions[id].journal.heard[peer] < held.asked.time {
+      is_listed
+    } else {
+      held.fallback is not none or not is_listed
+    }
+  }
+
+  history.times_are_of_events(simulation.regions.size, simulation.regions[id].history(), owner)
+}
+
+// A fallback waits for the regions that haven't reported past its latest change. When there are
+// none, it waits for just those that aren't known to have reserved it.
+pub proof fn waits_for_promises(simulation: Simulation, id: RegionId, owner: Text, peer: RegionId) {
+  require id < simulation.regions.size, peer < simulation.regions.size
+  claim if simulation.regions[id].shown.holdings.get(owner) is some(held)
+      and held.fallback is some(fallback) {
+    here = simulation.regions[id]
+    here.waiting_for(owner).has(peer)
+      == if here.has_reports_past(held.changed) {
+        not has_promise(here.history(), peer, owner, fallback.given)
+      } else {
+        here.journal.heard[peer] < held.changed
+      }
+  }
+
+  history.awaits_missing_promises(
+    simulation.regions.size,
+    simulation.regions[id].history(),
+    owner,
+    peer,
+  )
 }

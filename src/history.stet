@@ -1,6 +1,6 @@
 // What a list of events comes to. Only proofs use this module.
 import ./directory { Directory, Holding }
-import ./events { Event, is_in_order, precedes }
+import ./events { Event, RegionId, Stamp, is_in_order, precedes }
 
 // The directory that these events give, if they're applied in turn to an empty one. It's none only
 // if memory would run out.
@@ -45,7 +45,7 @@ pub proof fn order_is_unique(a: [Event], b: [Event]) {
   require is_in_order(a), is_in_order(b), every event: Event { a.has(event) == b.has(event) }
   claim identical(a, b)
 
-  same_members_sorted(a, b, (first, second) => precedes(first, second))
+  same_members_sorted(a, b, (first, second) => precedes(first.stamp, second.stamp))
 }
 
 pub proof fn pasts_are_equal(a: [Event], b: [Event], time: Int) {
@@ -110,5 +110,31 @@ pub proof fn times_are_of_events(region_count: Size, events: [Event], owner: Tex
 
   if events.size > 0 {
     times_are_of_events(region_count, events[..events.size - 1], owner)
+  }
+}
+
+pub spec fn has_promise(events: [Event], region: Int, owner: Text, given: Stamp) -> Bool {
+  any event in events {
+    event.is_promise(region, owner, given) and precedes(given, event.stamp)
+  }
+}
+
+// A fallback waits for a region until that region has reserved that very one, and no longer.
+pub proof fn awaits_missing_promises(
+  region_count: Size,
+  events: [Event],
+  owner: Text,
+  region: RegionId,
+) {
+  require is_in_order(events), region < region_count
+  claim if holding_after(region_count, events, owner) is some(held)
+      and held.fallback is some(fallback) {
+    fallback.awaited.has(region) != has_promise(events, region, owner, fallback.given)
+      and any event in events { event.stamp == fallback.given }
+  }
+
+  if events.size > 0 {
+    has_region_count(region_count, events[..events.size - 1])
+    awaits_missing_promises(region_count, events[..events.size - 1], owner, region)
   }
 }

@@ -145,6 +145,12 @@ pub fn Journal.horizon(self) -> Int {
 
 // Returns the regions that haven't reported as far as this time.
 pub fn Journal.behind(self, time: Int) -> List<RegionId> {
+  claim every region: RegionId {
+    result.has(region) == (region < @heard.size and @heard[region] < time)
+  }
+
+  claim result.is_empty() == @heard.all(heard => time <= heard)
+
   var regions = List<RegionId>()
   for region, heard in @heard {
     if heard < time { regions.push(region) }
