@@ -3,9 +3,10 @@
 import random
 import ./events { RegionId }
 import ./helpers { name, plain }
+import ./model { Model }
 import ./network { Faults, Link }
 import ./notices { Notice }
-import ./region { Region, Request }
+import ./region { Refusal, Region, Request }
 import ./simulation { Simulation }
 
 const owners: List<Text> = ["ann", "bob", "cat", "dan", "eve", "fay"]
@@ -27,6 +28,8 @@ type Trial {
   grants: List<Grant> = [],  // The earliest is first.
   promises: Set<Promise> = Set(),
   last_notices: Map<(RegionId, Text), Notice> = Map(),
+  models: Map<(RegionId, Int), Model> = Map(),  // By region, and by how many events it had.
+  reserved_refusals: Int = 0,
 }
 
 // Who has which chosen name at a time, according to the model.
@@ -37,6 +40,35 @@ fn chosen_at(grants: [Grant], time: Int) -> Map<Text, Text> {
   }
 
   chosen
+}
+
+// Every name, provisional or not, is the model's, and waits for the regions that the model says.
+fn Trial.check_against_model(edit self, id: RegionId, region: Region) {
+  feeds = region.journal.feeds
+  model = @models.get_or_insert_by((id, feeds.sum(feed => feed.size)), () => Model.of(feeds))
+  expect region.shown.holdings.size == model.seats.size
+  for owner, seat in model.seats {
+    expect region.shown.holdings.get(owner)?.name.text == seat.name
+    expect region.waiting_for(owner) == seat.waiting_for(region.journal.heard)
+  }
+}
+
+// The model's answer to a request, in a region that had the events up to this time.
+fn due_refusal(region: Region, through: Int, owner: Str, request: Request) -> Refusal? {
+  shown = Model.of(region.journal.feeds, through)
+  if shown.seats.get(owner) is some(seat) {
+    if request is :claim_name(_) { return :has_name(name(seat.name)) }
+  } else if request is not :claim_name(_) {
+    return :has_no_name
+  }
+
+  :claim_name(wanted) | :rename(wanted) = request else return none
+  if shown.holder(wanted.text) is some(rival) and rival != owner { return :taken_by(rival) }
+
+  horizon = region.journal.heard.min() else panic("there's a region")
+  settled = Model.of(region.journal.feeds, horizon)
+  rival = try settled.holder(wanted.text)
+  if rival != owner and settled.seats[rival].stem is not none { :reserved_for(rival) } else { none }
 }
 
 fn Trial.check_region(edit self, id: RegionId, region: Region) {
@@ -52,12 +84,14 @@ fn Trial.check_region(edit self, id: RegionId, region: Region) {
     expect @simulation.regions.all(other => other.journal.heard[other.journal.id] >= asked.time)
     chosen: Text? = if holding.fallback is none { holding.name.text } else { none }
     expect chosen_at(@grants, asked.time).get(owner) == chosen
-    @promises.add(Promise {
+    promise = Promise {
       region: id,
       owner,
       name: holding.name.text,
       asked: (asked.time, asked.region),
-    })
+    }
+
+    if not @promises.has(promise) { @add_promise(promise) }
   }
 
   for promise in @promises {
@@ -66,12 +100,27 @@ fn Trial.check_region(edit self, id: RegionId, region: Region) {
   }
 }
 
+// No two regions call a name final for different owners, unless one of those has moved on.
+fn Trial.add_promise(edit self, promise: Promise) {
+  for other in @promises {
+    if other.owner != promise.owner and plain(other.name) == plain(promise.name) {
+      expect @has_asked_since(other) or @has_asked_since(promise)
+    }
+  }
+
+  @promises.add(promise)
+}
+
 fn Trial.has_asked_since(self, promise: Promise) -> Bool {
   @grants.any(grant => grant.owner == promise.owner and (grant.time, grant.region) > promise.asked)
 }
 
 fn Trial.check(edit self) {
-  for id, region in copy @simulation.regions { @check_region(id, region) }
+  for id, region in copy @simulation.regions {
+    @check_region(id, region)
+    @check_against_model(id, region)
+  }
+
   for sent in @simulation.take_notices() {
     @last_notices[(sent.region, sent.notice.owner)] = sent.notice
   }
@@ -84,10 +133,10 @@ fn Trial.run_for(edit self, duration: Duration) {
 
 fn Trial.any_region(edit self) -> RegionId { @rng.below(@simulation.regions.size) }
 
-fn Trial.make_request(edit self) {
+fn Trial.make_request(edit self, texts: [Text]) {
   region = @any_region()
   owner = owners[@rng.below(owners.size)]
-  text = spellings[@rng.below(spellings.size)]
+  text = texts[@rng.below(texts.size)]
   request: Request = if not @simulation.regions[region].shown.holdings.has(owner) {
     :claim_name(name(text))
   } else if @rng.chance(0.6) {
@@ -96,9 +145,15 @@ fn Trial.make_request(edit self) {
     :release
   }
 
-  @simulation.request(region, owner, request) catch :taken_by(_) | :reserved_for(_) { return }
+  @simulation.request(region, owner, request) catch reason {
+    expect reason == due_refusal(@simulation.regions[region], Int.max_value(), owner, request)
+    if reason is :reserved_for(_) { @reserved_refusals += 1 }
+    return
+  }
+
   heard = @simulation.regions[region].journal.heard
   time = heard[region]
+  expect due_refusal(@simulation.regions[region], time - 1, owner, request) is none
 
   // The request comes after every one that its region took or has heard of.
   known = @grants.filter(grant => grant.region == region or grant.time <= heard[grant.region])
@@ -109,7 +164,7 @@ fn Trial.make_request(edit self) {
 
 fn Trial.act(edit self) {
   match @rng.below(20) {
-    0..=9 => @make_request()
+    0..=9 => @make_request(spellings)
     10..=14 => @run_for(@rng.below(400) * 1ms)
     15 | 16 => @simulation.cut(Link { from: @any_region(), to: @any_region() })
     17 => @simulation.heal()
@@ -144,16 +199,48 @@ fn Trial.check_outcome(self) {
   }
 }
 
+fn Trial.finish(edit self) {
+  @simulation.heal()
+  @simulation.set_faults(Faults {})
+  @run_for(2s)
+  @check_outcome()
+}
+
 fn run_trial(seed: Int) {
   var trial = Trial { simulation: Simulation(2 + seed % 3, seed), rng: random.stream(seed, 1) }
   for _ in 0..60 { trial.act() }
-  trial.simulation.heal()
-  trial.simulation.set_faults(Faults {})
-  trial.run_for(2s)
-  trial.check_outcome()
+  trial.finish()
 }
 
 test "the rules hold throughout, and the regions end up agreeing with the model" {
   set_time_limit(120s)
   for seed in 0..300 { run_trial(seed) }
+}
+
+// Bursts of requests for two names and their fallbacks, with pauses in which some of those
+// fallbacks get some or all of their promises.
+fn run_crowded_trial(seed: Int) -> Trial {
+  var trial = Trial { simulation: Simulation(2 + seed % 2, seed), rng: random.stream(seed, 2) }
+  trial.simulation.set_faults(Faults { loss: 10, duplicate: 10, delay: 50ms })
+  for _ in 0..14 {
+    for _ in 0..8 { trial.make_request(["a", "A", "b", "B", "a2", "b2"]) }
+    trial.check()
+    trial.run_for(if trial.rng.chance(0.6) { 110ms } else { 500ms })
+  }
+
+  trial.finish()
+  trial
+}
+
+test "the rules hold while fallbacks are being reserved, given up and asked for" {
+  set_time_limit(120s)
+  var reserved_refusals = 0, stale_promises = 0
+  for seed in 0..100 {
+    trial = run_crowded_trial(seed)
+    reserved_refusals += trial.reserved_refusals
+    stale_promises += Model.of(trial.simulation.regions[0].journal.feeds).stale_promises
+  }
+
+  // These are the cases that this test is for, so it has to go on reaching them.
+  expect reserved_refusals >= 10 and stale_promises >= 10
 }
