@@ -53,6 +53,14 @@ pub proof fn regions_agree(simulation: Simulation, a: RegionId, b: RegionId) {
   history.order_is_unique(simulation.regions[a].history(), simulation.regions[b].history())
 }
 
+// A final name has no request open, so the claims that keep a name at rest cover every final name.
+pub proof fn final_name_is_at_rest(simulation: Simulation, id: RegionId, owner: Text) {
+  require id < simulation.regions.size, simulation.regions[id].is_final(owner)
+  claim region.is_at_rest(simulation.regions[id], owner)
+
+  history.asked_is_latest_request(simulation.regions.size, simulation.regions[id].history(), owner)
+}
+
 // A name that's final in one region is its owner's in every region that has heard as far, unless
 // the owner has asked for something else since.
 pub proof fn final_name_holds_everywhere(

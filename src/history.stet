@@ -138,3 +138,17 @@ pub proof fn awaits_missing_promises(
     awaits_missing_promises(region_count, events[..events.size - 1], owner, region)
   }
 }
+
+// No request of an owner's comes after the one that their holding bears.
+pub proof fn asked_is_latest_request(region_count: Size, events: [Event], owner: Text) {
+  require is_in_order(events)
+  claim if holding_after(region_count, events, owner) is some(held) {
+    every event in events {
+      not event.is_request_by(owner) or event.stamp.time <= held.asked.time
+    }
+  }
+
+  if events.size > 0 {
+    asked_is_latest_request(region_count, events[..events.size - 1], owner)
+  }
+}

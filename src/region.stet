@@ -92,7 +92,7 @@ spec fn brings_request_by(message: Message, heard: [Int], owner: Text) -> Bool {
 }
 
 // Whether this owner has a final name, and no request that's still open.
-spec fn is_at_rest(region: Region, owner: Text) -> Bool {
+pub spec fn is_at_rest(region: Region, owner: Text) -> Bool {
   region.is_final(owner) and not has_request_by(region.pending, owner)
 }
 
