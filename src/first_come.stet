@@ -58,12 +58,6 @@ pub proof fn chosen_names_are_winners(region_count: Size, events: [Event]) {
 proof fn earlier_events_are_honest(region_count: Size, events: [Event]) {
   require is_in_order(events), is_honest(region_count, events), events.size > 0
   claim is_honest(region_count, events[..events.size - 1])
-
-  prove every event in events[..events.size - 1] {
-    respects_promises(event, region_count, events[..events.size - 1])
-  } by {
-    history.last_is_in_or_out(events, event.horizon)
-  }
 }
 
 // If the fallback were firm, the request's own region would have reserved it. It would then have
@@ -83,7 +77,6 @@ proof fn last_request_meets_no_firm_fallback(region_count: Size, events: [Event]
     spec earlier = events[..events.size - 1]
     history.awaits_missing_promises(region_count, earlier, other, last.stamp.region)
     fallback_dates_from_its_stamp(region_count, earlier, other, last.horizon)
-    history.last_is_in_or_out(events, last.horizon)
   }
 }
 

@@ -111,7 +111,11 @@ pub proof fn no_name_is_final_for_two(
 
   region.final_name_is_reported_past(simulation.regions[a], first)
   region.final_name_is_reported_past(simulation.regions[b], second)
+
+  // Whichever name changed later, its region has heard past the other one's change.
   final_name_holds_everywhere(simulation, a, b, first)
+
+  // That may be either of the two.
   final_name_holds_everywhere(simulation, b, a, second)
 }
 
@@ -140,8 +144,6 @@ proof fn promises_add_up(simulation: Simulation, id: RegionId, event: Event) {
   regions_agree_on_the_past(simulation, id, origin, event.horizon)
   prove every earlier in simulation.regions[id].history() {
     if earlier.stamp.region == origin { simulation.regions[origin].history().has(earlier) }
-  } by {
-    no_event_is_missed(simulation, id, earlier)
   }
 }
 

@@ -44,8 +44,6 @@ pub spec fn has_same_up_to(a: [Event], b: [Event], time: Int) -> Bool {
 pub proof fn order_is_unique(a: [Event], b: [Event]) {
   require is_in_order(a), is_in_order(b), every event: Event { a.has(event) == b.has(event) }
   claim identical(a, b)
-
-  same_members_sorted(a, b, (first, second) => precedes(first.stamp, second.stamp))
 }
 
 pub proof fn pasts_are_equal(a: [Event], b: [Event], time: Int) {
@@ -77,7 +75,6 @@ pub proof fn dates_from_its_change(region_count: Size, events: [Event], owner: T
   }
 
   if events.size > 0 {
-    last_is_in_or_out(events, time)
     dates_from_its_change(region_count, events[..events.size - 1], owner, time)
   }
 }

@@ -155,7 +155,7 @@ pub fn Region.request(edit self, now: Reading, owner: Str, request: Request) fai
       and (old @timekeeper).is_not_ahead_of(held.asked.time, now.timer)
   }
 
-  // Every request, even a release, adds just one event to the history, which is as late as that.
+  // The same goes for a release. Every request adds just its own event, at the end of the history.
   claim if succeeds {
     @history().last() is some(event)
       and @history() == (old self).history() + [event]
@@ -296,11 +296,7 @@ fn Region.reserve_fallbacks(edit self, now: Reading, given_after: Int) {
     if given.time > given_after { (copy owner, given) } else { none }
   })
 
-  for (owner, given) in due {
-    invariant if @journal.heard.size > 1 and (old self).is_caught_up() { @is_caught_up() }
-
-    @record(now, owner, :reserve(given))
-  }
+  for (owner, given) in due { @record(now, owner, :reserve(given)) }
 }
 
 spec fn only_reserves(before: Region, after: Region) -> Bool {
@@ -321,6 +317,8 @@ fn Region.record(edit self, now: Reading, owner: Str, take action: Action) {
   event = @journal.record(time, owner, action)
   @shown.apply(event)
   @pending.push(event)
+
+  // Some other region has yet to report past the new event.
   prove if @journal.heard.size > 1 {
     @journal.heard[if @journal.id == 0 { 1 } else { 0 }] <= (old @journal.heard)[@journal.id]
   }

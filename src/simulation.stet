@@ -111,8 +111,12 @@ fn Simulation.send(edit self, link: Link) {
 
   gossip = @regions[link.from].gossip(@reading(link.from), link.to)
   proof agreement.recording_keeps_step(old @regions, @regions, link.from)
-  proof agreement.messages_stay_true(old @regions, @regions, link.from)
   proof promises.reserving_keeps_promises((old @regions)[link.from], @regions[link.from])
+
+  // The messages that are on their way are still true.
+  proof agreement.messages_stay_true(old @regions, @regions, link.from)
+
+  // So is the new one.
   proof agreement.sent_message_is_true(@regions, link.from, gossip.message)
   @network.send(@now, link, gossip)
 }
