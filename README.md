@@ -92,34 +92,68 @@ There are two limits.
   time, even if the fast clock was put right long ago.
 
 ## What's proved
+"Earlier" and "later" go by stamps here, and a region has *heard past* a time when it has had a
+report from every region that's at or past it.
+
 These hold in each region, whatever messages it gets.
 - No directory has two owners with the same normalized name.
-- A name is only final, and its owner is only told so, when the region has had a report from every
-  region that's at or past the request's time.
-- A final name whose owner has no request open stays final and unchanged, until the region learns
-  of a new rename, release or claim by that owner.
+- A name is only final, and its owner is only told so, when the region has heard past the request.
+- A directory is the outcome of all the events that its region has, each applied once, in order.
 - When events are applied to a directory, a claim wins unless someone else has chosen that name, or
   has it as a fallback that every region has reserved. No event takes a chosen name from another
   owner, a lost rename keeps a chosen or fully reserved name, and a loser always has some name.
 - A region doesn't grant a name that it has settled as someone else's fallback. It does grant a new
   owner a name that's free in both its settled and its shown directory.
-- A claim or a rename is stamped after every report that its region has had. Its time is also no
-  earlier than any that the region has sent or been sent, plus what the timer has measured since,
-  whatever the clock does.
+- A claim, a rename or a release is stamped after every report that its region has had. Its time is
+  also no earlier than any that the region has sent or been sent, plus what the timer has measured
+  since, whatever the clock does.
+
+These hold of the regions together, at every moment of every script, whatever the network and the
+clocks do (src/guarantees.stet).
+- **No event is missed.** A region has every event that the reports it has had cover, and none that
+  was never recorded.
+- **Regions agree.** Two that have heard past a time have the same events up to it, in the same
+  order. Two whose reports cover every event show the same directory.
+- **The earliest claim wins, and no fallback displaces a chosen name,** even a fully reserved one.
+  In every region, the chosen names are just those that its requests give under the plain rule of
+  first come, first served, which knows nothing of fallbacks (src/first_come.stet).
+- **A final name stays** final and unchanged in its region, until that region learns of a new
+  rename, release or claim by its owner.
+- **A final name holds in the other regions too.** Each one that has heard past the name's last
+  change shows it for the same owner, unless it knows of a later request of theirs. One that hasn't
+  heard that far may still show it for someone else. But two regions never call it final for
+  different owners, unless one of them knows of a later request by the other's owner.
+- **The list of regions that a name waits for** is empty just when the name is final. For a chosen
+  name, it has the regions that haven't reported past the request, and no others. For a fallback, it
+  has those that haven't reported past its last change, or if there are none, those that aren't
+  known to have reserved it.
+
+The proofs say that nothing wrong happens, and not that messages get through or that a run can't
+panic. They end at the regions' state and notices, before those are printed.
+
+## What's checked at run time
+On every message, a region checks that each report starts no later than what it has already heard,
+and panics if one doesn't. That no event is missed rests on this check. That it never fails is only
+tested.
 
 ## What's only tested
-- How names are normalized.
-- That gossip delivers every event that a report covers, and that events are applied in order. So
-  it's only tested that the earliest claim wins and that regions agree.
+- How names are normalized. The proofs use the program's own idea of when two names are the same.
 - That the earlier time belongs to whoever really asked first, within the limits above.
-- That the promises add up: no region has granted a name that ends up as a fully reserved fallback.
-- That every name does become final once the network works, and that its owner is told. On a sound
-  network, a chosen name takes at most two rounds of gossip, whatever the clocks do.
-- The list of regions that a name waits for, the simulated network, the parser and the output.
+- That once the network works, every region hears of every event and reserves each fallback, so that
+  every name does become final, and that its owner is told. On a sound network, a chosen name takes
+  at most two rounds of gossip, whatever the clocks do.
+- Which fallback a loser gets, who is listed as displaced, and the notices that don't say "final".
+- That a rename or a release is only refused for a good reason.
+- The simulated network's faults and timing, the parser, that each line of a script is passed on to
+  the right region, and the output.
 
-src/chaos.tests runs 300 random histories of requests, cuts, faults and skewed clocks. It checks the
-rules after every message, and compares the outcome with a model that knows nothing of fallbacks.
-src/races.tests runs 300 random races with wrong clocks, and judges them by the true time.
+src/chaos.tests runs 300 random histories of requests, cuts, faults and skewed clocks, and 100 more
+in which owners crowd around fallbacks that are being reserved. After every message it checks the
+rules, and compares each name and waiting list with a plain model (src/model.tests), as it does each
+grant and refusal. It compares final names with a second model, which knows nothing of fallbacks.
+
+src/races.tests runs 550 random races with wrong clocks, and judges them by the true time. Of those,
+150 have releases, and 150 lose messages.
 
 ## Limits
 The regions are fixed, honest and don't crash, and their timers don't drift. One that's cut off
