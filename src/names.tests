@@ -9,6 +9,16 @@ test "nor do invisible characters, or the way that an accent was typed" {
   expect normalize("Straße") == normalize("STRASSE")
 }
 
+test "a mark that's on a symbol or on punctuation goes with it" {
+  expect normalize(each("a≠b", "a=\u{338}b", "a#\u{fe0f}\u{20e3}b", "a-\u{301}b")) == "ab"
+  expect Name.parse(each("#\u{fe0f}\u{20e3}", "\u{301}")) is none
+}
+
+test "a Turkish name is the same in capitals" {
+  expect normalize("Işık") == normalize("IŞIK")
+  expect normalize("ipek") == normalize("İPEK")
+}
+
 test "letters, accents and digits do" {
   expect normalize("café") != normalize("cafe")
   expect normalize("acme 2") != normalize("acme")
