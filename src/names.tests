@@ -1,3 +1,5 @@
+import random
+
 test "case, punctuation and spacing don't make a different name" {
   spelling = each("Acme Corp", "ACME-CORP", "a.c.m.e_corp!", "«Acme»—Corp", "Acme\u{a0}Corp+")
   expect normalize(spelling) == "acmecorp"
@@ -19,9 +21,42 @@ test "a Turkish name is the same in capitals" {
   expect normalize("ipek") == normalize("İPEK")
 }
 
+fn ignores_case_and_form(text: Str) -> Bool {
+  key = normalize(text)
+  [unicode.upper(text), unicode.lower(text), unicode.nfc(text), unicode.nfd(text)].all(
+    other => normalize(other) == key
+  )
+}
+
+test "no character makes a different name in another case, or when it's typed another way" {
+  set_time_limit(120s)
+  var faulty = List<Char>()
+  for code in 0..0x20000 {  // Past these, nothing has a case or a mark.
+    c = Char.of(u32(code)) else continue
+    if not ignores_case_and_form("a{c}b") { faulty.push(c) }
+  }
+
+  expect faulty == []
+}
+
+// Letters with odd capitals, marks, symbols that take marks, and invisible characters.
+const awkward = "aeiIıİßςΣᾳǰé\u{301}\u{307}\u{328}\u{338}\u{345}\u{20e3}=≠#- \u{200d}\u{fe0f}"
+
+test "nor does any mix of them, and punctuation adds nothing, whatever marks it has" (seed: Int) {
+  var rng = random.new(seed), text = ""
+  chars = awkward.char_list()
+  for _ in 0..8 {
+    text.push_char(chars[rng.below(chars.size)])
+    expect ignores_case_and_form(text)
+    expect normalize("{text}-\u{301}x") == normalize("{text}x")
+  }
+}
+
 test "letters, accents and digits do" {
   expect normalize("café") != normalize("cafe")
   expect normalize("acme 2") != normalize("acme")
+  expect normalize("í") != normalize("i") and normalize("ż") != normalize("z")
+  expect normalize("कि") != normalize("क")
   expect normalize("東京") != normalize("京都")
 }
 
