@@ -19,6 +19,9 @@ Rules 3 and 6 hold whatever the clocks do.
 - A region's events are stamped at least a microsecond apart. So if it reserves thousands of
   fallbacks at once, a request right after that counts as a few milliseconds later than it was.
 - Accents count, so "café" and "cafe" differ. Symbols don't, so "C++" and "C" are the same.
+- A mark that's on punctuation, a symbol or a space is ignored along with it.
+- The dot on an i doesn't count, so that a Turkish name is the same in capitals. "Işık", "IŞIK" and
+  "işik" are one name.
 - A name can't be all punctuation or have control characters. It has no limit on its length.
 - Owners and regions are single words, and are compared exactly.
 - A fallback is final once every region has promised to refuse that name to anyone else. Until then

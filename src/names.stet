@@ -1,6 +1,8 @@
 // Workspace names, and when two of them count as the same.
 import unicode
 
+const dot_above = '\u{307}'
+
 // A name as its owner spelled it. Two names are the same if their keys are.
 pub type Name { pub readonly text: Text, pub readonly key: Text }
   claim @key == normalize(@text)
@@ -19,19 +21,26 @@ pub fn Name.numbered(self, number: Int) -> Name {
   Name { text, key }
 }
 
-// Drops punctuation, symbols, spaces and invisible characters, and ignores the case of the rest.
+// Drops punctuation, symbols and spaces, any marks that are on those, and invisible characters. It
+// ignores the case of the rest.
 pub fn normalize(text: Str) -> Text {
-  var kept = ""
-  for c in text.chars {
-    if is_significant(c) { kept.push_char(c) }
+  // Turkish pairs ı with I, and i with İ. Others pair i with I, so the dot on an i can't count.
+  folded = unicode.nfd(unicode.name_key(text)).replace("ı", "i")
+  var key = ""
+  var base: Char = ' '  // The character that a mark would be on.
+  for c in folded.chars {
+    if unicode.is_default_ignorable(c) { continue }
+    if not is_mark(c) { base = c }
+    if is_significant(base) and not (base == 'i' and c == dot_above) { key.push_char(c) }
   }
 
-  unicode.name_key(kept)
+  unicode.nfc(key)
+}
+
+fn is_mark(c: Char) -> Bool {
+  unicode.category(c) is :nonspacing_mark | :spacing_mark | :enclosing_mark
 }
 
 fn is_significant(c: Char) -> Bool {
-  c != ' '
-    and unicode.is_printable(c)
-    and not unicode.is_punctuation_or_symbol(c)
-    and not unicode.is_default_ignorable(c)
+  c != ' ' and unicode.is_printable(c) and not unicode.is_punctuation_or_symbol(c)
 }

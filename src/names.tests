@@ -47,7 +47,10 @@ test "nor does any mix of them, and punctuation adds nothing, whatever marks it 
   chars = awkward.char_list()
   for _ in 0..8 {
     text.push_char(chars[rng.below(chars.size)])
-    expect ignores_case_and_form(text)
+
+    // `upper` needs NFD, or it moves an accent that follows ᾳ from the alpha to the iota.
+    decomposed = unicode.nfd(text)
+    expect normalize(text) == normalize(decomposed) and ignores_case_and_form(decomposed)
     expect normalize("{text}-\u{301}x") == normalize("{text}x")
   }
 }
