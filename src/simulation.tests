@@ -20,6 +20,16 @@ test "which claim is earlier goes by the regions' clocks" {
   for region in simulation.regions { expect listing(region.shown) == "ann=acme-2 bob=acme" }
 }
 
+test "the earlier claim wins while slow clocks show a time before the start" {
+  var simulation = Simulation(2, seed: 1)
+  simulation.set_skew(eu, -2s)
+  simulation.set_skew(us, -5s)
+  simulation.request(us, "ann", :claim_name(name("acme")))
+  simulation.request(eu, "bob", :claim_name(name("acme")))
+  simulation.wait(1s)
+  for region in simulation.regions { expect listing(region.shown) == "ann=acme bob=acme-2" }
+}
+
 test "a backlog of several batches gets through a bad network" {
   var simulation = Simulation(2, seed: 1)
   simulation.set_faults(Faults { loss: 100 })
