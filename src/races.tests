@@ -185,6 +185,27 @@ test "releases count in the order that they were really made, too" {
   expect List.filled_by(150, seed => seed).filter(seed => not follows_true_order(seed)) == []
 }
 
+test "between regions that have never spoken, the clocks decide, whatever they show" (seed: u16) {
+  var race = Race(seed), readings = List<(Int, RegionId)>()
+  race.cut_all_but([])
+  skews =
+    List.filled_by(race.simulation.regions.size, _ => race.any_error() * race.rng.between(-1, 1))
+  for region, skew in skews { race.simulation.set_skew(region, skew) }
+  for region in race.shuffled_regions() {
+    race.pause()
+    race.take_other_requests(region, race.rng.below(4))
+    race.ask_for_acme(region, "from{region}")
+    readings.push((race.simulation.now + skews[region].micros(), region))
+  }
+
+  race.simulation.heal()
+  race.simulation.wait(1s)
+  (_, earliest) = readings.min() else panic("a race has regions")
+  for region in race.simulation.regions {
+    expect region.shown.rival("nobody", name("acme")) == "from{earliest}"
+  }
+}
+
 test "on a sound network a name is final after two rounds of gossip, whatever the clocks do" {
   for seed in 0..40 {
     var race = Race(seed)

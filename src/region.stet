@@ -122,6 +122,11 @@ spec fn keeps_firm(before: Directory, after: Directory, owner: Text) -> Bool {
 }
 
 pub fn Region.new(id: RegionId, region_count: Size) -> Region {
+  // It has had no reports, so none can push back its first request, however slow its clock is.
+  claim every time: Int {
+    time <= Int.min_value() or not result.journal.heard.has(time)
+  }
+
   empty = Directory.new(region_count)
   Region { journal: Journal.new(id, region_count), settled: empty, pending: [], shown: empty }
 }
@@ -162,6 +167,15 @@ pub fn Region.request(edit self, now: Reading, owner: Str, request: Request) fai
       and is_event_of(event, @journal.id, owner, request)
       and (old @journal.heard).all(time => time < event.stamp.time)
       and (old @timekeeper).is_not_ahead_of(event.stamp.time, now.timer)
+  }
+
+  // Nor is a request stamped any later than the clock, the time or the reports call for.
+  claim if succeeds and @history().last() is some(event) {
+    time = event.stamp.time
+    time == now.clock
+      or (time > now.clock
+        and ((old @timekeeper).has_reached(time, now.timer)
+          or (old @journal.heard).any(heard => heard + 1 == time)))
   }
 
   if @refusal(owner, request) is some(reason) { fail reason }
