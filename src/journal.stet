@@ -7,6 +7,9 @@ import ./events { Action, Event, RegionId, Stamp }
 // A long backlog is sent in pieces of this many events from each region.
 const default_batch_size = 500
 
+// How far a region has reported until it first does. A slow clock can show a time before 0.
+const unreported = Int.min_value()
+
 // All the events that one region recorded with `after < time <= through`, in order. That region has
 // promised to record no more in that span.
 pub data Report { after: Int, through: Int, events: List<Event> }
@@ -124,10 +127,10 @@ pub spec fn has_taken_in(before: Journal, after: Journal, message: Message) -> B
 
 pub fn Journal.new(id: RegionId, region_count: Size) -> Journal {
   require id < region_count
-  claim result.heard.size == region_count and result.heard.all(time => time == 0)
+  claim result.heard.size == region_count and result.heard.all(time => time == unreported)
   claim result.id == id and every event: Event { not result.knows(event) }
 
-  heard = List.filled(region_count, 0)
+  heard = List.filled(region_count, unreported)
   Journal {
     id,
     heard,

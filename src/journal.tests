@@ -29,7 +29,7 @@ test "an event is sent until it's acknowledged" {
 test "events and reports are passed on by a third region" {
   var (eu, us, ap) = three_journals()
   _ = eu.record(10, "ann", :release)
-  expect ap.horizon() == 0 and ap.behind(10) == [0, 1, 2]
+  expect ap.horizon() == unreported and ap.behind(10) == [0, 1, 2]
   _ = us.receive(eu.message_for(1))
   expect times(ap.receive(us.message_for(2))) == [10]
   expect ap.horizon() == 10 and ap.behind(10).is_empty()
