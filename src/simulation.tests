@@ -1,5 +1,5 @@
-import ./helpers { eu, listing, name, us }
-import ./network { Faults }
+import ./helpers { ap, eu, listing, name, us }
+import ./network { Faults, Link }
 
 test "regions settle a collision by themselves, and tell both owners" {
   var simulation = Simulation(2, seed: 1)
@@ -46,4 +46,16 @@ test "a backlog of several batches gets through a bad network" {
       expect region.is_final("first{number}") and region.is_final("second{number}")
     }
   }
+}
+
+test "names go on becoming final when messages can only go round a ring" {
+  var simulation = Simulation(3, seed: 1)
+  for (from, to) in [(us, eu), (ap, us), (eu, ap)] { simulation.cut(Link { from, to }) }
+  for number in 0..500 {
+    simulation.request(eu, "owner{number}", :claim_name(name("n{number}")))
+  }
+
+  simulation.request(us, "ann", :claim_name(name("acme")))
+  simulation.wait(5s)
+  expect simulation.regions.all(region => region.is_final("ann"))
 }
