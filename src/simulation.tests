@@ -1,3 +1,4 @@
+import random
 import ./helpers { ap, eu, listing, name, us }
 import ./network { Faults, Link }
 
@@ -58,4 +59,45 @@ test "names go on becoming final when messages can only go round a ring" {
   simulation.request(us, "ann", :claim_name(name("acme")))
   simulation.wait(5s)
   expect simulation.regions.all(region => region.is_final("ann"))
+}
+
+// The regions that a message can get to from this one, directly or through others.
+fn reach(from: RegionId, links: [Link]) -> Set<RegionId> {
+  var reached = Set.of([from])
+  while links.first_where(link => reached.has(link.from) and not reached.has(link.to))
+      is some(next) {
+    reached.add(next.to)
+  }
+
+  reached
+}
+
+test "a backlog gets wherever the links lead, whether or not there's a way back" {
+  set_time_limit(120s)
+  seed = each(0..12)
+  count = 2 + seed % 3
+  var simulation = Simulation(count, seed), rng = random.stream(seed, 1), links = List<Link>()
+  for from in 0..count {
+    for to in 0..count {
+      if rng.chance(0.5) {
+        links.push(Link { from, to })
+      } else {
+        simulation.cut(Link { from, to })
+      }
+    }
+  }
+
+  simulation.set_faults(Faults { loss: rng.below(25), duplicate: 10, delay: 150ms })
+  busy: RegionId = rng.below(count)
+  backlog = rng.between(501, 1500)
+  for number in 0..backlog {
+    simulation.request(busy, "owner{number}", :claim_name(name("n{number}")))
+  }
+
+  simulation.wait(15s)
+  for id, region in simulation.regions {
+    hears_all = List.filled_by(count, from => reach(from, links)).all(reached => reached.has(id))
+    expect region.shown.holdings.size == if reach(busy, links).has(id) { backlog } else { 0 }
+    expect region.shown.holdings.all((owner, _) => region.is_final(owner) == hears_all)
+  }
 }
