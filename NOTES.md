@@ -39,4 +39,6 @@ Rules 3 and 6 hold whatever the clocks do.
 - A final name shows as provisional while a later request of its owner's is open, even a losing one.
 - An owner's notices come from the region that took their latest claim or rename.
 - An owner is listed as displaced until a later request of theirs wins, or they release the name.
+- Requests get through a link that only works one way, but more slowly as they add up: at most a
+  second more for every 500 that one region has taken since it last had an answer.
 - A duration in a script is at most a year, which keeps the clocks from overflowing.

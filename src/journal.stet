@@ -5,7 +5,7 @@
 import ./events { Action, Event, RegionId, Stamp }
 
 // A long backlog is sent in pieces of this many events from each region.
-const default_batch_size = 500
+pub const default_batch_size = 500
 
 // How far a region has reported until it first does. A slow clock can show a time before 0.
 const unreported = Int.min_value()

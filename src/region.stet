@@ -22,6 +22,7 @@ pub data Gossip { time: Int, message: Message }
 pub type Region {
   pub readonly journal: Journal,
   timekeeper: Timekeeper = Timekeeper(),
+  unanswered: List<Int>,  // How many messages each peer has been sent since one came from it.
   // The outcome of the events that every region has reported past. Nothing can come before those.
   settled: Directory,
   settled_events: ProofOnly<List<Event>> = proof_only([]),
@@ -128,7 +129,13 @@ pub fn Region.new(id: RegionId, region_count: Size) -> Region {
   }
 
   empty = Directory.new(region_count)
-  Region { journal: Journal.new(id, region_count), settled: empty, pending: [], shown: empty }
+  Region {
+    journal: Journal.new(id, region_count),
+    unanswered: List.filled(region_count, 0),
+    settled: empty,
+    pending: [],
+    shown: empty,
+  }
 }
 
 // Grants or refuses a request at once, without asking any other region.
@@ -220,7 +227,15 @@ pub fn Region.gossip(edit self, now: Reading, peer: RegionId) -> Gossip {
 
   time = @timekeeper.catch_up(now.clock, now.timer)
   @journal.advance_clock(time)
-  Gossip { time, message: @journal.message_for(peer) }
+  @unanswered[peer] += 1
+  Gossip { time, message: @journal.message_for(peer, batch_size(@unanswered[peer])) }
+}
+
+// A peer that doesn't answer may still be listening, and would only ever get the first batch. So
+// every 8th message to it holds twice as much, every 16th four times as much, and so on. Any
+// backlog gets through in the end, and a peer that's really cut off costs little more.
+fn batch_size(unanswered: Int) -> Size {
+  journal.default_batch_size << max(unanswered.trailing_zeros() - 2, 0)
 }
 
 // Returns true if a name may have changed or become final.
@@ -247,6 +262,7 @@ pub fn Region.receive(edit self, now: Reading, gossip: Gossip) -> Bool {
   claim if @journal.heard.size > 1 { @is_caught_up() }
 
   _ = @timekeeper.catch_up(gossip.time, now.timer)
+  @unanswered[gossip.message.from] = 0
   old_horizon = @journal.horizon()
   fresh = @journal.receive(gossip.message)
   if not fresh.is_empty() {
