@@ -254,6 +254,47 @@ test "a name from a fast region can be released, claimed again and made final" w
   expect_output(input, output)
 }
 
+test "an owner is told when a release from another region takes a newer name" with scenarios {
+  input = """
+    regions eu us
+    skew us 1s
+    claim eu ann Acme
+    wait 999ms
+    release us ann
+    release eu ann
+    claim eu ann Beta
+    wait 1s
+    """
+  output = """
+    0.001s eu to ann: "Acme" is yours for now
+    0.110s eu to ann: "Acme" is final
+    1.001s us to ann: your name is released
+    1.002s eu to ann: your name is released
+    1.003s eu to ann: "Beta" is yours for now
+    1.010s eu to ann: "Beta" is final
+    1.110s eu to ann: you no longer have "Beta", after your release in another region
+
+    """
+  expect_output(input, output)
+}
+
+test "but not of a release that plainly came after all that they were told" with scenarios {
+  input = """
+    regions eu us
+    claim eu ann Acme
+    wait 1s
+    release us ann
+    wait 1s
+    """
+  output = """
+    0.001s eu to ann: "Acme" is yours for now
+    0.110s eu to ann: "Acme" is final
+    1.002s us to ann: your name is released
+
+    """
+  expect_output(input, output)
+}
+
 test "a seed changes when things happen, but not how they end" with scenarios {
   with_tool(() => {
     first = run_command("storm --seed 1").stdout
