@@ -28,6 +28,7 @@ type Trial {
   grants: List<Grant> = [],  // The earliest is first.
   promises: Set<Promise> = Set(),
   last_notices: Map<(RegionId, Text), Notice> = Map(),
+  believers: Set<Text> = Set(),  // The owners whose latest word, from any region, gave them a name.
   models: Map<(RegionId, Int), Model> = Map(),  // By region, and by how many events it had.
   reserved_refusals: Int = 0,
 }
@@ -121,8 +122,17 @@ fn Trial.check(edit self) {
     @check_against_model(id, region)
   }
 
+  @read_notices()
+}
+
+fn Trial.read_notices(edit self) {
   for sent in @simulation.take_notices() {
     @last_notices[(sent.region, sent.notice.owner)] = sent.notice
+    if sent.notice.news is :granted | :lost(_) | :moved(_) | :final {
+      @believers.add(sent.notice.owner)
+    } else {
+      _ = @believers.swap_remove(sent.notice.owner)
+    }
   }
 }
 
@@ -150,6 +160,10 @@ fn Trial.make_request(edit self, texts: [Text]) {
     if reason is :reserved_for(_) { @reserved_refusals += 1 }
     return
   }
+
+  // The answer to a release comes after any notices that were sent while it was being made.
+  @read_notices()
+  if request is :release { _ = @believers.swap_remove(owner) }
 
   heard = @simulation.regions[region].journal.heard
   time = heard[region]
@@ -194,6 +208,7 @@ fn Trial.check_outcome(self) {
           == Notice { owner, name: holding.name, news: :final }
       } else {
         expect not region.shown.holdings.has(owner)
+        expect not @believers.has(owner)
       }
     }
   }
