@@ -37,7 +37,10 @@ Rules 3 and 6 hold whatever the clocks do.
 - If an owner makes requests in several regions, they count in order of time. A second claim acts as
   a rename, and a release gives up whichever name the owner has by then.
 - A final name shows as provisional while a later request of its owner's is open, even a losing one.
-- An owner's notices come from the region that took their latest claim or rename.
+- An owner's notices come from the region that took their latest claim or rename. One that
+  hasn't yet heard of a later request may send a notice that's already out of date.
+- If a release in one region may have crossed with another region's notice, that region tells the
+  owner that they no longer have the name.
 - An owner is listed as displaced until a later request of theirs wins, or they release the name.
 - Requests get through a link that only works one way, but more slowly as they add up: at most a
   second more for every 500 that one region has taken since it last had an answer.

@@ -128,7 +128,7 @@ fn Trial.check(edit self) {
 fn Trial.read_notices(edit self) {
   for sent in @simulation.take_notices() {
     @last_notices[(sent.region, sent.notice.owner)] = sent.notice
-    if sent.notice.news is :granted | :lost(_) | :moved(_) | :final {
+    if sent.notice.news is not :gone {
       @believers.add(sent.notice.owner)
     } else {
       _ = @believers.swap_remove(sent.notice.owner)

@@ -8,7 +8,12 @@ fn after(steps: [Str]) -> Directory {
   for index, step in steps {
     (owner, wanted) = step.cut(' ')
     action: Action = if wanted is some(text) { :choose(name(text)) } else { :release }
-    directory.apply(Event { stamp: Stamp { time: index + 1, region: 0 }, owner, action })
+    directory.apply(Event {
+      stamp: Stamp { time: index + 1, region: 0 },
+      owner,
+      action,
+      horizon: 0,
+    })
   }
 
   directory
@@ -61,7 +66,7 @@ test "two regions may both release the same name" {
 
 fn reserve_for_bob(edit directory: Directory, region: RegionId, given_at: Int) {
   action: Action = :reserve(Stamp { time: given_at, region: 0 })
-  directory.apply(Event { stamp: Stamp { time: 100, region }, owner: "bob", action })
+  directory.apply(Event { stamp: Stamp { time: 100, region }, owner: "bob", action, horizon: 0 })
 }
 
 test "a fallback is firm once every region has reserved it" {

@@ -22,7 +22,7 @@ pub data Event {
   owner: Text,
   action: Action,
   // The time that every region had reported past, in this event's region, as it was recorded.
-  horizon: ProofOnly<Int> = proof_only(0),
+  horizon: Int,
 }
 
 // Returns true if this is that owner's own claim, rename or release.

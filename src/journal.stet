@@ -162,6 +162,15 @@ pub fn Journal.behind(self, time: Int) -> List<RegionId> {
   regions
 }
 
+// Returns true if the owner has made a release that certainly came after this region's clock showed
+// this time, whatever the other clocks do, since its region had had a later report from this one.
+pub fn Journal.has_release_after(self, owner: Str, time: Int) -> Bool {
+  @feeds.any(feed => {
+    events_after(feed, time)
+      .any(event => event.action is :release and event.owner == owner and event.horizon > time)
+  })
+}
+
 // The clock follows `now`, but never goes back, since other regions rely on what it has reported.
 pub fn Journal.advance_clock(edit self, now: Int) {
   claim only_clock_advanced(old self, self) and @feeds == old @feeds
@@ -180,10 +189,10 @@ pub fn Journal.record(edit self, now: Int, owner: Str, take action: Action) -> E
     @knows(event) == ((old self).knows(event) or event == result)
   }
 
-  spec horizon = @horizon()
+  horizon = @horizon()
   @heard[@id] = max(@heard[@id] + 1, now)
   stamp = Stamp { time: @heard[@id], region: @id }
-  event = Event { stamp, owner, action, horizon: proof_only(horizon) }
+  event = Event { stamp, owner, action, horizon }
   @feeds[@id].push(event)
   event
 }

@@ -55,18 +55,13 @@ test "a piece of a backlog reports no further than it goes, for any region" {
   expect times(ap.receive(us.message_for(2, batch_size: 2))) == [30, 40]
 }
 
-// An Event has no `==`, since one of its fields is only for proofs.
-fn contents(events: [Event]) -> List<(Stamp, Text, Action)> {
-  events.map(event => (event.stamp, event.owner, event.action))
-}
-
 // Each journal has just the events that it has heard past, and all that led to each of them.
 fn check_copies(journals: [Journal], causes: Map<Stamp, List<Int>>) {
   for journal in journals {
     for region, feed in journal.feeds {
       recorded = journals[region].feeds[region]
       covered = recorded.filter(event => event.stamp.time <= journal.heard[region])
-      expect contents(feed) == contents(covered)
+      expect feed == covered
       for event in feed {
         for other, time in causes[event.stamp] { expect time <= journal.heard[other] }
       }

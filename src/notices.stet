@@ -1,5 +1,5 @@
-// Tells owners what has become of their names. Each owner hears from one region only, which is the
-// one that took their latest claim or rename.
+// Tells owners what has become of their names. Each owner hears from the region that took their
+// latest claim or rename.
 import ./directory { Holding, Loss }
 import ./names { Name }
 import ./region { Region }
@@ -9,21 +9,25 @@ pub type News =
   | lost(Loss)   // It's what they have in place of that.
   | moved(Name)  // It replaces this one, which they were told of before.
   | final
+  | gone  // A release in another region took it, perhaps before they were told of it.
 
 pub data Notice { owner: Text, name: Name, news: News }
 
-data Told { holding: Holding, is_final: Bool }
+// The time is the region's own, as it sent the notice.
+data Told { holding: Holding, is_final: Bool, time: Int }
 
 // Remembers what one region has told its owners, so that it says each thing once.
 pub type Notifier { told: Map<Text, Told> = Map() }
 
 pub fn Notifier.new() -> Notifier { Notifier {} }
 
-// Whether each notice that calls a name final is right about it.
+// Whether each notice that calls a name final or gone is right about it.
 spec fn is_truthful(notices: [Notice], region: Region) -> Bool {
   every notice in notices {
     if notice.news is :final {
       region.is_final(notice.owner) and region.shown.holdings.get(notice.owner)?.name == notice.name
+    } else {
+      (notice.news is :gone) != region.shown.holdings.has(notice.owner)
     }
   }
 }
@@ -31,8 +35,15 @@ spec fn is_truthful(notices: [Notice], region: Region) -> Bool {
 pub fn Notifier.news_for_all(edit self, region: Region) -> List<Notice> {
   claim is_truthful(result, region)
 
-  @told.retain((owner, _) => region.shown.holdings.has(owner))
   var notices = List<Notice>()
+  for owner, told in @told {
+    if not region.shown.holdings.has(owner)
+        and not region.journal.has_release_after(owner, told.time) {
+      notices.push(Notice { owner, name: told.holding.name, news: :gone })
+    }
+  }
+
+  @told.retain((owner, _) => region.shown.holdings.has(owner))
   for owner, _ in region.shown.holdings { notices.append(@news_for(region, owner)) }
   notices
 }
@@ -40,7 +51,11 @@ pub fn Notifier.news_for_all(edit self, region: Region) -> List<Notice> {
 pub fn Notifier.news_for(edit self, region: Region, owner: Str) -> List<Notice> {
   claim is_truthful(result, region)
 
-  holding = region.shown.holdings.get(owner) else return []
+  holding = region.shown.holdings.get(owner) else {
+    _ = @told.swap_remove(owner)  // They've just released it here, and so they know.
+    return []
+  }
+
   if holding.asked.region != region.journal.id { return [] }
 
   told: read Told? = @told.get(owner)
@@ -52,7 +67,10 @@ pub fn Notifier.news_for(edit self, region: Region, owner: Str) -> List<Notice> 
     notices.push(Notice { owner, name: holding.name, news: :final })
   }
 
-  if not notices.is_empty() { @told[owner] = Told { holding, is_final } }
+  if not notices.is_empty() {
+    @told[owner] = Told { holding, is_final, time: region.journal.heard[region.journal.id] }
+  }
+
   notices
 }
 
@@ -71,5 +89,6 @@ pub fn Notice.message(self) -> Text {
       "\"{loss.wanted.text}\" went to {loss.winner}, so you have \"{@name.text}\" for now"
     :moved(was) => "you have \"{@name.text}\" for now, in place of \"{was.text}\""
     :final => "\"{@name.text}\" is final"
+    :gone => "you no longer have \"{@name.text}\", after your release in another region"
   }
 }
