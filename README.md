@@ -111,7 +111,7 @@ These hold in each region, whatever messages it gets.
 These hold of the regions together, at every moment of every script, whatever the network and the
 clocks do (src/guarantees.stet).
 - **No event is missed.** A region has every event that the reports it has had cover, and none that
-  was never recorded.
+  was never recorded. No message ever starts later than what its receiver has already heard.
 - **Regions agree.** Two that have heard past a time have the same events up to it, in the same
   order. Two whose reports cover every event show the same directory.
 - **The earliest claim wins, and no fallback displaces a chosen name,** even a fully reserved one.
@@ -130,11 +130,6 @@ clocks do (src/guarantees.stet).
 
 The proofs say that nothing wrong happens, and not that messages get through or that a run can't
 panic. They end at the regions' state and notices, before those are printed.
-
-## What's checked at run time
-On every message, a region checks that each report starts no later than what it has already heard,
-and panics if one doesn't. That no event is missed rests on this check. That it never fails is only
-tested.
 
 ## What's only tested
 - How names are normalized. The proofs use the program's own idea of when two names are the same.

@@ -33,8 +33,8 @@ pub type Journal {
   pub readonly id: RegionId,
   // The time through which each region has reported. This region's own is its clock.
   pub readonly heard: List<Int>,
-  pub readonly feeds: List<List<Event>>,  // Each region's events up to that time, in order.
-  heard_by_peers: List<List<Int>>,        // The latest `heard` that each region has sent.
+  pub readonly feeds: List<List<Event>>,         // Each region's events up to that time, in order.
+  pub readonly heard_by_peers: List<List<Int>>,  // The latest `heard` that each region has sent.
 }
   claim @id < @heard.size and every time in @heard { time <= @heard[@id] }
   claim @feeds.size == @heard.size
@@ -104,9 +104,12 @@ pub spec fn keeps_word(before: Journal, after: Journal) -> Bool {
 }
 
 pub spec fn has_only_recorded(before: Journal, after: Journal) -> Bool {
-  keeps_word(before, after) and only_clock_advanced(before, after) and every event: Event {
-    event.stamp.region == before.id or after.knows(event) == before.knows(event)
-  }
+  keeps_word(before, after)
+    and only_clock_advanced(before, after)
+    and after.heard_by_peers == before.heard_by_peers
+    and every event: Event {
+      event.stamp.region == before.id or after.knows(event) == before.knows(event)
+    }
 }
 
 // Whether the other regions' reports have been joined to what was heard before, with no gap.
@@ -123,6 +126,34 @@ pub spec fn has_taken_in(before: Journal, after: Journal, message: Message) -> B
         or after.knows(event)
           == if before.has_heard_past(event) { before.knows(event) } else { message.carries(event) }
     }
+}
+
+// Whether each report starts no later than what the journal has already heard.
+pub spec fn Message.leaves_no_gap(self, receiver: Journal) -> Bool {
+  @reports.size == receiver.heard.size
+    and every region, report in @reports { report.after <= receiver.heard[region] }
+}
+
+// Whether this journal takes it that the peer has heard just this far from the region.
+pub spec fn Journal.credits(self, peer: Int, region: Int, time: Int) -> Bool {
+  @heard_by_peers.get(peer) is some(known) and known.get(region) is some(heard) and heard == time
+}
+
+// Whether the message acknowledges what its sender has heard, and starts from what the peer has
+// acknowledged.
+pub spec fn Message.is_made_for(self, peer: Int, sender: Journal) -> Bool {
+  @heard == sender.heard
+    and every region, report in @reports { sender.credits(peer, region, report.after) }
+}
+
+// Whether a peer only counts as having heard more if it says so in this message.
+pub spec fn only_credits_sender(before: Journal, after: Journal, message: Message) -> Bool {
+  every peer: Int, region: Int, time: Int {
+    if after.credits(peer, region, time) {
+      before.credits(peer, region, time)
+        or (peer == message.from and message.heard.get(region) is some(heard) and heard == time)
+    }
+  }
 }
 
 pub fn Journal.new(id: RegionId, region_count: Size) -> Journal {
@@ -199,7 +230,7 @@ pub fn Journal.record(edit self, now: Int, owner: Str, take action: Action) -> E
 
 pub fn Journal.message_for(self, peer: RegionId, batch_size: Size = default_batch_size) -> Message {
   require batch_size > 0
-  claim result.is_taken_from(self)
+  claim result.is_taken_from(self) and result.is_made_for(peer, self)
 
   // Every report is cut at the same time, so that no event arrives before one that led to it.
   known = @heard_by_peers[peer]
@@ -251,6 +282,8 @@ pub spec fn is_new_in(message: Message, heard: [Int], event: Event) -> Bool {
 // Returns the events that are new to this region.
 pub fn Journal.receive(edit self, message: Message) -> List<Event> {
   require message.reports.size == @heard.size and message.heard.size == @heard.size
+  proved require message.leaves_no_gap(self)
+  claim only_credits_sender(old self, self, message)
   claim every event in result { is_new_in(message, old @heard, event) }
   claim has_advanced(old @heard, @heard)
 
@@ -278,7 +311,6 @@ pub fn Journal.receive(edit self, message: Message) -> List<Event> {
           == if other < region { max(before, message.reports[other].through) } else { before }
     }
 
-    if report.after > @heard[region] { panic("a report starts from what this region acknowledged") }
     unheard = report.events.filter(event => event.stamp.time > @heard[region])
     @feeds[region].extend(unheard)
     fresh.extend(unheard)

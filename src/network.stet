@@ -39,7 +39,7 @@ pub fn Network.heal(edit self) { @cut_links.clear() }
 pub fn Network.send(edit self, now: Int, link: Link, message: T) {
   from message
   claim every packet in @packets() {
-    identical(packet.message, message)
+    (identical(packet.message, message) and packet.link == link)
       or any sent in (old self).packets() { identical(packet, sent) }
   }
 

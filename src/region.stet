@@ -220,7 +220,7 @@ fn Region.obstacle(self, owner: Str, name: Name) -> Refusal? {
 pub fn Region.gossip(edit self, now: Reading, peer: RegionId) -> Gossip {
   claim every owner: Text { stays_final(old self, self, owner) }
   claim @history() == (old self).history() and has_only_recorded(old @journal, @journal)
-  claim result.message.is_taken_from(@journal)
+  claim result.message.is_taken_from(@journal) and result.message.is_made_for(peer, @journal)
   claim if @journal.heard.size > 1 and (old self).is_caught_up() { @is_caught_up() }
   claim result.time >= now.clock and @timekeeper.has_reached(result.time, now.timer)
   claim (old @timekeeper).is_not_ahead_of(result.time, now.timer)
@@ -240,6 +240,9 @@ fn batch_size(unanswered: Int) -> Size {
 
 // Returns true if a name may have changed or become final.
 pub fn Region.receive(edit self, now: Reading, gossip: Gossip) -> Bool {
+  proved require gossip.message.leaves_no_gap(@journal)
+  claim journal.only_credits_sender(old @journal, @journal, gossip.message)
+
   // No message disturbs a final name, unless it brings a new request from that name's owner.
   claim every owner: Text {
     brings_request_by(gossip.message, old @journal.heard, owner)

@@ -1,4 +1,5 @@
 // Runs regions on a simulated network and clock. Times are in microseconds from the start.
+import ./acknowledgments { are_credits_true, can_arrive }
 import ./agreement { are_in_step, is_true_message }
 import ./events { RegionId }
 import ./network { Faults, Link, Network, Packet }
@@ -28,6 +29,12 @@ pub type Simulation {
   claim every packet in @network.packets() { is_true_message(packet.message.message, @regions) }
   claim every region in @regions { region.is_caught_up() and keeps_promises(region) }
 
+  // No message would leave a gap in what its receiver has heard, whenever it arrives.
+  claim are_credits_true(@regions)
+  claim every packet in @network.packets() {
+    can_arrive(packet.message.message, packet.link.to, @regions)
+  }
+
 pub fn Simulation.new(region_count: Size, seed: Int) -> Simulation {
   Simulation {
     regions: List.filled_by(region_count, id => Region.new(id, region_count)),
@@ -53,6 +60,8 @@ pub fn Simulation.request(edit self, region: RegionId, owner: Str, request: Requ
   @regions[region].request(@reading(region), owner, request)
   proof agreement.recording_keeps_step(before, @regions, region)
   proof agreement.messages_stay_true(before, @regions, region)
+  proof acknowledgments.recording_keeps_credits(before, @regions, region)
+  proof acknowledgments.messages_can_arrive_later(before, @regions, region)
   proof promises.granting_keeps_promises(before[region], @regions[region])
   @post(region, @notifiers[region].news_for(@regions[region], owner))
 }
@@ -87,11 +96,19 @@ pub fn Simulation.step(edit self, deadline: Int) -> Bool {
 
 fn Simulation.deliver(edit self, packet: Packet<Gossip>) {
   proved require is_true_message(packet.message.message, @regions)
+  proved require can_arrive(packet.message.message, packet.link.to, @regions)
 
   region = packet.link.to
   has_news = @regions[region].receive(@reading(region), packet.message)
   proof agreement.receiving_keeps_step(old @regions, @regions, region, packet.message.message)
   proof agreement.messages_stay_true(old @regions, @regions, region)
+  proof acknowledgments.receiving_keeps_credits(
+    old @regions,
+    @regions,
+    region,
+    packet.message.message,
+  )
+  proof acknowledgments.messages_can_arrive_later(old @regions, @regions, region)
   proof promises.reserving_keeps_promises((old @regions)[region], @regions[region])
   if has_news {
     @post(region, @notifiers[region].news_for_all(@regions[region]))
@@ -107,17 +124,20 @@ fn Simulation.gossip(edit self) {
 }
 
 fn Simulation.send(edit self, link: Link) {
-  proved require @regions.size > 1
+  proved require @regions.size > 1 and link.to < @regions.size
 
   gossip = @regions[link.from].gossip(@reading(link.from), link.to)
   proof agreement.recording_keeps_step(old @regions, @regions, link.from)
+  proof acknowledgments.recording_keeps_credits(old @regions, @regions, link.from)
   proof promises.reserving_keeps_promises((old @regions)[link.from], @regions[link.from])
 
   // The messages that are on their way are still true.
   proof agreement.messages_stay_true(old @regions, @regions, link.from)
+  proof acknowledgments.messages_can_arrive_later(old @regions, @regions, link.from)
 
   // So is the new one.
   proof agreement.sent_message_is_true(@regions, link.from, gossip.message)
+  proof acknowledgments.sent_message_can_arrive(@regions, link.from, link.to, gossip.message)
   @network.send(@now, link, gossip)
 }
 
