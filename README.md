@@ -102,8 +102,9 @@ These hold in each region, whatever messages it gets.
 - When events are applied to a directory, a claim wins unless someone else has chosen that name, or
   has it as a fallback that every region has reserved. No event takes a chosen name from another
   owner, a lost rename keeps a chosen or fully reserved name, and a loser always has some name.
-- A region doesn't grant a name that it has settled as someone else's fallback. It does grant a new
-  owner a name that's free in both its settled and its shown directory.
+- A region refuses a name that it shows for someone else or has settled as someone else's fallback,
+  a claim by an owner who has a name there, and a rename or a release by one who hasn't. It grants
+  every other request.
 - A claim, a rename or a release is stamped after every report that its region has had. Its time is
   also no earlier than any that the region has sent or been sent, plus what the timer has measured
   since, whatever the clock does.
@@ -138,7 +139,7 @@ panic. They end at the regions' state and notices, before those are printed.
   every name does become final, and that its owner is told. On a sound network, a chosen name takes
   at most two rounds of gossip, whatever the clocks do.
 - Which fallback a loser gets, who is listed as displaced, and the notices that don't say "final".
-- That a rename or a release is only refused for a good reason.
+- Which reason a refusal gives.
 - The simulated network's faults and timing, the parser, that each line of a script is passed on to
   the right region, and the output.
 

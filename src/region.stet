@@ -103,10 +103,19 @@ spec fn stays_final(before: Region, after: Region, owner: Text) -> Bool {
   }
 }
 
+// Whether nobody else is shown with this name, or has it as a settled fallback.
 spec fn is_open_to(region: Region, owner: Text, name: Name) -> Bool {
-  not region.shown.holdings.has(owner)
-    and (every _, held in region.shown.holdings { held.name.key != name.key })
-    and (every _, held in region.settled.holdings { held.name.key != name.key })
+  (every other, held in region.shown.holdings { other == owner or held.name.key != name.key })
+    and not is_others_fallback(name, owner, region.settled)
+}
+
+spec fn is_allowed(region: Region, owner: Text, request: Request) -> Bool {
+  has_name = region.shown.holdings.has(owner)
+  match request {
+    :claim_name(name) => not has_name and is_open_to(region, owner, name)
+    :rename(name) => has_name and is_open_to(region, owner, name)
+    :release => has_name
+  }
 }
 
 spec fn is_event_of(event: Event, region: RegionId, owner: Text, request: Request) -> Bool {
@@ -143,9 +152,10 @@ pub fn Region.request(edit self, now: Reading, owner: Str, request: Request) fai
   // Nobody's request disturbs anyone else's final name.
   claim every other: Text { other == owner or stays_final(old self, self, other) }
 
-  // A new owner always gets a name that nobody has here, and a refusal changes nothing.
-  claim if request is :claim_name(name) and is_open_to(old self, owner, name) {
-    succeeds and @shown.holdings.get(owner)?.name == name
+  // A request is only refused for a good reason, and a refusal changes nothing.
+  claim succeeds == is_allowed(old self, owner, request)
+  claim if succeeds and request is :claim_name(name) | :rename(name) {
+    @shown.holdings.get(owner)?.name == name
   }
 
   claim if fails { identical(self, old self) }
