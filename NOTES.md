@@ -1,9 +1,24 @@
 # Notes
 
+## Open questions
+- **Should "final" wait for an owner's own requests that are still on their way?** Say Ann releases
+  her name in a region whose clock is fast, and a moment later claims another elsewhere. She can be
+  told that it's final, and then that the release, which has the later stamp, has taken it. A rename
+  can do the same. Waiting for every region to acknowledge a claim would stop that, but would take
+  another round of gossip, and nothing would be final in a region that can only listen.
+- **Are names that only look alike the same?** Today they differ: "Acme", full-width "Ａｃｍｅ" and
+  "Аcme" with a Cyrillic А can have three owners. The letter ʼ (U+02BC) counts too, unlike an
+  apostrophe. Merging them would hinder impersonation, and refuse some honest names.
+- **May someone choose a name that's another owner's provisional fallback?** A region that shows the
+  fallback refuses it, while one that doesn't yet grants it, and the fallback moves. The alternative
+  is to grant it everywhere until it's reserved, which would move fallbacks more often.
+- **How large may a script be?** The spec doesn't say, so no size is refused, though many claims,
+  many regions or very long waits are slow. README.md has the figures under "Limits".
+
 ## Rules that must always hold
 1. No region ever shows my name for someone else too, in any case or punctuation.
 2. My name is called final only when every region has reported past my claim.
-3. Once my name is final, only a rename or a release of my own takes it from me.
+3. Once my name is final, only another request of my own, with a later stamp, takes it from me.
 4. I never lose a name that I chose to a fallback that was made up for someone else.
 5. If I asked first, I win. If I lose, I still have a name.
 6. Once the network works again, every region shows the same directory, and I'm told that my name
@@ -11,8 +26,9 @@
 7. If I asked first, another region's fast clock doesn't cost me my name, within the limits that
    README.md gives under "Who was first".
 8. My request comes after any that my region had heard of.
+9. If I end up with no name, the last thing that I'm told isn't that I have one.
 
-Rules 3 and 6 hold whatever the clocks do.
+Rules 3, 6 and 9 hold whatever the clocks do.
 
 ## Other rules
 - Of two requests with the same stamp, the one in the region that's listed first is the earlier.

@@ -57,8 +57,8 @@ prints what regions tell owners, and each directory:
 A line that begins with `#` is a comment. A request takes 1 ms, regions gossip every 100 ms, and a
 message takes 10 ms. The same script and `--seed` give the same output.
 
-It exits with 1 for a mistake in the script, before running any of it, and with 2 for a wrong option
-or a file that can't be read. A refused request is an ordinary answer.
+It exits with 1 for a mistake in the script, before running any of it, with 2 for a wrong option or a
+file that can't be read, and with 3 if it can't write. A refused request is an ordinary answer.
 
 ## How it works
 - **Names** are the same if they differ only in case, punctuation, symbols, spaces or invisible
@@ -98,6 +98,7 @@ report from every region that's at or past it.
 These hold in each region, whatever messages it gets.
 - No directory has two owners with the same normalized name.
 - A name is only final, and its owner is only told so, when the region has heard past the request.
+- A region only tells an owner that they no longer have a name when it shows none for them.
 - A directory is the outcome of all the events that its region has, each applied once, in order.
 - When events are applied to a directory, a claim wins unless someone else has chosen that name, or
   has it as a fallback that every region has reserved. No event takes a chosen name from another
@@ -107,7 +108,8 @@ These hold in each region, whatever messages it gets.
   every other request.
 - A claim, a rename or a release is stamped after every report that its region has had. Its time is
   also no earlier than any that the region has sent or been sent, plus what the timer has measured
-  since, whatever the clock does.
+  since, whatever the clock does. It's no earlier than the clock either, and no later than those
+  three call for.
 
 These hold of the regions together, at every moment of every script, whatever the network and the
 clocks do (src/guarantees.stet).
@@ -138,7 +140,9 @@ panic. They end at the regions' state and notices, before those are printed.
 - That once the network works, every region hears of every event and reserves each fallback, so that
   every name does become final, and that its owner is told. On a sound network, a chosen name takes
   at most two rounds of gossip, whatever the clocks do.
-- Which fallback a loser gets, who is listed as displaced, and the notices that don't say "final".
+- That a backlog gets through links that only work one way.
+- Which fallback a loser gets, who is listed as displaced, and the notices that don't say "final",
+  including that an owner who ends up with no name is told so.
 - Which reason a refusal gives.
 - The simulated network's faults and timing, the parser, that each line of a script is passed on to
   the right region, and the output.
@@ -158,3 +162,6 @@ holds up finality everywhere, but never sign-ups. Nothing is saved between runs.
 A region copies its directory whenever events arrive, so time grows with the square of a script's
 length: 10,000 claims in three regions take a second, and 50,000 take 30. Every region relays to
 every other, so 30 regions that all claim one name take under a second, and 100 take 40 s and 10 GB.
+
+Every round of gossip is simulated. With three regions, a day's wait takes about a second, or over a
+minute if a region is cut off from a thousand requests.
