@@ -236,6 +236,7 @@ pub fn Journal.message_for(self, peer: RegionId, batch_size: Size = default_batc
   known = @heard_by_peers[peer]
   var cutoff = Int.max_value()
   for region, feed in @feeds {
+    // The cutoff only moves earlier, so the feeds that are done still fit.
     invariant every done in 0..region {
       fits_in_batch(events_after(@feeds[done], known[done]), cutoff, batch_size)
     }

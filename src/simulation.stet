@@ -127,7 +127,11 @@ fn Simulation.send(edit self, link: Link) {
   proved require @regions.size > 1 and link.to < @regions.size
 
   gossip = @regions[link.from].gossip(@reading(link.from), link.to)
+
+  // The sender has only moved its clock on, so every copy of its events is still true.
   proof agreement.recording_keeps_step(old @regions, @regions, link.from)
+
+  // So is what each region takes the others to have heard.
   proof acknowledgments.recording_keeps_credits(old @regions, @regions, link.from)
   proof promises.reserving_keeps_promises((old @regions)[link.from], @regions[link.from])
 
