@@ -295,6 +295,44 @@ test "but not of a release that plainly came after all that they were told" with
   expect_output(input, output)
 }
 
+test "a name isn't final while its owner's earlier release may be on its way" with scenarios {
+  input = """
+    regions eu us ap
+    claim eu ann Acme
+    wait 1s
+    partition eu
+    skew us 1h
+    wait 1s
+    partition eu | us | ap
+    release us ann
+    wait 10s
+    rename eu ann Beta
+    partition us
+    wait 10s
+    show
+    heal
+    wait 1s
+    """
+  output = """
+    0.001s eu to ann: "Acme" is yours for now
+    0.210s eu to ann: "Acme" is final
+    2.002s us to ann: your name is released
+    12.003s eu to ann: "Beta" is yours for now
+
+    == Directories at 22.003s ==
+    eu
+      Beta  ann  chosen  provisional, waiting for us
+    us
+      (no names)
+    ap
+      Beta  ann  chosen  provisional, waiting for us
+
+    22.110s eu to ann: you no longer have "Beta", after your release in another region
+
+    """
+  expect_output(input, output)
+}
+
 test "a seed changes when things happen, but not how they end" with scenarios {
   with_tool(() => {
     first = run_command("storm --seed 1").stdout
