@@ -16,8 +16,14 @@ const spellings: List<Text> = [
   "acme", "ACME", "a.c.m.e", "acme-2", "Acme2", "acme 3", "acme22", "b",
 ]
 
-// A request that some region granted. `wanted` is none for a release.
-data Grant { time: Int, region: RegionId, owner: Text, wanted: Text? }
+// A request that some region granted.
+data Grant {
+  time: Int,
+  region: RegionId,
+  owner: Text,
+  wanted: Text?,     // This is none for a release.
+  heard: List<Int>,  // How far its region had heard from each, just before.
+}
 
 // A region called this name final, for the request that was made at `asked`.
 data Promise { region: RegionId, owner: Text, name: Text, asked: (Int, RegionId) }
@@ -112,8 +118,10 @@ fn Trial.add_promise(edit self, promise: Promise) {
   @promises.add(promise)
 }
 
+// Only a request in a region that had heard of the promised one counts, whatever its stamp.
 fn Trial.has_asked_since(self, promise: Promise) -> Bool {
-  @grants.any(grant => grant.owner == promise.owner and (grant.time, grant.region) > promise.asked)
+  (time, region) = promise.asked
+  @grants.any(grant => grant.owner == promise.owner and grant.heard[region] >= time)
 }
 
 fn Trial.check(edit self) {
@@ -165,14 +173,16 @@ fn Trial.make_request(edit self, texts: [Text]) {
   @read_notices()
   if request is :release { _ = @believers.swap_remove(owner) }
 
-  heard = @simulation.regions[region].journal.heard
+  var heard = copy @simulation.regions[region].journal.heard
   time = heard[region]
+  heard[region] = time - 1
   expect due_refusal(@simulation.regions[region], time - 1, owner, request) is none
 
   // The request comes after every one that its region took or has heard of.
   known = @grants.filter(grant => grant.region == region or grant.time <= heard[grant.region])
   expect known.all(grant => grant.time < time)
-  @grants.push(Grant { time, region, owner, wanted: if request is :release { none } else { text } })
+  wanted: Text? = if request is :release { none } else { text }
+  @grants.push(Grant { time, region, owner, wanted, heard })
   @grants.sort_by(grant => (grant.time, grant.region))
 }
 
