@@ -333,6 +333,39 @@ test "a name isn't final while its owner's earlier release may be on its way" wi
   expect_output(input, output)
 }
 
+test "an owner isn't told of an earlier rename after their latest is final" with scenarios {
+  input = """
+    regions eu us ap
+    claim eu ann Acme
+    wait 1s
+    partition eu
+    rename eu ann Beta
+    wait 1s
+    partition eu | us | ap
+    rename us ann Gamma
+    heal
+    cut us eu
+    cut us ap
+    cut ap eu
+    wait 1s
+    heal
+    cut us eu
+    cut us ap
+    wait 1s
+    heal
+    wait 1s
+    """
+  output = """
+    0.001s eu to ann: "Acme" is yours for now
+    0.210s eu to ann: "Acme" is final
+    1.002s eu to ann: "Beta" is yours for now
+    2.003s us to ann: "Gamma" is yours for now
+    4.210s us to ann: "Gamma" is final
+
+    """
+  expect_output(input, output)
+}
+
 test "a seed changes when things happen, but not how they end" with scenarios {
   with_tool(() => {
     first = run_command("storm --seed 1").stdout
