@@ -7,7 +7,7 @@ import ./model { Model }
 import ./network { Faults, Link }
 import ./notices { Notice }
 import ./region { Refusal, Region, Request }
-import ./simulation { Simulation }
+import ./simulation { SentNotice, Simulation }
 
 const owners: List<Text> = ["ann", "bob", "cat", "dan", "eve", "fay"]
 
@@ -33,8 +33,8 @@ type Trial {
   rng: random.Rng,
   grants: List<Grant> = [],  // The earliest is first.
   promises: Set<Promise> = Set(),
-  last_notices: Map<(RegionId, Text), Notice> = Map(),
-  believers: Set<Text> = Set(),  // The owners whose latest word, from any region, gave them a name.
+  // The last thing that each owner was told by any region, unless it was that they have no name.
+  beliefs: Map<Text, SentNotice> = Map(),
   models: Map<(RegionId, Int), Model> = Map(),  // By region, and by how many events it had.
   reserved_refusals: Int = 0,
 }
@@ -135,11 +135,10 @@ fn Trial.check(edit self) {
 
 fn Trial.read_notices(edit self) {
   for sent in @simulation.take_notices() {
-    @last_notices[(sent.region, sent.notice.owner)] = sent.notice
     if sent.notice.news is not :gone {
-      @believers.add(sent.notice.owner)
+      @beliefs[sent.notice.owner] = sent
     } else {
-      _ = @believers.swap_remove(sent.notice.owner)
+      _ = @beliefs.swap_remove(sent.notice.owner)
     }
   }
 }
@@ -171,7 +170,7 @@ fn Trial.make_request(edit self, texts: [Text]) {
 
   // The answer to a release comes after any notices that were sent while it was being made.
   @read_notices()
-  if request is :release { _ = @believers.swap_remove(owner) }
+  if request is :release { _ = @beliefs.swap_remove(owner) }
 
   var heard = copy @simulation.regions[region].journal.heard
   time = heard[region]
@@ -214,11 +213,11 @@ fn Trial.check_outcome(self) {
         chosen: Text? = if holding.fallback is none { holding.name.text } else { none }
         expect chosen == expected.get(owner)
         expect region.is_final(owner)
-        expect @last_notices.get((grant.region, owner))
-          == Notice { owner, name: holding.name, news: :final }
+        expect @beliefs.get(owner)?.notice == Notice { owner, name: holding.name, news: :final }
+        expect @beliefs[owner].region == grant.region
       } else {
         expect not region.shown.holdings.has(owner)
-        expect not @believers.has(owner)
+        expect not @beliefs.has(owner)
       }
     }
   }
