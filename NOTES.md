@@ -1,11 +1,6 @@
 # Notes
 
 ## Open questions
-- **Should "final" wait for an owner's own requests that are still on their way?** Say Ann releases
-  her name in a region whose clock is fast, and a moment later claims another elsewhere. She can be
-  told that it's final, and then that the release, which has the later stamp, has taken it. A rename
-  can do the same. Waiting for every region to acknowledge a claim would stop that, but would take
-  another round of gossip, and nothing would be final in a region that can only listen.
 - **Are names that only look alike the same?** Today they differ: "Acme", full-width "Ａｃｍｅ" and
   "Аcme" with a Cyrillic А can have three owners. The letter ʼ (U+02BC) counts too, unlike an
   apostrophe. Merging them would hinder impersonation, and refuse some honest names.
@@ -17,18 +12,20 @@
 
 ## Rules that must always hold
 1. No region ever shows my name for someone else too, in any case or punctuation.
-2. My name is called final only when every region has reported past my claim.
-3. Once my name is final, only another request of my own, with a later stamp, takes it from me.
+2. My name is called final only when every region has reported past my claim, in a report that it
+   made after it had heard of my latest claim or rename.
+3. Once my name is final, only a request of my own, made in a region that had heard of my request
+   for it, takes it from me, whatever the clocks do.
 4. I never lose a name that I chose to a fallback that was made up for someone else.
 5. If I asked first, I win. If I lose, I still have a name.
-6. Once the network works again, every region shows the same directory, and I'm told that my name
-   is final.
+6. Once the network works again, every region shows the same directory. If I have a name, the last
+   thing that I'm told, refusals aside, is that this name is final.
 7. If I asked first, another region's fast clock doesn't cost me my name, within the limits that
    README.md gives under "Who was first".
 8. My request comes after any that my region had heard of.
 9. If I end up with no name, the last thing that I'm told isn't that I have one.
 
-Rules 3, 6 and 9 hold whatever the clocks do.
+Rules 6 and 9 also hold whatever the clocks do.
 
 ## Other rules
 - Of two requests with the same stamp, the one in the region that's listed first is the earlier.
@@ -54,7 +51,8 @@ Rules 3, 6 and 9 hold whatever the clocks do.
   a rename, and a release gives up whichever name the owner has by then.
 - A final name shows as provisional while a later request of its owner's is open, even a losing one.
 - An owner's notices come from the region that took their latest claim or rename. One that
-  hasn't yet heard of a later request may send a notice that's already out of date.
+  hasn't yet heard of a later request may send a notice that's already out of date, but never after
+  that later one is called final.
 - If a release in one region may have crossed with another region's notice, that region tells the
   owner that they no longer have the name.
 - An owner is listed as displaced until a later request of theirs wins, or they release the name.

@@ -36,8 +36,8 @@ prints what regions tell owners, and each directory:
     ap
       (no names)
 
-    1.110s eu to ann: "Acme" is final
     1.210s us to bob: "a.c.m.e-2" is final
+    1.210s eu to ann: "Acme" is final
 
 ## Scripts
 | Line | What it does |
@@ -68,9 +68,21 @@ file that can't be read, and with 3 if it can't write. A refused request is an o
 - **A directory is those events applied in order of their stamps** (src/directory.stet). The earlier
   claim wins, and the loser gets the first free one of NAME-2, NAME-3 and so on. If someone else
   chooses that name, the fallback moves on. The loser of a rename keeps the old name.
-- **A chosen name is final** once every region has reported past its claim, since no earlier claim
-  can still turn up (src/region.stet). **A fallback** takes one more round, in which every region
-  reserves it by promising to refuse it to anyone else.
+- **A chosen name is final** in a region once every other has *confirmed* its owner's latest claim
+  or rename, by a report that it made after hearing of that (src/region.stet). Reports may come
+  through other regions. By then no earlier claim can still turn up, and nor can anything that the
+  owner asked for in a region that didn't know. `show` lists the regions that haven't confirmed it.
+- **A fallback** also has to be reserved by every region, which promises to refuse it to anyone else.
+
+## What "final" means
+Once your name is final, only a request of your own takes it from you, and only one that's made in a
+region that had already heard of your latest claim or rename. Such a request still counts, even if
+it crosses with the notice. So if you release a name in one region just after claiming it in
+another, you may be told that it's final, and then that you no longer have it.
+
+On a sound network, a claim at 0.001s is final at 0.210s, whatever the clocks do, and with one region
+it's final at once. Names also become final on a ring of one-way links. But a request that's taken
+by a region that can only listen stays provisional, and so does any that some region can't hear of.
 
 ## Who was first
 A region has a clock, which may be wrong, and a timer, which only measures how long things take.

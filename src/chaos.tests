@@ -3,7 +3,7 @@
 import random
 import ./events { RegionId }
 import ./helpers { name, plain }
-import ./model { Model }
+import ./model { LatestReport, Model }
 import ./network { Faults, Link }
 import ./notices { Notice }
 import ./region { Refusal, Region, Request }
@@ -36,7 +36,15 @@ type Trial {
   // The last thing that each owner was told by any region, unless it was that they have no name.
   beliefs: Map<Text, SentNotice> = Map(),
   models: Map<(RegionId, Int), Model> = Map(),  // By region, and by how many events it had.
+  // How far a region had heard from each, when its own clock first showed a time.
+  heard_at: Map<(RegionId, Int), List<Int>> = Map(),
   reserved_refusals: Int = 0,
+}
+
+fn Trial.new(region_count: Size, seed: Int, take rng: random.Rng) -> Trial {
+  var trial = Trial { simulation: Simulation(region_count, seed), rng }
+  trial.note_clocks(trial.simulation.regions)
+  trial
 }
 
 // Who has which chosen name at a time, according to the model.
@@ -49,14 +57,29 @@ fn chosen_at(grants: [Grant], time: Int) -> Map<Text, Text> {
   chosen
 }
 
+fn Trial.note_clocks(edit self, regions: [Region]) {
+  for id, region in regions {
+    _ = @heard_at.get_or_insert((id, region.journal.heard[id]), region.journal.heard)
+  }
+}
+
+// A region's clock moves on as it reports, so how far a report goes tells when it was made.
+fn Trial.latest_reports(self, id: RegionId, heard: [Int]) -> List<LatestReport> {
+  List.filled_by(heard.size, maker => LatestReport {
+    through: heard[maker],
+    maker_had_heard: if maker == id { copy heard } else { @heard_at[(maker, heard[maker])] },
+  })
+}
+
 // Every name, provisional or not, is the model's, and waits for the regions that the model says.
 fn Trial.check_against_model(edit self, id: RegionId, region: Region) {
   feeds = region.journal.feeds
+  reports = @latest_reports(id, region.journal.heard)
   model = @models.get_or_insert_by((id, feeds.sum(feed => feed.size)), () => Model.of(feeds))
   expect region.shown.holdings.size == model.seats.size
   for owner, seat in model.seats {
     expect region.shown.holdings.get(owner)?.name.text == seat.name
-    expect region.waiting_for(owner) == seat.waiting_for(region.journal.heard)
+    expect region.waiting_for(owner) == seat.waiting_for(reports)
   }
 }
 
@@ -125,6 +148,7 @@ fn Trial.has_asked_since(self, promise: Promise) -> Bool {
 }
 
 fn Trial.check(edit self) {
+  @note_clocks(@simulation.regions)
   for id, region in copy @simulation.regions {
     @check_region(id, region)
     @check_against_model(id, region)
@@ -150,6 +174,12 @@ fn Trial.run_for(edit self, duration: Duration) {
 
 fn Trial.any_region(edit self) -> RegionId { @rng.below(@simulation.regions.size) }
 
+// Regions may gossip in the millisecond that a request takes, which can't be run a step at a time.
+fn Trial.watch_next_request(edit self) {
+  var ahead = copy @simulation
+  while ahead.step(@simulation.now + 1000) { @note_clocks(ahead.regions) }
+}
+
 fn Trial.make_request(edit self, texts: [Text]) {
   region = @any_region()
   owner = owners[@rng.below(owners.size)]
@@ -162,6 +192,7 @@ fn Trial.make_request(edit self, texts: [Text]) {
     :release
   }
 
+  @watch_next_request()
   @simulation.request(region, owner, request) catch reason {
     expect reason == due_refusal(@simulation.regions[region], Int.max_value(), owner, request)
     if reason is :reserved_for(_) { @reserved_refusals += 1 }
@@ -231,7 +262,7 @@ fn Trial.finish(edit self) {
 }
 
 fn run_trial(seed: Int) {
-  var trial = Trial { simulation: Simulation(2 + seed % 3, seed), rng: random.stream(seed, 1) }
+  var trial = Trial(2 + seed % 3, seed, random.stream(seed, 1))
   for _ in 0..60 { trial.act() }
   trial.finish()
 }
@@ -244,7 +275,7 @@ test "the rules hold throughout, and the regions end up agreeing with the model"
 // Bursts of requests for two names and their fallbacks, with pauses in which some of those
 // fallbacks get some or all of their promises.
 fn run_crowded_trial(seed: Int) -> Trial {
-  var trial = Trial { simulation: Simulation(2 + seed % 2, seed), rng: random.stream(seed, 2) }
+  var trial = Trial(2 + seed % 2, seed, random.stream(seed, 2))
   trial.simulation.set_faults(Faults { loss: 10, duplicate: 10, delay: 50ms })
   for _ in 0..14 {
     for _ in 0..8 { trial.make_request(["a", "A", "b", "B", "a2", "b2"]) }

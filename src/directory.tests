@@ -1,4 +1,4 @@
-import ./events { Action }
+import ./events { Action, Receipt }
 import ./helpers { listing, name }
 
 // Applies steps such as "ann acme", which chooses a name, and "ann", which releases it. Their times
@@ -13,6 +13,7 @@ fn after(steps: [Str]) -> Directory {
       owner,
       action,
       horizon: 0,
+      receipt: Receipt.of([]),
     })
   }
 
@@ -66,7 +67,13 @@ test "two regions may both release the same name" {
 
 fn reserve_for_bob(edit directory: Directory, region: RegionId, given_at: Int) {
   action: Action = :reserve(Stamp { time: given_at, region: 0 })
-  directory.apply(Event { stamp: Stamp { time: 100, region }, owner: "bob", action, horizon: 0 })
+  directory.apply(Event {
+    stamp: Stamp { time: 100, region },
+    owner: "bob",
+    action,
+    horizon: 0,
+    receipt: Receipt.of([]),
+  })
 }
 
 test "a fallback is firm once every region has reserved it" {

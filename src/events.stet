@@ -10,6 +10,27 @@ pub data Stamp { time: Int, region: RegionId }
 
 pub Stamp is Ordered
 
+// How far a region had heard from each, when it last learned of an event. It only changes then, so
+// events and messages share it.
+pub data Receipt { heard: Frozen<List<Int>> }
+
+pub fn Receipt.of(heard: [Int]) -> Receipt { Receipt { heard: Frozen.of(copy heard) } }
+
+// Returns true if the receipt's region had heard of the event that has this stamp.
+pub fn Receipt.covers(self, stamp: Stamp) -> Bool {
+  @heard.value.get(stamp.region) is some(time) and stamp.time <= time
+}
+
+pub fn Receipt.is_newer_than(self, other: Receipt) -> Bool {
+  self != other and other.heard.value.size == @heard.value.size and {
+    for region, time in other.heard.value {
+      if @heard.value[region] < time { return false }
+    }
+
+    true
+  }
+}
+
 pub type Action =
   | choose(Name)  // A claim or a rename. Which it is may depend on events that haven't arrived.
   | release
@@ -23,6 +44,7 @@ pub data Event {
   action: Action,
   // The time that every region had reported past, in this event's region, as it was recorded.
   horizon: Int,
+  receipt: Receipt,  // Its region's, just before it was recorded.
 }
 
 // Returns true if this is that owner's own claim, rename or release.

@@ -2,7 +2,7 @@
 //
 // Regions send each other whatever the other isn't known to have, including third regions' events,
 // until it says that it has them. So a message may be lost, repeated or overtaken without harm.
-import ./events { Action, Event, RegionId, Stamp }
+import ./events { Action, Event, Receipt, RegionId, Stamp }
 
 // A long backlog is sent in pieces of this many events from each region.
 pub const default_batch_size = 500
@@ -11,8 +11,9 @@ pub const default_batch_size = 500
 const unreported = Int.min_value()
 
 // All the events that one region recorded with `after < time <= through`, in order. That region has
-// promised to record no more in that span.
-pub data Report { after: Int, through: Int, events: List<Event> }
+// promised to record no more in that span. It records any later event having heard all that the
+// receipt covers.
+pub data Report { after: Int, through: Int, events: List<Event>, receipt: Receipt }
 
 // Both lists have an item for each region.
 pub type Message {
@@ -35,7 +36,9 @@ pub type Journal {
   pub readonly heard: List<Int>,
   pub readonly feeds: List<List<Event>>,         // Each region's events up to that time, in order.
   pub readonly heard_by_peers: List<List<Int>>,  // The latest `heard` that each region has sent.
+  pub readonly receipts: List<Receipt>,          // The latest that each region's reports have had.
 }
+  claim @receipts.size == @heard.size
   claim @id < @heard.size and every time in @heard { time <= @heard[@id] }
   claim @feeds.size == @heard.size
     and every region, feed in @feeds { is_feed(feed, region, @heard[region]) }
@@ -167,6 +170,7 @@ pub fn Journal.new(id: RegionId, region_count: Size) -> Journal {
     heard,
     feeds: List.filled(region_count, List<Event>()),
     heard_by_peers: List.filled(region_count, heard),
+    receipts: List.filled(region_count, Receipt.of(heard)),
   }
 }
 
@@ -191,6 +195,29 @@ pub fn Journal.behind(self, time: Int) -> List<RegionId> {
   }
 
   regions
+}
+
+// Returns true if this journal has a report that the region made after it had heard of this event.
+// Whatever that region did without knowing of the event has then arrived.
+pub fn Journal.has_confirmation(self, region: RegionId, stamp: Stamp) -> Bool {
+  @heard[region] >= stamp.time and @receipts[region].covers(stamp)
+}
+
+// Returns the regions that haven't confirmed this event.
+pub fn Journal.unconfirmed(self, stamp: Stamp) -> List<RegionId> {
+  var regions = List<RegionId>()
+  for region in 0..@heard.size {
+    if not @has_confirmation(region, stamp) { regions.push(region) }
+  }
+
+  regions
+}
+
+// Returns the time up to which every region's receipt covers this region's own events.
+pub fn Journal.receipted_through(self) -> Int {
+  var through = Int.max_value()
+  for receipt in @receipts { through = min(through, receipt.heard.value[@id]) }
+  through
 }
 
 // Returns true if the owner has made a release that certainly came after this region's clock showed
@@ -223,8 +250,9 @@ pub fn Journal.record(edit self, now: Int, owner: Str, take action: Action) -> E
   horizon = @horizon()
   @heard[@id] = max(@heard[@id] + 1, now)
   stamp = Stamp { time: @heard[@id], region: @id }
-  event = Event { stamp, owner, action, horizon }
+  event = Event { stamp, owner, action, horizon, receipt: @receipts[@id] }
   @feeds[@id].push(event)
+  @receipts[@id] = Receipt.of(@heard)
   event
 }
 
@@ -268,9 +296,17 @@ fn Journal.report_on(self, region: RegionId, after: Int, cutoff: Int, batch_size
     if after < event.stamp.time <= cutoff { result.events.has(event) }
   }
 
-  batch = events_after(@feeds[region], after).first_items(batch_size)
-  events = batch.filter(event => event.stamp.time <= cutoff)
-  Report { after, through: min(@heard[region], cutoff), events }
+  unsent = events_after(@feeds[region], after)
+  events = unsent.first_items(batch_size).filter(event => event.stamp.time <= cutoff)
+
+  // A piece of a backlog only vouches for what was known before the first event that it leaves out.
+  receipt = if unsent.first_where(event => event.stamp.time > cutoff) is some(left_out) {
+    left_out.receipt
+  } else {
+    @receipts[region]
+  }
+
+  Report { after, through: min(@heard[region], cutoff), events, receipt }
 }
 
 // Whether the message has this event, and it's later than what was heard from its report's region.
@@ -325,6 +361,13 @@ pub fn Journal.receive(edit self, message: Message) -> List<Event> {
     known = max(known, message.heard[region])
   }
 
+  for region, report in message.reports {
+    if region != @id and report.receipt.is_newer_than(@receipts[region]) {
+      @receipts[region] = report.receipt
+    }
+  }
+
+  if not fresh.is_empty() { @receipts[@id] = Receipt.of(@heard) }
   fresh
 }
 

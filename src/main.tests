@@ -41,8 +41,8 @@ test "it shows each directory, who was displaced and what finality waits for" wi
     ap
       (no names)
 
-    1.110s eu to ann: "Acme" is final
     1.210s us to bob: "a.c.m.e-2" is final
+    1.210s eu to ann: "Acme" is final
 
     """
   expect_output(input, output)
@@ -105,7 +105,6 @@ test "a third region's fast clock doesn't cost the first claimant the name" with
   output = """
     1.001s ap to ann: "Acme" is yours for now
     4.002s us to bob: "ACME" is yours for now
-    4.110s ap to ann: "Acme" is final
     4.110s us to bob: "ACME" went to ann, so you have "ACME-2" for now
 
     """
@@ -182,9 +181,9 @@ test "a third region's fast clock doesn't decide between two renames" with scena
     """
   output = """
     0.001s ap to ann: "Northwind" is yours for now
-    0.110s ap to ann: "Northwind" is final
+    0.210s ap to ann: "Northwind" is final
     1.002s us to bob: "Contoso" is yours for now
-    1.110s us to bob: "Contoso" is final
+    1.210s us to bob: "Contoso" is final
     2.003s eu to zed: "Zenith" is yours for now
     2.210s eu to zed: "Zenith" is final
     5.004s ap to ann: "Blue Sky" is yours for now
@@ -239,7 +238,7 @@ test "a name from a fast region can be released, claimed again and made final" w
     0.210s eu to ann: "Acme" is final
     1.002s eu to ann: your name is released
     2.003s us to bob: "ACME" is yours for now
-    2.110s us to bob: "ACME" is final
+    2.210s us to bob: "ACME" is final
 
     == Directories at 3.003s ==
     eu
@@ -267,11 +266,10 @@ test "an owner is told when a release from another region takes a newer name" wi
     """
   output = """
     0.001s eu to ann: "Acme" is yours for now
-    0.110s eu to ann: "Acme" is final
+    0.210s eu to ann: "Acme" is final
     1.001s us to ann: your name is released
     1.002s eu to ann: your name is released
     1.003s eu to ann: "Beta" is yours for now
-    1.010s eu to ann: "Beta" is final
     1.110s eu to ann: you no longer have "Beta", after your release in another region
 
     """
@@ -288,7 +286,7 @@ test "but not of a release that plainly came after all that they were told" with
     """
   output = """
     0.001s eu to ann: "Acme" is yours for now
-    0.110s eu to ann: "Acme" is final
+    0.210s eu to ann: "Acme" is final
     1.002s us to ann: your name is released
 
     """
@@ -361,6 +359,91 @@ test "an owner isn't told of an earlier rename after their latest is final" with
     1.002s eu to ann: "Beta" is yours for now
     2.003s us to ann: "Gamma" is yours for now
     4.210s us to ann: "Gamma" is final
+
+    """
+  expect_output(input, output)
+}
+
+test "a request that's taken by a region that can only listen stays provisional" with scenarios {
+  input = """
+    regions eu us ap
+    cut eu us
+    cut eu ap
+    claim eu ann Acme
+    claim us bob Contoso
+    wait 1s
+    show
+    """
+  output = """
+    0.001s eu to ann: "Acme" is yours for now
+    0.002s us to bob: "Contoso" is yours for now
+
+    == Directories at 1.002s ==
+    eu
+      Acme     ann  chosen  provisional, waiting for us, ap
+      Contoso  bob  chosen  final
+    us
+      Contoso  bob  chosen  provisional, waiting for eu
+    ap
+      Contoso  bob  chosen  provisional, waiting for eu
+
+
+    """
+  expect_output(input, output)
+}
+
+test "on a ring, a name is final in each region as soon as the word can have arrived"
+    with scenarios {
+  input = """
+    regions eu us ap
+    cut us eu
+    cut ap us
+    cut eu ap
+    claim eu ann Acme
+    wait 350ms
+    show
+    wait 200ms
+    show
+    """
+  output = """
+    0.001s eu to ann: "Acme" is yours for now
+    0.310s eu to ann: "Acme" is final
+
+    == Directories at 0.351s ==
+    eu
+      Acme  ann  chosen  final
+    us
+      Acme  ann  chosen  provisional, waiting for ap
+    ap
+      Acme  ann  chosen  final
+
+
+    == Directories at 0.551s ==
+    eu
+      Acme  ann  chosen  final
+    us
+      Acme  ann  chosen  final
+    ap
+      Acme  ann  chosen  final
+
+
+    """
+  expect_output(input, output)
+}
+
+test "a new fallback is final as soon as the name that it lost to" with scenarios {
+  input = """
+    regions eu us
+    claim eu ann Acme
+    claim us bob ACME
+    wait 1s
+    """
+  output = """
+    0.001s eu to ann: "Acme" is yours for now
+    0.002s us to bob: "ACME" is yours for now
+    0.110s us to bob: "ACME" went to ann, so you have "ACME-2" for now
+    0.210s us to bob: "ACME-2" is final
+    0.210s eu to ann: "Acme" is final
 
     """
   expect_output(input, output)

@@ -7,6 +7,7 @@ pub data Seat {
   name: Text,
   key: Text,
   stem: Text? = none,  // This is none for a chosen name.
+  asked: Stamp,        // The owner's latest claim or rename.
   given: Stamp,
   missing: List<RegionId> = [],  // The regions whose promises it lacks.
   changed: Int,
@@ -41,24 +42,40 @@ pub fn Model.holder(self, text: Str) -> Text? {
 fn Model.choose(edit self, owner: Str, text: Str, stamp: Stamp) {
   rival = @holder(text) else owner
   if rival == owner or not @seats[rival].missing.is_empty() {
-    @seats[owner] = Seat { name: text, key: plain(text), given: stamp, changed: stamp.time }
+    @seats[owner] = Seat {
+      name: text,
+      key: plain(text),
+      asked: stamp,
+      given: stamp,
+      changed: stamp.time,
+    }
+
     if rival != owner {
-      @move(rival, @seats[rival].stem else panic("it's a fallback"), stamp)
+      @move(rival, @seats[rival].stem else panic("it's a fallback"), @seats[rival].asked, stamp)
     }
   } else if @seats.get(owner)?.missing.size == 0 {
+    @seats[owner].asked = stamp
     @seats[owner].changed = stamp.time
   } else {
-    @move(owner, text, stamp)
+    @move(owner, text, stamp, stamp)
   }
 }
 
-fn Model.move(edit self, owner: Str, stem: Str, stamp: Stamp) {
+fn Model.move(edit self, owner: Str, stem: Str, asked: Stamp, stamp: Stamp) {
   _ = @seats.swap_remove(owner)
   var number = 2
   while @holder("{stem}-{number}") is not none { number += 1 }
   name = "{stem}-{number}"
   missing = List.filled_by(@region_count, id => RegionId(id))
-  @seats[owner] = Seat { name, key: plain(name), stem, given: stamp, missing, changed: stamp.time }
+  @seats[owner] = Seat {
+    name,
+    key: plain(name),
+    stem,
+    asked,
+    given: stamp,
+    missing,
+    changed: stamp.time,
+  }
 }
 
 fn Model.reserve(edit self, owner: Str, given: Stamp, stamp: Stamp) {
@@ -72,8 +89,16 @@ fn Model.reserve(edit self, owner: Str, given: Stamp, stamp: Stamp) {
   }
 }
 
-// First the regions that may still have an earlier event, and then those that owe a promise.
-pub fn Seat.waiting_for(self, heard: [Int]) -> List<RegionId> {
-  behind = List.filled_by(heard.size, id => RegionId(id)).filter(id => heard[id] < @changed)
-  if behind.is_empty() { @missing } else { behind }
+// One region's latest report from another: how far it goes, and how far its maker had heard from
+// each region by then.
+pub data LatestReport { through: Int, maker_had_heard: List<Int> }
+
+// A name waits for the regions whose reports were made before they had heard of the request. Before
+// that, a fallback waits for those that may still have an earlier event, and then for promises.
+pub fn Seat.waiting_for(self, reports: [LatestReport]) -> List<RegionId> {
+  ids = List.filled_by(reports.size, id => RegionId(id))
+  behind = ids.filter(id => reports[id].through < @changed)
+  unaware = ids.filter(id => reports[id].maker_had_heard[@asked.region] < @asked.time)
+  if @stem is none { return unaware }
+  [behind, copy @missing].first_where(list => not list.is_empty()) else unaware
 }

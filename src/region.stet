@@ -248,7 +248,7 @@ fn batch_size(unanswered: Int) -> Size {
   journal.default_batch_size << max(unanswered.trailing_zeros() - 2, 0)
 }
 
-// Returns true if a name may have changed or become final.
+// Returns true if a name may have changed, or one that was asked for here may have become final.
 pub fn Region.receive(edit self, now: Reading, gossip: Gossip) -> Bool {
   proved require gossip.message.leaves_no_gap(@journal)
   claim journal.only_credits_sender(old @journal, @journal, gossip.message)
@@ -277,6 +277,7 @@ pub fn Region.receive(edit self, now: Reading, gossip: Gossip) -> Bool {
   _ = @timekeeper.catch_up(gossip.time, now.timer)
   @unanswered[gossip.message.from] = 0
   old_horizon = @journal.horizon()
+  old_receipted = @journal.receipted_through()
   fresh = @journal.receive(gossip.message)
   if not fresh.is_empty() {
     @pending.extend(fresh)
@@ -286,7 +287,7 @@ pub fn Region.receive(edit self, now: Reading, gossip: Gossip) -> Bool {
 
   has_settled = @settle()
   if has_settled { @reserve_fallbacks(now, given_after: old_horizon) }
-  has_settled or not fresh.is_empty()
+  has_settled or not fresh.is_empty() or @journal.receipted_through() > old_receipted
 }
 
 fn replayed(start: Directory, events: [Event], earlier: ProofOnly<List<Event>>) -> Directory {
@@ -367,7 +368,9 @@ fn Region.record(edit self, now: Reading, owner: Str, take action: Action) {
   }
 }
 
-// A name is final if it's firm and settled, and its owner hasn't since asked to change it.
+// A name is final if it's firm and settled, and its owner hasn't since asked to change it. Every
+// region also has to have confirmed the request, since one that the owner made there before that
+// may have any stamp.
 pub fn Region.is_final(self, owner: Str) -> Bool {
   // Every region has reported past the owner's request.
   claim if result {
@@ -375,7 +378,9 @@ pub fn Region.is_final(self, owner: Str) -> Bool {
   }
 
   holding = @shown.holdings.get(owner) else return false
-  holding.is_firm() and @settled.holdings.get(owner) == holding
+  holding.is_firm()
+    and @settled.holdings.get(owner) == holding
+    and @journal.unconfirmed(holding.asked).is_empty()
 }
 
 // Every region has also reported past the last event that a final name depends on.
@@ -405,6 +410,11 @@ pub proof fn settled_is_up_to_horizon(region: Region) {
 // Returns the regions that have to be heard from next, before this owner's name can be final.
 pub fn Region.waiting_for(self, owner: Str) -> List<RegionId> {
   holding = @shown.holdings.get(owner) else return []
-  behind = @journal.behind(holding.changed)
-  if behind.is_empty() and holding.fallback is some(fallback) { fallback.awaited } else { behind }
+  if holding.fallback is some(fallback) {
+    behind = @journal.behind(holding.changed)
+    if not behind.is_empty() { return behind }
+    if not fallback.awaited.is_empty() { return fallback.awaited }
+  }
+
+  @journal.unconfirmed(holding.asked)
 }

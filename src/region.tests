@@ -49,7 +49,8 @@ test "a settled fallback isn't final while a region that hasn't heard of it migh
   }
 
   regions.send(ap, eu)
-  expect regions.all[eu].is_final("ann") and not regions.all[eu].is_final("bob")
+  expect listing(regions.all[eu].settled) == "ann=acme bob=acme-2"
+  expect not regions.all[eu].is_final("ann") and not regions.all[eu].is_final("bob")
   expect regions.all[eu].waiting_for("bob") == [ap]
 
   regions.claim_name(ap, "cat", "Acme2")

@@ -97,7 +97,10 @@ test "a backlog gets wherever the links lead, whether or not there's a way back"
   simulation.wait(15s)
   for id, region in simulation.regions {
     hears_all = List.filled_by(count, from => reach(from, links)).all(reached => reached.has(id))
+    all_hear = reach(busy, links).size == count
     expect region.shown.holdings.size == if reach(busy, links).has(id) { backlog } else { 0 }
-    expect region.shown.holdings.all((owner, _) => region.is_final(owner) == hears_all)
+    expect region.shown.holdings.all(
+      (owner, _) => region.is_final(owner) == (all_hear and hears_all)
+    )
   }
 }
