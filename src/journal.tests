@@ -55,9 +55,43 @@ test "a piece of a backlog reports no further than it goes, for any region" {
   expect times(ap.receive(us.message_for(2, batch_size: 2))) == [30, 40]
 }
 
+test "a piece of a backlog confirms nothing ahead of an event that it leaves out" {
+  var (eu, us, _) = three_journals()
+  first = eu.record(10, "ann", :release).stamp
+  _ = us.receive(eu.message_for(1))
+  second = eu.record(20, "ann", :release).stamp
+  for time in [30, 40] { _ = us.record(time, "ann", :release) }
+  _ = us.receive(eu.message_for(1))
+  _ = eu.receive(us.message_for(0, batch_size: 1))
+  expect eu.heard[1] == 30 and eu.unconfirmed(first) == [2] and eu.unconfirmed(second) == [1, 2]
+  _ = us.receive(eu.message_for(1))
+  _ = eu.receive(us.message_for(0, batch_size: 1))
+  expect eu.unconfirmed(second) == [2]
+}
+
+// A region's confirmation comes after every event that it recorded without having heard, and no
+// later than the first that it recorded afterward.
+fn check_confirmations(journal: Journal, journals: [Journal], causes: Map<Stamp, List<Int>>) {
+  for stamp in journal.feeds.flat_map(feed => feed.map(event => event.stamp)) {
+    for region, maker in journals {
+      knowing = maker.feeds[region].find_where(event => {
+        event.stamp == stamp or causes[event.stamp][stamp.region] >= stamp.time
+      }) else maker.feeds[region].size
+
+      arrived = journal.feeds[region].size
+      if journal.has_confirmation(region, stamp) {
+        expect maker.heard[stamp.region] >= stamp.time and arrived >= knowing
+      } else {
+        expect region != journal.id and arrived <= knowing
+      }
+    }
+  }
+}
+
 // Each journal has just the events that it has heard past, and all that led to each of them.
 fn check_copies(journals: [Journal], causes: Map<Stamp, List<Int>>) {
   for journal in journals {
+    check_confirmations(journal, journals, causes)
     for region, feed in journal.feeds {
       recorded = journals[region].feeds[region]
       covered = recorded.filter(event => event.stamp.time <= journal.heard[region])

@@ -72,6 +72,22 @@ test "a reserved fallback isn't granted while its owner's rename may still lose"
   expect regions.all[us].is_final("bob")
 }
 
+test "a name that's kept after a lost rename waits for every region to hear of the rename" {
+  var regions = Regions(3)
+  regions.claim_name(eu, "ann", "acme")
+  regions.claim_name(us, "bob", each("beta", "acme"))  // He has a chosen name, or a fallback.
+  regions.sync([eu, us, ap])
+  regions.claim_name(eu, "cat", "gamma")
+  regions.ask(us, "bob", :rename(name("gamma")))
+  regions.sync([eu, us])
+  regions.send(ap, us)
+  expect regions.all[us].settled.holdings["bob"].loss?.winner == "cat"
+  expect not regions.all[us].is_final("bob") and regions.all[us].waiting_for("bob") == [ap]
+  regions.send(us, ap)
+  regions.send(ap, us)
+  expect regions.all[us].is_final("bob")
+}
+
 test "of an owner's requests in two regions, the later one counts" {
   var regions = Regions(2)
   regions.claim_name(us, "ann", "acme")

@@ -49,6 +49,25 @@ test "a backlog of several batches gets through a bad network" {
   }
 }
 
+test "a name isn't final while its owner's earlier release is at the end of a backlog" {
+  var simulation = Simulation(2, seed: 1)
+  simulation.request(eu, "ann", :claim_name(name("acme")))
+  simulation.wait(1s)
+  simulation.set_faults(Faults { loss: 100 })
+  simulation.set_skew(us, 1h)
+  for number in 0..1200 {
+    simulation.request(us, "owner{number}", :claim_name(name("n{number}")))
+  }
+
+  simulation.request(us, "ann", :release)
+  simulation.request(eu, "ann", :rename(name("beta")))
+  _ = simulation.take_notices()
+  simulation.set_faults(Faults {})
+  simulation.wait(2s)
+  anns = simulation.take_notices().filter(sent => sent.notice.owner == "ann")
+  expect anns.map(sent => sent.notice.news) == [:gone]
+}
+
 test "names go on becoming final when messages can only go round a ring" {
   var simulation = Simulation(3, seed: 1)
   for (from, to) in [(us, eu), (ap, us), (eu, ap)] { simulation.cut(Link { from, to }) }
