@@ -21,14 +21,21 @@ pub fn Receipt.covers(self, stamp: Stamp) -> Bool {
   @heard.value.get(stamp.region) is some(time) and stamp.time <= time
 }
 
-pub fn Receipt.is_newer_than(self, other: Receipt) -> Bool {
-  self != other and other.heard.value.size == @heard.value.size and {
-    for region, time in other.heard.value {
-      if @heard.value[region] < time { return false }
-    }
-
-    true
+pub spec fn Receipt.includes(self, other: Receipt) -> Bool {
+  every stamp: Stamp {
+    if other.covers(stamp) { @covers(stamp) }
   }
+}
+
+pub fn Receipt.is_newer_than(self, other: Receipt) -> Bool {
+  claim if result { @includes(other) }
+
+  if self == other { return false }
+  for region, time in other.heard.value {
+    if @heard.value[region] < time { return false }
+  }
+
+  true
 }
 
 pub type Action =

@@ -164,8 +164,8 @@ pub proof fn waits_until_final(simulation: Simulation, id: RegionId, owner: Text
   )
 }
 
-// A name waits for every region that hasn't reported past its request. A chosen name waits for no
-// other.
+// A name waits for every region that hasn't reported past its request. A chosen name also waits for
+// each whose report was made before it had heard of that request, and for no other.
 pub proof fn waits_for_reports(simulation: Simulation, id: RegionId, owner: Text, peer: RegionId) {
   require id < simulation.regions.size, peer < simulation.regions.size
   claim if simulation.regions[id].shown.holdings.get(owner) is some(held) {
@@ -173,7 +173,8 @@ pub proof fn waits_for_reports(simulation: Simulation, id: RegionId, owner: Text
     if simulation.regions[id].journal.heard[peer] < held.asked.time {
       is_listed
     } else {
-      held.fallback is not none or not is_listed
+      held.fallback is not none
+        or is_listed != simulation.regions[id].journal.receipts[peer].covers(held.asked)
     }
   }
 
@@ -181,20 +182,25 @@ pub proof fn waits_for_reports(simulation: Simulation, id: RegionId, owner: Text
 }
 
 // A fallback waits for the regions that haven't reported past its latest change. When there are
-// none, it waits for just those that aren't known to have reserved it.
+// none, it waits for just those that aren't known to have reserved it. When there are none of those
+// either, it waits as a chosen name does.
 pub proof fn waits_for_promises(simulation: Simulation, id: RegionId, owner: Text, peer: RegionId) {
   require id < simulation.regions.size, peer < simulation.regions.size
   claim if simulation.regions[id].shown.holdings.get(owner) is some(held)
       and held.fallback is some(fallback) {
     here = simulation.regions[id]
-    here.waiting_for(owner).has(peer)
-      == if here.has_reports_past(held.changed) {
-        not has_promise(here.history(), peer, owner, fallback.given)
-      } else {
-        here.journal.heard[peer] < held.changed
-      }
+    (not held.is_firm() or has_promise(here.history(), peer, owner, fallback.given))
+      and here.waiting_for(owner).has(peer)
+        == if not here.has_reports_past(held.changed) {
+          here.journal.heard[peer] < held.changed
+        } else if not held.is_firm() {
+          not has_promise(here.history(), peer, owner, fallback.given)
+        } else {
+          not here.journal.receipts[peer].covers(held.asked)
+        }
   }
 
+  history.times_are_of_events(simulation.regions.size, simulation.regions[id].history(), owner)
   history.awaits_missing_promises(
     simulation.regions.size,
     simulation.regions[id].history(),

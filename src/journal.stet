@@ -38,7 +38,6 @@ pub type Journal {
   pub readonly heard_by_peers: List<List<Int>>,  // The latest `heard` that each region has sent.
   pub readonly receipts: List<Receipt>,          // The latest that each region's reports have had.
 }
-  claim @receipts.size == @heard.size
   claim @id < @heard.size and every time in @heard { time <= @heard[@id] }
   claim @feeds.size == @heard.size
     and every region, feed in @feeds { is_feed(feed, region, @heard[region]) }
@@ -50,6 +49,10 @@ pub type Journal {
     }
   }
 
+  // This region's own receipt covers only what it has heard of.
+  claim @receipts.size == @heard.size and is_true_of(@receipts[@id], @heard)
+  claim every event in @feeds[@id] { @stands_by(event.receipt, event.stamp.time) }
+
 // Whether these are events of one region, in order, and none is later than `through`.
 pub spec fn is_feed(feed: [Event], region: Int, through: Int) -> Bool {
   (every event in feed { event.stamp.region == region and event.stamp.time <= through })
@@ -60,6 +63,60 @@ pub spec fn is_feed(feed: [Event], region: Int, through: Int) -> Bool {
 
 pub spec fn Journal.knows(self, event: Event) -> Bool {
   event.stamp.region < @feeds.size and @feeds[event.stamp.region].has(event)
+}
+
+// Whether the receipt covers only events that have been heard of.
+pub spec fn is_true_of(receipt: Receipt, heard: [Int]) -> Bool {
+  every stamp: Stamp {
+    if receipt.covers(stamp) { heard.get(stamp.region) is some(time) and stamp.time <= time }
+  }
+}
+
+// Whether this region has heard of all that the receipt covers, and already had when it recorded
+// each event after this time.
+pub spec fn Journal.stands_by(self, receipt: Receipt, after: Int) -> Bool {
+  @receipts.get(@id) is some(own) and own.includes(receipt) and every event: Event {
+    if event.stamp.region == @id and event.stamp.time > after and @knows(event) {
+      event.receipt.includes(receipt)
+    }
+  }
+}
+
+// Whether no receipt covers less than it did, and each of the region's new events has its receipt.
+pub spec fn keeps_receipts(before: Journal, after: Journal) -> Bool {
+  after.receipts.size == before.receipts.size
+    and (every region, receipt in before.receipts { after.receipts[region].includes(receipt) })
+    and every event: Event {
+      if event.stamp.region == before.id and after.knows(event) and not before.knows(event) {
+        event.receipt.includes(before.receipts[before.id])
+      }
+    }
+}
+
+// Whether each other region's receipt is the one from before, or the one in its report.
+pub spec fn has_receipts_from(before: Journal, after: Journal, reports: [Report]) -> Bool {
+  keeps_receipts(before, after) and every region, receipt in after.receipts {
+    region == before.id
+      or receipt == before.receipts[region]
+      or (reports.get(region) is some(report) and receipt == report.receipt)
+  }
+}
+
+// Whether the report has the receipt of an event that's no later than any that it stops short of,
+// or the latest receipt if there are none of those.
+pub spec fn Report.has_due_receipt(self, feed: [Event], latest: Receipt) -> Bool {
+  reach = max(@after, @through)
+  (@receipt == latest and every event in feed { event.stamp.time <= reach }) or any first in feed {
+    @receipt == first.receipt and every event in feed {
+      event.stamp.time <= reach or event.stamp.time >= first.stamp.time
+    }
+  }
+}
+
+pub spec fn Message.has_due_receipts(self, sender: Journal) -> Bool {
+  @reports.size == sender.heard.size and every region, report in @reports {
+    report.has_due_receipt(sender.feeds[region], sender.receipts[region])
+  }
 }
 
 // Whether the message's report for the event's region spans the event's time.
@@ -205,6 +262,12 @@ pub fn Journal.has_confirmation(self, region: RegionId, stamp: Stamp) -> Bool {
 
 // Returns the regions that haven't confirmed this event.
 pub fn Journal.unconfirmed(self, stamp: Stamp) -> List<RegionId> {
+  claim every region: RegionId {
+    result.has(region) == (region < @heard.size and not @has_confirmation(region, stamp))
+  }
+
+  claim result.is_empty() == every region in 0..@heard.size { @has_confirmation(region, stamp) }
+
   var regions = List<RegionId>()
   for region in 0..@heard.size {
     if not @has_confirmation(region, stamp) { regions.push(region) }
@@ -243,6 +306,7 @@ pub fn Journal.record(edit self, now: Int, owner: Str, take action: Action) -> E
   claim result.owner == owner and result.action == old action
   claim result.stamp.region == @id and result.stamp.time == @heard[@id]
   claim result.horizon == (old self).horizon()
+  claim is_true_of(result.receipt, old @heard) and has_receipts_from(old self, self, [])
   claim every event: Event {
     @knows(event) == ((old self).knows(event) or event == result)
   }
@@ -259,6 +323,7 @@ pub fn Journal.record(edit self, now: Int, owner: Str, take action: Action) -> E
 pub fn Journal.message_for(self, peer: RegionId, batch_size: Size = default_batch_size) -> Message {
   require batch_size > 0
   claim result.is_taken_from(self) and result.is_made_for(peer, self)
+  claim result.has_due_receipts(self)
 
   // Every report is cut at the same time, so that no event arrives before one that led to it.
   known = @heard_by_peers[peer]
@@ -291,6 +356,7 @@ fn Journal.report_on(self, region: RegionId, after: Int, cutoff: Int, batch_size
     and fits_in_batch(events_after(@feeds[region], after), cutoff, batch_size)
   claim result.after == after and result.through == min(@heard[region], cutoff)
   claim is_feed(result.events, region, result.through)
+  claim result.has_due_receipt(@feeds[region], @receipts[region])
   claim every event in result.events { @feeds[region].has(event) and after < event.stamp.time }
   claim every event in @feeds[region] {
     if after < event.stamp.time <= cutoff { result.events.has(event) }
@@ -323,6 +389,7 @@ pub fn Journal.receive(edit self, message: Message) -> List<Event> {
   claim only_credits_sender(old self, self, message)
   claim every event in result { is_new_in(message, old @heard, event) }
   claim has_advanced(old @heard, @heard)
+  claim has_receipts_from(old self, self, message.reports)
 
   // Another region only counts as having reported as far as a message says that it has.
   claim every region in 0..@heard.size {
@@ -348,6 +415,24 @@ pub fn Journal.receive(edit self, message: Message) -> List<Event> {
           == if other < region { max(before, message.reports[other].through) } else { before }
     }
 
+    invariant every event: Event {
+      @knows(event) == ((old self).knows(event) or fresh.has(event))
+    }
+
+    invariant every event in fresh {
+      message.carries(event) and not (old self).has_heard_past(event) and event.stamp.region != @id
+    }
+
+    invariant every event: Event {
+      if event.stamp.region < region
+          and message.carries(event)
+          and not (old self).has_heard_past(event)
+          and event.stamp.region != @id {
+        fresh.has(event)
+      }
+    }
+
+    if region == @id { continue }  // Nobody knows more of this region's events than it does.
     unheard = report.events.filter(event => event.stamp.time > @heard[region])
     @feeds[region].extend(unheard)
     fresh.extend(unheard)
@@ -361,14 +446,33 @@ pub fn Journal.receive(edit self, message: Message) -> List<Event> {
     known = max(known, message.heard[region])
   }
 
-  for region, report in message.reports {
-    if region != @id and report.receipt.is_newer_than(@receipts[region]) {
-      @receipts[region] = report.receipt
-    }
+  take_receipts(edit @receipts, message.reports, @id)
+  prove @receipts[@id] == (old @receipts)[@id]
+  prove is_true_of(@receipts[@id], @heard)
+  prove every event: Event {
+    if event.stamp.region == @id and @knows(event) { (old self).knows(event) }
   }
 
   if not fresh.is_empty() { @receipts[@id] = Receipt.of(@heard) }
+  prove @receipts[@id].includes((old @receipts)[@id])
+  prove every region, receipt in old @receipts { @receipts[region].includes(receipt) }
   fresh
+}
+
+// A message may have been overtaken, so a receipt only replaces an older one.
+fn take_receipts(edit receipts: List<Receipt>, reports: [Report], own: RegionId) {
+  proved require reports.size == receipts.size
+  claim receipts.size == reports.size and every region, receipt in receipts {
+    receipt.includes((old receipts)[region])
+      and (receipt == (old receipts)[region]
+        or (region != own and receipt == reports[region].receipt))
+  }
+
+  for region, report in reports {
+    if region != own and report.receipt.is_newer_than(receipts[region]) {
+      receipts[region] = report.receipt
+    }
+  }
 }
 
 fn events_after(feed: [Event], time: Int) -> [Event] {

@@ -3,7 +3,9 @@
 import ./directory { Directory, is_others_fallback }
 import ./events { Action, Event, RegionId, is_in_order }
 import ./history { is_outcome, up_to }
-import ./journal { Journal, Message, has_only_recorded, has_taken_in, keeps_word }
+import ./journal {
+  Journal, Message, has_only_recorded, has_receipts_from, has_taken_in, keeps_word,
+}
 import ./names { Name }
 import ./timekeeper { Reading, Timekeeper, keeps_pace }
 
@@ -159,7 +161,7 @@ pub fn Region.request(edit self, now: Reading, owner: Str, request: Request) fai
   }
 
   claim if fails { identical(self, old self) }
-  claim has_only_recorded(old @journal, @journal)
+  claim has_only_recorded(old @journal, @journal) and has_receipts_from(old @journal, @journal, [])
   claim if succeeds { (old self).has_granted_one(self) and @is_caught_up() }
 
   // A region never grants a name that it has settled as someone else's fallback.
@@ -186,7 +188,12 @@ pub fn Region.request(edit self, now: Reading, owner: Str, request: Request) fai
       and (old @timekeeper).is_not_ahead_of(event.stamp.time, now.timer)
   }
 
-  // Nor is a request stamped any later than the clock, the time or the reports call for.
+  // Its receipt covers only what this region had heard of.
+  claim if succeeds and @history().last() is some(event) {
+    journal.is_true_of(event.receipt, old @journal.heard)
+  }
+
+  // A request is stamped no later than the clock, the time or the reports call for.
   claim if succeeds and @history().last() is some(event) {
     time = event.stamp.time
     time == now.clock
@@ -231,6 +238,7 @@ pub fn Region.gossip(edit self, now: Reading, peer: RegionId) -> Gossip {
   claim every owner: Text { stays_final(old self, self, owner) }
   claim @history() == (old self).history() and has_only_recorded(old @journal, @journal)
   claim result.message.is_taken_from(@journal) and result.message.is_made_for(peer, @journal)
+  claim result.message.has_due_receipts(@journal) and @journal.receipts == old @journal.receipts
   claim if @journal.heard.size > 1 and (old self).is_caught_up() { @is_caught_up() }
   claim result.time >= now.clock and @timekeeper.has_reached(result.time, now.timer)
   claim (old @timekeeper).is_not_ahead_of(result.time, now.timer)
@@ -252,6 +260,7 @@ fn batch_size(unanswered: Int) -> Size {
 pub fn Region.receive(edit self, now: Reading, gossip: Gossip) -> Bool {
   proved require gossip.message.leaves_no_gap(@journal)
   claim journal.only_credits_sender(old @journal, @journal, gossip.message)
+  claim has_receipts_from(old @journal, @journal, gossip.message.reports)
 
   // No message disturbs a final name, unless it brings a new request from that name's owner.
   claim every owner: Text {
@@ -332,6 +341,7 @@ fn Region.settle(edit self) -> Bool {
 fn Region.reserve_fallbacks(edit self, now: Reading, given_after: Int) {
   claim every owner: Text { stays_final(old self, self, owner) }
   claim only_reserves(old self, self) and has_only_recorded(old @journal, @journal)
+  claim has_receipts_from(old @journal, @journal, [])
   claim if @journal.heard.size > 1 and (old self).is_caught_up() { @is_caught_up() }
 
   proof settled_is_reported_past(self)
@@ -372,9 +382,11 @@ fn Region.record(edit self, now: Reading, owner: Str, take action: Action) {
 // region also has to have confirmed the request, since one that the owner made there before that
 // may have any stamp.
 pub fn Region.is_final(self, owner: Str) -> Bool {
-  // Every region has reported past the owner's request.
+  // Every region has reported past the owner's request, and had heard of it.
   claim if result {
-    @shown.holdings.get(owner) is some(held) and @journal.heard.all(time => held.asked.time <= time)
+    @shown.holdings.get(owner) is some(held)
+      and @journal.heard.all(time => held.asked.time <= time)
+      and every receipt in @journal.receipts { receipt.covers(held.asked) }
   }
 
   holding = @shown.holdings.get(owner) else return false
