@@ -109,7 +109,8 @@ report from every region that's at or past it.
 
 These hold in each region, whatever messages it gets.
 - No directory has two owners with the same normalized name.
-- A name is only final, and its owner is only told so, when the region has heard past the request.
+- A name is only final, and its owner is only told so, when every region has confirmed the request,
+  in a report that's past it.
 - A region only tells an owner that they no longer have a name when it shows none for them.
 - A directory is the outcome of all the events that its region has, each applied once, in order.
 - When events are applied to a directory, a claim wins unless someone else has chosen that name, or
@@ -133,15 +134,18 @@ clocks do (src/guarantees.stet).
   In every region, the chosen names are just those that its requests give under the plain rule of
   first come, first served, which knows nothing of fallbacks (src/first_come.stet).
 - **A final name stays** final and unchanged in its region, until that region learns of a new
-  rename, release or claim by its owner.
+  rename, release or claim by its owner. Whatever it has yet to learn of was done in a region that
+  had already heard of the owner's latest claim or rename.
+- **No region is behind a final name.** When one calls a name final, every region really has the
+  request for it.
 - **A final name holds in the other regions too.** Each one that has heard past the name's last
   change shows it for the same owner, unless it knows of a later request of theirs. One that hasn't
   heard that far may still show it for someone else. But two regions never call it final for
   different owners, unless one of them knows of a later request by the other's owner.
 - **The list of regions that a name waits for** is empty just when the name is final. For a chosen
-  name, it has the regions that haven't reported past the request, and no others. For a fallback, it
-  has those that haven't reported past its last change, or if there are none, those that aren't
-  known to have reserved it.
+  name, it has the regions whose confirmation hasn't arrived, and no others. For a fallback, it has
+  those that haven't reported past its last change, or if there are none, those that aren't known to
+  have reserved it, or if there are none of those, the same as for a chosen name.
 
 The proofs say that nothing wrong happens, and not that messages get through or that a run can't
 panic. They end at the regions' state and notices, before those are printed.
@@ -150,8 +154,9 @@ panic. They end at the regions' state and notices, before those are printed.
 - How names are normalized. The proofs use the program's own idea of when two names are the same.
 - That the earlier time belongs to whoever really asked first, within the limits above.
 - That once the network works, every region hears of every event and reserves each fallback, so that
-  every name does become final, and that its owner is told. On a sound network, a chosen name takes
-  at most two rounds of gossip, whatever the clocks do.
+  every name does become final, and that this is the last thing that its owner is told.
+- That a confirmation arrives as soon as it can. On a sound network, a chosen name takes two rounds
+  of gossip, whatever the clocks do.
 - That a backlog gets through links that only work one way.
 - Which fallback a loser gets, who is listed as displaced, and the notices that don't say "final",
   including that an owner who ends up with no name is told so.
@@ -163,6 +168,7 @@ src/chaos.tests runs 300 random histories of requests, cuts, faults and skewed c
 in which owners crowd around fallbacks that are being reserved. After every message it checks the
 rules, and compares each name and waiting list with a plain model (src/model.tests), as it does each
 grant and refusal. It compares final names with a second model, which knows nothing of fallbacks.
+It keeps its own record of what each region had heard, and of the last thing that each owner was told.
 
 src/races.tests runs 550 random races with wrong clocks, and judges them by the true time. Of those,
 150 have releases, and 150 lose messages.

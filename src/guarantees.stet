@@ -61,6 +61,38 @@ pub proof fn final_name_is_at_rest(simulation: Simulation, id: RegionId, owner: 
   history.asked_is_latest_request(simulation.regions.size, simulation.regions[id].history(), owner)
 }
 
+// Once a region calls a name final, all that it has yet to learn of was done in a region that had
+// heard of the request for that name. Only such a request of the owner's can still take it.
+pub proof fn no_older_request_is_on_its_way(
+  simulation: Simulation,
+  id: RegionId,
+  owner: Text,
+  event: Event,
+) {
+  require id < simulation.regions.size, simulation.regions[id].is_final(owner)
+  require was_recorded(event, simulation.regions), not simulation.regions[id].history().has(event)
+  claim simulation.regions[id].shown.holdings.get(owner) is some(held)
+    and event.receipt.covers(held.asked)
+}
+
+// Once a region calls a name final, every region knows of the request for it. So none still shows
+// the outcome of an earlier request of the owner's, which it might tell them of.
+pub proof fn no_region_is_behind_a_final_name(
+  simulation: Simulation,
+  a: RegionId,
+  b: RegionId,
+  owner: Text,
+) {
+  require a < simulation.regions.size, b < simulation.regions.size
+  require simulation.regions[a].is_final(owner)
+  claim simulation.regions[a].shown.holdings.get(owner) is some(held)
+    and any event in simulation.regions[b].history() {
+      event.is_request_by(owner) and event.stamp == held.asked
+    }
+
+  history.asked_is_a_request(simulation.regions.size, simulation.regions[a].history(), owner)
+}
+
 // A name that's final in one region is its owner's in every region that has heard as far, unless
 // the owner has asked for something else since.
 pub proof fn final_name_holds_everywhere(

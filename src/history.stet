@@ -149,3 +149,14 @@ pub proof fn asked_is_latest_request(region_count: Size, events: [Event], owner:
     asked_is_latest_request(region_count, events[..events.size - 1], owner)
   }
 }
+
+// The stamp that a holding bears is that of one of its owner's requests.
+pub proof fn asked_is_a_request(region_count: Size, events: [Event], owner: Text) {
+  claim if holding_after(region_count, events, owner) is some(held) {
+    any event in events { event.is_request_by(owner) and event.stamp == held.asked }
+  }
+
+  if events.size > 0 {
+    asked_is_a_request(region_count, events[..events.size - 1], owner)
+  }
+}

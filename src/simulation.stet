@@ -5,6 +5,7 @@ import ./events { RegionId }
 import ./network { Faults, Link, Network, Packet }
 import ./notices { Notice, Notifier }
 import ./promises { keeps_promises }
+import ./receipts { are_receipts_true, has_true_receipts }
 import ./region { Gossip, Region, Request }
 import ./timekeeper { Reading }
 
@@ -35,6 +36,10 @@ pub type Simulation {
     can_arrive(packet.message.message, packet.link.to, @regions)
   }
 
+  // No word that a region has heard of a request arrives ahead of what it did before that.
+  claim are_receipts_true(@regions)
+  claim every packet in @network.packets() { has_true_receipts(packet.message.message, @regions) }
+
 pub fn Simulation.new(region_count: Size, seed: Int) -> Simulation {
   Simulation {
     regions: List.filled_by(region_count, id => Region.new(id, region_count)),
@@ -62,6 +67,8 @@ pub fn Simulation.request(edit self, region: RegionId, owner: Str, request: Requ
   proof agreement.messages_stay_true(before, @regions, region)
   proof acknowledgments.recording_keeps_credits(before, @regions, region)
   proof acknowledgments.messages_can_arrive_later(before, @regions, region)
+  proof receipts.recording_keeps_receipts(before, @regions, region)
+  proof receipts.messages_keep_true_receipts(before, @regions, region)
   proof promises.granting_keeps_promises(before[region], @regions[region])
   @post(region, @notifiers[region].news_for(@regions[region], owner))
 }
@@ -97,6 +104,7 @@ pub fn Simulation.step(edit self, deadline: Int) -> Bool {
 fn Simulation.deliver(edit self, packet: Packet<Gossip>) {
   proved require is_true_message(packet.message.message, @regions)
   proved require can_arrive(packet.message.message, packet.link.to, @regions)
+  proved require has_true_receipts(packet.message.message, @regions)
 
   region = packet.link.to
   has_news = @regions[region].receive(@reading(region), packet.message)
@@ -109,6 +117,8 @@ fn Simulation.deliver(edit self, packet: Packet<Gossip>) {
     packet.message.message,
   )
   proof acknowledgments.messages_can_arrive_later(old @regions, @regions, region)
+  proof receipts.receiving_keeps_receipts(old @regions, @regions, region, packet.message.message)
+  proof receipts.messages_keep_true_receipts(old @regions, @regions, region)
   proof promises.reserving_keeps_promises((old @regions)[region], @regions[region])
   if has_news {
     @post(region, @notifiers[region].news_for_all(@regions[region]))
@@ -133,15 +143,18 @@ fn Simulation.send(edit self, link: Link) {
 
   // So is what each region takes the others to have heard.
   proof acknowledgments.recording_keeps_credits(old @regions, @regions, link.from)
+  proof receipts.recording_keeps_receipts(old @regions, @regions, link.from)
   proof promises.reserving_keeps_promises((old @regions)[link.from], @regions[link.from])
 
   // The messages that are on their way are still true.
   proof agreement.messages_stay_true(old @regions, @regions, link.from)
   proof acknowledgments.messages_can_arrive_later(old @regions, @regions, link.from)
+  proof receipts.messages_keep_true_receipts(old @regions, @regions, link.from)
 
   // So is the new one.
   proof agreement.sent_message_is_true(@regions, link.from, gossip.message)
   proof acknowledgments.sent_message_can_arrive(@regions, link.from, link.to, gossip.message)
+  proof receipts.sent_receipts_are_true(@regions, link.from, gossip.message)
   @network.send(@now, link, gossip)
 }
 
