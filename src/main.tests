@@ -449,6 +449,37 @@ test "a new fallback is final as soon as the name that it lost to" with scenario
   expect_output(input, output)
 }
 
+test "a name is the same in another width or with ʼ, but not in another script" with scenarios {
+  input = """
+    regions eu
+    claim eu ann Acme
+    claim eu bob ＡＣＭＥ
+    claim eu cat Аcme
+    claim eu dan O’Brien
+    claim eu eve OʼBrien
+    claim eu fay ｶﾞｲﾄﾞ
+    claim eu gus ガイド
+    claim eu hal カイト
+    """
+  output = """
+    0.001s eu to ann: "Acme" is yours for now
+    0.001s eu to ann: "Acme" is final
+    0.002s eu to bob: refused, since ann has that name
+    0.003s eu to cat: "Аcme" is yours for now
+    0.003s eu to cat: "Аcme" is final
+    0.004s eu to dan: "O’Brien" is yours for now
+    0.004s eu to dan: "O’Brien" is final
+    0.005s eu to eve: refused, since dan has that name
+    0.006s eu to fay: "ｶﾞｲﾄﾞ" is yours for now
+    0.006s eu to fay: "ｶﾞｲﾄﾞ" is final
+    0.007s eu to gus: refused, since fay has that name
+    0.008s eu to hal: "カイト" is yours for now
+    0.008s eu to hal: "カイト" is final
+
+    """
+  expect_output(input, output)
+}
+
 test "a seed changes when things happen, but not how they end" with scenarios {
   with_tool(() => {
     first = run_command("storm --seed 1").stdout
