@@ -55,6 +55,52 @@ test "nor does any mix of them, and punctuation adds nothing, whatever marks it 
   }
 }
 
+// Every character that Unicode lists as <wide> or <narrow>. Each run has the code of its first one,
+// and then their ordinary forms.
+const ordinary_forms: List<(u32, Text)> = [
+  (0x3000, " "),
+  (0xff01, "!\"#$%&'()*+,-./0123456789:;<=>?@"),
+  (0xff21, "ABCDEFGHIJKLMNOPQRSTUVWXYZ[\\]^_`"),
+  (0xff41, "abcdefghijklmnopqrstuvwxyz\{|}~⦅⦆"),
+  (0xff61, "。「」、・ヲァィゥェォャュョッーアイウエオカキクケコサシスセソタ"),
+  (0xff81, "チツテトナニヌネノハヒフヘホマミムメモヤユヨラリルレロワン\u{3099}\u{309a}"),
+  (0xffa0, "\u{3164}ㄱㄲㄳㄴㄵㄶㄷㄸㄹㄺㄻㄼㄽㄾㄿㅀㅁㅂㅃㅄㅅㅆㅇㅈㅉㅊㅋㅌㅍㅎ"),
+  (0xffc2, "ㅏㅐㅑㅒㅓㅔ"),
+  (0xffca, "ㅕㅖㅗㅘㅙㅚ"),
+  (0xffd2, "ㅛㅜㅝㅞㅟㅠ"),
+  (0xffda, "ㅡㅢㅣ"),
+  (0xffe0, "¢£¬¯¦¥₩"),
+  (0xffe8, "│←↑→↓■○"),
+]
+
+test "every full-width or half-width character is its ordinary form, wherever it stands" {
+  var faulty = List<Char>()
+  for (first, forms) in ordinary_forms {
+    for offset, ordinary in forms.char_list() {
+      c = Char.of(first + u32(offset)) else panic("it's a character")
+
+      // Some of these would take a mark, be a mark on it or join it in a syllable.
+      for (before, after) in [("", ""), ("a", "\u{301}b"), ("ハ", "\u{3099}"), ("ᄀ", "ᅡ")] {
+        if normalize("{before}{c}{after}") != normalize("{before}{ordinary}{after}") {
+          faulty.push_unique(c)
+        }
+      }
+    }
+  }
+
+  expect faulty == []
+}
+
+test "ʼ is an apostrophe, wherever it stands" (before: Text, after: Text) {
+  expect normalize("{before}\u{2bc}{after}") == normalize("{before}'{after}")
+}
+
+test "other look-alikes make a different name" {
+  (a, b) =
+    each(("Аcme", "Acme"), ("x²", "x2"), ("①", "1"), ("𝐀", "A"), ("a\u{2bb}", "a"), ("ﾡￂ", "가"))
+  expect normalize(a) != normalize(b)
+}
+
 test "letters, accents and digits do" {
   expect normalize("café") != normalize("cafe")
   expect normalize("acme 2") != normalize("acme")
