@@ -1,9 +1,6 @@
 # Notes
 
 ## Open questions
-- **Are names that only look alike the same?** Today they differ: "Acme", full-width "Ａｃｍｅ" and
-  "Аcme" with a Cyrillic А can have three owners. The letter ʼ (U+02BC) counts too, unlike an
-  apostrophe. Merging them would hinder impersonation, and refuse some honest names.
 - **May someone choose a name that's another owner's provisional fallback?** A region that shows the
   fallback refuses it, while one that doesn't yet grants it, and the fallback moves. The alternative
   is to grant it everywhere until it's reserved, which would move fallbacks more often.
@@ -11,7 +8,7 @@
   many regions or very long waits are slow. README.md has the figures under "Limits".
 
 ## Rules that must always hold
-1. No region ever shows my name for someone else too, in any case or punctuation.
+1. No region ever shows my name for someone else too, in any case, width or punctuation.
 2. My name is called final only when every region has reported past my claim, in a report that it
    made after it had heard of my latest claim or rename.
 3. Once my name is final, only a request of my own, made in a region that had heard of my request

@@ -61,8 +61,9 @@ It exits with 1 for a mistake in the script, before running any of it, with 2 fo
 file that can't be read, and with 3 if it can't write. A refused request is an ordinary answer.
 
 ## How it works
-- **Names** are the same if they differ only in case, punctuation, symbols, spaces or invisible
-  characters (src/names.stet).
+- **Names** are the same if they differ only in case, width, punctuation, symbols, spaces or
+  invisible characters (src/names.stet). So "ＡＣＭＥ" is "Acme", and "ｶﾞｲﾄﾞ" is "ガイド". The letter
+  ʼ (U+02BC) counts as punctuation. A name is shown as it was typed.
 - **Each request is an event,** stamped with its region's time (src/timekeeper.stet). Regions
   gossip events, and how far each region has reported (src/journal.stet).
 - **A directory is those events applied in order of their stamps** (src/directory.stet). The earlier
@@ -174,6 +175,9 @@ src/races.tests runs 550 random races with wrong clocks, and judges them by the 
 150 have releases, and 150 lose messages.
 
 ## Limits
+Other characters that only look alike make different names. "Acme" and "Аcme" with a Cyrillic А can
+have two owners, and so can "x2" and "x²".
+
 The regions are fixed, honest and don't crash, and their timers don't drift. One that's cut off
 holds up finality everywhere, but never sign-ups. Nothing is saved between runs.
 

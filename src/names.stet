@@ -2,6 +2,8 @@
 import unicode
 
 const dot_above = '\u{307}'
+const letter_apostrophe = '\u{2bc}'  // Unicode counts ʼ as a letter.
+const hangul_letters = "ㄱㄲㄳㄴㄵㄶㄷㄸㄹㄺㄻㄼㄽㄾㄿㅀㅁㅂㅃㅄㅅㅆㅇㅈㅉㅊㅋㅌㅍㅎㅏㅐㅑㅒㅓㅔㅕㅖㅗㅘㅙㅚㅛㅜㅝㅞㅟㅠㅡㅢㅣ"
 
 // A name as its owner spelled it. Two names are the same if their keys are.
 pub type Name { pub readonly text: Text, pub readonly key: Text }
@@ -22,10 +24,10 @@ pub fn Name.numbered(self, number: Int) -> Name {
 }
 
 // Drops punctuation, symbols and spaces, any marks that are on those, and invisible characters. It
-// ignores the case of the rest.
+// ignores the case and the width of the rest.
 pub fn normalize(text: Str) -> Text {
   // Turkish pairs ı with I, and i with İ. Others pair i with I, so the dot on an i can't count.
-  folded = unicode.nfd(unicode.name_key(text)).replace("ı", "i")
+  folded = unicode.nfd(unicode.name_key(in_ordinary_width(text))).replace("ı", "i")
   var key = ""
   var base: Char = ' '  // The character that a mark would be on.
   for c in folded.chars {
@@ -37,10 +39,33 @@ pub fn normalize(text: Str) -> Text {
   unicode.nfc(key)
 }
 
+// NFKD is only used on the full-width and half-width forms, since it would also merge ² with 2.
+fn in_ordinary_width(text: Str) -> Text {
+  var ordinary = ""
+  for c in text.chars {
+    match c {
+      '\u{ffa1}'..='\u{ffdc}' => ordinary.push_char(ordinary_hangul(c))
+      '\u{ff01}'..='\u{ffee}' => ordinary.add(unicode.nfkd("{c}"))
+      else => ordinary.push_char(c)
+    }
+  }
+
+  ordinary
+}
+
+// NFKD takes a half-width Hangul letter past its ordinary form, to one that joins into syllables.
+fn ordinary_hangul(c: Char) -> Char {
+  joining = unicode.nfkd("{c}")
+  hangul_letters.chars.first_where(letter => unicode.nfkd("{letter}") == joining) else c
+}
+
 fn is_mark(c: Char) -> Bool {
   unicode.category(c) is :nonspacing_mark | :spacing_mark | :enclosing_mark
 }
 
 fn is_significant(c: Char) -> Bool {
-  c != ' ' and unicode.is_printable(c) and not unicode.is_punctuation_or_symbol(c)
+  c != ' '
+    and c != letter_apostrophe
+    and unicode.is_printable(c)
+    and not unicode.is_punctuation_or_symbol(c)
 }
