@@ -1,11 +1,11 @@
 # Notes
 
 ## Open questions
-- **May someone choose a name that's another owner's provisional fallback?** A region that shows the
-  fallback refuses it, while one that doesn't yet grants it, and the fallback moves. The alternative
-  is to grant it everywhere until it's reserved, which would move fallbacks more often.
-- **How large may a script be?** The spec doesn't say, so no size is refused, though many claims,
-  many regions or very long waits are slow. README.md has the figures under "Limits".
+- **In rule 3, is "my request for it" my latest one, even if that lost?** It is today. Say Ann claims
+  "Acme" in eu, and then "Beta" in us, which hasn't heard of that. Beta loses, so she keeps Acme,
+  which is final once every region has confirmed the claim for Beta. A release in a region that had
+  heard only of Beta then takes Acme. Waiting for both claims to be confirmed would make such a name
+  final later, and would still let her release it.
 
 ## Rules that must always hold
 1. No region ever shows my name for someone else too, in any case, width or punctuation.
@@ -32,6 +32,7 @@ Rules 6 and 9 also hold whatever the clocks do.
 - A mark that's on punctuation, a symbol or a space is ignored along with it.
 - The dot on an i doesn't count, so that a Turkish name is the same in capitals. "Işık", "IŞIK" and
   "işik" are one name.
+- The half-width ﾞ and ﾟ are marks, as their ordinary forms are, so neither is a name by itself.
 - A name can't be all punctuation or have control characters. It has no limit on its length.
 - Owners and regions are single words, and are compared exactly.
 - A fallback is final once every region has promised to refuse that name to anyone else. Until then
@@ -40,7 +41,8 @@ Rules 6 and 9 also hold whatever the clocks do.
   still move gets a new fallback.
 - A release doesn't hand the name to whoever lost it. The loser keeps the fallback, and may ask for
   the name like anyone else.
-- A region refuses a name that it shows for someone else, even as a provisional fallback.
+- A region refuses someone else's provisional fallback only if it shows it or has settled it. Any
+  other region grants that name, and the fallback moves.
 - A chosen name can be claimed again as soon as a region shows it given up. If that was by a rename
   that then loses, the old owner keeps it and the new one gets a fallback.
 - A settled fallback can't be claimed by others until its owner's giving it up is settled.
@@ -55,4 +57,5 @@ Rules 6 and 9 also hold whatever the clocks do.
 - An owner is listed as displaced until a later request of theirs wins, or they release the name.
 - Requests get through a link that only works one way, but more slowly as they add up: at most a
   second more for every 500 that one region has taken since it last had an answer.
+- No script is refused for its size.
 - A duration in a script is at most a year, which keeps the clocks from overflowing.
