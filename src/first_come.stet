@@ -38,6 +38,8 @@ pub proof fn chosen_names_are_winners(region_count: Size, events: [Event]) {
 
   if events.last() is some(last) {
     spec earlier = events[..events.size - 1]
+
+    // Leaving off the last event breaks no promise, so the rule already holds of the rest.
     earlier_events_are_honest(region_count, events)
     chosen_names_are_winners(region_count, earlier)
     if last.action is :choose(name) and outcome(region_count, earlier) is some(before) {

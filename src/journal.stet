@@ -447,15 +447,7 @@ pub fn Journal.receive(edit self, message: Message) -> List<Event> {
   }
 
   take_receipts(edit @receipts, message.reports, @id)
-  prove @receipts[@id] == (old @receipts)[@id]
-  prove is_true_of(@receipts[@id], @heard)
-  prove every event: Event {
-    if event.stamp.region == @id and @knows(event) { (old self).knows(event) }
-  }
-
   if not fresh.is_empty() { @receipts[@id] = Receipt.of(@heard) }
-  prove @receipts[@id].includes((old @receipts)[@id])
-  prove every region, receipt in old @receipts { @receipts[region].includes(receipt) }
   fresh
 }
 

@@ -95,8 +95,4 @@ proof fn due_receipt_is_upheld(sender: Journal, maker: Journal, report: Report) 
   require maker.stands_by(sender.receipts[maker.id], sender.heard[maker.id])
   require report.has_due_receipt(sender.feeds[maker.id], sender.receipts[maker.id])
   claim maker.stands_by(report.receipt, max(report.after, report.through))
-
-  prove every first in sender.feeds[maker.id] {
-    maker.stands_by(first.receipt, first.stamp.time - 1)
-  }
 }

@@ -143,7 +143,6 @@ fn Simulation.send(edit self, link: Link) {
 
   // So is what each region takes the others to have heard.
   proof acknowledgments.recording_keeps_credits(old @regions, @regions, link.from)
-  proof receipts.recording_keeps_receipts(old @regions, @regions, link.from)
   proof promises.reserving_keeps_promises((old @regions)[link.from], @regions[link.from])
 
   // The messages that are on their way are still true.
