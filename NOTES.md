@@ -1,11 +1,11 @@
 # Notes
 
 ## Open questions
-- **In rule 3, is "my request for it" my latest one, even if that lost?** It is today. Say Ann claims
-  "Acme" in eu, and then "Beta" in us, which hasn't heard of that. Beta loses, so she keeps Acme,
-  which is final once every region has confirmed the claim for Beta. A release in a region that had
-  heard only of Beta then takes Acme. Waiting for both claims to be confirmed would make such a name
-  final later, and would still let her release it.
+- **In rule 3, is "my request for it" my latest one, even if that lost?** It is today. Say Ann
+  claims "Acme" in eu, and then "Beta" in us, which hasn't heard of that. Beta loses, so she keeps
+  Acme, which is final once every region has confirmed the claim for Beta. Her release in a region
+  that has heard only of Beta then takes Acme. The alternative is to wait until both claims are
+  confirmed, which would make such a name final later.
 
 ## Rules that must always hold
 1. No region ever shows my name for someone else too, in any case, width or punctuation.
@@ -35,8 +35,8 @@ Rules 6 and 9 also hold whatever the clocks do.
 - The half-width ﾞ and ﾟ are marks, as their ordinary forms are, so neither is a name by itself.
 - A name can't be all punctuation or have control characters. It has no limit on its length.
 - Owners and regions are single words, and are compared exactly.
-- A fallback is final once every region has promised to refuse that name to anyone else. Until then
-  it gives way to a name that someone chose.
+- A fallback gives way to a name that someone chose, until every region has promised to refuse it to
+  anyone else.
 - An owner who loses a rename keeps the old name. Only one whose old name was a fallback that could
   still move gets a new fallback.
 - A release doesn't hand the name to whoever lost it. The loser keeps the fallback, and may ask for

@@ -65,7 +65,8 @@ file that can't be read, and with 3 if it can't write. A refused request is an o
   invisible characters (src/names.stet). So "ＡＣＭＥ" is "Acme", and "ｶﾞｲﾄﾞ" is "ガイド". The letter
   ʼ (U+02BC) counts as punctuation. A name is shown as it was typed.
 - **Each request is an event,** stamped with its region's time (src/timekeeper.stet). Regions
-  gossip events, and how far each region has reported (src/journal.stet).
+  gossip events, how far each region has reported, and a *receipt* from each that says what it had
+  heard of by then (src/journal.stet).
 - **A directory is those events applied in order of their stamps** (src/directory.stet). The earlier
   claim wins, and the loser gets the first free one of NAME-2, NAME-3 and so on. If someone else
   chooses that name, the fallback moves on. The loser of a rename keeps the old name.
@@ -73,7 +74,7 @@ file that can't be read, and with 3 if it can't write. A refused request is an o
   or rename, by a report that it made after hearing of that (src/region.stet). Reports may come
   through other regions. By then no earlier claim can still turn up, and nor can anything that the
   owner asked for in a region that didn't know. `show` lists the regions that haven't confirmed it.
-- **A fallback** also has to be reserved by every region, which promises to refuse it to anyone else.
+- **A fallback** also has to be reserved by every region, which promises to refuse it to others.
 
 ## What "final" means
 Once your name is final, only a request of your own takes it from you, and only one that's made in a
@@ -81,9 +82,9 @@ region that had already heard of your latest claim or rename. Such a request sti
 it crosses with the notice. So if you release a name in one region just after claiming it in
 another, you may be told that it's final, and then that you no longer have it.
 
-On a sound network, a claim at 0.001s is final at 0.210s, whatever the clocks do, and with one region
-it's final at once. Names also become final on a ring of one-way links. But a request that's taken
-by a region that can only listen stays provisional, and so does any that some region can't hear of.
+On a sound network, a claim at 0.001s is final at 0.210s, whatever the clocks do, and with one
+region it's final at once. Names also become final on a ring of one-way links. But a request stays
+provisional while any region can't hear of it, as when it's taken by one that can only listen.
 
 ## Who was first
 A region has a clock, which may be wrong, and a timer, which only measures how long things take.
@@ -169,7 +170,7 @@ src/chaos.tests runs 300 random histories of requests, cuts, faults and skewed c
 in which owners crowd around fallbacks that are being reserved. After every message it checks the
 rules, and compares each name and waiting list with a plain model (src/model.tests), as it does each
 grant and refusal. It compares final names with a second model, which knows nothing of fallbacks.
-It keeps its own record of what each region had heard, and of the last thing that each owner was told.
+It keeps its own record of what each region had heard, and of what each owner was last told.
 
 src/races.tests runs 550 random races with wrong clocks, and judges them by the true time. Of those,
 150 have releases, and 150 lose messages.
