@@ -1,18 +1,17 @@
 # Notes
 
 ## Open questions
-- **In rule 3, is "my request for it" my latest one, even if that lost?** It is today. Say Ann
-  claims "Acme" in eu, and then "Beta" in us, which hasn't heard of that. Beta loses, so she keeps
-  Acme, which is final once every region has confirmed the claim for Beta. Her release in a region
-  that has heard only of Beta then takes Acme. The alternative is to wait until both claims are
-  confirmed, which would make such a name final later.
+- **May a fallback take one more round, if the retired region's clock was ahead?** It does today,
+  when it lacks only that region's promise, and some remaining region has yet to hear of that fast
+  time. That takes a cut or lost messages just before. Until that region has caught up, a rename
+  there would count as made while the fallback could still move, and would cost you it by losing.
 
 ## Rules that must always hold
 1. No region ever shows my name for someone else too, in any case, width or punctuation.
 2. My name is called final only when every region has reported past my claim, in a report that it
    made after it had heard of my latest claim or rename.
-3. Once my name is final, only a request of my own, made in a region that had heard of my request
-   for it, takes it from me, whatever the clocks do.
+3. Once my name is final, only a request of my own, made in a region that had heard of my latest
+   claim or rename, even one that lost, takes it from me, whatever the clocks do.
 4. I never lose a name that I chose to a fallback that was made up for someone else.
 5. If I asked first, I win. If I lose, I still have a name.
 6. Once the network works again, every region shows the same directory. If I have a name, the last
@@ -21,8 +20,17 @@
    README.md gives under "Who was first".
 8. My request comes after any that my region had heard of.
 9. If I end up with no name, the last thing that I'm told isn't that I have one.
+10. If I was told that my name is final, or a remaining region has shown it as final, no retirement
+    takes it from me, whatever the network and the clocks do.
+11. Once their network works, the remaining regions show the same directory, with every name final.
+    It counts just the requests that weren't listed as lost.
 
-Rules 6 and 9 also hold whatever the clocks do.
+Rules 6 and 9 also hold whatever the clocks do, but not for an owner who had a request lost with a
+retired region. A lost request counts for nothing in rules 4, 5 and 7.
+
+A region stops waiting for a retired one once every other remaining region has sent it a report made
+since the retirement, and all that they had heard from the retired one. From then on, "every region"
+means the remaining ones.
 
 ## Other rules
 - Of two requests with the same stamp, the one in the region that's listed first is the earlier.
@@ -54,6 +62,16 @@ Rules 6 and 9 also hold whatever the clocks do.
   that later one is called final.
 - If a release in one region may have crossed with another region's notice, that region tells the
   owner that they no longer have the name.
+- The first remaining region sends the notices that a retired one would have, as if it had just said
+  "yours for now". So "you no longer have" gives the name that was asked for in the retired region.
+  It isn't said of a release that the retired region is known to have dealt with.
+- If a fast clock puts a retired region's request after one that the first remaining region takes
+  later, that region doesn't tell the owner "final" until the others have heard of the later one.
+  It could be retired next, and the name might rest on that request.
+- A retired region counts as having reserved every fallback just after the last report that anyone
+  had from it, since it may have done so and called one final. So an owner whose rename has lost
+  since then gets back a fallback that the others had reserved, in place of the new one.
+- A piece of a backlog only counts as a report made since a retirement if it reaches that far.
 - An owner is listed as displaced until a later request of theirs wins, or they release the name.
 - Requests get through a link that only works one way, but more slowly as they add up: at most a
   second more for every 500 that one region has taken since it last had an answer.
