@@ -32,6 +32,7 @@ pub type Directory {
   pub readonly region_count: Size,
   pub readonly holdings: Map<Text, Holding>,
   owners_by_key: Map<Text, Text>,
+  pub readonly unsealed: List<RegionId>,  // The regions that have to reserve a new fallback.
 }
   // Each key leads to one owner, so no two owners have the same name.
   claim every owner, holding in @holdings { @owners_by_key.get(holding.name.key) == owner }
@@ -45,7 +46,8 @@ pub proof fn names_are_unique(directory: Directory, a: Text, b: Text) {
 }
 
 pub fn Directory.new(region_count: Size) -> Directory {
-  Directory { region_count, holdings: Map(), owners_by_key: Map() }
+  unsealed = List.filled_by(region_count, region => RegionId(region))
+  Directory { region_count, holdings: Map(), owners_by_key: Map(), unsealed }
 }
 
 // Returns who has this name, unless that's nobody or `owner`.
@@ -163,6 +165,7 @@ pub fn Directory.apply(edit self, event: Event) {
     :choose(name) => @choose(event.owner, name, event.stamp)
     :release => @remove(event.owner)
     :reserve(given) => @reserve(event.owner, given, event.stamp)
+    :seal => @seal(event.stamp)
   }
 }
 
@@ -211,8 +214,7 @@ fn Directory.give_fallback(
   claim awaits_all(self, owner, now)
 
   name = @first_free_fallback(stem)
-  awaited = List.filled_by(@region_count, region => RegionId(region))
-  fallback = Fallback { stem, given: now, awaited }
+  fallback = Fallback { stem, given: now, awaited: @unsealed }
   @put(owner, Holding { name, fallback, asked, loss, changed: now.time })
 }
 
@@ -222,8 +224,21 @@ fn Directory.reserve(edit self, owner: Str, given: Stamp, stamp: Stamp) {
   fallback = held.fallback else return
   if fallback.given != given or not fallback.awaited.has(stamp.region) { return }
 
+  @put(owner, held.without_awaiting(stamp))
+}
+
+fn Directory.seal(edit self, stamp: Stamp) {
+  @unsealed.retain(region => region != stamp.region)
+  for _, edit holding in @holdings { holding = holding.without_awaiting(stamp) }
+}
+
+// Returns this holding as it is once it no longer awaits the stamp's region.
+fn Holding.without_awaiting(self, stamp: Stamp) -> Holding {
+  fallback = @fallback else return self
+  if not fallback.awaited.has(stamp.region) { return self }
+
   awaited = fallback.awaited.filter(region => region != stamp.region)
-  @put(owner, Holding { ..held, fallback: Fallback { ..fallback, awaited }, changed: stamp.time })
+  Holding { ..self, fallback: Fallback { ..fallback, awaited }, changed: stamp.time }
 }
 
 fn Directory.first_free_fallback(self, stem: Name) -> Name {

@@ -91,3 +91,21 @@ test "promises about an earlier fallback don't count, even for the same name" {
   expect listing(directory) == "ann=acme bob=acme-2"
   expect not directory.holdings["bob"].is_firm()
 }
+
+test "a fallback stops awaiting a region at its seal, and only that one" {
+  var directory = after(["ann acme", "bob acme"])
+  directory.apply(Event.seal_of(1, kept_through: 50))
+  expect directory.holdings["bob"].fallback?.awaited == [0]
+  expect directory.holdings["bob"].changed == 51 and directory.holdings["ann"].changed == 1
+  reserve_for_bob(edit directory, region: 0, given_at: 2)
+  expect directory.holdings["bob"].is_firm()
+}
+
+test "a fallback that's given after a seal never awaits that region" {
+  var directory = after(["ann acme"])
+  seal = Event.seal_of(1, kept_through: 50)
+  directory.apply(seal)
+  stamp = Stamp { time: 60, region: 0 }
+  directory.apply(Event { ..seal, stamp, owner: "bob", action: :choose(name("acme")) })
+  expect directory.holdings["bob"].fallback?.awaited == [0]
+}

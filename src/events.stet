@@ -44,14 +44,29 @@ pub type Action =
   // The event's region promises to refuse anyone else the fallback that the owner got at this
   // stamp.
   | reserve(Stamp)
+  // The event's region is retired, and this comes after all its events that count. It will grant no
+  // more names, so this is as good as a promise about every fallback.
+  | seal
 
 pub data Event {
   stamp: Stamp,
-  owner: Text,
+  owner: Text,  // This is empty if the action isn't about an owner.
   action: Action,
   // The time that every region had reported past, in this event's region, as it was recorded.
   horizon: Int,
   receipt: Receipt,  // Its region's, just before it was recorded.
+}
+
+// The seal of a retired region whose events count up to this time. Each remaining region makes this
+// for itself, so it holds nothing that they could differ on.
+pub fn Event.seal_of(region: RegionId, kept_through: Int) -> Event {
+  Event {
+    stamp: Stamp { time: kept_through + 1, region },
+    owner: "",
+    action: :seal,
+    horizon: Int.min_value(),
+    receipt: Receipt.of([]),
+  }
 }
 
 // Returns true if this is that owner's own claim, rename or release.

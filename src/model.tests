@@ -13,17 +13,22 @@ pub data Seat {
   changed: Int,
 }
 
-pub data Model { region_count: Size, seats: Map<Text, Seat> = Map(), stale_promises: Int = 0 }
+pub data Model {
+  remaining: List<RegionId>,
+  seats: Map<Text, Seat> = Map(),
+  stale_promises: Int = 0,
+}
 
 // Applies the events up to this time, from the earliest.
 pub fn Model.of(feeds: [List<Event>], through: Int = Int.max_value()) -> Model {
-  var model = Model { region_count: feeds.size }
+  var model = Model { remaining: List.filled_by(feeds.size, id => RegionId(id)) }
   events = feeds.flat_map(feed => feed.filter(event => event.stamp.time <= through))
   for event in events.sorted_by(event => (event.stamp.time, event.stamp.region)) {
     match event.action {
       :choose(name) => model.choose(event.owner, name.text, event.stamp)
       :release => _ = model.seats.swap_remove(event.owner)
       :reserve(given) => model.reserve(event.owner, given, event.stamp)
+      :seal => model.retire(event.stamp)
     }
   }
 
@@ -66,14 +71,13 @@ fn Model.move(edit self, owner: Str, stem: Str, asked: Stamp, stamp: Stamp) {
   var number = 2
   while @holder("{stem}-{number}") is not none { number += 1 }
   name = "{stem}-{number}"
-  missing = List.filled_by(@region_count, id => RegionId(id))
   @seats[owner] = Seat {
     name,
     key: plain(name),
     stem,
     asked,
     given: stamp,
-    missing,
+    missing: @remaining,
     changed: stamp.time,
   }
 }
@@ -86,6 +90,17 @@ fn Model.reserve(edit self, owner: Str, given: Stamp, stamp: Stamp) {
     seat.changed = stamp.time
   } else {
     @stale_promises += 1
+  }
+}
+
+// From here on, "every region" means the remaining ones.
+fn Model.retire(edit self, stamp: Stamp) {
+  @remaining.retain(id => id != stamp.region)
+  for _, edit seat in @seats {
+    if seat.missing.find(stamp.region) is some(at) {
+      _ = seat.missing.remove(at)
+      seat.changed = stamp.time
+    }
   }
 }
 

@@ -75,7 +75,7 @@ pub spec fn Region.has_granted_one(self, after: Region) -> Bool {
     and match event.action {
       :choose(name) => not is_others_fallback(name, event.owner, @settled)
       :release => true
-      :reserve(_) => false
+      :reserve(_) | :seal => false
     }
 }
 
