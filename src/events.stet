@@ -32,7 +32,7 @@ pub fn Receipt.is_newer_than(self, other: Receipt) -> Bool {
 
   if self == other { return false }
   for region, time in other.heard.value {
-    if @heard.value[region] < time { return false }
+    if not @covers(Stamp { time, region }) { return false }
   }
 
   true

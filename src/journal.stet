@@ -10,6 +10,9 @@ pub const default_batch_size = 500
 // How far a region has reported until it first does. A slow clock can show a time before 0.
 const unreported = Int.min_value()
 
+// How far a retired region has reported once its feed is closed. No clock gets this far.
+pub const end_of_time = Int.max_value()
+
 // All the events that one region recorded with `after < time <= through`, in order. That region has
 // promised to record no more in that span. It records any later event having heard all that the
 // receipt covers.
@@ -38,7 +41,12 @@ pub type Journal {
   pub readonly heard_by_peers: List<List<Int>>,  // The latest `heard` that each region has sent.
   pub readonly receipts: List<Receipt>,          // The latest that each region's reports have had.
 }
-  claim @id < @heard.size and every time in @heard { time <= @heard[@id] }
+  claim @id < @heard.size and @heard[@id] < end_of_time
+  claim every time in @heard { time <= @heard[@id] or time == end_of_time }
+  claim every event: Event {
+    if @knows(event) { event.stamp.time <= @heard[@id] }
+  }
+
   claim @feeds.size == @heard.size
     and every region, feed in @feeds { is_feed(feed, region, @heard[region]) }
 
@@ -145,6 +153,10 @@ pub spec fn Message.is_taken_from(self, sender: Journal) -> Bool {
 // Whether no region's report has gone back.
 pub spec fn has_advanced(before: [Int], after: [Int]) -> Bool {
   after.size == before.size and every region in 0..before.size { before[region] <= after[region] }
+}
+
+pub spec fn is_after_reports(time: Int, heard: [Int]) -> Bool {
+  every through in heard { through < time or through == end_of_time }
 }
 
 pub spec fn only_clock_advanced(before: Journal, after: Journal) -> Bool {
@@ -254,10 +266,13 @@ pub fn Journal.behind(self, time: Int) -> List<RegionId> {
   regions
 }
 
-// Returns true if this journal has a report that the region made after it had heard of this event.
-// Whatever that region did without knowing of the event has then arrived.
+// Returns true if the region is retired, and this journal no longer waits for it.
+pub fn Journal.is_closed(self, region: RegionId) -> Bool { @heard[region] == end_of_time }
+
+// Returns true if this journal has a report that the region made after it had heard of this event,
+// or needs none. Whatever that region did without knowing of the event has then arrived.
 pub fn Journal.has_confirmation(self, region: RegionId, stamp: Stamp) -> Bool {
-  @heard[region] >= stamp.time and @receipts[region].covers(stamp)
+  @is_closed(region) or (@heard[region] >= stamp.time and @receipts[region].covers(stamp))
 }
 
 // Returns the regions that haven't confirmed this event.
@@ -276,10 +291,13 @@ pub fn Journal.unconfirmed(self, stamp: Stamp) -> List<RegionId> {
   regions
 }
 
-// Returns the time up to which every region's receipt covers this region's own events.
+// Returns the time up to which each receipt that's waited for covers this region's own events.
 pub fn Journal.receipted_through(self) -> Int {
   var through = Int.max_value()
-  for receipt in @receipts { through = min(through, receipt.heard.value[@id]) }
+  for region, receipt in @receipts {
+    if not @is_closed(region) { through = min(through, receipt.heard.value[@id]) }
+  }
+
   through
 }
 
@@ -296,12 +314,18 @@ pub fn Journal.has_release_after(self, owner: Str, time: Int) -> Bool {
 pub fn Journal.advance_clock(edit self, now: Int) {
   claim only_clock_advanced(old self, self) and @feeds == old @feeds
 
-  @heard[@id] = max(@heard[@id], now)
+  @heard[@id] = advanced(@heard[@id], now)
+}
+
+fn advanced(clock: Int, time: Int) -> Int {
+  require time < end_of_time
+
+  max(clock, time)
 }
 
 // Records an event of this region's, which comes after every event that it knows of.
 pub fn Journal.record(edit self, now: Int, owner: Str, take action: Action) -> Event {
-  claim every time in old @heard { time < result.stamp.time }
+  claim is_after_reports(result.stamp.time, old @heard)
   claim only_clock_advanced(old self, self)
   claim result.owner == owner and result.action == old action
   claim result.stamp.region == @id and result.stamp.time == @heard[@id]
@@ -312,12 +336,26 @@ pub fn Journal.record(edit self, now: Int, owner: Str, take action: Action) -> E
   }
 
   horizon = @horizon()
-  @heard[@id] = max(@heard[@id] + 1, now)
+  @heard[@id] = advanced(@heard[@id], max(@heard[@id] + 1, now))
   stamp = Stamp { time: @heard[@id], region: @id }
   event = Event { stamp, owner, action, horizon, receipt: @receipts[@id] }
   @feeds[@id].push(event)
   @receipts[@id] = Receipt.of(@heard)
   event
+}
+
+// Stops waiting for a retired region, whose feed has to have all that any remaining region heard
+// from it. Returns the seal that ends the feed, unless a piece of a backlog has already brought it.
+pub fn Journal.close(edit self, region: RegionId) -> Event? {
+  require region != @id
+
+  kept_through = replace(edit @heard[region], end_of_time)
+  if @feeds[region].last()?.action == :seal { return none }
+
+  seal = Event.seal_of(region, kept_through)
+  @feeds[region].push(seal)
+  @heard[@id] = advanced(@heard[@id], seal.stamp.time)
+  seal
 }
 
 pub fn Journal.message_for(self, peer: RegionId, batch_size: Size = default_batch_size) -> Message {
@@ -439,7 +477,7 @@ pub fn Journal.receive(edit self, message: Message) -> List<Event> {
     @heard[region] = max(@heard[region], report.through)
 
     // A slow clock catches up, so that this region's next event comes after those.
-    @heard[@id] = max(@heard[@id], report.through)
+    @heard[@id] = advanced(@heard[@id], report.latest_time())
   }
 
   for region, edit known in @heard_by_peers[message.from] {
@@ -449,6 +487,11 @@ pub fn Journal.receive(edit self, message: Message) -> List<Event> {
   take_receipts(edit @receipts, message.reports, @id)
   if not fresh.is_empty() { @receipts[@id] = Receipt.of(@heard) }
   fresh
+}
+
+// A closed feed's report runs to the end of time, so only its events show a time to catch up with.
+fn Report.latest_time(self) -> Int {
+  if @through < end_of_time { @through } else { @events.last()?.stamp.time else unreported }
 }
 
 // A message may have been overtaken, so a receipt only replaces an older one.

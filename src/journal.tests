@@ -69,6 +69,39 @@ test "a piece of a backlog confirms nothing ahead of an event that it leaves out
   expect eu.unconfirmed(second) == [2]
 }
 
+test "a closed feed ends in a seal, and holds nothing up" {
+  var (eu, us, ap) = three_journals()
+  _ = ap.record(10, "ann", :release)
+  _ = eu.receive(ap.message_for(0))
+  asked = eu.record(20, "bob", :release).stamp
+  _ = us.receive(eu.message_for(1))
+  _ = eu.receive(us.message_for(0))
+  expect eu.horizon() == 10 and eu.unconfirmed(asked) == [2]
+  expect eu.close(2) == Event.seal_of(2, kept_through: 10)
+  expect eu.horizon() == 20 and eu.unconfirmed(asked).is_empty() and eu.receipted_through() == 20
+}
+
+test "a closed feed is passed on, and moves the clock no further than its seal" {
+  var (eu, us, ap) = three_journals()
+  _ = ap.record(10, "ann", :release)
+  _ = eu.receive(ap.message_for(0))
+  _ = eu.close(2)
+  expect times(us.receive(eu.message_for(1))) == [10, 11] and us.is_closed(2)
+  expect us.record(0, "bob", :release).stamp.time == 12
+}
+
+test "a feed has one seal, wherever a piece of a backlog ends" {
+  var (eu, us, ap) = three_journals()
+  _ = ap.record(10, "ann", :release)
+  _ = eu.receive(ap.message_for(0))
+  _ = eu.close(2)
+  for time in [20, 30, 40] { _ = eu.record(time, "bob", :release) }
+  _ = us.receive(eu.message_for(1, batch_size: each(1, 2)))
+  expect not us.is_closed(2)
+  _ = us.close(2)
+  expect us.is_closed(2) and us.feeds[2] == eu.feeds[2]
+}
+
 // A region's confirmation comes after every event that it recorded without having heard, and no
 // later than the first that it recorded afterward.
 fn check_confirmations(journal: Journal, journals: [Journal], causes: Map<Stamp, List<Int>>) {

@@ -175,7 +175,7 @@ pub fn Region.request(edit self, now: Reading, owner: Str, request: Request) fai
   // that was read or heard, by at least as long as has passed since.
   claim if succeeds and request is not :release {
     @shown.holdings.get(owner) is some(held)
-      and (old @journal.heard).all(time => time < held.asked.time)
+      and journal.is_after_reports(held.asked.time, old @journal.heard)
       and (old @timekeeper).is_not_ahead_of(held.asked.time, now.timer)
   }
 
@@ -184,7 +184,7 @@ pub fn Region.request(edit self, now: Reading, owner: Str, request: Request) fai
     @history().last() is some(event)
       and @history() == (old self).history() + [event]
       and is_event_of(event, @journal.id, owner, request)
-      and (old @journal.heard).all(time => time < event.stamp.time)
+      and journal.is_after_reports(event.stamp.time, old @journal.heard)
       and (old @timekeeper).is_not_ahead_of(event.stamp.time, now.timer)
   }
 
