@@ -165,6 +165,7 @@ pub fn Directory.apply(edit self, event: Event) {
     :choose(name) => @choose(event.owner, name, event.stamp)
     :release => @remove(event.owner)
     :reserve(given) => @reserve(event.owner, given, event.stamp)
+    :farewell(_, _) => {}
     :seal => @seal(event.stamp)
   }
 }

@@ -44,6 +44,8 @@ pub type Action =
   // The event's region promises to refuse anyone else the fallback that the owner got at this
   // stamp.
   | reserve(Stamp)
+  // The event's region has just learned that another is retired, and had heard this far from it.
+  | farewell(retired: RegionId, heard: Int)
   // The event's region is retired, and this comes after all its events that count. It will grant no
   // more names, so this is as good as a promise about every fallback.
   | seal

@@ -17,7 +17,7 @@ pub spec fn winners(events: [Event]) -> SpecMap<Text, Name> {
       before.with_entry(last.owner, name)
     }
     :release => before.without(last.owner)
-    :reserve(_) | :seal => before
+    :reserve(_) | :farewell(_, _) | :seal => before
   }
 }
 

@@ -201,7 +201,7 @@ pub proof fn waits_until_final(simulation: Simulation, id: RegionId, owner: Text
 pub proof fn waits_for_reports(simulation: Simulation, id: RegionId, owner: Text, peer: RegionId) {
   require id < simulation.regions.size, peer < simulation.regions.size
   claim if simulation.regions[id].shown.holdings.get(owner) is some(held) {
-    is_listed = simulation.regions[id].waiting_for(owner).has(peer)
+    is_listed = simulation.regions[id].needed_for(owner).has(peer)
     if simulation.regions[id].journal.heard[peer] < held.asked.time {
       is_listed
     } else {
@@ -222,7 +222,7 @@ pub proof fn waits_for_promises(simulation: Simulation, id: RegionId, owner: Tex
       and held.fallback is some(fallback) {
     here = simulation.regions[id]
     (not held.is_firm() or has_promise(here.history(), peer, owner, fallback.given))
-      and here.waiting_for(owner).has(peer)
+      and here.needed_for(owner).has(peer)
         == if not here.has_reports_past(held.changed) {
           here.journal.heard[peer] < held.changed
         } else if not held.is_firm() {

@@ -40,6 +40,7 @@ pub fn grant(edit chosen: Map<Text, Text>, owner: Str, wanted: Text?) {
 pub const eu: RegionId = 0
 pub const us: RegionId = 1
 pub const ap: RegionId = 2
+pub const sa: RegionId = 3
 
 // What a region reads at this time, if its clock is right.
 pub fn right_at(time: Int) -> Reading { Reading { clock: time, timer: time } }
@@ -64,6 +65,14 @@ pub fn Regions.send(edit self, from: RegionId, to: RegionId) {
   @now += 1000
   gossip = @all[from].gossip(right_at(@now), to)
   _ = @all[to].receive(right_at(@now), gossip)
+  _ = @all[to].stop_waiting(right_at(@now))
+}
+
+pub fn Regions.retire(edit self, retired: RegionId, remaining: [RegionId]) {
+  for id in remaining {
+    @all[id].bid_farewell(right_at(@now), retired)
+    _ = @all[id].stop_waiting(right_at(@now))
+  }
 }
 
 // Lets these regions talk until they have nothing new to say.

@@ -28,6 +28,7 @@ pub fn Model.of(feeds: [List<Event>], through: Int = Int.max_value()) -> Model {
       :choose(name) => model.choose(event.owner, name.text, event.stamp)
       :release => _ = model.seats.swap_remove(event.owner)
       :reserve(given) => model.reserve(event.owner, given, event.stamp)
+      :farewell(_, _) => {}
       :seal => model.retire(event.stamp)
     }
   }

@@ -7,6 +7,7 @@ import ./journal {
   Journal, Message, has_only_recorded, has_receipts_from, has_taken_in, keeps_word,
 }
 import ./names { Name }
+import ./roster { Roster }
 import ./timekeeper { Reading, Timekeeper, keeps_pace }
 
 pub type Request = claim_name(Name) | rename(Name) | release
@@ -23,6 +24,7 @@ pub data Gossip { time: Int, message: Message }
 
 pub type Region {
   pub readonly journal: Journal,
+  pub readonly roster: Roster = Roster(),
   timekeeper: Timekeeper = Timekeeper(),
   unanswered: List<Int>,  // How many messages each peer has been sent since one came from it.
   // The outcome of the events that every region has reported past. Nothing can come before those.
@@ -75,7 +77,7 @@ pub spec fn Region.has_granted_one(self, after: Region) -> Bool {
     and match event.action {
       :choose(name) => not is_others_fallback(name, event.owner, @settled)
       :release => true
-      :reserve(_) | :seal => false
+      :reserve(_) | :farewell(_, _) | :seal => false
     }
 }
 
@@ -289,6 +291,7 @@ pub fn Region.receive(edit self, now: Reading, gossip: Gossip) -> Bool {
   old_receipted = @journal.receipted_through()
   fresh = @journal.receive(gossip.message)
   if not fresh.is_empty() {
+    for event in fresh { @roster.note(event) }
     @pending.extend(fresh)
     @pending.sort_by(event => event.stamp)
     @shown = replayed(@settled, @pending, @settled_events)
@@ -297,6 +300,31 @@ pub fn Region.receive(edit self, now: Reading, gossip: Gossip) -> Bool {
   has_settled = @settle()
   if has_settled { @reserve_fallbacks(now, given_after: old_horizon) }
   has_settled or not fresh.is_empty() or @journal.receipted_through() > old_receipted
+}
+
+// Learns that another region is retired. No earlier retirement may be unfinished.
+pub fn Region.bid_farewell(edit self, now: Reading, retired: RegionId) {
+  @roster.retire(retired)
+  @record(now, "", :farewell(retired, @journal.heard[retired]))
+}
+
+// Stops waiting for a retired region if no report is missing, and returns true if it did. This is
+// due after each farewell and each message.
+pub fn Region.stop_waiting(edit self, now: Reading) -> Bool {
+  retired = @roster.awaited(@journal) else return false
+  if not @roster.missing(retired, @journal).is_empty() { return false }
+
+  old_horizon = @journal.horizon()
+  if @journal.close(retired) is some(seal) {
+    @pending.push(seal)
+    @pending.sort_by(event => event.stamp)
+    @shown = replayed(@settled, @pending, @settled_events)
+  }
+
+  _ = @settle()
+  @reserve_fallbacks(now, given_after: old_horizon)
+  _ = @settle()  // The last region's promises needn't wait.
+  true
 }
 
 fn replayed(start: Directory, events: [Event], earlier: ProofOnly<List<Event>>) -> Directory {
@@ -362,13 +390,14 @@ spec fn only_reserves(before: Region, after: Region) -> Bool {
 
 fn Region.record(edit self, now: Reading, owner: Str, take action: Action) {
   claim every other: Text {
-    (other == owner and old action is not :reserve(_)) or stays_final(old self, self, other)
+    (other == owner and old action is :choose(_) | :release) or stays_final(old self, self, other)
   }
 
   claim if @journal.heard.size > 1 and (old self).is_caught_up() { @is_caught_up() }
 
   time = @timekeeper.catch_up(now.clock, now.timer)
   event = @journal.record(time, owner, action)
+  @roster.note(event)
   @shown.apply(event)
   @pending.push(event)
 
@@ -419,8 +448,26 @@ pub proof fn settled_is_up_to_horizon(region: Region) {
   claim is_outcome(region.settled, up_to(region.history(), region.journal.horizon()))
 }
 
-// Returns the regions that have to be heard from next, before this owner's name can be final.
+// Returns the regions that have to be heard from next, before this owner's name can be final. In
+// place of a retired one, it has those whose reports would end the wait for that.
 pub fn Region.waiting_for(self, owner: Str) -> List<RegionId> {
+  needed = @needed_for(owner)
+  retired = @roster.awaited(@journal) else return needed
+  if not needed.has(retired) { return needed }
+
+  var regions = List<RegionId>()
+  for region in 0..@journal.heard.size {
+    if (needed.has(region) and region != retired)
+        or @roster.lacks_report(region, retired, @journal) {
+      regions.push(region)
+    }
+  }
+
+  regions
+}
+
+// Returns the regions, retired or not, that this owner's name next needs a word from.
+pub fn Region.needed_for(self, owner: Str) -> List<RegionId> {
   holding = @shown.holdings.get(owner) else return []
   if holding.fallback is some(fallback) {
     behind = @journal.behind(holding.changed)

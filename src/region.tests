@@ -1,4 +1,4 @@
-import ./helpers { Regions, ap, eu, listing, name, right_at, us }
+import ./helpers { Regions, ap, eu, listing, name, right_at, sa, us }
 
 test "a region refuses what its own directory rules out" {
   var regions = Regions(2)
@@ -107,4 +107,82 @@ test "a burst of events that's stamped past the time doesn't put any region ahea
   expect regions.all[us].shown.holdings["ann"].asked.time == 55
   regions.all[us].request(right_at(900), "bob", :claim_name(name("beta")))
   expect regions.all[us].shown.holdings["bob"].asked.time == 900
+}
+
+test "in place of a retired region, a name waits for the missing reports, by any route" {
+  var regions = Regions(4)
+  regions.claim_name(eu, "ann", "acme")
+  regions.sync([eu, ap])
+  expect regions.all[eu].waiting_for("ann") == [us, sa]
+  regions.retire(us, remaining: [eu, ap, sa])
+  expect regions.all[eu].waiting_for("ann") == [ap, sa]
+  regions.sync([eu, ap])
+  expect regions.all[eu].waiting_for("ann") == [sa]
+  regions.sync([ap, sa])
+  regions.send(ap, eu)
+  expect regions.all[eu].is_final("ann")
+}
+
+test "a report that was made before a retirement doesn't end the wait" {
+  var regions = Regions(3)
+  regions.claim_name(ap, "ann", "ACME")
+  regions.claim_name(eu, "bob", "acme")
+  regions.sync([eu, us])
+  delayed = regions.all[us].gossip(right_at(regions.now), eu)
+  regions.send(ap, us)
+  regions.retire(ap, remaining: [eu, us])
+  _ = regions.all[eu].receive(right_at(regions.now), delayed)
+  expect not regions.all[eu].stop_waiting(right_at(regions.now))
+  expect regions.all[eu].waiting_for("bob") == [us]
+  regions.sync([eu, us])
+  expect listing(regions.all[eu].shown) == "ann=ACME bob=acme-2" and regions.all[eu].is_final("bob")
+}
+
+test "a retired region's claim moves a fallback that the others have reserved" {
+  var regions = Regions(3)
+  regions.claim_name(eu, "ann", "acme")
+  regions.claim_name(us, "bob", "acme")
+  regions.send(ap, eu)
+  regions.sync([eu, us])
+  expect regions.all[eu].shown.holdings["bob"].fallback?.awaited == [ap]
+
+  // Its clock is far ahead, so the claim is stamped after the retirement.
+  regions.all[ap].request(right_at(1h.micros()), "cat", :claim_name(name("Acme2")))
+  regions.send(ap, us)
+  regions.retire(ap, remaining: [eu, us])
+  regions.sync([eu, us])
+  for id in [eu, us] {
+    expect listing(regions.all[id].shown) == "ann=acme bob=acme-3 cat=Acme2"
+    expect regions.all[id].is_final("bob")
+  }
+}
+
+test "a final fallback outlasts a lost rename, though the retired region's promise is lost" {
+  var regions = Regions(3)
+  regions.claim_name(eu, "ann", "acme")
+  regions.claim_name(ap, "bob", "acme")
+  regions.send(ap, eu)
+  for _ in 0..2 {
+    regions.sync([eu, us])
+    regions.send(eu, ap)
+  }
+
+  expect regions.all[ap].is_final("bob")
+  regions.claim_name(eu, "cat", "beta")
+  regions.ask(us, "bob", :rename(name("beta")))
+  regions.sync([eu, us])
+  expect listing(regions.all[us].shown) == "ann=acme bob=beta-2 cat=beta"
+  regions.retire(ap, remaining: [eu, us])
+  regions.sync([eu, us])
+  expect listing(regions.all[us].shown) == "ann=acme bob=acme-2 cat=beta"
+}
+
+test "the last region makes every name final at once" {
+  var regions = Regions(2)
+  regions.claim_name(us, "ann", "acme")
+  regions.send(us, eu)
+  regions.claim_name(eu, "bob", "beta")
+  regions.retire(us, remaining: [eu])
+  regions.claim_name(eu, "cat", "gamma")
+  expect regions.all[eu].shown.holdings.all((owner, _) => regions.all[eu].is_final(owner))
 }
