@@ -16,7 +16,7 @@ import ./simulation { Simulation }
 //   claim REGION OWNER NAME     rename REGION OWNER NAME     release REGION OWNER
 //   partition REGION... | ...   cut FROM TO                  heal
 //   skew REGION DURATION        wait DURATION                show
-//   faults loss=N% duplicate=N% delay=DURATION
+//   faults loss=N% duplicate=N% delay=DURATION              retire REGION
 data Options {
   script: cli.FileOrDash?,
   seed: Int = 1,  // chooses the network's faults
@@ -39,8 +39,12 @@ fn play(played: Script, seed: Int, print: fn([u8]) fails io.Error) {
   var simulation = Simulation(played.regions.size, seed)
   for command in played.commands {
     reply = perform(edit simulation, command, played.regions)
+
+    // A retirement takes no time, so its notices follow from it. Others were sent in the meantime.
+    replies_first = command is :retire(_)
+    if replies_first { print(reply) }
     for sent in simulation.take_notices() { print(report.notice(sent, played.regions)) }
-    print(reply)
+    if not replies_first { print(reply) }
   }
 }
 
@@ -57,6 +61,7 @@ fn perform(edit simulation: Simulation, command: Command, region_names: [Text]) 
     :heal => simulation.heal()
     :faults(faults) => simulation.set_faults(faults)
     :skew(at, skew) => simulation.set_skew(at, skew)
+    :retire(at) => return retire(edit simulation, at, region_names)
     :wait(duration) => simulation.wait(duration)
     :show => return report.directories(simulation.now, simulation.regions, region_names)
   }
@@ -76,6 +81,14 @@ fn ask(
   }
 
   if request is :release { report.release(simulation.now, region_name, owner) } else { "" }
+}
+
+fn retire(edit simulation: Simulation, at: RegionId, region_names: [Text]) -> Text {
+  lost = simulation.retire(at) catch reason {
+    return report.obstacle(simulation.now, at, reason, region_names)
+  }
+
+  report.retirement(simulation.now, region_names[at], lost)
 }
 
 fn main() -> u8 {

@@ -480,6 +480,120 @@ test "a name is the same in another width or with ʼ, but not in another script"
   expect_output(input, output)
 }
 
+test "names become final once a region that was cut off is retired" with scenarios {
+  input = """
+    regions eu us ap
+    partition ap
+    claim eu ann Acme
+    claim us bob a.c.m.e
+    claim ap cat Contoso
+    wait 1m
+    retire ap
+    wait 1s
+    heal
+    claim ap cat Contoso
+    claim us dan CONTOSO
+    wait 1s
+    show
+    """
+  output = """
+    0.001s eu to ann: "Acme" is yours for now
+    0.002s us to bob: "a.c.m.e" is yours for now
+    0.003s ap to cat: "Contoso" is yours for now
+    0.110s us to bob: "a.c.m.e" went to ann, so you have "a.c.m.e-2" for now
+    60.003s ap is retired
+    60.003s lost with ap: cat asked for "Contoso"
+    60.110s eu to ann: "Acme" is final
+    60.210s us to bob: "a.c.m.e-2" is final
+    61.004s ap to cat: refused, since ap is retired
+    61.005s us to dan: "CONTOSO" is yours for now
+    61.210s us to dan: "CONTOSO" is final
+
+    == Directories at 62.005s ==
+    eu
+      Acme       ann  chosen    final
+      a.c.m.e-2  bob  fallback  final
+      CONTOSO    dan  chosen    final
+      displaced: bob lost "a.c.m.e" to ann
+    us
+      Acme       ann  chosen    final
+      a.c.m.e-2  bob  fallback  final
+      CONTOSO    dan  chosen    final
+      displaced: bob lost "a.c.m.e" to ann
+    ap
+      (retired)
+
+
+    """
+  expect_output(input, output)
+}
+
+test "the last region can't be retired, and its names are final at once" with scenarios {
+  input = """
+    regions eu us
+    cut eu us
+    claim us ann Acme
+    claim eu bob ACME
+    release us ann
+    wait 1s
+    retire us
+    retire us
+    retire eu
+    claim eu cat Contoso
+    show
+    """
+  output = """
+    0.001s us to ann: "Acme" is yours for now
+    0.002s eu to bob: "ACME" is yours for now
+    0.003s us to ann: your name is released
+    0.110s eu to bob: "ACME" went to ann, so you have "ACME-2" for now
+    1.003s us is retired
+    1.003s eu to bob: "ACME-2" is final
+    1.003s can't retire us, since it's already retired
+    1.003s can't retire eu, since it's the last region
+    1.004s eu to cat: "Contoso" is yours for now
+    1.004s eu to cat: "Contoso" is final
+
+    == Directories at 1.004s ==
+    eu
+      ACME-2   bob  fallback  final
+      Contoso  cat  chosen    final
+      displaced: bob lost "ACME" to ann
+    us
+      (retired)
+
+
+    """
+  expect_output(input, output)
+}
+
+test "a retired region's messages are dropped on their way, and it may still be named"
+    with scenarios {
+  input = """
+    regions eu us
+    claim us ann Acme
+    wait 104ms
+    retire us
+    partition us
+    cut eu us
+    skew us 1h
+    heal
+    wait 1s
+    release us ann
+    claim eu bob ACME
+    """
+  output = """
+    0.001s us to ann: "Acme" is yours for now
+    0.105s us is retired
+    0.105s lost with us: ann asked for "Acme"
+    1.106s us to ann: refused, since us is retired
+    1.107s eu to bob: "ACME" is yours for now
+    1.107s eu to bob: "ACME" is final
+
+    """
+  expect_output(input, output)
+}
+
 test "a seed changes when things happen, but not how they end" with scenarios {
   with_tool(() => {
     first = run_command("storm --seed 1").stdout
@@ -493,6 +607,8 @@ test "a mistake stops the script before any of it runs" with scenarios {
   with_tool(() => {
     expect run_command("", input: "regions eu\nshow\nclaim us ann acme")
       == CommandResult { exit_code: 1, stderr: "names: line 3: there's no region us\n" }
+    expect run_command("", input: "regions eu us\nclaim eu ann Acme\nretire ap\n")
+      == CommandResult { exit_code: 1, stderr: "names: line 3: there's no region ap\n" }
     scenarios.write_file("bad", concat(["regions eu\n", [0xff]]))
     expect run_command("bad")
       == CommandResult { exit_code: 1, stderr: "names: line 2: it isn't UTF-8\n" }

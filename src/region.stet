@@ -17,6 +17,7 @@ pub type Refusal =
   | has_no_name         // A rename or a release from an owner who isn't known here.
   | taken_by(Text)      // Another owner has the name.
   | reserved_for(Text)  // It's another owner's fallback, until their giving it up is settled.
+  | retired             // The region has stopped.
 
 // The time is the sender's as it sends. The message can't stand in for it, since a piece of a
 // backlog stops short of that time, and a burst of events is stamped a little past it.
@@ -25,6 +26,8 @@ pub data Gossip { time: Int, message: Message }
 pub type Region {
   pub readonly journal: Journal,
   pub readonly roster: Roster = Roster(),
+  // Once this region is retired, how far the others had heard from it. Its later events are lost.
+  pub readonly kept_through: Int? = none,
   timekeeper: Timekeeper = Timekeeper(),
   unanswered: List<Int>,  // How many messages each peer has been sent since one came from it.
   // The outcome of the events that every region has reported past. Nothing can come before those.
@@ -115,7 +118,7 @@ spec fn is_open_to(region: Region, owner: Text, name: Name) -> Bool {
 
 spec fn is_allowed(region: Region, owner: Text, request: Request) -> Bool {
   has_name = region.shown.holdings.has(owner)
-  match request {
+  region.kept_through is none and match request {
     :claim_name(name) => not has_name and is_open_to(region, owner, name)
     :rename(name) => has_name and is_open_to(region, owner, name)
     :release => has_name
@@ -214,6 +217,8 @@ pub fn Region.request(edit self, now: Reading, owner: Str, request: Request) fai
 }
 
 fn Region.refusal(self, owner: Str, request: Request) -> Refusal? {
+  if @is_retired() { return :retired }
+
   held = @shown.holdings.get(owner)
   match request {
     :claim_name(name) => if held is some(holding) {
@@ -300,6 +305,16 @@ pub fn Region.receive(edit self, now: Reading, gossip: Gossip) -> Bool {
   has_settled = @settle()
   if has_settled { @reserve_fallbacks(now, given_after: old_horizon) }
   has_settled or not fresh.is_empty() or @journal.receipted_through() > old_receipted
+}
+
+pub fn Region.is_retired(self) -> Bool { @kept_through is not none }
+
+// Stops this region for good, and returns its requests that are lost, in the order made.
+pub fn Region.retire(edit self, kept_through: Int) -> List<Event> {
+  @kept_through = kept_through
+  @journal.feeds[@journal.id].filter(event => {
+    event.stamp.time > kept_through and event.action is :choose(_) | :release
+  })
 }
 
 // Learns that another region is retired. No earlier retirement may be unfinished.

@@ -1,9 +1,9 @@
 // Words what the simulation has done. Each function returns whole lines.
 import unicode
 import ./directory { Holding }
-import ./events { RegionId }
+import ./events { Event, RegionId }
 import ./region { Refusal, Region }
-import ./simulation { SentNotice }
+import ./simulation { Obstacle, SentNotice }
 
 // Shows each region's directory, its displaced owners and the regions that finality is waiting for.
 pub fn directories(now: Int, regions: [Region], region_names: [Text]) -> Text {
@@ -17,6 +17,8 @@ pub fn directories(now: Int, regions: [Region], region_names: [Text]) -> Text {
 }
 
 fn directory_lines(region: Region, region_names: [Text]) -> List<Text> {
+  if region.is_retired() { return ["(retired)"] }
+
   entries = region.shown.holdings.entry_list().sorted_by(entry => entry.value.name.key[..])
   if entries.is_empty() { return ["(no names)"] }
 
@@ -60,9 +62,35 @@ pub fn refusal(now: Int, region_name: Str, owner: Str, reason: Refusal) -> Text 
     :has_no_name => "you have no name here"
     :taken_by(rival) => "{rival} has that name"
     :reserved_for(rival) => "that name is still reserved for {rival}"
+    :retired => "{region_name} is retired"
   }
 
   told(now, region_name, owner, "refused, since {why}")
+}
+
+pub fn retirement(now: Int, region_name: Str, lost: [Event]) -> Text {
+  var text = "{seconds(now)} {region_name} is retired\n"
+  for event in lost {
+    deed = match event.action {
+      :choose(name) => "asked for \"{name.text}\""
+      :release => "released their name"
+      else => panic("only requests are listed")
+    }
+
+    text.add("{seconds(now)} lost with {region_name}: {event.owner} {deed}\n")
+  }
+
+  text
+}
+
+pub fn obstacle(now: Int, region: RegionId, reason: Obstacle, region_names: [Text]) -> Text {
+  why = match reason {
+    :already_retired => "it's already retired"
+    :last_region => "it's the last region"
+    :unfinished(earlier) => "{region_names[earlier]}'s retirement isn't finished"
+  }
+
+  "{seconds(now)} can't retire {region_names[region]}, since {why}\n"
 }
 
 fn told(now: Int, region_name: Str, owner: Str, message: Str) -> Text {

@@ -15,6 +15,7 @@ pub type Command =
   | heal
   | faults(Faults)
   | skew(RegionId, Duration)
+  | retire(RegionId)
   | wait(Duration)
   | show
 
@@ -80,6 +81,7 @@ fn parse_command(line: Str, regions: [Text]) -> Command {
     ["heal"] => :heal
     ["faults", ..] => :faults(parse_faults(words[1..]))
     ["skew", at, amount] => :skew(find(regions, at), parse_duration(amount, -max_duration))
+    ["retire", at] => :retire(find(regions, at))
     ["wait", length] => :wait(parse_duration(length, 0s))
     ["show"] => :show
     else => fail Mistake { reason: expected_form(words[0]) }
@@ -94,9 +96,10 @@ table expected_form(command: Str) -> Str {
   "cut"       => "expected: cut FROM TO, with two different regions"
   "heal"      => "expected nothing after heal"
   "skew"      => "expected: skew REGION DURATION"
+  "retire"    => "expected: retire REGION, with just one region"
   "wait"      => "expected: wait DURATION"
   "show"      => "expected nothing after show"
-  else        => "expected claim, rename, release, partition, cut, heal, faults, skew, wait or show"
+  else        => "expected claim, rename, release, partition, cut, heal, faults, skew, retire, wait or show"
 }
 
 fn after_words(line: Str, count: Int) -> Str {

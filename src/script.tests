@@ -27,6 +27,13 @@ test "faults, clocks and waits" {
   expect command("wait 1m") == :wait(60s)
 }
 
+test "retire takes one region" {
+  expect command("retire ap") == :retire(ap)
+  expect mistake("retire mars") == "2: there's no region mars"
+  expect mistake(each("retire", "retire eu us"))
+    == "2: expected: retire REGION, with just one region"
+}
+
 test "comments, blank lines and Windows line endings are skipped" {
   expect parse("\u{feff}# Hello\r\n\r\nregions eu\r\n  # show\r\nheal\r\n")
     == Script { regions: ["eu"], commands: [:heal] }

@@ -1,7 +1,7 @@
 // Runs regions on a simulated network and clock. Times are in microseconds from the start.
 import ./acknowledgments { are_credits_true, can_arrive }
 import ./agreement { are_in_step, is_true_message }
-import ./events { RegionId }
+import ./events { Event, RegionId }
 import ./network { Faults, Link, Network, Packet }
 import ./notices { Notice, Notifier }
 import ./promises { keeps_promises }
@@ -15,6 +15,12 @@ const gossip_interval = 100ms
 const request_time = 1ms
 
 pub data SentNotice { time: Int, region: RegionId, notice: Notice }
+
+// Why a region can't be retired.
+pub type Obstacle =
+  | already_retired
+  | last_region
+  | unfinished(RegionId)  // Some region still waits for this one, which was retired before.
 
 pub type Simulation {
   pub readonly now: Int = 0,
@@ -73,6 +79,43 @@ pub fn Simulation.request(edit self, region: RegionId, owner: Str, request: Requ
   @post(region, @notifiers[region].news_for(@regions[region], owner))
 }
 
+// Stops a region for good, and tells the others at once. Returns the requests that are lost.
+pub fn Simulation.retire(edit self, retired: RegionId) -> List<Event> fails Obstacle {
+  if @regions[retired].is_retired() { fail Obstacle.already_retired }
+  others = @remaining().filter(id => id != retired)
+  best_informed =
+    others.max_by(id => @regions[id].journal.heard[retired]) else fail Obstacle.last_region
+  if @unfinished_retirement() is some(earlier) { fail Obstacle.unfinished(earlier) }
+
+  lost = @regions[retired].retire(@regions[best_informed].journal.heard[retired])
+  for region in others { @announce(region, retired) }
+  lost
+}
+
+fn Simulation.remaining(self) -> List<RegionId> {
+  List.filled_by(@regions.size, id => RegionId(id)).filter(id => not @regions[id].is_retired())
+}
+
+// Returns a retired region that some remaining one still waits for.
+fn Simulation.unfinished_retirement(self) -> RegionId? {
+  @regions.find_where(gone => {
+    gone.is_retired()
+      and @regions.any(
+        other => not other.is_retired() and not other.journal.is_closed(gone.journal.id)
+      )
+  })
+}
+
+fn Simulation.announce(edit self, region: RegionId, retired: RegionId) {
+  @regions[region].bid_farewell(@reading(region), retired)
+  _ = @stop_waiting(region)
+  @post(region, @notifiers[region].news_for_all(@regions[region]))
+}
+
+fn Simulation.stop_waiting(edit self, region: RegionId) -> Bool {
+  @regions[region].stop_waiting(@reading(region))
+}
+
 pub fn Simulation.wait(edit self, duration: Duration) {
   require duration >= 0s
 
@@ -88,7 +131,7 @@ pub fn Simulation.take_notices(edit self) -> List<SentNotice> { replace(edit @ou
 pub fn Simulation.step(edit self, deadline: Int) -> Bool {
   if @network.deliver(min(deadline, @next_gossip)) is some(packet) {
     @now = packet.arrival
-    @deliver(packet)
+    if @joins_remaining(packet.link) { @deliver(packet) }
   } else if @next_gossip <= deadline {
     @now = @next_gossip
     @next_gossip += gossip_interval.micros()
@@ -99,6 +142,11 @@ pub fn Simulation.step(edit self, deadline: Int) -> Bool {
   }
 
   true
+}
+
+// Messages to or from a retired region are dropped, even those that were on their way.
+fn Simulation.joins_remaining(self, link: Link) -> Bool {
+  not @regions[link.from].is_retired() and not @regions[link.to].is_retired()
 }
 
 fn Simulation.deliver(edit self, packet: Packet<Gossip>) {
@@ -120,7 +168,8 @@ fn Simulation.deliver(edit self, packet: Packet<Gossip>) {
   proof receipts.receiving_keeps_receipts(old @regions, @regions, region, packet.message.message)
   proof receipts.messages_keep_true_receipts(old @regions, @regions, region)
   proof promises.reserving_keeps_promises((old @regions)[region], @regions[region])
-  if has_news {
+  has_stopped_waiting = @stop_waiting(region)
+  if has_news or has_stopped_waiting {
     @post(region, @notifiers[region].news_for_all(@regions[region]))
   }
 }
@@ -128,7 +177,8 @@ fn Simulation.deliver(edit self, packet: Packet<Gossip>) {
 fn Simulation.gossip(edit self) {
   for from in 0..@regions.size {
     for to in 0..@regions.size {
-      if from != to { @send(Link { from, to }) }
+      link = Link { from, to }
+      if from != to and @joins_remaining(link) { @send(link) }
     }
   }
 }
