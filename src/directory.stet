@@ -20,6 +20,11 @@ pub data Holding {
   changed: Int,         // The time of the latest event that changed this holding.
 }
 
+// What a claim or a rename gets if it wins.
+pub fn Holding.chosen(name: Name, asked: Stamp) -> Holding {
+  Holding { name, fallback: none, asked, loss: none, changed: asked.time }
+}
+
 // A firm name can't be taken by anyone else's later claim. A fallback is only firm once no region
 // would grant such a claim.
 pub fn Holding.is_firm(self) -> Bool {
@@ -171,7 +176,7 @@ pub fn Directory.apply(edit self, event: Event) {
 }
 
 fn Directory.choose(edit self, owner: Str, name: Name, stamp: Stamp) {
-  chosen = Holding { name, fallback: none, asked: stamp, loss: none, changed: stamp.time }
+  chosen = Holding.chosen(name, stamp)
   rival = @rival(owner, name) else return @put(owner, chosen)
   held = @holdings[rival]
   if held.is_firm() {

@@ -291,11 +291,11 @@ pub fn Journal.unconfirmed(self, stamp: Stamp) -> List<RegionId> {
   regions
 }
 
-// Returns the time up to which each receipt that's waited for covers this region's own events.
-pub fn Journal.receipted_through(self) -> Int {
+// Returns the time up to which each receipt that's waited for covers the origin's events.
+pub fn Journal.receipted_through(self, origin: RegionId) -> Int {
   var through = Int.max_value()
   for region, receipt in @receipts {
-    if not @is_closed(region) { through = min(through, receipt.heard.value[@id]) }
+    if not @is_closed(region) { through = min(through, receipt.heard.value[origin]) }
   }
 
   through

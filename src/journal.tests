@@ -78,7 +78,7 @@ test "a closed feed ends in a seal, and holds nothing up" {
   _ = eu.receive(us.message_for(0))
   expect eu.horizon() == 10 and eu.unconfirmed(asked) == [2]
   expect eu.close(2) == Event.seal_of(2, kept_through: 10)
-  expect eu.horizon() == 20 and eu.unconfirmed(asked).is_empty() and eu.receipted_through() == 20
+  expect eu.horizon() == 20 and eu.unconfirmed(asked).is_empty() and eu.receipted_through(0) == 20
 }
 
 test "a closed feed is passed on, and moves the clock no further than its seal" {

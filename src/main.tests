@@ -594,6 +594,196 @@ test "a retired region's messages are dropped on their way, and it may still be 
   expect_output(input, output)
 }
 
+test "a retired region's claim counts if one remaining region had heard of it" with scenarios {
+  input = """
+    regions eu us ap
+    partition us
+    claim ap ann Acme
+    claim us bob ACME
+    wait 1s
+    retire ap
+    wait 1s
+    show
+    heal
+    cut us eu
+    wait 1s
+    heal
+    wait 1s
+    """
+  output = """
+    0.001s ap to ann: "Acme" is yours for now
+    0.002s us to bob: "ACME" is yours for now
+    1.002s ap is retired
+
+    == Directories at 2.002s ==
+    eu
+      Acme  ann  chosen  provisional, waiting for us
+    us
+      ACME  bob  chosen  provisional, waiting for eu
+    ap
+      (retired)
+
+    2.110s us to bob: "ACME" went to ann, so you have "ACME-2" for now
+    3.110s eu to ann: "Acme" is final
+    3.210s us to bob: "ACME-2" is final
+
+    """
+  expect_output(input, output)
+}
+
+test "lost requests are listed, and then the first remaining region takes over" with scenarios {
+  input = """
+    regions ap eu us
+    claim ap ann Acme
+    wait 1s
+    claim us bob Contoso
+    wait 1s
+    rename ap ann Blue Sky
+    release ap bob
+    wait 100ms
+    retire ap
+    wait 1s
+    show
+    """
+  output = """
+    0.001s ap to ann: "Acme" is yours for now
+    0.210s ap to ann: "Acme" is final
+    1.002s us to bob: "Contoso" is yours for now
+    1.210s us to bob: "Contoso" is final
+    2.003s ap to ann: "Blue Sky" is yours for now
+    2.004s ap to bob: your name is released
+    2.104s ap is retired
+    2.104s lost with ap: ann asked for "Blue Sky"
+    2.104s lost with ap: bob released their name
+    2.104s eu to ann: "Acme" is final
+
+    == Directories at 3.104s ==
+    ap
+      (retired)
+    eu
+      Acme     ann  chosen  final
+      Contoso  bob  chosen  final
+    us
+      Acme     ann  chosen  final
+      Contoso  bob  chosen  final
+
+
+    """
+  expect_output(input, output)
+}
+
+test "a retired region's claim moves a fallback, which then needs no promise from it"
+    with scenarios {
+  input = """
+    regions eu us ap
+    cut us ap
+    claim eu ann Acme
+    claim us bob ACME
+    wait 150ms
+    cut eu ap
+    wait 1s
+    claim ap cat Acme 2
+    wait 1s
+    retire ap
+    wait 1s
+    show
+    """
+  output = """
+    0.001s eu to ann: "Acme" is yours for now
+    0.002s us to bob: "ACME" is yours for now
+    0.110s us to bob: "ACME" went to ann, so you have "ACME-2" for now
+    0.210s eu to ann: "Acme" is final
+    1.153s ap to cat: "Acme 2" is yours for now
+    1.210s us to bob: you have "ACME-3" for now, in place of "ACME-2"
+    2.153s ap is retired
+    2.153s eu to cat: "Acme 2" is final
+    2.210s us to bob: "ACME-3" is final
+
+    == Directories at 3.153s ==
+    eu
+      Acme    ann  chosen    final
+      Acme 2  cat  chosen    final
+      ACME-3  bob  fallback  final
+      displaced: bob lost "ACME" to ann
+    us
+      Acme    ann  chosen    final
+      Acme 2  cat  chosen    final
+      ACME-3  bob  fallback  final
+      displaced: bob lost "ACME" to ann
+    ap
+      (retired)
+
+
+    """
+  expect_output(input, output)
+}
+
+test "regions are retired one at a time, and their owners are handed on" with scenarios {
+  input = """
+    regions eu us ap sa
+    claim sa ann Acme
+    wait 1s
+    partition eu
+    retire sa
+    wait 1s
+    retire eu
+    heal
+    wait 1s
+    retire eu
+    rename ap ann Blue Sky
+    wait 1s
+    show
+    """
+  output = """
+    0.001s sa to ann: "Acme" is yours for now
+    0.210s sa to ann: "Acme" is final
+    1.001s sa is retired
+    1.001s eu to ann: "Acme" is final
+    2.001s can't retire eu, since sa's retirement isn't finished
+    3.001s eu is retired
+    3.001s us to ann: "Acme" is final
+    3.002s ap to ann: "Blue Sky" is yours for now
+    3.210s ap to ann: "Blue Sky" is final
+
+    == Directories at 4.002s ==
+    eu
+      (retired)
+    us
+      Blue Sky  ann  chosen  final
+    ap
+      Blue Sky  ann  chosen  final
+    sa
+      (retired)
+
+
+    """
+  expect_output(input, output)
+}
+
+test "an owner is told if their release may have crossed with a retired region's notice"
+    with scenarios {
+  input = """
+    regions eu us ap
+    claim ap ann Acme
+    wait 200ms
+    release us ann
+    wait 10ms
+    partition ap
+    wait 1s
+    retire ap
+    wait 1s
+    """
+  output = """
+    0.001s ap to ann: "Acme" is yours for now
+    0.202s us to ann: your name is released
+    0.210s ap to ann: "Acme" is final
+    1.212s ap is retired
+    1.212s eu to ann: you no longer have "Acme", after your release in another region
+
+    """
+  expect_output(input, output)
+}
+
 test "a seed changes when things happen, but not how they end" with scenarios {
   with_tool(() => {
     first = run_command("storm --seed 1").stdout

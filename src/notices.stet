@@ -1,6 +1,8 @@
 // Tells owners what has become of their names. Each owner hears from the region that took their
-// latest claim or rename.
+// latest claim or rename, or from the first remaining region if that one is retired.
 import ./directory { Holding, Loss }
+import ./events { Event, Receipt, RegionId }
+import ./journal { Journal }
 import ./names { Name }
 import ./region { Region }
 
@@ -17,7 +19,10 @@ pub data Notice { owner: Text, name: Name, news: News }
 data Told { holding: Holding, is_final: Bool, time: Int }
 
 // Remembers what one region has told its owners, so that it says each thing once.
-pub type Notifier { told: Map<Text, Told> = Map() }
+pub type Notifier {
+  told: Map<Text, Told> = Map(),
+  taken_over: Map<RegionId, Size> = Map(),  // How many of each retired region's events it has seen.
+}
 
 pub fn Notifier.new() -> Notifier { Notifier {} }
 
@@ -35,6 +40,7 @@ spec fn is_truthful(notices: [Notice], region: Region) -> Bool {
 pub fn Notifier.news_for_all(edit self, region: Region) -> List<Notice> {
   claim is_truthful(result, region)
 
+  @take_over(region)
   var notices = List<Notice>()
   for owner, told in @told {
     if not region.shown.holdings.has(owner)
@@ -56,7 +62,10 @@ pub fn Notifier.news_for(edit self, region: Region, owner: Str) -> List<Notice> 
     return []
   }
 
-  if holding.asked.region != region.journal.id { return [] }
+  if holding.asked.region != region.journal.id
+      and not region.roster.inherited_by(region.journal.id).has(holding.asked.region) {
+    return []
+  }
 
   told: read Told? = @told.get(owner)
   change = change_since(told?.holding, holding)
@@ -72,6 +81,64 @@ pub fn Notifier.news_for(edit self, region: Region, owner: Str) -> List<Notice> 
   }
 
   notices
+}
+
+// Carries on from the retired regions' claims and renames, as they arrive.
+fn Notifier.take_over(edit self, region: Region) {
+  var requests = List<Event>()
+  for retired in region.roster.inherited_by(region.journal.id) {
+    feed = region.journal.feeds[retired]
+    seen = @taken_over.put(retired, feed.size) else 0
+    requests.extend(feed[seen..].filter(event => event.action is :choose(_)))
+  }
+
+  if requests.is_empty() { return }
+
+  // If these are from several regions, then the last to be retired had taken over the others.
+  speaker = region.roster.retired.last() else panic("a retired region took those requests")
+  receipt = region.journal.receipts[speaker]
+  known = latest_requests(region.journal, receipt)
+  now = region.journal.heard[region.journal.id]
+  for request in requests.sorted_by(event => event.stamp) {
+    var spoke_until = now
+    if receipt.covers(request.stamp) and known.get(request.owner) is some(latest) {
+      // The speaker knew that the owner had no name, and had said so if it needed to.
+      if latest.action is :release { continue }
+
+      // If the owner had moved to a remaining region, the speaker fell silent when it heard that.
+      if not region.roster.retired.has(latest.stamp.region) {
+        spoke_until = receipt.heard.value[speaker]
+      }
+    }
+
+    @assume_granted(request, spoke_until)
+  }
+}
+
+// Returns each owner's latest request that the receipt covers. It's empty if some of those may be
+// further on in a backlog.
+fn latest_requests(journal: Journal, receipt: Receipt) -> Map<Text, Event> {
+  var latest = Map<Text, Event>()
+  if not Receipt.of(journal.heard).is_newer_than(receipt) { return latest }
+
+  covered = journal.feeds.flat_map(feed => feed.filter(event => receipt.covers(event.stamp)))
+  for event in covered.sorted_by(event => event.stamp) {
+    if event.action is :choose(_) | :release { latest[event.owner] = event }
+  }
+
+  latest
+}
+
+// Remembers a claim or a rename as if this region had said "yours for now" as late as this time.
+fn Notifier.assume_granted(edit self, request: Event, time: Int) {
+  :choose(name) = request.action else panic("only claims and renames are taken over")
+  holding = Holding.chosen(name, request.stamp)
+  edit told = @told.get_or_insert(request.owner, Told { holding, is_final: false, time })
+  told.time = max(told.time, time)
+  if told.holding.asked < request.stamp {
+    told.holding = holding
+    told.is_final = false
+  }
 }
 
 fn change_since(told: Holding?, now: Holding) -> News? {

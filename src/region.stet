@@ -263,7 +263,8 @@ fn batch_size(unanswered: Int) -> Size {
   journal.default_batch_size << max(unanswered.trailing_zeros() - 2, 0)
 }
 
-// Returns true if a name may have changed, or one that was asked for here may have become final.
+// Returns true if a name may have changed, or one whose owner hears from this region may have
+// become final.
 pub fn Region.receive(edit self, now: Reading, gossip: Gossip) -> Bool {
   proved require gossip.message.leaves_no_gap(@journal)
   claim journal.only_credits_sender(old @journal, @journal, gossip.message)
@@ -293,7 +294,7 @@ pub fn Region.receive(edit self, now: Reading, gossip: Gossip) -> Bool {
   _ = @timekeeper.catch_up(gossip.time, now.timer)
   @unanswered[gossip.message.from] = 0
   old_horizon = @journal.horizon()
-  old_receipted = @journal.receipted_through()
+  old_receipted = @receipted()
   fresh = @journal.receive(gossip.message)
   if not fresh.is_empty() {
     for event in fresh { @roster.note(event) }
@@ -304,7 +305,13 @@ pub fn Region.receive(edit self, now: Reading, gossip: Gossip) -> Bool {
 
   has_settled = @settle()
   if has_settled { @reserve_fallbacks(now, given_after: old_horizon) }
-  has_settled or not fresh.is_empty() or @journal.receipted_through() > old_receipted
+  has_settled or not fresh.is_empty() or @receipted() != old_receipted
+}
+
+// How far every receipt covers this region's own requests, and those that it has taken over.
+fn Region.receipted(self) -> (Int, List<Int>) {
+  inherited = @roster.inherited_by(@journal.id).map(region => @journal.receipted_through(region))
+  (@journal.receipted_through(@journal.id), inherited)
 }
 
 pub fn Region.is_retired(self) -> Bool { @kept_through is not none }

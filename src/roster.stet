@@ -20,6 +20,12 @@ pub fn Roster.note(edit self, event: Event) {
   if event.action is :farewell(_, _) { @farewells[event.stamp.region] = event }
 }
 
+// Returns the retired regions whose owners this one takes over, which is all or none of them.
+pub fn Roster.inherited_by(self, heir: RegionId) -> [RegionId] {
+  is_first_remaining = @retired.count(region => region < heir) == heir
+  if is_first_remaining { @retired } else { @retired[..0] }
+}
+
 // Returns the retired region that the journal still waits for. There's only one at a time.
 pub fn Roster.awaited(self, journal: Journal) -> RegionId? {
   latest = try @retired.last()

@@ -1,5 +1,5 @@
 import random
-import ./helpers { ap, eu, listing, name, us }
+import ./helpers { ap, eu, listing, name, sa, us }
 import ./network { Faults, Link }
 
 test "regions settle a collision by themselves, and tell both owners" {
@@ -122,4 +122,82 @@ test "a backlog gets wherever the links lead, whether or not there's a way back"
       (owner, _) => region.is_final(owner) == (all_hear and hears_all)
     )
   }
+}
+
+// Returns what owners are told in the next second.
+fn next_messages(edit simulation: Simulation) -> List<Text> {
+  simulation.wait(1s)
+  simulation.take_notices()
+    .map(sent => "{sent.region} to {sent.notice.owner}: {sent.notice.message()}")
+}
+
+fn cut_off(edit simulation: Simulation, region: RegionId) {
+  for other in 0..simulation.regions.size {
+    simulation.cut(Link { from: region, to: other })
+    simulation.cut(Link { from: other, to: region })
+  }
+}
+
+test "whoever takes over repeats that a name went to someone else" {
+  var simulation = Simulation(3, seed: 1)
+  simulation.request(us, "ann", :claim_name(name("acme")))
+  simulation.request(ap, "bob", :claim_name(name("ACME")))
+  _ = next_messages(edit simulation)
+  _ = simulation.retire(ap)
+  expect next_messages(edit simulation)
+    == [`0 to bob: "ACME" went to ann, so you have "ACME-2" for now`, `0 to bob: "ACME-2" is final`]
+}
+
+test "whoever takes over says nothing of a release that the retired region had heard of" {
+  var simulation = Simulation(3, seed: 1)
+  simulation.request(ap, "ann", :claim_name(name("acme")))
+  simulation.wait(1s)
+  simulation.request(each(eu, us, ap), "ann", :release)
+  _ = next_messages(edit simulation)
+  _ = simulation.retire(ap)
+  expect next_messages(edit simulation) == []
+}
+
+test "nor of one that plainly came after the retired region had heard of a rename elsewhere" {
+  var simulation = Simulation(3, seed: 1)
+  simulation.request(ap, "ann", :claim_name(name("acme")))
+  simulation.wait(1s)
+  simulation.request(us, "ann", :rename(name("beta")))
+  simulation.wait(1s)
+  cut_off(edit simulation, ap)
+  simulation.request(us, "ann", :release)
+  _ = next_messages(edit simulation)
+  _ = simulation.retire(ap)
+  expect next_messages(edit simulation) == []
+}
+
+test "but it does if the retired region hadn't heard of that rename, and may have spoken last" {
+  var simulation = Simulation(3, seed: 1)
+  simulation.request(ap, "ann", :claim_name(name("acme")))
+  simulation.wait(200ms)
+  simulation.request(us, "ann", :rename(name("beta")))
+  simulation.request(us, "ann", :release)
+  simulation.wait(10ms)
+  cut_off(edit simulation, ap)
+  expect next_messages(edit simulation).last() == `2 to ann: "acme" is final`
+  _ = simulation.retire(ap)
+  expect next_messages(edit simulation)
+    == [`0 to ann: you no longer have "acme", after your release in another region`]
+}
+
+test "a release may also cross with the notice of a region that had taken over" {
+  var simulation = Simulation(4, seed: 1)
+  simulation.request(sa, "ann", :claim_name(name("acme")))
+  simulation.wait(50ms)
+  simulation.cut(Link { from: sa, to: ap })
+  simulation.wait(100ms)
+  _ = simulation.retire(sa)
+  simulation.wait(155ms)
+  simulation.request(us, "ann", :release)
+  simulation.wait(10ms)
+  cut_off(edit simulation, eu)
+  expect next_messages(edit simulation).last() == `0 to ann: "acme" is final`
+  _ = simulation.retire(eu)
+  expect next_messages(edit simulation)
+    == [`1 to ann: you no longer have "acme", after your release in another region`]
 }
