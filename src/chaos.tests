@@ -3,7 +3,7 @@
 import random
 import ./events { RegionId }
 import ./helpers { name, plain }
-import ./model { LatestReport, Model }
+import ./model { LatestReport, Model, Retirement }
 import ./network { Faults, Link }
 import ./notices { Notice }
 import ./region { Refusal, Region, Request }
@@ -31,8 +31,11 @@ data Promise { region: RegionId, owner: Text, name: Text, asked: (Int, RegionId)
 type Trial {
   simulation: Simulation,
   rng: random.Rng,
-  grants: List<Grant> = [],  // The earliest is first.
+  grants: List<Grant> = [],  // The earliest is first. Those that are lost are taken out.
   promises: Set<Promise> = Set(),
+  told_promises: Set<Promise> = Set(),  // Those that were also sent to their owners.
+  retirements: List<Retirement> = [],
+  misinformed: Set<Text> = Set(),  // The owners who've had a request lost, and none granted since.
   // The last thing that each owner was told by any region, unless it was that they have no name.
   beliefs: Map<Text, SentNotice> = Map(),
   models: Map<(RegionId, Int), Model> = Map(),  // By region, and by how many events it had.
@@ -57,6 +60,19 @@ fn chosen_at(grants: [Grant], time: Int) -> Map<Text, Text> {
   chosen
 }
 
+fn Trial.is_retired(self, id: RegionId) -> Bool { @retirements.any(past => past.region == id) }
+
+fn Trial.remaining(self) -> List<RegionId> {
+  List.filled_by(@simulation.regions.size, id => RegionId(id)).filter(id => not @is_retired(id))
+}
+
+// Returns the retirement that keeps this region waiting, and whose reports it lacks.
+fn Trial.open_retirement(self, id: RegionId) -> (RegionId, List<RegionId>)? {
+  latest = try @retirements.last()
+  missing = latest.missing(id, @simulation.regions[id].journal.heard)
+  if missing.is_empty() { none } else { (latest.region, missing) }
+}
+
 fn Trial.note_clocks(edit self, regions: [Region]) {
   for id, region in regions {
     _ = @heard_at.get_or_insert((id, region.journal.heard[id]), region.journal.heard)
@@ -65,7 +81,10 @@ fn Trial.note_clocks(edit self, regions: [Region]) {
 
 // A region's clock moves on as it reports, so how far a report goes tells when it was made.
 fn Trial.latest_reports(self, id: RegionId, heard: [Int]) -> List<LatestReport> {
-  List.filled_by(heard.size, maker => LatestReport {
+  awaited = @open_retirement(id).map(open => open.0)
+  makers = List.filled_by(heard.size, maker => RegionId(maker))
+  makers.filter(maker => not @is_retired(maker) or maker == awaited).map(maker => LatestReport {
+    maker,
     through: heard[maker],
     maker_had_heard: if maker == id { copy heard } else { @heard_at[(maker, heard[maker])] },
   })
@@ -75,11 +94,17 @@ fn Trial.latest_reports(self, id: RegionId, heard: [Int]) -> List<LatestReport> 
 fn Trial.check_against_model(edit self, id: RegionId, region: Region) {
   feeds = region.journal.feeds
   reports = @latest_reports(id, region.journal.heard)
+  open = @open_retirement(id)
   model = @models.get_or_insert_by((id, feeds.sum(feed => feed.size)), () => Model.of(feeds))
   expect region.shown.holdings.size == model.seats.size
   for owner, seat in model.seats {
     expect region.shown.holdings.get(owner)?.name.text == seat.name
-    expect region.waiting_for(owner) == seat.waiting_for(reports)
+    var waiting = seat.waiting_for(reports)
+    if open is some((retired, missing)) and waiting.has(retired) {
+      waiting = Set.of(waiting.filter(other => other != retired) + missing).keys().sorted()
+    }
+
+    expect region.waiting_for(owner) == waiting
   }
 }
 
@@ -101,6 +126,12 @@ fn due_refusal(region: Region, through: Int, owner: Str, request: Request) -> Re
   if rival != owner and settled.seats[rival].stem is not none { :reserved_for(rival) } else { none }
 }
 
+fn promise_in(region: Region, owner: Str) -> Promise {
+  holding = region.shown.holdings[owner]
+  asked = (holding.asked.time, holding.asked.region)
+  Promise { region: region.journal.id, owner, name: holding.name.text, asked }
+}
+
 fn Trial.check_region(edit self, id: RegionId, region: Region) {
   holdings = region.shown.holdings
   expect Set.of(holdings.map((_, holding) => plain(holding.name.text))).size == holdings.size
@@ -111,16 +142,10 @@ fn Trial.check_region(edit self, id: RegionId, region: Region) {
 
     // Nothing that any region has granted, or still can, comes before a final name's request.
     asked = holding.asked
-    expect @simulation.regions.all(other => other.journal.heard[other.journal.id] >= asked.time)
+    expect @remaining().all(other => @simulation.regions[other].journal.heard[other] >= asked.time)
     chosen: Text? = if holding.fallback is none { holding.name.text } else { none }
     expect chosen_at(@grants, asked.time).get(owner) == chosen
-    promise = Promise {
-      region: id,
-      owner,
-      name: holding.name.text,
-      asked: (asked.time, asked.region),
-    }
-
+    promise = promise_in(region, owner)
     if not @promises.has(promise) { @add_promise(promise) }
   }
 
@@ -150,6 +175,7 @@ fn Trial.has_asked_since(self, promise: Promise) -> Bool {
 fn Trial.check(edit self) {
   @note_clocks(@simulation.regions)
   for id, region in copy @simulation.regions {
+    if @is_retired(id) { continue }
     @check_region(id, region)
     @check_against_model(id, region)
   }
@@ -159,6 +185,11 @@ fn Trial.check(edit self) {
 
 fn Trial.read_notices(edit self) {
   for sent in @simulation.take_notices() {
+    region = @simulation.regions[sent.region]
+    if sent.notice.news is :final and region.is_final(sent.notice.owner) {
+      @told_promises.add(promise_in(region, sent.notice.owner))
+    }
+
     if sent.notice.news is not :gone {
       @beliefs[sent.notice.owner] = sent
     } else {
@@ -194,10 +225,19 @@ fn Trial.make_request(edit self, texts: [Text]) {
 
   @watch_next_request()
   @simulation.request(region, owner, request) catch reason {
-    expect reason == due_refusal(@simulation.regions[region], Int.max_value(), owner, request)
+    expect reason
+      == if @is_retired(region) {
+        :retired
+      } else {
+        due_refusal(@simulation.regions[region], Int.max_value(), owner, request)
+      }
+
     if reason is :reserved_for(_) { @reserved_refusals += 1 }
     return
   }
+
+  expect not @is_retired(region)
+  _ = @misinformed.swap_remove(owner)
 
   // The answer to a release comes after any notices that were sent while it was being made.
   @read_notices()
@@ -214,6 +254,33 @@ fn Trial.make_request(edit self, texts: [Text]) {
   wanted: Text? = if request is :release { none } else { text }
   @grants.push(Grant { time, region, owner, wanted, heard })
   @grants.sort_by(grant => (grant.time, grant.region))
+}
+
+// Tries to retire any region, and checks the answer.
+fn Trial.retire(edit self) {
+  region = @any_region()
+  others = @remaining().filter(id => id != region)
+  if @is_retired(region) {
+    expect @simulation.retire(region) fails :already_retired
+  } else if others.is_empty() {
+    expect @simulation.retire(region) fails :last_region
+  } else if @remaining().filter_map(id => @open_retirement(id)).first() is some((earlier, _)) {
+    expect @simulation.retire(region) fails :unfinished(id) and id == earlier
+  } else {
+    retirement = Retirement.of(region, others.map(id => @simulation.regions[id].journal))
+    lost = @grants.filter(grant => grant.region == region and grant.time > retirement.kept_through)
+    expect @simulation.retire(region).map(event => (event.stamp.time, event.owner))
+      == lost.map(grant => (grant.time, grant.owner))
+
+    @retirements.push(retirement)
+    @grants.retain(grant => not lost.has(grant))
+    @misinformed.extend(lost.map(grant => grant.owner))
+
+    // What only the retired region's own directory called final may rest on a lost request.
+    @promises.retain(promise => promise.region != region or @told_promises.has(promise))
+  }
+
+  @check()
 }
 
 fn Trial.act(edit self) {
@@ -235,8 +302,15 @@ fn Trial.act(edit self) {
 
 fn Trial.check_outcome(self) {
   expected = chosen_at(@grants, Int.max_value())
-  for region in @simulation.regions {
-    expect region.shown.holdings == @simulation.regions[0].shown.holdings
+  remaining = @remaining()
+  for id in remaining {
+    region = @simulation.regions[id]
+    expect region.shown.holdings == @simulation.regions[remaining[0]].shown.holdings
+    for promise in @promises.union(@told_promises) {
+      expect @has_asked_since(promise)
+        or region.shown.holdings.get(promise.owner)?.name.text == promise.name
+    }
+
     for owner in owners {
       latest = @grants.last_where(grant => grant.owner == owner)
       if latest is some(grant) and grant.wanted is not none {
@@ -244,11 +318,13 @@ fn Trial.check_outcome(self) {
         chosen: Text? = if holding.fallback is none { holding.name.text } else { none }
         expect chosen == expected.get(owner)
         expect region.is_final(owner)
+        if @misinformed.has(owner) { continue }
         expect @beliefs.get(owner)?.notice == Notice { owner, name: holding.name, news: :final }
-        expect @beliefs[owner].region == grant.region
+        expect @beliefs[owner].region
+          == if @is_retired(grant.region) { remaining[0] } else { grant.region }
       } else {
         expect not region.shown.holdings.has(owner)
-        expect not @beliefs.has(owner)
+        expect not @beliefs.has(owner) or @misinformed.has(owner)
       }
     }
   }
@@ -270,6 +346,30 @@ fn run_trial(seed: Int) {
 test "the rules hold throughout, and the regions end up agreeing with the model" {
   set_time_limit(120s)
   for seed in 0..300 { run_trial(seed) }
+}
+
+// As many regions as can be may be retired along the way.
+fn run_retiring_trial(seed: Int) -> Trial {
+  var trial = Trial(2 + seed % 3, seed, random.stream(seed, 3))
+  for step in 0..60 {
+    if step >= 15 and trial.rng.chance(0.06) { trial.retire() } else { trial.act() }
+  }
+
+  trial.finish()
+  trial
+}
+
+test "the rules hold while regions are retired" {
+  set_time_limit(120s)
+  var with_losses = 0, with_several = 0
+  for seed in 0..300 {
+    trial = run_retiring_trial(seed)
+    if not trial.misinformed.is_empty() { with_losses += 1 }
+    if trial.retirements.size > 1 { with_several += 1 }
+  }
+
+  // These are the cases that this test is for, so it has to go on reaching them.
+  expect with_losses >= 10 and with_several >= 10
 }
 
 // Bursts of requests for two names and their fallbacks, with pauses in which some of those

@@ -2,6 +2,7 @@
 // shares no code with the real one.
 import ./events { Event, RegionId, Stamp }
 import ./helpers { plain }
+import ./journal { Journal }
 
 pub data Seat {
   name: Text,
@@ -107,14 +108,41 @@ fn Model.retire(edit self, stamp: Stamp) {
 
 // One region's latest report from another: how far it goes, and how far its maker had heard from
 // each region by then.
-pub data LatestReport { through: Int, maker_had_heard: List<Int> }
+pub data LatestReport { maker: RegionId, through: Int, maker_had_heard: List<Int> }
 
 // A name waits for the regions whose reports were made before they had heard of the request. Before
 // that, a fallback waits for those that may still have an earlier event, and then for promises.
 pub fn Seat.waiting_for(self, reports: [LatestReport]) -> List<RegionId> {
-  ids = List.filled_by(reports.size, id => RegionId(id))
-  behind = ids.filter(id => reports[id].through < @changed)
-  unaware = ids.filter(id => reports[id].maker_had_heard[@asked.region] < @asked.time)
+  behind = reports.filter(report => report.through < @changed).map(report => report.maker)
+  unaware = reports
+    .filter(report => report.maker_had_heard[@asked.region] < @asked.time)
+    .map(report => report.maker)
   if @stem is none { return unaware }
   [behind, copy @missing].first_where(list => not list.is_empty()) else unaware
+}
+
+// How things stood as a region was retired.
+pub data Retirement { region: RegionId, kept_through: Int, witnesses: List<Witness> }
+
+// A remaining region, its clock, and how far it had heard from the retired one.
+pub data Witness { id: RegionId, clock: Int, heard: Int }
+
+pub fn Retirement.of(region: RegionId, remaining: [Journal]) -> Retirement {
+  witnesses = remaining.map(journal => Witness {
+    id: journal.id,
+    clock: journal.heard[journal.id],
+    heard: journal.heard[region],
+  })
+
+  kept_through = witnesses.map(witness => witness.heard).max() else panic("a region remains")
+  Retirement { region, kept_through, witnesses }
+}
+
+// The other regions from which this one lacks a report made since, or some of what they had heard.
+pub fn Retirement.missing(self, id: RegionId, heard: [Int]) -> List<RegionId> {
+  @witnesses
+    .filter(
+      other => other.id != id and (heard[other.id] <= other.clock or heard[@region] < other.heard)
+    )
+    .map(other => other.id)
 }
