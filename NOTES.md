@@ -65,9 +65,9 @@ means the remaining ones.
 - The first remaining region sends the notices that a retired one would have, as if it had just said
   "yours for now". So "you no longer have" gives the name that was asked for in the retired region.
   It isn't said of a release that the retired region is known to have dealt with.
-- If a fast clock puts a retired region's request after one that the first remaining region takes
-  later, that region doesn't tell the owner "final" until the others have heard of the later one.
-  It could be retired next, and the name might rest on that request.
+- If a fast clock puts a retired region's request after something that the first remaining region
+  does later, that region doesn't tell the owner "final" until the others have heard of that. It
+  could be retired next, and the name might rest on a request that's lost with it (rule 10).
 - A retired region counts as having reserved every fallback just after the last report that anyone
   had from it, since it may have done so and called one final. So an owner whose rename has lost
   since then gets back a fallback that the others had reserved, in place of the new one.

@@ -301,6 +301,11 @@ pub fn Journal.receipted_through(self, origin: RegionId) -> Int {
   through
 }
 
+// Returns this region's first event after this time that some other may not have heard of.
+pub fn Journal.first_unshared(self, after: Int) -> read Event? {
+  events_after(@feeds[@id], max(after, @receipted_through(@id))).first()
+}
+
 // Returns true if the owner has made a release that certainly came after this region's clock showed
 // this time, whatever the other clocks do, since its region had had a later report from this one.
 pub fn Journal.has_release_after(self, owner: Str, time: Int) -> Bool {

@@ -69,7 +69,7 @@ pub fn Notifier.news_for(edit self, region: Region, owner: Str) -> List<Notice> 
 
   told: read Told? = @told.get(owner)
   change = change_since(told?.holding, holding)
-  is_final = region.is_final(owner)
+  is_final = region.is_final(owner) and not may_rest_on_lost_event(holding, region)
   var notices = List<Notice>()
   if change is some(news) { notices.push(Notice { owner, name: holding.name, news }) }
   if is_final and (change is not none or told?.is_final != true) {
@@ -81,6 +81,15 @@ pub fn Notifier.news_for(edit self, region: Region, owner: Str) -> List<Notice> 
   }
 
   notices
+}
+
+// A retired region's fast clock can put its request after one that this region takes later. That
+// would be lost if this region were retired before any other had heard of it, and the name might go
+// with it. Events before its farewell are safe, since it can't be retired until those have arrived.
+fn may_rest_on_lost_event(holding: Holding, region: Region) -> Bool {
+  farewell = region.roster.farewells.get(region.journal.id) else return false
+  region.journal.first_unshared(after: farewell.stamp.time) is some(event)
+    and event.stamp < holding.asked
 }
 
 // Carries on from the retired regions' claims and renames, as they arrive.

@@ -201,3 +201,29 @@ test "a release may also cross with the notice of a region that had taken over" 
   expect next_messages(edit simulation)
     == [`1 to ann: you no longer have "acme", after your release in another region`]
 }
+
+test "whoever takes over doesn't call a name final on the strength of a request that may be lost" {
+  var simulation = Simulation(3, seed: 1)
+  for (from, to) in [(us, eu), (ap, eu), (eu, ap), (us, ap)] { simulation.cut(Link { from, to }) }
+  simulation.set_skew(ap, 1h)
+  simulation.request(eu, "bob", :claim_name(name("acme")))
+  simulation.request(ap, "ann", :claim_name(name("ACME")))
+  simulation.wait(1s)
+  _ = simulation.retire(ap)
+  _ = next_messages(edit simulation)
+
+  // This is stamped before Ann's claim, which then wins in eu, but nobody else hears of it.
+  simulation.heal()
+  simulation.cut(Link { from: eu, to: us })
+  simulation.request(eu, "bob", :release)
+  expect next_messages(edit simulation) == []
+  expect simulation.regions[eu].is_final("ann")
+
+  if each(true, false) {
+    simulation.heal()
+    expect next_messages(edit simulation) == [`0 to ann: "ACME" is final`]
+  } else {
+    expect simulation.retire(eu).size == 1
+    expect next_messages(edit simulation).last() == `1 to ann: "ACME-2" is final`
+  }
+}
