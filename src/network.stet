@@ -36,19 +36,23 @@ pub fn Network.cut(edit self, link: Link) { @cut_links.add(link) }
 
 pub fn Network.heal(edit self) { @cut_links.clear() }
 
-pub fn Network.send(edit self, now: Int, link: Link, message: T) {
+pub fn Network.send(edit self, now: Int, link: Link, take message: T) {
   from message
   claim every packet in @packets() {
-    (identical(packet.message, message) and packet.link == link)
+    (identical(packet.message, old message) and packet.link == link)
       or any sent in (old self).packets() { identical(packet, sent) }
   }
 
   if @cut_links.has(link) or @happens(@faults.loss) { return }
-  copies = if @happens(@faults.duplicate) { 2 } else { 1 }
-  for _ in 0..copies {
-    arrival = now + latency.micros() + @rng.below(@faults.delay.micros() + 1)
-    @in_flight.push(Packet { arrival, link, message }, (a, b) => a.arrival < b.arrival)
-  }
+  if @happens(@faults.duplicate) { @launch(now, link, message) }
+  @launch(now, link, message)
+}
+
+fn Network.launch(edit self, now: Int, link: Link, take message: T) {
+  from message
+
+  arrival = now + latency.micros() + @rng.below(@faults.delay.micros() + 1)
+  @in_flight.push(Packet { arrival, link, message }, (a, b) => a.arrival < b.arrival)
 }
 
 // Returns the next message to arrive, if one does by the deadline.

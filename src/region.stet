@@ -305,13 +305,15 @@ pub fn Region.receive(edit self, now: Reading, gossip: Gossip) -> Bool {
 
   has_settled = @settle()
   if has_settled { @reserve_fallbacks(now, given_after: old_horizon) }
-  has_settled or not fresh.is_empty() or @receipted() != old_receipted
+  has_settled or not fresh.is_empty() or @receipted() > old_receipted
 }
 
-// How far every receipt covers this region's own requests, and those that it has taken over.
-fn Region.receipted(self) -> (Int, List<Int>) {
-  inherited = @roster.inherited_by(@journal.id).map(region => @journal.receipted_through(region))
-  (@journal.receipted_through(@journal.id), inherited)
+// This grows whenever the receipts cover more of this region's own requests, or of those that it
+// has taken over.
+fn Region.receipted(self) -> i128 {
+  var total = i128(@journal.receipted_through(@journal.id))
+  for region in @roster.inherited_by(@journal.id) { total += @journal.receipted_through(region) }
+  total
 }
 
 pub fn Region.is_retired(self) -> Bool { @kept_through is not none }
