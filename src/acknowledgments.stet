@@ -1,6 +1,6 @@
 // Why no message leaves a gap: a report starts from what its receiver has acknowledged, and a
 // region never forgets what it has heard. Only proofs use this module.
-import ./agreement { only_one_moved }
+import ./agreement { only_one_moved, only_one_retired }
 import ./journal { Message, has_advanced, only_credits_sender }
 import ./region { Region }
 
@@ -54,6 +54,14 @@ pub proof fn receiving_keeps_credits(
   require can_arrive(message, moved, before)
   require only_credits_sender(before[moved].journal, after[moved].journal, message)
   claim are_credits_true(after)
+}
+
+pub proof fn retiring_keeps_credits(before: [Region], after: [Region], retired: Int) {
+  require are_credits_true(before), only_one_retired(before, after, retired)
+  claim are_credits_true(after)
+  claim every message: Message, to: Int {
+    if can_arrive(message, to, before) { can_arrive(message, to, after) }
+  }
 }
 
 pub proof fn sent_message_can_arrive(regions: [Region], from: Int, to: Int, message: Message) {

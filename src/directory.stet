@@ -51,6 +51,10 @@ pub proof fn names_are_unique(directory: Directory, a: Text, b: Text) {
 }
 
 pub fn Directory.new(region_count: Size) -> Directory {
+  claim result.unsealed.size == region_count and every region in 0..region_count {
+    result.unsealed[region] == region and result.unsealed.has(region)
+  }
+
   unsealed = List.filled_by(region_count, region => RegionId(region))
   Directory { region_count, holdings: Map(), owners_by_key: Map(), unsealed }
 }
@@ -87,7 +91,8 @@ spec fn has_reserved(region: Int, directory: Directory, owner: Text, given: Stam
     and not fallback.awaited.any(awaited => awaited == region)
 }
 
-// Whether both are one fallback, from which the event has struck off its region if it reserves it.
+// Whether both are one fallback, from which the event has struck off its region if it reserves it
+// or is a seal.
 spec fn is_same_fallback(before: Holding, after: Holding, owner: Text, event: Event) -> Bool {
   before.fallback is some(was)
     and after.fallback is some(now)
@@ -95,7 +100,9 @@ spec fn is_same_fallback(before: Holding, after: Holding, owner: Text, event: Ev
     and now.given == was.given
     and every region: RegionId {
       now.awaited.has(region)
-        == (was.awaited.has(region) and not event.is_promise(region, owner, was.given))
+        == (was.awaited.has(region)
+          and not event.is_promise(region, owner, was.given)
+          and not event.is_seal_of(region))
     }
 }
 
@@ -122,15 +129,24 @@ pub fn Directory.apply(edit self, event: Event) {
     @chosen_name(event.owner) == (old self).chosen_name(event.owner)
   }
 
-  // A region only counts as having reserved a fallback after its own promise about that very one.
+  // A region only counts as having reserved a fallback after its own promise about that very one,
+  // or its seal.
   claim every owner, now in @holdings {
     every region in 0..@region_count {
       if now.fallback is some(fallback) and has_reserved(region, self, owner, fallback.given) {
         has_reserved(region, old self, owner, fallback.given)
           or (event.action == :reserve(fallback.given) and event.stamp.region == region)
+          or not @unsealed.has(region)
       }
     }
   }
+
+  claim @unsealed
+    == if event.action is :seal {
+      (old @unsealed).filter(region => region != event.stamp.region)
+    } else {
+      old @unsealed
+    }
 
   // Everyone who has asked has some name, until they release it.
   claim every owner: Text {
@@ -159,10 +175,11 @@ pub fn Directory.apply(edit self, event: Event) {
         and (now.fallback is not none or event.is_request_by(owner)))
   }
 
-  // A fallback is either new, and awaits every region, or is the one that its owner had before.
+  // A fallback is either new, and awaits every region that has no seal, or is the one that its
+  // owner had before.
   claim every owner, now in @holdings {
     now.fallback is none
-      or awaits_all(self, owner, event.stamp)
+      or (awaits_all(self, owner, event.stamp) and event.action is :choose(_))
       or ((old @holdings).get(owner) is some(held) and is_same_fallback(held, now, owner, event))
   }
 
@@ -234,12 +251,36 @@ fn Directory.reserve(edit self, owner: Str, given: Stamp, stamp: Stamp) {
 }
 
 fn Directory.seal(edit self, stamp: Stamp) {
+  claim @unsealed == (old @unsealed).filter(region => region != stamp.region)
+  claim every owner: Text { @holdings.has(owner) == (old @holdings).has(owner) }
+  claim every owner, now in @holdings {
+    (old @holdings).get(owner) is some(held) and is_struck_off(stamp, held, now)
+  }
+
   @unsealed.retain(region => region != stamp.region)
   for _, edit holding in @holdings { holding = holding.without_awaiting(stamp) }
 }
 
+// Whether the stamp's region is no longer awaited, and nothing else has changed.
+spec fn is_struck_off(stamp: Stamp, before: Holding, after: Holding) -> Bool {
+  if before.fallback is some(was) and was.awaited.has(stamp.region) {
+    after.fallback is some(now)
+      and after.name == before.name
+      and after.asked == before.asked
+      and after.changed == stamp.time
+      and now.given == was.given
+      and every region: RegionId {
+        now.awaited.has(region) == (was.awaited.has(region) and region != stamp.region)
+      }
+  } else {
+    after == before
+  }
+}
+
 // Returns this holding as it is once it no longer awaits the stamp's region.
 fn Holding.without_awaiting(self, stamp: Stamp) -> Holding {
+  claim is_struck_off(stamp, self, result)
+
   fallback = @fallback else return self
   if not fallback.awaited.has(stamp.region) { return self }
 
@@ -269,10 +310,7 @@ spec fn awaits_all(directory: Directory, owner: Text, given: Stamp) -> Bool {
   directory.holdings.get(owner) is some(held)
     and held.fallback is some(fallback)
     and fallback.given == given
-    and fallback.awaited.size == directory.region_count
-    and every region in 0..directory.region_count {
-      fallback.awaited[region] == region and fallback.awaited.has(region)
-    }
+    and fallback.awaited == directory.unsealed
 }
 
 // Frees any name that the owner had before.

@@ -62,6 +62,8 @@ pub data Event {
 // The seal of a retired region whose events count up to this time. Each remaining region makes this
 // for itself, so it holds nothing that they could differ on.
 pub fn Event.seal_of(region: RegionId, kept_through: Int) -> Event {
+  claim every event: Event { event.is_seal_at(region, kept_through) == (event == result) }
+
   Event {
     stamp: Stamp { time: kept_through + 1, region },
     owner: "",
@@ -69,6 +71,22 @@ pub fn Event.seal_of(region: RegionId, kept_through: Int) -> Event {
     horizon: Int.min_value(),
     receipt: Receipt.of([]),
   }
+}
+
+pub spec fn Event.is_seal_at(self, region: Int, kept_through: Int) -> Bool {
+  @is_seal_of(region)
+    and @stamp.time == kept_through + 1
+    and @owner == ""
+    and @horizon == Int.min_value()
+    and @receipt.heard.value.size == 0
+}
+
+pub spec fn Event.is_seal_of(self, region: Int) -> Bool {
+  @stamp.region == region and @action is :seal
+}
+
+pub spec fn has_seal(events: [Event], region: Int) -> Bool {
+  any event in events { event.is_seal_of(region) }
 }
 
 // Returns true if this is that owner's own claim, rename or release.

@@ -21,12 +21,20 @@ pub spec fn winners(events: [Event]) -> SpecMap<Text, Name> {
   }
 }
 
+// Whether the event comes no later than any seal that its region has.
+pub spec fn respects_seal(event: Event, events: [Event]) -> Bool {
+  every seal in events {
+    if seal.is_seal_of(event.stamp.region) { event.stamp.time <= seal.stamp.time }
+  }
+}
+
 // Whether each event came from one of the regions, and kept that region's promises.
 pub spec fn is_honest(region_count: Size, events: [Event]) -> Bool {
   every event in events {
     event.stamp.region < region_count
       and event.horizon < event.stamp.time
       and respects_promises(event, region_count, events)
+      and respects_seal(event, events)
   }
 }
 

@@ -1,9 +1,11 @@
 // What's proved of the regions together. Each of these holds for any simulation, and so at every
-// moment of every script, whatever the network and the clocks do.
-import ./agreement { was_recorded }
-import ./events { Event, RegionId }
+// moment of every script, whatever the network and the clocks do. A retired region has no directory
+// to speak of, and its lost events don't count as recorded.
+import ./agreement { is_remaining, was_recorded }
+import ./events { Event, RegionId, Stamp }
 import ./first_come
-import ./history { has_promise, up_to }
+import ./history { is_bound, up_to }
+import ./journal
 import ./promises { respects_promises }
 import ./region { Region }
 import ./simulation { Simulation }
@@ -21,7 +23,7 @@ spec fn knows_later_request(region: Region, owner: Text, time: Int) -> Bool {
 
 // A region applies only events that really happened, and all of those that it has heard past.
 pub proof fn no_event_is_missed(simulation: Simulation, id: RegionId, event: Event) {
-  require id < simulation.regions.size
+  require is_remaining(id, simulation.regions)
   claim simulation.regions[id].history().has(event)
     == (was_recorded(event, simulation.regions)
       and simulation.regions[id].journal.has_heard_past(event))
@@ -33,7 +35,7 @@ pub proof fn regions_agree_on_the_past(
   b: RegionId,
   time: Int,
 ) {
-  require a < simulation.regions.size, b < simulation.regions.size
+  require is_remaining(a, simulation.regions), is_remaining(b, simulation.regions)
   require simulation.regions[a].has_reports_past(time), simulation.regions[b].has_reports_past(time)
   claim identical(
     up_to(simulation.regions[a].history(), time),
@@ -45,7 +47,7 @@ pub proof fn regions_agree_on_the_past(
 
 // Two regions that have heard past every event show the same directory.
 pub proof fn regions_agree(simulation: Simulation, a: RegionId, b: RegionId) {
-  require a < simulation.regions.size, b < simulation.regions.size
+  require is_remaining(a, simulation.regions), is_remaining(b, simulation.regions)
   require is_up_to_date(simulation.regions[a], simulation.regions)
   require is_up_to_date(simulation.regions[b], simulation.regions)
   claim identical(simulation.regions[a].shown, simulation.regions[b].shown)
@@ -55,7 +57,7 @@ pub proof fn regions_agree(simulation: Simulation, a: RegionId, b: RegionId) {
 
 // A final name has no request open, so the claims that keep a name at rest cover every final name.
 pub proof fn final_name_is_at_rest(simulation: Simulation, id: RegionId, owner: Text) {
-  require id < simulation.regions.size, simulation.regions[id].is_final(owner)
+  require is_remaining(id, simulation.regions), simulation.regions[id].is_final(owner)
   claim region.is_at_rest(simulation.regions[id], owner)
 
   history.asked_is_latest_request(simulation.regions.size, simulation.regions[id].history(), owner)
@@ -69,7 +71,8 @@ pub proof fn no_older_request_is_on_its_way(
   owner: Text,
   event: Event,
 ) {
-  require id < simulation.regions.size, simulation.regions[id].is_final(owner)
+  require is_remaining(id, simulation.regions), simulation.regions[id].is_final(owner)
+  require event.action is not :seal
   require was_recorded(event, simulation.regions), not simulation.regions[id].history().has(event)
   claim simulation.regions[id].shown.holdings.get(owner) is some(held)
     and event.receipt.covers(held.asked)
@@ -83,7 +86,7 @@ pub proof fn no_region_is_behind_a_final_name(
   b: RegionId,
   owner: Text,
 ) {
-  require a < simulation.regions.size, b < simulation.regions.size
+  require is_remaining(a, simulation.regions), is_remaining(b, simulation.regions)
   require simulation.regions[a].is_final(owner)
   claim simulation.regions[a].shown.holdings.get(owner) is some(held)
     and any event in simulation.regions[b].history() {
@@ -101,7 +104,7 @@ pub proof fn final_name_holds_everywhere(
   b: RegionId,
   owner: Text,
 ) {
-  require a < simulation.regions.size, b < simulation.regions.size
+  require is_remaining(a, simulation.regions), is_remaining(b, simulation.regions)
   require simulation.regions[a].is_final(owner)
   claim simulation.regions[a].shown.holdings.get(owner) is some(held)
     and if simulation.regions[b].has_reports_past(held.changed) {
@@ -132,7 +135,7 @@ pub proof fn no_name_is_final_for_two(
   first: Text,
   second: Text,
 ) {
-  require a < simulation.regions.size, b < simulation.regions.size, first != second
+  require is_remaining(a, simulation.regions), is_remaining(b, simulation.regions), first != second
   require simulation.regions[a].is_final(first), simulation.regions[b].is_final(second)
   claim simulation.regions[a].shown.holdings.get(first) is some(firsts)
     and simulation.regions[b].shown.holdings.get(second) is some(seconds)
@@ -154,7 +157,7 @@ pub proof fn no_name_is_final_for_two(
 // In every region, provisional or not, the chosen names are those that the plain rule gives. So the
 // earliest claim wins, and no fallback ever costs anyone a name that they chose.
 pub proof fn earliest_claim_wins(simulation: Simulation, id: RegionId, owner: Text) {
-  require id < simulation.regions.size
+  require is_remaining(id, simulation.regions)
   claim simulation.regions[id].shown.chosen_name(owner)
     == first_come.winners(simulation.regions[id].history()).get(owner)
 
@@ -163,19 +166,28 @@ pub proof fn earliest_claim_wins(simulation: Simulation, id: RegionId, owner: Te
     promises_add_up(simulation, id, event)
   }
 
+  prove every event in events { first_come.respects_seal(event, events) }
   first_come.chosen_names_are_winners(simulation.regions.size, events)
 }
 
 // What justified a grant in the region that made it is known wherever that grant has arrived.
 proof fn promises_add_up(simulation: Simulation, id: RegionId, event: Event) {
-  require id < simulation.regions.size, simulation.regions[id].history().has(event)
+  require is_remaining(id, simulation.regions), simulation.regions[id].history().has(event)
   claim respects_promises(event, simulation.regions.size, simulation.regions[id].history())
 
   spec origin = event.stamp.region
   no_event_is_missed(simulation, id, event)
-  regions_agree_on_the_past(simulation, id, origin, event.horizon)
-  prove every earlier in simulation.regions[id].history() {
-    if earlier.stamp.region == origin { simulation.regions[origin].history().has(earlier) }
+  if event.action is :choose(_) {
+    history.pasts_are_equal(
+      simulation.regions[id].history(),
+      simulation.regions[origin].history(),
+      event.horizon,
+    )
+    prove every earlier in simulation.regions[id].history() {
+      if earlier.stamp.region == origin and earlier.action is not :seal {
+        simulation.regions[origin].history().has(earlier)
+      }
+    }
   }
 }
 
@@ -196,6 +208,27 @@ pub proof fn waits_until_final(simulation: Simulation, id: RegionId, owner: Text
   )
 }
 
+// It lists the regions that it needs a word from, as the next two claims give them. But in place of
+// a retired one that's still waited for, it lists those whose reports would end that wait.
+pub proof fn waits_for_farewells(
+  simulation: Simulation,
+  id: RegionId,
+  owner: Text,
+  peer: RegionId,
+) {
+  require id < simulation.regions.size, peer < simulation.regions.size
+  claim if simulation.regions[id].waiting_for(owner) returns listed {
+    listed.has(peer)
+      == simulation.regions[id].lists_for(simulation.regions[id].needed_for(owner), peer)
+  }
+}
+
+// Whether the peer's latest receipt covers the request, or the peer is no longer waited for.
+spec fn has_vouched(region: Region, peer: Int, asked: Stamp) -> Bool {
+  region.journal.heard.get(peer) == journal.end_of_time
+    or (region.journal.receipts.get(peer) is some(receipt) and receipt.covers(asked))
+}
+
 // A name waits for every region that hasn't reported past its request. A chosen name also waits for
 // each whose report was made before it had heard of that request, and for no other.
 pub proof fn waits_for_reports(simulation: Simulation, id: RegionId, owner: Text, peer: RegionId) {
@@ -206,7 +239,7 @@ pub proof fn waits_for_reports(simulation: Simulation, id: RegionId, owner: Text
       is_listed
     } else {
       held.fallback is not none
-        or is_listed != simulation.regions[id].journal.receipts[peer].covers(held.asked)
+        or is_listed != has_vouched(simulation.regions[id], peer, held.asked)
     }
   }
 
@@ -221,14 +254,14 @@ pub proof fn waits_for_promises(simulation: Simulation, id: RegionId, owner: Tex
   claim if simulation.regions[id].shown.holdings.get(owner) is some(held)
       and held.fallback is some(fallback) {
     here = simulation.regions[id]
-    (not held.is_firm() or has_promise(here.history(), peer, owner, fallback.given))
+    (not held.is_firm() or is_bound(here.history(), peer, owner, fallback.given))
       and here.needed_for(owner).has(peer)
         == if not here.has_reports_past(held.changed) {
           here.journal.heard[peer] < held.changed
         } else if not held.is_firm() {
-          not has_promise(here.history(), peer, owner, fallback.given)
+          not is_bound(here.history(), peer, owner, fallback.given)
         } else {
-          not here.journal.receipts[peer].covers(held.asked)
+          not has_vouched(here, peer, held.asked)
         }
   }
 

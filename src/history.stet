@@ -1,6 +1,6 @@
 // What a list of events comes to. Only proofs use this module.
 import ./directory { Directory, Holding }
-import ./events { Event, RegionId, Stamp, is_in_order, precedes }
+import ./events { Event, RegionId, Stamp, has_seal, is_in_order, precedes }
 
 // The directory that these events give, if they're applied in turn to an empty one. It's none only
 // if memory would run out.
@@ -116,7 +116,23 @@ pub spec fn has_promise(events: [Event], region: Int, owner: Text, given: Stamp)
   }
 }
 
-// A fallback waits for a region until that region has reserved that very one, and no longer.
+proof fn is_unsealed_until_its_seal(region_count: Size, events: [Event], region: RegionId) {
+  require region < region_count
+  claim if outcome(region_count, events) is some(directory) {
+    directory.unsealed.has(region) != has_seal(events, region)
+  }
+
+  if events.size > 0 {
+    is_unsealed_until_its_seal(region_count, events[..events.size - 1], region)
+  }
+}
+
+// Whether the region has reserved that very fallback, or has a seal, which is as good.
+pub spec fn is_bound(events: [Event], region: Int, owner: Text, given: Stamp) -> Bool {
+  has_promise(events, region, owner, given) or has_seal(events, region)
+}
+
+// A fallback waits for a region until that region has reserved it or has a seal, and no longer.
 pub proof fn awaits_missing_promises(
   region_count: Size,
   events: [Event],
@@ -126,12 +142,13 @@ pub proof fn awaits_missing_promises(
   require is_in_order(events), region < region_count
   claim if holding_after(region_count, events, owner) is some(held)
       and held.fallback is some(fallback) {
-    fallback.awaited.has(region) != has_promise(events, region, owner, fallback.given)
+    fallback.awaited.has(region) != is_bound(events, region, owner, fallback.given)
       and any event in events { event.stamp == fallback.given }
   }
 
   if events.size > 0 {
     has_region_count(region_count, events[..events.size - 1])
+    is_unsealed_until_its_seal(region_count, events[..events.size - 1], region)
     awaits_missing_promises(region_count, events[..events.size - 1], owner, region)
   }
 }

@@ -2,7 +2,7 @@
 //
 // Regions send each other whatever the other isn't known to have, including third regions' events,
 // until it says that it has them. So a message may be lost, repeated or overtaken without harm.
-import ./events { Action, Event, Receipt, RegionId, Stamp }
+import ./events { Action, Event, Receipt, RegionId, Stamp, has_seal }
 
 // A long backlog is sent in pieces of this many events from each region.
 pub const default_batch_size = 500
@@ -60,6 +60,9 @@ pub type Journal {
   // This region's own receipt covers only what it has heard of.
   claim @receipts.size == @heard.size and is_true_of(@receipts[@id], @heard)
   claim every event in @feeds[@id] { @stands_by(event.receipt, event.stamp.time) }
+
+  // Only the remaining regions make a seal.
+  claim not has_seal(@feeds[@id], @id)
 
 // Whether these are events of one region, in order, and none is later than `through`.
 pub spec fn is_feed(feed: [Event], region: Int, through: Int) -> Bool {
@@ -155,6 +158,11 @@ pub spec fn has_advanced(before: [Int], after: [Int]) -> Bool {
   after.size == before.size and every region in 0..before.size { before[region] <= after[region] }
 }
 
+// Whether there's another region that this one still waits for.
+pub spec fn Journal.has_peer(self) -> Bool {
+  any region, time in @heard { region != @id and time < end_of_time }
+}
+
 pub spec fn is_after_reports(time: Int, heard: [Int]) -> Bool {
   every through in heard { through < time or through == end_of_time }
 }
@@ -181,6 +189,25 @@ pub spec fn has_only_recorded(before: Journal, after: Journal) -> Bool {
     and after.heard_by_peers == before.heard_by_peers
     and every event: Event {
       event.stamp.region == before.id or after.knows(event) == before.knows(event)
+    }
+}
+
+// Whether the region's feed has been closed, and given a seal if it had none, and nothing else has
+// come from any other region.
+pub spec fn has_closed(before: Journal, after: Journal, retired: Int) -> Bool {
+  keeps_word(before, after)
+    and 0 <= retired < before.heard.size
+    and retired != before.id
+    and after.heard[retired] == end_of_time
+    and (every region in 0..before.heard.size {
+      region == before.id or region == retired or after.heard[region] == before.heard[region]
+    })
+    and every event: Event {
+      event.stamp.region == before.id
+        or after.knows(event)
+          == (before.knows(event)
+            or (not has_seal(before.feeds[retired], retired)
+              and event.is_seal_at(retired, before.heard[retired])))
     }
 }
 
@@ -330,6 +357,7 @@ fn advanced(clock: Int, time: Int) -> Int {
 
 // Records an event of this region's, which comes after every event that it knows of.
 pub fn Journal.record(edit self, now: Int, owner: Str, take action: Action) -> Event {
+  proved require action is not :seal
   claim is_after_reports(result.stamp.time, old @heard)
   claim only_clock_advanced(old self, self)
   claim result.owner == owner and result.action == old action
@@ -353,9 +381,16 @@ pub fn Journal.record(edit self, now: Int, owner: Str, take action: Action) -> E
 // from it. Returns the seal that ends the feed, unless a piece of a backlog has already brought it.
 pub fn Journal.close(edit self, region: RegionId) -> Event? {
   require region != @id
+  claim has_closed(old self, self, region) and has_receipts_from(old self, self, [])
+  claim @heard_by_peers == old @heard_by_peers
+  claim every event: Event {
+    @knows(event) == ((old self).knows(event) or result == event)
+  }
+
+  claim if result is some(seal) { seal.is_seal_at(region, (old @heard)[region]) }
 
   kept_through = replace(edit @heard[region], end_of_time)
-  if @feeds[region].last()?.action == :seal { return none }
+  if @feeds[region].any(event => event.action is :seal) { return none }
 
   seal = Event.seal_of(region, kept_through)
   @feeds[region].push(seal)

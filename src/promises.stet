@@ -52,7 +52,7 @@ pub proof fn reserving_keeps_promises(before: Region, after: Region) {
   require keeps_promises(before), before.is_followed_by(after)
   require every event: Event {
     if event.stamp.region == after.journal.id and after.journal.knows(event) {
-      before.journal.knows(event) or after.is_due_promise(event)
+      before.journal.knows(event) or after.is_due_promise(event) or event.action is :farewell(_, _)
     }
   }
 
@@ -71,4 +71,9 @@ pub proof fn granting_keeps_promises(before: Region, after: Region) {
     region.settled_is_up_to_horizon(before)
     history.pasts_are_equal(after.history(), before.history(), event.horizon)
   }
+}
+
+pub proof fn retiring_keeps_promises(before: Region, after: Region) {
+  require keeps_promises(before), before.is_same_but_retired(after)
+  claim keeps_promises(after)
 }

@@ -48,6 +48,10 @@ pub type Region {
   claim is_outcome(@settled, @settled_events) and @settled.region_count == @journal.heard.size
   claim every event in @settled_events { @journal.heard.all(time => event.stamp.time <= time) }
 
+  // The roster names only real regions, and has only farewells that have arrived.
+  claim every region in @roster.retired { region < @journal.heard.size }
+  claim every _, farewell in @roster.farewells { @journal.knows(farewell) }
+
 // Every event that this region knows of.
 pub spec fn Region.history(self) -> [Event] { @settled_events + @pending }
 
@@ -70,6 +74,41 @@ pub spec fn Region.is_followed_by(self, after: Region) -> Bool {
 
 pub spec fn Region.is_due_promise(self, event: Event) -> Bool {
   event.action is :reserve(given) and @has_reports_past(given.time)
+}
+
+// Whether a later state knows of no more retirements, and has recorded nothing but due promises.
+pub spec fn Region.has_only_promised(self, after: Region) -> Bool {
+  after.roster.retired == @roster.retired and every event: Event {
+    if event.stamp.region == @journal.id and after.journal.knows(event) {
+      @journal.knows(event) or after.is_due_promise(event)
+    }
+  }
+}
+
+// Whether a later state knows of one more retirement, and has recorded nothing but its farewell.
+pub spec fn Region.has_bid_farewell(self, after: Region, retired: RegionId) -> Bool {
+  after.roster.retired == @roster.retired + [retired] and every event: Event {
+    if after.journal.knows(event) and not @journal.knows(event) {
+      event.action is :farewell(region, heard)
+        and region == retired
+        and @journal.heard.get(retired) == heard
+    }
+  }
+}
+
+// Whether the other region is retired too, or its farewell has arrived with all that it had heard
+// from this one.
+pub spec fn Region.has_report_on(self, retired: RegionId, other: RegionId) -> Bool {
+  @roster.retired.has(other)
+    or (@roster.farewells.get(other) is some(event)
+      and event.action is :farewell(region, heard)
+      and region == retired
+      and @journal.heard.get(retired) is some(through)
+      and heard <= through)
+}
+
+pub spec fn Region.has_farewells_to(self, retired: RegionId) -> Bool {
+  every other in 0..@journal.heard.size { @has_report_on(retired, other) }
 }
 
 // Whether a later state has one more request, which is for no fallback that's settled in this one.
@@ -166,6 +205,7 @@ pub fn Region.request(edit self, now: Reading, owner: Str, request: Request) fai
   }
 
   claim if fails { identical(self, old self) }
+  claim @roster.retired == old @roster.retired
   claim has_only_recorded(old @journal, @journal) and has_receipts_from(old @journal, @journal, [])
   claim if succeeds { (old self).has_granted_one(self) and @is_caught_up() }
 
@@ -246,7 +286,7 @@ pub fn Region.gossip(edit self, now: Reading, peer: RegionId) -> Gossip {
   claim @history() == (old self).history() and has_only_recorded(old @journal, @journal)
   claim result.message.is_taken_from(@journal) and result.message.is_made_for(peer, @journal)
   claim result.message.has_due_receipts(@journal) and @journal.receipts == old @journal.receipts
-  claim if @journal.heard.size > 1 and (old self).is_caught_up() { @is_caught_up() }
+  claim if @journal.has_peer() and (old self).is_caught_up() { @is_caught_up() }
   claim result.time >= now.clock and @timekeeper.has_reached(result.time, now.timer)
   claim (old @timekeeper).is_not_ahead_of(result.time, now.timer)
 
@@ -269,6 +309,7 @@ pub fn Region.receive(edit self, now: Reading, gossip: Gossip) -> Bool {
   proved require gossip.message.leaves_no_gap(@journal)
   claim journal.only_credits_sender(old @journal, @journal, gossip.message)
   claim has_receipts_from(old @journal, @journal, gossip.message.reports)
+  claim @roster.retired == old @roster.retired
 
   // No message disturbs a final name, unless it brings a new request from that name's owner.
   claim every owner: Text {
@@ -289,7 +330,7 @@ pub fn Region.receive(edit self, now: Reading, gossip: Gossip) -> Bool {
     }
   }
 
-  claim if @journal.heard.size > 1 { @is_caught_up() }
+  claim if @journal.has_peer() { @is_caught_up() }
 
   _ = @timekeeper.catch_up(gossip.time, now.timer)
   @unanswered[gossip.message.from] = 0
@@ -297,7 +338,7 @@ pub fn Region.receive(edit self, now: Reading, gossip: Gossip) -> Bool {
   old_receipted = @receipted()
   fresh = @journal.receive(gossip.message)
   if not fresh.is_empty() {
-    for event in fresh { @roster.note(event) }
+    @roster.note(fresh)
     @pending.extend(fresh)
     @pending.sort_by(event => event.stamp)
     @shown = replayed(@settled, @pending, @settled_events)
@@ -318,8 +359,21 @@ fn Region.receipted(self) -> i128 {
 
 pub fn Region.is_retired(self) -> Bool { @kept_through is not none }
 
+pub spec fn Region.is_same_but_retired(self, after: Region) -> Bool {
+  identical(after, Region { ..self, kept_through: after.kept_through })
+}
+
 // Stops this region for good, and returns its requests that are lost, in the order made.
 pub fn Region.retire(edit self, kept_through: Int) -> List<Event> {
+  claim @kept_through == kept_through and (old self).is_same_but_retired(self)
+  claim every event: Event {
+    result.has(event)
+      == (event.stamp.region == @journal.id
+        and @journal.knows(event)
+        and event.stamp.time > kept_through
+        and event.action is :choose(_) | :release)
+  }
+
   @kept_through = kept_through
   @journal.feeds[@journal.id].filter(event => {
     event.stamp.time > kept_through and event.action is :choose(_) | :release
@@ -328,6 +382,12 @@ pub fn Region.retire(edit self, kept_through: Int) -> List<Event> {
 
 // Learns that another region is retired. No earlier retirement may be unfinished.
 pub fn Region.bid_farewell(edit self, now: Reading, retired: RegionId) {
+  require retired != @journal.id and not @journal.is_closed(retired)
+  claim every owner: Text { stays_final(old self, self, owner) }
+  claim (old self).has_bid_farewell(self, retired)
+  claim has_only_recorded(old @journal, @journal) and has_receipts_from(old @journal, @journal, [])
+  claim if (old self).is_caught_up() { @is_caught_up() }
+
   @roster.retire(retired)
   @record(now, "", :farewell(retired, @journal.heard[retired]))
 }
@@ -335,20 +395,45 @@ pub fn Region.bid_farewell(edit self, now: Reading, retired: RegionId) {
 // Stops waiting for a retired region if no report is missing, and returns true if it did. This is
 // due after each farewell and each message.
 pub fn Region.stop_waiting(edit self, now: Reading) -> Bool {
+  claim every owner: Text { stays_final(old self, self, owner) }
+  claim result
+    == ((old @roster).awaited(old @journal) is some(retired)
+      and (old self).has_farewells_to(retired))
+  claim if result {
+    (old @roster.retired).last() is some(retired)
+      and journal.has_closed(old @journal, @journal, retired)
+  } else {
+    identical(self, old self)
+  }
+
+  claim (old self).has_only_promised(self) and (not result or @is_caught_up())
+  claim has_receipts_from(old @journal, @journal, [])
+    and @journal.heard_by_peers == old @journal.heard_by_peers
+
   retired = @roster.awaited(@journal) else return false
   if not @roster.missing(retired, @journal).is_empty() { return false }
 
   old_horizon = @journal.horizon()
-  if @journal.close(retired) is some(seal) {
-    @pending.push(seal)
-    @pending.sort_by(event => event.stamp)
-    @shown = replayed(@settled, @pending, @settled_events)
-  }
-
+  @close(retired)
   _ = @settle()
   @reserve_fallbacks(now, given_after: old_horizon)
   _ = @settle()  // The last region's promises needn't wait.
   true
+}
+
+fn Region.close(edit self, retired: RegionId) {
+  claim every owner: Text { stays_final(old self, self, owner) }
+  claim journal.has_closed(old @journal, @journal, retired)
+    and has_receipts_from(old @journal, @journal, [])
+  claim @journal.heard_by_peers == old @journal.heard_by_peers
+  claim every event: Event {
+    event.stamp.region != @journal.id or @journal.knows(event) == (old @journal).knows(event)
+  }
+
+  seal = @journal.close(retired) else return
+  @pending.push(seal)
+  @pending.sort_by(event => event.stamp)
+  @shown = replayed(@settled, @pending, @settled_events)
 }
 
 fn replayed(start: Directory, events: [Event], earlier: ProofOnly<List<Event>>) -> Directory {
@@ -392,9 +477,10 @@ fn Region.settle(edit self) -> Bool {
 // Promises to refuse the fallbacks that have just been settled.
 fn Region.reserve_fallbacks(edit self, now: Reading, given_after: Int) {
   claim every owner: Text { stays_final(old self, self, owner) }
+  claim @roster.retired == old @roster.retired
   claim only_reserves(old self, self) and has_only_recorded(old @journal, @journal)
   claim has_receipts_from(old @journal, @journal, [])
-  claim if @journal.heard.size > 1 and (old self).is_caught_up() { @is_caught_up() }
+  claim if @journal.has_peer() and (old self).is_caught_up() { @is_caught_up() }
 
   proof settled_is_reported_past(self)
   due = @settled.holdings.filter_map((owner, holding) => {
@@ -413,33 +499,33 @@ spec fn only_reserves(before: Region, after: Region) -> Bool {
 }
 
 fn Region.record(edit self, now: Reading, owner: Str, take action: Action) {
+  proved require action is not :seal
+  claim @roster.retired == old @roster.retired
   claim every other: Text {
     (other == owner and old action is :choose(_) | :release) or stays_final(old self, self, other)
   }
 
-  claim if @journal.heard.size > 1 and (old self).is_caught_up() { @is_caught_up() }
+  claim if @journal.has_peer() and (old self).is_caught_up() { @is_caught_up() }
 
   time = @timekeeper.catch_up(now.clock, now.timer)
   event = @journal.record(time, owner, action)
-  @roster.note(event)
+  @roster.note([event])
   @shown.apply(event)
   @pending.push(event)
-
-  // Some other region has yet to report past the new event.
-  prove if @journal.heard.size > 1 {
-    @journal.heard[if @journal.id == 0 { 1 } else { 0 }] <= (old @journal.heard)[@journal.id]
-  }
 }
 
 // A name is final if it's firm and settled, and its owner hasn't since asked to change it. Every
 // region also has to have confirmed the request, since one that the owner made there before that
 // may have any stamp.
 pub fn Region.is_final(self, owner: Str) -> Bool {
-  // Every region has reported past the owner's request, and had heard of it.
+  // Every region that's still waited for has reported past the owner's request, and had heard of
+  // it.
   claim if result {
     @shown.holdings.get(owner) is some(held)
       and @journal.heard.all(time => held.asked.time <= time)
-      and every receipt in @journal.receipts { receipt.covers(held.asked) }
+      and every region, receipt in @journal.receipts {
+        receipt.covers(held.asked) or @journal.is_closed(region)
+      }
   }
 
   holding = @shown.holdings.get(owner) else return false
@@ -472,22 +558,31 @@ pub proof fn settled_is_up_to_horizon(region: Region) {
   claim is_outcome(region.settled, up_to(region.history(), region.journal.horizon()))
 }
 
-// Returns the regions that have to be heard from next, before this owner's name can be final. In
-// place of a retired one, it has those whose reports would end the wait for that.
+// Returns the regions that have to be heard from next, before this owner's name can be final.
 pub fn Region.waiting_for(self, owner: Str) -> List<RegionId> {
-  needed = @needed_for(owner)
-  retired = @roster.awaited(@journal) else return needed
-  if not needed.has(retired) { return needed }
+  @without_retired(@needed_for(owner))
+}
 
-  var regions = List<RegionId>()
-  for region in 0..@journal.heard.size {
-    if (needed.has(region) and region != retired)
-        or @roster.lacks_report(region, retired, @journal) {
-      regions.push(region)
-    }
+pub spec fn Region.lists_for(self, needed: [RegionId], region: RegionId) -> Bool {
+  if @roster.awaited(@journal) is some(retired)
+      and needed.has(retired)
+      and not @has_farewells_to(retired) {
+    (needed.has(region) and region != retired) or not @has_report_on(retired, region)
+  } else {
+    needed.has(region)
   }
+}
 
-  regions
+// In place of a retired region, this lists those whose reports would end the wait for it.
+fn Region.without_retired(self, needed: [RegionId]) -> List<RegionId> {
+  claim result.is_empty() == needed.is_empty()
+  claim every region in 0..@journal.heard.size { result.has(region) == @lists_for(needed, region) }
+
+  retired = @roster.awaited(@journal) else return needed
+  missing = @roster.missing(retired, @journal)
+  if missing.is_empty() or not needed.has(retired) { return needed }
+
+  (needed.filter(region => region != retired and not missing.has(region)) + missing).sorted()
 }
 
 // Returns the regions, retired or not, that this owner's name next needs a word from.

@@ -11,13 +11,21 @@ pub type Roster {
   // The latest that has arrived from each region.
   pub readonly farewells: Map<RegionId, Event> = Map(),
 }
+  claim every region, farewell in @farewells { farewell.stamp.region == region }
 
 pub fn Roster.new() -> Roster { Roster {} }
 
 pub fn Roster.retire(edit self, region: RegionId) { @retired.push(region) }
 
-pub fn Roster.note(edit self, event: Event) {
-  if event.action is :farewell(_, _) { @farewells[event.stamp.region] = event }
+pub fn Roster.note(edit self, events: [Event]) {
+  claim @retired == old @retired
+  claim every region, farewell in @farewells {
+    (old @farewells).get(region) == farewell or events.has(farewell)
+  }
+
+  for event in events {
+    if event.action is :farewell(_, _) { @farewells[event.stamp.region] = event }
+  }
 }
 
 // Returns the retired regions whose owners this one takes over, which is all or none of them.
@@ -45,6 +53,13 @@ pub fn Roster.lacks_report(self, from: RegionId, retired: RegionId, journal: Jou
 
 // Returns the regions whose reports are missing, in order.
 pub fn Roster.missing(self, retired: RegionId, journal: Journal) -> List<RegionId> {
+  claim every region: RegionId {
+    result.has(region) == (region < journal.heard.size and @lacks_report(region, retired, journal))
+  }
+
+  claim result.is_empty()
+    == every region in 0..journal.heard.size { not @lacks_report(region, retired, journal) }
+
   var regions = List<RegionId>()
   for region in 0..journal.heard.size {
     if @lacks_report(region, retired, journal) { regions.push(region) }

@@ -1,7 +1,9 @@
 // Runs regions on a simulated network and clock. Times are in microseconds from the start.
 import ./acknowledgments { are_credits_true, can_arrive }
-import ./agreement { are_in_step, is_true_message }
+import ./agreement { are_in_step, is_remaining, is_retired, is_true_message }
 import ./events { Event, RegionId }
+import ./farewells { are_retirements_sound }
+import ./journal
 import ./network { Faults, Link, Network, Packet }
 import ./notices { Notice, Notifier }
 import ./promises { keeps_promises }
@@ -46,6 +48,12 @@ pub type Simulation {
   claim are_receipts_true(@regions)
   claim every packet in @network.packets() { has_true_receipts(packet.message.message, @regions) }
 
+  // No region stops waiting for a retired one before it has all of its events that count.
+  claim are_retirements_sound(@regions)
+  claim every packet in @network.packets() {
+    packet.message.message.from == packet.link.from and packet.link.from != packet.link.to
+  }
+
 pub fn Simulation.new(region_count: Size, seed: Int) -> Simulation {
   Simulation {
     regions: List.filled_by(region_count, id => Region.new(id, region_count)),
@@ -75,12 +83,28 @@ pub fn Simulation.request(edit self, region: RegionId, owner: Str, request: Requ
   proof acknowledgments.messages_can_arrive_later(before, @regions, region)
   proof receipts.recording_keeps_receipts(before, @regions, region)
   proof receipts.messages_keep_true_receipts(before, @regions, region)
+  proof farewells.moving_keeps_retirements(before, @regions, region)
   proof promises.granting_keeps_promises(before[region], @regions[region])
   @post(region, @notifiers[region].news_for(@regions[region], owner))
 }
 
 // Stops a region for good, and tells the others at once. Returns the requests that are lost.
 pub fn Simulation.retire(edit self, retired: RegionId) -> List<Event> fails Obstacle {
+  claim if fails { identical(@regions, old @regions) }
+
+  // A request is lost just if no remaining region had heard of it.
+  claim if succeeds {
+    every event: Event {
+      result.has(event)
+        == (event.stamp.region == retired
+          and event.action is :choose(_) | :release
+          and (old @regions)[retired].journal.knows(event)
+          and every id, other in old @regions {
+            id == retired or other.kept_through is not none or not other.journal.knows(event)
+          })
+    }
+  }
+
   if @regions[retired].is_retired() { fail Obstacle.already_retired }
   others = @remaining().filter(id => id != retired)
   best_informed =
@@ -88,16 +112,37 @@ pub fn Simulation.retire(edit self, retired: RegionId) -> List<Event> fails Obst
   if @unfinished_retirement() is some(earlier) { fail Obstacle.unfinished(earlier) }
 
   lost = @regions[retired].retire(@regions[best_informed].journal.heard[retired])
-  for region in others { @announce(region, retired) }
+  proof agreement.retiring_keeps_step(old @regions, @regions, retired)
+  proof acknowledgments.retiring_keeps_credits(old @regions, @regions, retired)
+  proof receipts.retiring_keeps_receipts(old @regions, @regions, retired)
+  proof farewells.retiring_keeps_retirements(old @regions, @regions, retired, best_informed)
+  proof promises.retiring_keeps_promises((old @regions)[retired], @regions[retired])
+  for region in others {
+    invariant is_retired(retired, @regions) and every id in others { is_remaining(id, @regions) }
+
+    @announce(region, retired)
+  }
+
   lost
 }
 
 fn Simulation.remaining(self) -> List<RegionId> {
-  List.filled_by(@regions.size, id => RegionId(id)).filter(id => not @regions[id].is_retired())
+  claim every id: RegionId { result.has(id) == is_remaining(id, @regions) }
+
+  var ids = List<RegionId>()
+  for id, region in @regions {
+    if not region.is_retired() { ids.push(id) }
+  }
+
+  ids
 }
 
 // Returns a retired region that some remaining one still waits for.
 fn Simulation.unfinished_retirement(self) -> RegionId? {
+  claim (result is none) == every id in 0..@regions.size {
+    is_remaining(id, @regions) or farewells.is_finished(id, @regions)
+  }
+
   @regions.find_where(gone => {
     gone.is_retired()
       and @regions.any(
@@ -106,14 +151,46 @@ fn Simulation.unfinished_retirement(self) -> RegionId? {
   })
 }
 
+spec fn have_same_retired(before: [Region], after: [Region]) -> Bool {
+  after.size == before.size
+    and every id, region in before { after[id].kept_through == region.kept_through }
+}
+
 fn Simulation.announce(edit self, region: RegionId, retired: RegionId) {
+  proved require is_remaining(region, @regions) and is_retired(retired, @regions)
+  claim have_same_retired(old @regions, @regions)
+
   @regions[region].bid_farewell(@reading(region), retired)
+  proof agreement.recording_keeps_step(old @regions, @regions, region)
+  proof agreement.messages_stay_true(old @regions, @regions, region)
+  proof acknowledgments.recording_keeps_credits(old @regions, @regions, region)
+  proof acknowledgments.messages_can_arrive_later(old @regions, @regions, region)
+  proof receipts.recording_keeps_receipts(old @regions, @regions, region)
+  proof receipts.messages_keep_true_receipts(old @regions, @regions, region)
+  proof farewells.moving_keeps_retirements(old @regions, @regions, region)
+  proof promises.reserving_keeps_promises((old @regions)[region], @regions[region])
   _ = @stop_waiting(region)
   @post(region, @notifiers[region].news_for_all(@regions[region]))
 }
 
 fn Simulation.stop_waiting(edit self, region: RegionId) -> Bool {
-  @regions[region].stop_waiting(@reading(region))
+  proved require is_remaining(region, @regions)
+  claim have_same_retired(old @regions, @regions)
+
+  if not @regions[region].stop_waiting(@reading(region)) { return false }
+
+  spec all_retired = (old @regions)[region].roster.retired
+  spec retired = all_retired[all_retired.size - 1]
+  proof farewells.farewells_bring_all_that_counts(old @regions, region, retired)
+  proof agreement.closing_keeps_step(old @regions, @regions, region, retired)
+  proof agreement.messages_stay_true(old @regions, @regions, region)
+  proof acknowledgments.recording_keeps_credits(old @regions, @regions, region)
+  proof acknowledgments.messages_can_arrive_later(old @regions, @regions, region)
+  proof receipts.recording_keeps_receipts(old @regions, @regions, region)
+  proof receipts.messages_keep_true_receipts(old @regions, @regions, region)
+  proof farewells.moving_keeps_retirements(old @regions, @regions, region)
+  proof promises.reserving_keeps_promises((old @regions)[region], @regions[region])
+  true
 }
 
 pub fn Simulation.wait(edit self, duration: Duration) {
@@ -150,6 +227,9 @@ fn Simulation.joins_remaining(self, link: Link) -> Bool {
 }
 
 fn Simulation.deliver(edit self, packet: Packet<Gossip>) {
+  proved require is_remaining(packet.message.message.from, @regions)
+    and is_remaining(packet.link.to, @regions)
+    and packet.message.message.from != packet.link.to
   proved require is_true_message(packet.message.message, @regions)
   proved require can_arrive(packet.message.message, packet.link.to, @regions)
   proved require has_true_receipts(packet.message.message, @regions)
@@ -167,7 +247,9 @@ fn Simulation.deliver(edit self, packet: Packet<Gossip>) {
   proof acknowledgments.messages_can_arrive_later(old @regions, @regions, region)
   proof receipts.receiving_keeps_receipts(old @regions, @regions, region, packet.message.message)
   proof receipts.messages_keep_true_receipts(old @regions, @regions, region)
+  proof farewells.moving_keeps_retirements(old @regions, @regions, region)
   proof promises.reserving_keeps_promises((old @regions)[region], @regions[region])
+  prove @regions[region].journal.heard[packet.message.message.from] < journal.end_of_time
   has_stopped_waiting = @stop_waiting(region)
   if has_news or has_stopped_waiting {
     @post(region, @notifiers[region].news_for_all(@regions[region]))
@@ -184,7 +266,9 @@ fn Simulation.gossip(edit self) {
 }
 
 fn Simulation.send(edit self, link: Link) {
-  proved require @regions.size > 1 and link.to < @regions.size
+  proved require is_remaining(link.from, @regions)
+    and is_remaining(link.to, @regions)
+    and link.from != link.to
 
   gossip = @regions[link.from].gossip(@reading(link.from), link.to)
 
@@ -193,6 +277,8 @@ fn Simulation.send(edit self, link: Link) {
 
   // So is what each region takes the others to have heard.
   proof acknowledgments.recording_keeps_credits(old @regions, @regions, link.from)
+  prove @regions[link.from].journal.heard[link.to] < journal.end_of_time
+  proof farewells.moving_keeps_retirements(old @regions, @regions, link.from)
   proof promises.reserving_keeps_promises((old @regions)[link.from], @regions[link.from])
 
   // The messages that are on their way are still true.
