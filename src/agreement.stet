@@ -113,10 +113,7 @@ pub proof fn closing_keeps_step(before: [Region], after: [Region], moved: Int, r
   if before[retired].kept_through is some(time) {
     // Either the copy stops just where the seal belongs, or it has the seal.
     prove if copied.heard[retired] == time { not has_seal(copied.feeds[retired], retired) }
-    if time < copied.heard[retired] {
-      prove copied.knows(Event.seal_of(retired, time))
-      prove has_seal(copied.feeds[retired], retired)
-    }
+    if time < copied.heard[retired] { prove copied.knows(Event.seal_of(retired, time)) }
 
     prove every event: Event {
       if event.stamp.region == retired {

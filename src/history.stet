@@ -147,7 +147,6 @@ pub proof fn awaits_missing_promises(
   }
 
   if events.size > 0 {
-    has_region_count(region_count, events[..events.size - 1])
     is_unsealed_until_its_seal(region_count, events[..events.size - 1], region)
     awaits_missing_promises(region_count, events[..events.size - 1], owner, region)
   }

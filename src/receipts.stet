@@ -91,7 +91,6 @@ pub proof fn sent_receipts_are_true(regions: [Region], sender: Int, message: Mes
   } by {
     if regions[id].kept_through is some(time) and time < regions[sender].journal.heard[id] {
       spec seal = Event.seal_of(id, time)
-      prove regions[sender].journal.knows(seal)
       sealed_receipt_is_upheld(regions[sender].journal, regions[id].journal, report, seal)
     } else {
       due_receipt_is_upheld(regions[sender].journal, regions[id].journal, report)

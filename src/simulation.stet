@@ -117,11 +117,7 @@ pub fn Simulation.retire(edit self, retired: RegionId) -> List<Event> fails Obst
   proof receipts.retiring_keeps_receipts(old @regions, @regions, retired)
   proof farewells.retiring_keeps_retirements(old @regions, @regions, retired, best_informed)
   proof promises.retiring_keeps_promises((old @regions)[retired], @regions[retired])
-  for region in others {
-    invariant is_retired(retired, @regions) and every id in others { is_remaining(id, @regions) }
-
-    @announce(region, retired)
-  }
+  for region in others { @announce(region, retired) }
 
   lost
 }
