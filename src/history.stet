@@ -23,14 +23,6 @@ pub fn applied(directory: Directory, event: Event) -> Directory? {
   next
 }
 
-pub proof fn has_region_count(region_count: Size, events: [Event]) {
-  claim if outcome(region_count, events) is some(directory) {
-    directory.region_count == region_count
-  }
-
-  if events.size > 0 { has_region_count(region_count, events[..events.size - 1]) }
-}
-
 // The events up to and including a time.
 pub spec fn up_to(events: [Event], time: Int) -> [Event] {
   events.filter(event => event.stamp.time <= time)

@@ -4,7 +4,7 @@ import ./directory { Directory, is_others_fallback }
 import ./events { Action, Event, RegionId, is_in_order }
 import ./history { is_outcome, up_to }
 import ./journal {
-  Journal, Message, has_only_recorded, has_receipts_from, has_taken_in, keeps_word,
+  Journal, Message, has_advanced, has_only_recorded, has_receipts_from, has_taken_in, keeps_word,
 }
 import ./names { Name }
 import ./roster { Roster }
@@ -253,6 +253,8 @@ pub fn Region.request(edit self, now: Reading, owner: Str, request: Request) fai
     :release => :release
   })
 
+  // This step only makes the proof quicker.
+  prove request is :release or @shown.holdings.get(owner)?.asked.time == @journal.heard[@journal.id]
   _ = @settle()  // A region that has no peers needn't wait.
 }
 
@@ -488,7 +490,13 @@ fn Region.reserve_fallbacks(edit self, now: Reading, given_after: Int) {
     if given.time > given_after { (copy owner, given) } else { none }
   })
 
-  for (owner, given) in due { @record(now, owner, :reserve(given)) }
+  // These steps only make the proof quicker.
+  prove every (_, given) in due { @has_reports_past(given.time) }
+  for (owner, given) in due {
+    invariant has_advanced(old @journal.heard, @journal.heard) and only_reserves(old self, self)
+
+    @record(now, owner, :reserve(given))
+  }
 }
 
 spec fn only_reserves(before: Region, after: Region) -> Bool {
