@@ -4,7 +4,7 @@ import random
 import ./events { RegionId }
 import ./helpers { chosen_names, grant, name }
 import ./network { Faults, Link }
-import ./region { Request }
+import ./region { Region, Request }
 import ./simulation { Simulation }
 
 // These are README.md's figures.
@@ -218,4 +218,53 @@ test "on a sound network a name is final after two rounds of gossip, whatever th
       expect race.simulation.regions[region].is_final("owner{race.bystanders}")
     }
   }
+}
+
+test "on a sound network a retirement frees names in one round, or two for a fallback" {
+  var freed_fallbacks = 0
+  for seed in 0..200 {
+    var race = Race(seed)
+    for region in race.shuffled_regions() {
+      race.simulation.set_skew(region, race.any_error() * race.rng.between(-1, 1))
+      race.ask_for_acme(region, "from{region}")
+    }
+
+    // It's retired in the middle of things, or some time after it was cut off.
+    [retired, ..] = race.shuffled_regions() else panic("a race has regions")
+    race.simulation.wait(race.rng.below(250) * 1ms)
+    if race.rng.chance(0.5) {
+      for other in 0..race.simulation.regions.size {
+        race.simulation.cut(Link { from: retired, to: other })
+      }
+
+      race.simulation.wait(1s)
+    }
+
+    before = copy race.simulation.regions
+    _ = race.simulation.retire(retired)
+    var rounds = List<List<Region>>()
+    since_gossip = (race.simulation.now % gossip_interval.micros()) * 1us
+    race.simulation.wait(gossip_interval - since_gossip + latency)
+    rounds.push(race.simulation.regions)
+    race.simulation.wait(gossip_interval)
+    rounds.push(race.simulation.regions)
+
+    for id, region in before {
+      for owner, held in region.shown.holdings {
+        if id == retired or region.waiting_for(owner) != [retired] { continue }
+        if before.any(
+          other => other.journal.id != retired and other.shown.holdings.get(owner) != held
+        ) {
+          continue
+        }
+
+        is_unreserved =
+          held.fallback is some(fallback) and fallback.awaited.any(other => other != retired)
+        expect rounds[if is_unreserved { 1 } else { 0 }][id].is_final(owner)
+        if held.fallback is not none and not is_unreserved { freed_fallbacks += 1 }
+      }
+    }
+  }
+
+  expect freed_fallbacks >= 10
 }

@@ -186,3 +186,19 @@ test "the last region makes every name final at once" {
   regions.claim_name(eu, "cat", "gamma")
   expect regions.all[eu].shown.holdings.all((owner, _) => regions.all[eu].is_final(owner))
 }
+
+test "a fallback that lacks a retired region's promise waits for all to pass its fast clock" {
+  var regions = Regions(3)
+  regions.claim_name(eu, "ann", "acme")
+  regions.claim_name(us, "bob", "acme")
+  regions.send(ap, eu)
+  regions.sync([eu, us])
+  fast = regions.all[ap].gossip(right_at(1h.micros()), eu)
+  _ = regions.all[eu].receive(right_at(regions.now), fast)
+  regions.retire(ap, remaining: [eu, us])
+  regions.send(us, eu)
+  expect regions.all[eu].is_final("ann") and regions.all[eu].waiting_for("bob") == [us]
+  regions.send(eu, us)
+  regions.send(us, eu)
+  expect regions.all[eu].is_final("bob")
+}
