@@ -51,6 +51,7 @@ prints what regions tell owners, and each directory:
 | `heal` | Restores every link. |
 | `faults loss=30% duplicate=10% delay=200ms` | Sets the network's faults, and turns off those left out. Delays are random, so they reorder messages. |
 | `skew REGION -2s` | Sets how far ahead or behind a region's clock is. Its timer isn't affected. |
+| `retire REGION` | Stops a region for good, so that the others can stop waiting for it. |
 | `wait 2s` | Lets simulated time pass. |
 | `show` | Prints each directory, its displaced owners and the regions that each name is waiting for. |
 
@@ -86,6 +87,27 @@ On a sound network, a claim at 0.001s is final at 0.210s, whatever the clocks do
 region it's final at once. Names also become final on a ring of one-way links. But a request stays
 provisional while any region can't hear of it, as when it's taken by one that can only listen.
 
+## Retiring a region
+`retire ap` takes no time, and every other region knows at once, even across cuts. Messages to or
+from ap are dropped, it refuses requests, and `show` prints `(retired)` for it.
+
+    60.003s ap is retired
+    60.003s lost with ap: cat asked for "Contoso"
+
+- **Its requests count if any remaining region had heard of them.** The rest are lost, and are
+  listed. Those owners' last notices may stay wrong until a new request of theirs is granted.
+- **A region stops waiting for it** once every other remaining region has sent it a report made
+  since, and all that they had heard from the retired one (src/roster.stet). Until then, `show`
+  lists in its place those whose report is missing. Afterward, "every region" means the rest.
+- **On a sound network,** a name that waited only for it is final at the next round of gossip, or a
+  round later if it's a fallback that the others have yet to reserve. With one region left, it's
+  final at once. NOTES.md has two cases in which a fast clock can make you wait a little longer.
+- **The first remaining region takes over its owners,** as if it had only said "yours for now". So
+  it may repeat that a name went to someone else, or is final.
+- **Regions are retired one at a time.** `retire` changes nothing, and says why, while any remaining
+  region still waits for the last one that was retired, or if the region is already retired or is
+  the only one left.
+
 ## Who was first
 A region has a clock, which may be wrong, and a timer, which only measures how long things take.
 **Its time is the latest that it has read on its clock or heard from another region, plus however
@@ -107,7 +129,8 @@ There are two limits.
 
 ## What's proved
 "Earlier" and "later" go by stamps here, and a region has *heard past* a time when it has had a
-report from every region that's at or past it.
+report from every region that's at or past it. "Every region" leaves out a retired one that's no
+longer waited for.
 
 These hold in each region, whatever messages it gets.
 - No directory has two owners with the same normalized name.
@@ -120,26 +143,29 @@ These hold in each region, whatever messages it gets.
   owner, a lost rename keeps a chosen or fully reserved name, and a loser always has some name.
 - A region refuses a name that it shows for someone else or has settled as someone else's fallback,
   a claim by an owner who has a name there, and a rename or a release by one who hasn't. It grants
-  every other request.
+  every other request, unless it's retired.
 - A claim, a rename or a release is stamped after every report that its region has had. Its time is
   also no earlier than any that the region has sent or been sent, plus what the timer has measured
   since, whatever the clock does. It's no earlier than the clock either, and no later than those
   three call for.
 
-These hold of the regions together, at every moment of every script, whatever the network and the
-clocks do (src/guarantees.stet).
+These hold of the remaining regions together, at every moment of every script, whatever the network
+and the clocks do (src/guarantees.stet). Events that are lost with a retired region don't count.
 - **No event is missed.** A region has every event that the reports it has had cover, and none that
   was never recorded. No message ever starts later than what its receiver has already heard.
+- **Just the requests that no remaining region had heard of are listed as lost.** No region stops
+  waiting for a retired one until it has every request that counts, and none gets a lost one.
 - **Regions agree.** Two that have heard past a time have the same events up to it, in the same
   order. Two whose reports cover every event show the same directory.
 - **The earliest claim wins, and no fallback displaces a chosen name,** even a fully reserved one.
   In every region, the chosen names are just those that its requests give under the plain rule of
   first come, first served, which knows nothing of fallbacks (src/first_come.stet).
 - **A final name stays** final and unchanged in its region, until that region learns of a new
-  rename, release or claim by its owner. Whatever it has yet to learn of was done in a region that
-  had already heard of the owner's latest claim or rename.
-- **No region is behind a final name.** When one calls a name final, every region really has the
-  request for it.
+  rename, release or claim by its owner. Retiring another region doesn't disturb it. Any request
+  that it has yet to learn of was made in a region that had already heard of the owner's latest
+  claim or rename.
+- **No region is behind a final name.** When one calls a name final, every remaining region really
+  has the request for it.
 - **A final name holds in the other regions too.** Each one that has heard past the name's last
   change shows it for the same owner, unless it knows of a later request of theirs. One that hasn't
   heard that far may still show it for someone else. But two regions never call it final for
@@ -147,7 +173,8 @@ clocks do (src/guarantees.stet).
 - **The list of regions that a name waits for** is empty just when the name is final. For a chosen
   name, it has the regions whose confirmation hasn't arrived, and no others. For a fallback, it has
   those that haven't reported past its last change, or if there are none, those that aren't known to
-  have reserved it, or if there are none of those, the same as for a chosen name.
+  have reserved it, or if there are none of those, the same as for a chosen name. In place of a
+  retired region, it has those whose report since the retirement is missing.
 
 The proofs say that nothing wrong happens, and not that messages get through or that a run can't
 panic. They end at the regions' state and notices, before those are printed.
@@ -159,6 +186,9 @@ panic. They end at the regions' state and notices, before those are printed.
   every name does become final, and that this is the last thing that its owner is told.
 - That a confirmation arrives as soon as it can. On a sound network, a chosen name takes two rounds
   of gossip, whatever the clocks do.
+- That a name stays yours if the region that told you it was final is itself retired.
+- That a region does stop waiting for a retired one, and how soon, and when `retire` is refused.
+- Who takes over a retired region's owners, and what they're told.
 - That a backlog gets through links that only work one way.
 - Which fallback a loser gets, who is listed as displaced, and the notices that don't say "final",
   including that an owner who ends up with no name is told so.
@@ -166,21 +196,29 @@ panic. They end at the regions' state and notices, before those are printed.
 - The simulated network's faults and timing, the parser, that each line of a script is passed on to
   the right region, and the output.
 
-src/chaos.tests runs 300 random histories of requests, cuts, faults and skewed clocks, and 100 more
-in which owners crowd around fallbacks that are being reserved. After every message it checks the
-rules, and compares each name and waiting list with a plain model (src/model.tests), as it does each
-grant and refusal. It compares final names with a second model, which knows nothing of fallbacks.
-It keeps its own record of what each region had heard, and of what each owner was last told.
+src/chaos.tests runs 300 random histories of requests, cuts, faults and skewed clocks, 300 more in
+which regions are retired, and 100 in which owners crowd around fallbacks that are being reserved.
+After every message it checks the rules, and compares each name and waiting list with a plain model
+(src/model.tests), as it does each grant and refusal. It compares final names with a second model,
+which knows nothing of fallbacks. It keeps its own record of what each region had heard, and of what
+each owner was last told.
 
 src/races.tests runs 550 random races with wrong clocks, and judges them by the true time. Of those,
-150 have releases, and 150 lose messages.
+150 have releases, and 150 lose messages. It also times 200 retirements.
 
 ## Limits
 Other characters that only look alike make different names. "Acme" and "Аcme" with a Cyrillic А can
 have two owners, and so can "x2" and "x²".
 
-The regions are fixed, honest and don't crash, and their timers don't drift. One that's cut off
-holds up finality everywhere, but never sign-ups. Nothing is saved between runs.
+The regions are honest and don't crash, their timers don't drift, and none can be added. One that's
+cut off holds up finality everywhere until it's retired, but never sign-ups. Nothing is saved
+between runs.
+
+Two regions that die together can't both be retired, since the first retirement waits for a report
+from the second region.
+
+A retired region's own `show` may have called a name final on the strength of a request that's lost
+with it, such as someone else's release of that name. No owner will have been told so.
 
 A region copies its directory whenever events arrive, so time grows with the square of a script's
 length: 10,000 claims in three regions take a second, and 50,000 take 30. Every region relays to

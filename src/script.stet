@@ -99,7 +99,8 @@ table expected_form(command: Str) -> Str {
   "retire"    => "expected: retire REGION, with just one region"
   "wait"      => "expected: wait DURATION"
   "show"      => "expected nothing after show"
-  else        => "expected claim, rename, release, partition, cut, heal, faults, skew, retire, wait or show"
+  else        =>
+    "expected claim, rename, release, partition, cut, heal, faults, skew, retire, wait or show"
 }
 
 fn after_words(line: Str, count: Int) -> Str {
