@@ -1,10 +1,9 @@
 # Notes
 
 ## Open questions
-- **May a fallback take one more round, if the retired region's clock was ahead?** It does today,
-  when it lacks only that region's promise, and some remaining region has yet to hear of that fast
-  time. That takes a cut or lost messages just before. Until that region has caught up, a rename
-  there would count as made while the fallback could still move, and would cost you it by losing.
+- **Should "final" be said again after "is free again"?** It is today, if the owner's name is final.
+  The ticket doesn't mention rule 6, by which "final" is the last thing that an owner is told, and
+  this keeps both. If rule 6 may set the new notice aside, as it does refusals, the repeat can go.
 
 ## Rules that must always hold
 1. No region ever shows my name for someone else too, in any case, width or punctuation.
@@ -24,6 +23,11 @@
     takes it from me, whatever the network and the clocks do.
 11. Once their network works, the remaining regions show the same directory, with every name final.
     It counts just the requests that weren't listed as lost.
+12. I'm only told that a name is free if I lost it, and the region that tells me would grant it to
+    me at that moment.
+13. Once the network works, if I'm still listed as displaced and the name that I lost is free, I've
+    been told so.
+14. Directories and refusals are just what they'd be without that notice.
 
 Rules 6 and 9 also hold whatever the clocks do, but not for an owner who had a request lost with a
 retired region. A lost request counts for nothing in rules 4, 5 and 7.
@@ -47,8 +51,14 @@ means the remaining ones.
   anyone else.
 - An owner who loses a rename keeps the old name. Only one whose old name was a fallback that could
   still move gets a new fallback.
-- A release doesn't hand the name to whoever lost it. The loser keeps the fallback, and may ask for
-  the name like anyone else.
+- A release doesn't hand the name to whoever lost it, or hold it for them. The loser keeps the name
+  that they have, and may ask for the lost one like anyone else.
+- A displaced owner is told that the name is free again as soon as the region that sends their
+  notices would grant it to them. That follows the answer to a request that frees it there, or a
+  "went to" at the same moment, and comes before any "final".
+- It's said again only if that region has since had the name taken and freed, or has said anew that
+  it went to someone. A name counts as taken while it would be refused, even as a settled fallback
+  that's being given up. What comes and goes within one message doesn't count.
 - A region refuses someone else's provisional fallback only if it shows it or has settled it. Any
   other region grants that name, and the fallback moves.
 - A chosen name can be claimed again as soon as a region shows it given up. If that was by a rename
@@ -60,14 +70,16 @@ means the remaining ones.
 - An owner's notices come from the region that took their latest claim or rename. One that
   hasn't yet heard of a later request may send a notice that's already out of date, but never after
   that later one is called final.
-- If a release in one region may have crossed with another region's notice, that region tells the
-  owner that they no longer have the name.
+- If a release in one region may have crossed with another region's notice, even "is free again",
+  that region tells the owner that they no longer have the name.
 - The first remaining region sends the notices that a retired one would have, as if it had just said
   "yours for now". So "you no longer have" gives the name that was asked for in the retired region.
   It isn't said of a release that the retired region is known to have dealt with.
 - If a fast clock puts a retired region's request after something that the first remaining region
   does later, that region doesn't tell the owner "final" until the others have heard of that. It
   could be retired next, and the name might rest on a request that's lost with it (rule 10).
+- A fallback that lacks only a retired region's promise takes one more round, if that region's clock
+  was ahead and some remaining region has yet to hear of that fast time.
 - A retired region counts as having reserved every fallback just after the last report that anyone
   had from it, since it may have done so and called one final. So an owner whose rename has lost
   since then gets back a fallback that the others had reserved, in place of the new one.
