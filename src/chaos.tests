@@ -190,7 +190,7 @@ fn Trial.read_notices(edit self) {
       @told_promises.add(promise_in(region, sent.notice.owner))
     }
 
-    if sent.notice.news is not :gone {
+    if sent.notice.news is not :released | :gone {
       @beliefs[sent.notice.owner] = sent
     } else {
       _ = @beliefs.swap_remove(sent.notice.owner)
@@ -238,10 +238,8 @@ fn Trial.make_request(edit self, texts: [Text]) {
 
   expect not @is_retired(region)
   _ = @misinformed.swap_remove(owner)
-
-  // The answer to a release comes after any notices that were sent while it was being made.
   @read_notices()
-  if request is :release { _ = @beliefs.swap_remove(owner) }
+  expect @beliefs.has(owner) == (request is not :release)
 
   var heard = copy @simulation.regions[region].journal.heard
   time = heard[region]

@@ -80,7 +80,7 @@ fn ask(
     return report.refusal(simulation.now, region_name, owner, reason)
   }
 
-  if request is :release { report.release(simulation.now, region_name, owner) } else { "" }
+  ""
 }
 
 fn retire(edit simulation: Simulation, at: RegionId, region_names: [Text]) -> Text {

@@ -11,7 +11,8 @@ pub type News =
   | lost(Loss)   // It's what they have in place of that.
   | moved(Name)  // It replaces this one, which they were told of before.
   | final
-  | gone  // A release in another region took it, perhaps before they were told of it.
+  | released  // They've just given it up in this region.
+  | gone      // A release in another region took it, perhaps before they were told of it.
 
 pub data Notice { owner: Text, name: Name, news: News }
 
@@ -32,7 +33,7 @@ spec fn is_truthful(notices: [Notice], region: Region) -> Bool {
     if notice.news is :final {
       region.is_final(notice.owner) and region.shown.holdings.get(notice.owner)?.name == notice.name
     } else {
-      (notice.news is :gone) != region.shown.holdings.has(notice.owner)
+      (notice.news is :released | :gone) != region.shown.holdings.has(notice.owner)
     }
   }
 }
@@ -54,14 +55,21 @@ pub fn Notifier.news_for_all(edit self, region: Region) -> List<Notice> {
   notices
 }
 
-pub fn Notifier.news_for(edit self, region: Region, owner: Str) -> List<Notice> {
+// Answers a request that the region has just granted, given the name that its owner had before.
+pub fn Notifier.answer(edit self, region: Region, owner: Str, had: Name?) -> List<Notice> {
   claim is_truthful(result, region)
 
-  holding = region.shown.holdings.get(owner) else {
-    _ = @told.swap_remove(owner)  // They've just released it here, and so they know.
-    return []
-  }
+  if region.shown.holdings.has(owner) { return @news_for(region, owner) }
 
+  _ = @told.swap_remove(owner)
+  name = had else panic("only an owner who has a name can release it")
+  [Notice { owner, name, news: :released }]
+}
+
+fn Notifier.news_for(edit self, region: Region, owner: Str) -> List<Notice> {
+  claim is_truthful(result, region)
+
+  holding = region.shown.holdings.get(owner) else return []
   if holding.asked.region != region.journal.id
       and not region.roster.inherited_by(region.journal.id).has(holding.asked.region) {
     return []
@@ -165,6 +173,7 @@ pub fn Notice.message(self) -> Text {
       "\"{loss.wanted.text}\" went to {loss.winner}, so you have \"{@name.text}\" for now"
     :moved(was) => "you have \"{@name.text}\" for now, in place of \"{was.text}\""
     :final => "\"{@name.text}\" is final"
+    :released => "your name is released"
     :gone => "you no longer have \"{@name.text}\", after your release in another region"
   }
 }

@@ -52,10 +52,6 @@ pub fn notice(sent: SentNotice, region_names: [Text]) -> Text {
   told(sent.time, region_names[sent.region], sent.notice.owner, sent.notice.message())
 }
 
-pub fn release(now: Int, region_name: Str, owner: Str) -> Text {
-  told(now, region_name, owner, "your name is released")
-}
-
 pub fn refusal(now: Int, region_name: Str, owner: Str, reason: Refusal) -> Text {
   why = match reason {
     :has_name(name) => "you already have \"{name.text}\", which you can rename"

@@ -75,6 +75,7 @@ pub fn Simulation.heal(edit self) { @network.heal() }
 
 pub fn Simulation.request(edit self, region: RegionId, owner: Str, request: Request) {
   @wait(request_time)
+  had = @regions[region].shown.holdings.get(owner)?.name
   spec before = @regions
   @regions[region].request(@reading(region), owner, request)
   proof agreement.recording_keeps_step(before, @regions, region)
@@ -85,7 +86,7 @@ pub fn Simulation.request(edit self, region: RegionId, owner: Str, request: Requ
   proof receipts.messages_keep_true_receipts(before, @regions, region)
   proof farewells.moving_keeps_retirements(before, @regions, region)
   proof promises.granting_keeps_promises(before[region], @regions[region])
-  @post(region, @notifiers[region].news_for(@regions[region], owner))
+  @post(region, @notifiers[region].answer(@regions[region], owner, had))
 }
 
 // Stops a region for good, and tells the others at once. Returns the requests that are lost.

@@ -216,7 +216,7 @@ test "whoever takes over doesn't call a name final on the strength of a request 
   simulation.heal()
   simulation.cut(Link { from: eu, to: us })
   simulation.request(eu, "bob", :release)
-  expect next_messages(edit simulation) == []
+  expect next_messages(edit simulation) == ["0 to bob: your name is released"]
   expect simulation.regions[eu].is_final("ann")
 
   if each(true, false) {
