@@ -10,14 +10,19 @@ pub type News =
   | granted      // The name is the one that the owner asked for.
   | lost(Loss)   // It's what they have in place of that.
   | moved(Name)  // It replaces this one, which they were told of before.
+  | free(Name)   // It's what they keep for now, though they may ask again for this one.
   | final
   | released  // They've just given it up in this region.
   | gone      // A release in another region took it, perhaps before they were told of it.
 
 pub data Notice { owner: Text, name: Name, news: News }
 
-// The time is the region's own, as it sent the notice.
-data Told { holding: Holding, is_final: Bool, time: Int }
+data Told {
+  holding: Holding,
+  is_final: Bool,
+  is_free: Bool = false,  // They know that the name they lost is free, and it has stayed so.
+  time: Int,              // The region's own, as it sent the notice.
+}
 
 // Remembers what one region has told its owners, so that it says each thing once.
 pub type Notifier {
@@ -80,15 +85,31 @@ fn Notifier.news_for(edit self, region: Region, owner: Str) -> List<Notice> {
   is_final = region.is_final(owner) and not may_rest_on_lost_event(holding, region)
   var notices = List<Notice>()
   if change is some(news) { notices.push(Notice { owner, name: holding.name, news }) }
-  if is_final and (change is not none or told?.is_final != true) {
+
+  free = lost_name_if_free(region, owner, holding)
+  knows_free = told?.is_free == true and change is not some(:lost(_))
+  if free is some(wanted) and not knows_free {
+    notices.push(Notice { owner, name: holding.name, news: :free(wanted) })
+  }
+
+  // "Final" has to be the last thing that an owner is told, so it's repeated after any other news.
+  if is_final and (not notices.is_empty() or told?.is_final != true) {
     notices.push(Notice { owner, name: holding.name, news: :final })
   }
 
   if not notices.is_empty() {
-    @told[owner] = Told { holding, is_final, time: region.journal.heard[region.journal.id] }
+    time = region.journal.heard[region.journal.id]
+    @told[owner] = Told { holding, is_final, is_free: free is not none, time }
+  } else if knows_free and free is none {
+    @told[owner].is_free = false
   }
 
   notices
+}
+
+fn lost_name_if_free(region: Region, owner: Str, holding: Holding) -> Name? {
+  loss = try holding.loss
+  if region.would_grant(owner, :rename(loss.wanted)) { loss.wanted } else { none }
 }
 
 // A retired region's fast clock can put its request after one that this region takes later. That
@@ -155,6 +176,7 @@ fn Notifier.assume_granted(edit self, request: Event, time: Int) {
   if told.holding.asked < request.stamp {
     told.holding = holding
     told.is_final = false
+    told.is_free = false
   }
 }
 
@@ -172,6 +194,7 @@ pub fn Notice.message(self) -> Text {
     :lost(loss) =>
       "\"{loss.wanted.text}\" went to {loss.winner}, so you have \"{@name.text}\" for now"
     :moved(was) => "you have \"{@name.text}\" for now, in place of \"{was.text}\""
+    :free(wanted) => "\"{wanted.text}\" is free again, so you may ask for it"
     :final => "\"{@name.text}\" is final"
     :released => "your name is released"
     :gone => "you no longer have \"{@name.text}\", after your release in another region"

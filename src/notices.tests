@@ -39,3 +39,25 @@ test "the loser of a rename hears that the old name is final again" {
   expect at_us.messages(regions.all[us])
     == [`bob: "acme" went to ann, so you have "beta" for now`, `bob: "beta" is final`]
 }
+
+test "a lost name that has become a settled fallback isn't free until its release is settled" {
+  var regions = Regions(3), at_us = Notifier()
+  regions.claim_name(eu, "dan", "acme2")
+  regions.claim_name(us, "bob", "ACME-2")
+  regions.ask(eu, "dan", :release)
+
+  // Eve loses to Fay, and is given the name that Bob lost.
+  regions.claim_name(ap, "fay", "acme")
+  regions.claim_name(eu, "eve", "acme")
+  regions.sync([eu, us, ap])
+  expect regions.all[us].shown.holdings["eve"].name.text == "acme-2"
+  expect at_us.messages(regions.all[us])
+    == [`bob: "ACME-2" went to dan, so you have "ACME-2-2" for now`, `bob: "ACME-2-2" is final`]
+
+  regions.ask(eu, "eve", :release)
+  regions.sync([eu, us])
+  expect at_us.messages(regions.all[us]).is_empty()
+  regions.sync([eu, us, ap])
+  expect at_us.messages(regions.all[us])
+    == [`bob: "ACME-2" is free again, so you may ask for it`, `bob: "ACME-2-2" is final`]
+}

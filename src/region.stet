@@ -258,6 +258,10 @@ pub fn Region.request(edit self, now: Reading, owner: Str, request: Request) fai
   _ = @settle()  // A region that has no peers needn't wait.
 }
 
+pub fn Region.would_grant(self, owner: Str, request: Request) -> Bool {
+  @refusal(owner, request) is none
+}
+
 fn Region.refusal(self, owner: Str, request: Request) -> Refusal? {
   if @is_retired() { return :retired }
 

@@ -148,6 +148,20 @@ test "whoever takes over repeats that a name went to someone else" {
     == [`0 to bob: "ACME" went to ann, so you have "ACME-2" for now`, `0 to bob: "ACME-2" is final`]
 }
 
+test "it also repeats that the name is free" {
+  var simulation = Simulation(3, seed: 1)
+  simulation.request(us, "ann", :claim_name(name("acme")))
+  simulation.request(ap, "bob", :claim_name(name("ACME")))
+  simulation.request(us, "ann", :release)
+  expect next_messages(edit simulation).has(`2 to bob: "ACME" is free again, so you may ask for it`)
+  _ = simulation.retire(ap)
+  expect next_messages(edit simulation) == [
+    `0 to bob: "ACME" went to ann, so you have "ACME-2" for now`,
+    `0 to bob: "ACME" is free again, so you may ask for it`,
+    `0 to bob: "ACME-2" is final`,
+  ]
+}
+
 test "whoever takes over says nothing of a release that the retired region had heard of" {
   var simulation = Simulation(3, seed: 1)
   simulation.request(ap, "ann", :claim_name(name("acme")))
