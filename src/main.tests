@@ -986,6 +986,156 @@ test "a final name is called final again after the news that the lost one is fre
   expect_output(input, output)
 }
 
+test "the news that a name is free follows the answer to a release, and is no promise"
+    with scenarios {
+  input = """
+    regions eu us ap
+    partition ap
+    claim eu ann Acme
+    claim us bob ACME
+    wait 1s
+    release us ann
+    wait 1s
+    claim eu cat acme
+    rename us bob ACME
+    wait 1s
+    show
+    """
+  output = """
+    0.001s eu to ann: "Acme" is yours for now
+    0.002s us to bob: "ACME" is yours for now
+    0.110s us to bob: "ACME" went to ann, so you have "ACME-2" for now
+    1.003s us to ann: your name is released
+    1.003s us to bob: "ACME" is free again, so you may ask for it
+    1.110s eu to ann: you no longer have "Acme", after your release in another region
+    2.004s eu to cat: "acme" is yours for now
+    2.005s us to bob: "ACME" is yours for now
+    2.110s us to bob: "ACME" went to cat, so you have "ACME-2" for now
+
+    == Directories at 3.005s ==
+    eu
+      acme    cat  chosen    provisional, waiting for ap
+      ACME-2  bob  fallback  provisional, waiting for ap
+      displaced: bob lost "ACME" to cat
+    us
+      acme    cat  chosen    provisional, waiting for ap
+      ACME-2  bob  fallback  provisional, waiting for ap
+      displaced: bob lost "ACME" to cat
+    ap
+      (no names)
+
+
+    """
+  expect_output(input, output)
+}
+
+test "it's said again once the name has been taken and freed, but not within one message"
+    with scenarios {
+  input = """
+    regions eu us ap
+    partition ap
+    claim eu ann Acme
+    claim us bob ACME
+    wait 1s
+    release eu ann
+    claim eu cat acme
+    wait 1s
+    release eu cat
+    wait 1s
+    claim us dan Acme
+    release us dan
+    wait 1s
+    """
+  output = """
+    0.001s eu to ann: "Acme" is yours for now
+    0.002s us to bob: "ACME" is yours for now
+    0.110s us to bob: "ACME" went to ann, so you have "ACME-2" for now
+    1.003s eu to ann: your name is released
+    1.004s eu to cat: "acme" is yours for now
+    2.005s eu to cat: your name is released
+    2.110s us to bob: "ACME" is free again, so you may ask for it
+    3.006s us to dan: "Acme" is yours for now
+    3.007s us to dan: your name is released
+    3.007s us to bob: "ACME" is free again, so you may ask for it
+
+    """
+  expect_output(input, output)
+}
+
+test "whoever takes over an owner tells them when the name comes free" with scenarios {
+  input = """
+    regions eu us ap
+    partition ap
+    claim eu ann Acme
+    claim us bob ACME
+    wait 1s
+    retire us
+    wait 1s
+    release eu ann
+    wait 1s
+    show
+    """
+  output = """
+    0.001s eu to ann: "Acme" is yours for now
+    0.002s us to bob: "ACME" is yours for now
+    0.110s us to bob: "ACME" went to ann, so you have "ACME-2" for now
+    1.002s us is retired
+    1.002s eu to bob: "ACME" went to ann, so you have "ACME-2" for now
+    2.003s eu to ann: your name is released
+    2.003s eu to bob: "ACME" is free again, so you may ask for it
+
+    == Directories at 3.003s ==
+    eu
+      ACME-2  bob  fallback  provisional, waiting for ap
+      displaced: bob lost "ACME" to ann
+    us
+      (retired)
+    ap
+      (no names)
+
+
+    """
+  expect_output(input, output)
+}
+
+test "all of a name's losers are told after the answer to a rename that frees it" with scenarios {
+  input = """
+    regions eu us ap
+    claim eu ann Acme
+    claim us bob ACME
+    claim ap cat acme
+    wait 110ms
+    retire us
+    wait 1s
+    retire ap
+    rename eu ann Zenith
+    """
+  output = """
+    0.001s eu to ann: "Acme" is yours for now
+    0.002s us to bob: "ACME" is yours for now
+    0.003s ap to cat: "acme" is yours for now
+    0.110s us to bob: "ACME" went to ann, so you have "ACME-2" for now
+    0.110s ap to cat: "acme" went to ann, so you have "acme-2" for now
+    0.110s ap to cat: you have "acme-3" for now, in place of "acme-2"
+    0.113s us is retired
+    0.113s eu to bob: "ACME" went to ann, so you have "ACME-2" for now
+    0.210s ap to cat: "acme-3" is final
+    0.210s eu to ann: "Acme" is final
+    0.210s eu to bob: "ACME-2" is final
+    1.113s ap is retired
+    1.113s eu to cat: "acme" went to ann, so you have "acme-3" for now
+    1.113s eu to cat: "acme-3" is final
+    1.114s eu to ann: "Zenith" is yours for now
+    1.114s eu to ann: "Zenith" is final
+    1.114s eu to bob: "ACME" is free again, so you may ask for it
+    1.114s eu to bob: "ACME-2" is final
+    1.114s eu to cat: "acme" is free again, so you may ask for it
+    1.114s eu to cat: "acme-3" is final
+
+    """
+  expect_output(input, output)
+}
+
 test "a seed changes when things happen, but not how they end" with scenarios {
   with_tool(() => {
     first = run_command("storm --seed 1").stdout

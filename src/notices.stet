@@ -27,6 +27,9 @@ data Told {
 // Remembers what one region has told its owners, so that it says each thing once.
 pub type Notifier {
   told: Map<Text, Told> = Map(),
+  // Who has been told of losing each name, by its key, so that a request needn't look at every
+  // owner. Some may have moved on since.
+  losers: Map<Text, Set<Text>> = Map(),
   taken_over: Map<RegionId, Size> = Map(),  // How many of each retired region's events it has seen.
 }
 
@@ -60,15 +63,34 @@ pub fn Notifier.news_for_all(edit self, region: Region) -> List<Notice> {
   notices
 }
 
-// Answers a request that the region has just granted, given the name that its owner had before.
+// Answers a request that the region has just granted, given the name that its owner had before. Any
+// news for other owners follows.
 pub fn Notifier.answer(edit self, region: Region, owner: Str, had: Name?) -> List<Notice> {
   claim is_truthful(result, region)
 
-  if region.shown.holdings.has(owner) { return @news_for(region, owner) }
+  has = region.shown.holdings.get(owner)?.name
+  var notices = @news_for(region, owner)
+  if has is none {
+    _ = @told.swap_remove(owner)
+    name = had else panic("only an owner who has a name can release it")
+    notices.push(Notice { owner, name, news: :released })
+  }
 
-  _ = @told.swap_remove(owner)
-  name = had else panic("only an owner who has a name can release it")
-  [Notice { owner, name, news: :released }]
+  // The request may have freed one name and taken another, unless it only changed the spelling.
+  if had?.key == has?.key { return notices }
+  if had is some(name) { notices.append(@news_for_losers(region, name)) }
+  if has is some(name) { notices.append(@news_for_losers(region, name)) }
+  notices
+}
+
+fn Notifier.news_for_losers(edit self, region: Region, name: Name) -> List<Notice> {
+  claim is_truthful(result, region)
+
+  edit losers = @losers.get(name.key) else return []
+  losers.retain(owner => region.shown.holdings.get(owner)?.loss?.wanted.key == name.key)
+  var notices = List<Notice>()
+  for owner in losers.keys() { notices.append(@news_for(region, owner)) }
+  notices
 }
 
 fn Notifier.news_for(edit self, region: Region, owner: Str) -> List<Notice> {
@@ -85,6 +107,7 @@ fn Notifier.news_for(edit self, region: Region, owner: Str) -> List<Notice> {
   is_final = region.is_final(owner) and not may_rest_on_lost_event(holding, region)
   var notices = List<Notice>()
   if change is some(news) { notices.push(Notice { owner, name: holding.name, news }) }
+  if change is some(:lost(loss)) { @losers.get_or_insert(loss.wanted.key, Set()).add(owner) }
 
   free = lost_name_if_free(region, owner, holding)
   knows_free = told?.is_free == true and change is not some(:lost(_))

@@ -138,6 +138,21 @@ fn cut_off(edit simulation: Simulation, region: RegionId) {
   }
 }
 
+test "an owner whose release crosses with the news of a free name hears that they have none" {
+  var simulation = Simulation(2, seed: 1)
+  simulation.request(eu, "ann", :claim_name(name("acme")))
+  simulation.request(us, "bob", :claim_name(name("ACME")))
+  _ = next_messages(edit simulation)
+  simulation.request(eu, "bob", :release)
+  simulation.request(us, "ann", :release)
+  expect next_messages(edit simulation).filter(message => message.contains("to bob")) == [
+    "0 to bob: your name is released",
+    `1 to bob: "ACME" is free again, so you may ask for it`,
+    `1 to bob: "ACME-2" is final`,
+    `1 to bob: you no longer have "ACME-2", after your release in another region`,
+  ]
+}
+
 test "whoever takes over repeats that a name went to someone else" {
   var simulation = Simulation(3, seed: 1)
   simulation.request(us, "ann", :claim_name(name("acme")))
