@@ -42,6 +42,10 @@ type Trial {
   // How far a region had heard from each, when its own clock first showed a time.
   heard_at: Map<(RegionId, Int), List<Int>> = Map(),
   reserved_refusals: Int = 0,
+  // Who has been told by which region that their lost name is free, while that's still news.
+  told_free: Set<(RegionId, Text)> = Set(),
+  retaken: Int = 0,        // How often such a name was then taken again.
+  checked_ahead: Int = 0,  // How many of the unread notices have been checked against that.
 }
 
 fn Trial.new(region_count: Size, seed: Int, take rng: random.Rng) -> Trial {
@@ -99,6 +103,7 @@ fn Trial.check_against_model(edit self, id: RegionId, region: Region) {
   expect region.shown.holdings.size == model.seats.size
   for owner, seat in model.seats {
     expect region.shown.holdings.get(owner)?.name.text == seat.name
+    expect region.shown.holdings[owner].loss?.wanted.text == seat.lost
     var waiting = seat.waiting_for(reports)
     if open is some((retired, missing)) and waiting.has(retired) {
       waiting = Set.of(waiting.filter(other => other != retired) + missing).keys().sorted()
@@ -183,8 +188,44 @@ fn Trial.check(edit self) {
   @read_notices()
 }
 
+// The region that sends an owner's notices, if this one took their latest claim or rename.
+fn Trial.speaker(self, taker: RegionId) -> RegionId {
+  if @is_retired(taker) { @remaining()[0] } else { taker }
+}
+
+// Checks the notices of one message, request or retirement, against the regions just after it.
+fn Trial.check_free_names(edit self, regions: [Region], notices: [SentNotice]) {
+  for sent in notices {
+    owner = sent.notice.owner
+    if sent.notice.news is :lost(_) { _ = @told_free.swap_remove((sent.region, owner)) }
+    :free(wanted) = sent.notice.news else continue
+    region = regions[sent.region]
+    seat = Model.of(region.journal.feeds).seats[owner]
+    expect seat.lost == wanted.text and @speaker(seat.asked.region) == sent.region
+    expect due_refusal(region, Int.max_value(), owner, :rename(wanted)) is none
+    expect not @told_free.has((sent.region, owner))
+    @told_free.add((sent.region, owner))
+  }
+
+  // Nobody is kept waiting for the news.
+  for id, region in regions {
+    for owner, holding in region.shown.holdings {
+      loss = holding.loss else continue
+      if @speaker(holding.asked.region) != id { continue }
+      if region.would_grant(owner, :rename(loss.wanted)) {
+        expect @told_free.has((id, owner))
+      } else if @told_free.has((id, owner)) {
+        _ = @told_free.swap_remove((id, owner))
+        @retaken += 1
+      }
+    }
+  }
+}
+
 fn Trial.read_notices(edit self) {
-  for sent in @simulation.take_notices() {
+  notices = @simulation.take_notices()
+  @check_free_names(@simulation.regions, notices[replace(edit @checked_ahead, 0)..])
+  for sent in notices {
     region = @simulation.regions[sent.region]
     if sent.notice.news is :final and region.is_final(sent.notice.owner) {
       @told_promises.add(promise_in(region, sent.notice.owner))
@@ -208,7 +249,12 @@ fn Trial.any_region(edit self) -> RegionId { @rng.below(@simulation.regions.size
 // Regions may gossip in the millisecond that a request takes, which can't be run a step at a time.
 fn Trial.watch_next_request(edit self) {
   var ahead = copy @simulation
-  while ahead.step(@simulation.now + 1000) { @note_clocks(ahead.regions) }
+  while ahead.step(@simulation.now + 1000) {
+    @note_clocks(ahead.regions)
+    notices = ahead.take_notices()
+    @check_free_names(ahead.regions, notices)
+    @checked_ahead += notices.size
+  }
 }
 
 fn Trial.make_request(edit self, texts: [Text]) {
@@ -233,6 +279,7 @@ fn Trial.make_request(edit self, texts: [Text]) {
       }
 
     if reason is :reserved_for(_) { @reserved_refusals += 1 }
+    @read_notices()
     return
   }
 
@@ -316,10 +363,14 @@ fn Trial.check_outcome(self) {
         chosen: Text? = if holding.fallback is none { holding.name.text } else { none }
         expect chosen == expected.get(owner)
         expect region.is_final(owner)
+        if holding.loss is some(loss) {
+          is_free = due_refusal(region, Int.max_value(), owner, :rename(loss.wanted)) is none
+          expect @told_free.has((@speaker(grant.region), owner)) == is_free
+        }
+
         if @misinformed.has(owner) { continue }
         expect @beliefs.get(owner)?.notice == Notice { owner, name: holding.name, news: :final }
-        expect @beliefs[owner].region
-          == if @is_retired(grant.region) { remaining[0] } else { grant.region }
+        expect @beliefs[owner].region == @speaker(grant.region)
       } else {
         expect not region.shown.holdings.has(owner)
         expect not @beliefs.has(owner) or @misinformed.has(owner)
@@ -387,13 +438,14 @@ fn run_crowded_trial(seed: Int) -> Trial {
 
 test "the rules hold while fallbacks are being reserved, given up and asked for" {
   set_time_limit(120s)
-  var reserved_refusals = 0, stale_promises = 0
+  var reserved_refusals = 0, stale_promises = 0, retaken = 0
   for seed in 0..100 {
     trial = run_crowded_trial(seed)
     reserved_refusals += trial.reserved_refusals
+    retaken += trial.retaken
     stale_promises += Model.of(trial.simulation.regions[0].journal.feeds).stale_promises
   }
 
   // These are the cases that this test is for, so it has to go on reaching them.
-  expect reserved_refusals >= 10 and stale_promises >= 10
+  expect reserved_refusals >= 10 and stale_promises >= 10 and retaken >= 10
 }

@@ -9,6 +9,7 @@ pub data Seat {
   key: Text,
   stem: Text? = none,  // This is none for a chosen name.
   asked: Stamp,        // The owner's latest claim or rename.
+  lost: Text? = none,  // The name that it was for, if it didn't win.
   given: Stamp,
   missing: List<RegionId> = [],  // The regions whose promises it lacks.
   changed: Int,
@@ -58,17 +59,19 @@ fn Model.choose(edit self, owner: Str, text: Str, stamp: Stamp) {
     }
 
     if rival != owner {
-      @move(rival, @seats[rival].stem else panic("it's a fallback"), @seats[rival].asked, stamp)
+      seat = @seats[rival]
+      @move(rival, seat.stem else panic("it's a fallback"), seat.asked, seat.lost, stamp)
     }
   } else if @seats.get(owner)?.missing.size == 0 {
     @seats[owner].asked = stamp
+    @seats[owner].lost = text
     @seats[owner].changed = stamp.time
   } else {
-    @move(owner, text, stamp, stamp)
+    @move(owner, text, stamp, text, stamp)
   }
 }
 
-fn Model.move(edit self, owner: Str, stem: Str, asked: Stamp, stamp: Stamp) {
+fn Model.move(edit self, owner: Str, stem: Str, asked: Stamp, lost: Text?, stamp: Stamp) {
   _ = @seats.swap_remove(owner)
   var number = 2
   while @holder("{stem}-{number}") is not none { number += 1 }
@@ -78,6 +81,7 @@ fn Model.move(edit self, owner: Str, stem: Str, asked: Stamp, stamp: Stamp) {
     key: plain(name),
     stem,
     asked,
+    lost,
     given: stamp,
     missing: @remaining,
     changed: stamp.time,
