@@ -212,7 +212,7 @@ fn Trial.check_free_names(edit self, regions: [Region], notices: [SentNotice]) {
     for owner, holding in region.shown.holdings {
       loss = holding.loss else continue
       if @speaker(holding.asked.region) != id { continue }
-      if region.would_grant(owner, :rename(loss.wanted)) {
+      if region.would_grant(owner, loss.wanted) {
         expect @told_free.has((id, owner))
       } else if @told_free.has((id, owner)) {
         _ = @told_free.swap_remove((id, owner))

@@ -132,7 +132,7 @@ fn Notifier.news_for(edit self, region: Region, owner: Str) -> List<Notice> {
 
 fn lost_name_if_free(region: Region, owner: Str, holding: Holding) -> Name? {
   loss = try holding.loss
-  if region.would_grant(owner, :rename(loss.wanted)) { loss.wanted } else { none }
+  if region.would_grant(owner, loss.wanted) { loss.wanted } else { none }
 }
 
 // A retired region's fast clock can put its request after one that this region takes later. That

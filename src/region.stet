@@ -258,8 +258,9 @@ pub fn Region.request(edit self, now: Reading, owner: Str, request: Request) fai
   _ = @settle()  // A region that has no peers needn't wait.
 }
 
-pub fn Region.would_grant(self, owner: Str, request: Request) -> Bool {
-  @refusal(owner, request) is none
+// Returns true if this owner could have the name now, by a claim or a rename.
+pub fn Region.would_grant(self, owner: Str, name: Name) -> Bool {
+  not @is_retired() and @obstacle(owner, name) is none
 }
 
 fn Region.refusal(self, owner: Str, request: Request) -> Refusal? {
