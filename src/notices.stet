@@ -4,7 +4,7 @@ import ./directory { Holding, Loss }
 import ./events { Event, Receipt, RegionId }
 import ./journal { Journal }
 import ./names { Name }
-import ./region { Region }
+import ./region { Region, is_allowed }
 
 pub type News =
   | granted      // The name is the one that the owner asked for.
@@ -35,11 +35,21 @@ pub type Notifier {
 
 pub fn Notifier.new() -> Notifier { Notifier {} }
 
-// Whether each notice that calls a name final or gone is right about it.
+// Whether the region lists the owner as having lost this very name, and would grant it to them.
+spec fn is_free_again(region: Region, owner: Text, name: Name) -> Bool {
+  region.shown.holdings.get(owner) is some(held)
+    and held.loss is some(loss)
+    and loss.wanted == name
+    and is_allowed(region, owner, :rename(name))
+}
+
+// Whether each notice that calls a name final, free or gone is right about it.
 spec fn is_truthful(notices: [Notice], region: Region) -> Bool {
   every notice in notices {
     if notice.news is :final {
       region.is_final(notice.owner) and region.shown.holdings.get(notice.owner)?.name == notice.name
+    } else if notice.news is :free(name) {
+      is_free_again(region, notice.owner, name)
     } else {
       (notice.news is :released | :gone) != region.shown.holdings.has(notice.owner)
     }

@@ -155,7 +155,8 @@ spec fn is_open_to(region: Region, owner: Text, name: Name) -> Bool {
     and not is_others_fallback(name, owner, region.settled)
 }
 
-spec fn is_allowed(region: Region, owner: Text, request: Request) -> Bool {
+// Whether the region grants this request, as `Region.request` claims.
+pub spec fn is_allowed(region: Region, owner: Text, request: Request) -> Bool {
   has_name = region.shown.holdings.has(owner)
   region.kept_through is none and match request {
     :claim_name(name) => not has_name and is_open_to(region, owner, name)
@@ -260,6 +261,8 @@ pub fn Region.request(edit self, now: Reading, owner: Str, request: Request) fai
 
 // Returns true if this owner could have the name now, by a claim or a rename.
 pub fn Region.would_grant(self, owner: Str, name: Name) -> Bool {
+  claim result == (@kept_through is none and is_open_to(self, owner, name))
+
   not @is_retired() and @obstacle(owner, name) is none
 }
 
