@@ -87,6 +87,20 @@ On a sound network, a claim at 0.001s is final at 0.210s, whatever the clocks do
 region it's final at once. Names also become final on a ring of one-way links. But a request stays
 provisional while any region can't hear of it, as when it's taken by one that can only listen.
 
+## When a lost name comes free
+If you're listed as displaced, the region that sends your notices tells you as soon as it would
+grant you the name that you lost:
+
+    1.110s us to bob: "ACME" is free again, so you may ask for it
+    1.110s us to bob: "ACME-2" is final
+
+It's no promise. Nothing is held for you, and you keep the name that you have. You ask by `rename`,
+and may be refused or lose like anyone else. If your name is final, you're told that again, so that
+it's still the last thing that you hear.
+
+It's said once, and again only if the name has since been taken there and freed, or you've been told
+anew that it went to someone.
+
 ## Retiring a region
 `retire ap` takes no time, and every other region knows at once, even across cuts. Messages to or
 from ap are dropped, it refuses requests, and `show` prints `(retired)` for it.
@@ -103,7 +117,7 @@ from ap are dropped, it refuses requests, and `show` prints `(retired)` for it.
   round later if it's a fallback that the others have yet to reserve. With one region left, it's
   final at once. NOTES.md has two cases in which a fast clock can make you wait a little longer.
 - **The first remaining region takes over its owners,** as if it had only said "yours for now". So
-  it may repeat that a name went to someone else, or is final.
+  it may repeat that a name went to someone else, is free again, or is final.
 - **Regions are retired one at a time.** `retire` changes nothing, and says why, while any remaining
   region still waits for the last one that was retired, or if the region is already retired or is
   the only one left.
@@ -137,6 +151,8 @@ These hold in each region, whatever messages it gets.
 - A name is only final, and its owner is only told so, when every region has confirmed the request,
   in a report that's past it.
 - A region only tells an owner that they no longer have a name when it shows none for them.
+- A region only tells an owner that a name is free if it lists them as having lost that name,
+  spelled that way, and would grant their rename to it at that moment.
 - A directory is the outcome of all the events that its region has, each applied once, in order.
 - When events are applied to a directory, a claim wins unless someone else has chosen that name, or
   has it as a fallback that every region has reserved. No event takes a chosen name from another
@@ -190,8 +206,10 @@ panic. They end at the regions' state and notices, before those are printed.
 - That a region does stop waiting for a retired one, and how soon, and when `retire` is refused.
 - Who takes over a retired region's owners, and what they're told.
 - That a backlog gets through links that only work one way.
-- Which fallback a loser gets, who is listed as displaced, and the notices that don't say "final",
-  including that an owner who ends up with no name is told so.
+- That a displaced owner is told when the lost name comes free, at once, just once and by the right
+  region, and that this changes no directory and no refusal.
+- Which fallback a loser gets, who is listed as displaced, and the other notices that don't say
+  "final", including that an owner who ends up with no name is told so.
 - Which reason a refusal gives.
 - The simulated network's faults and timing, the parser, that each line of a script is passed on to
   the right region, and the output.
@@ -200,8 +218,8 @@ src/chaos.tests runs 300 random histories of requests, cuts, faults and skewed c
 which regions are retired, and 100 in which owners crowd around fallbacks that are being reserved.
 After every message it checks the rules, and compares each name and waiting list with a plain model
 (src/model.tests), as it does each grant and refusal. It compares final names with a second model,
-which knows nothing of fallbacks. It keeps its own record of what each region had heard, and of what
-each owner was last told.
+which knows nothing of fallbacks. It keeps its own record of what each region had heard, of what
+each owner was last told, and of who has been told that a name is free.
 
 src/races.tests runs 550 random races with wrong clocks, and judges them by the true time. Of those,
 150 have releases, and 150 lose messages. It also times 200 retirements.
