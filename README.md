@@ -142,58 +142,60 @@ There are two limits.
   time, even if the fast clock was put right long ago.
 
 ## What's proved
-"Earlier" and "later" go by stamps here, and a region has *heard past* a time when it has had a
-report from every region that's at or past it. "Every region" leaves out a retired one that's no
-longer waited for.
+The proofs say that nothing wrong happens. They don't say that messages get through, or that a run
+can't panic, and they stop before anything is printed. Here, "earlier" and "later" go by the times
+that regions stamp on requests, which needn't be the true order. "Every region" leaves out a retired
+one that's no longer waited for.
+
+- A region has *heard past* a time once it has a report from every region that reaches that time.
+  What happened up to then is *settled* there.
+- A fallback is *fully reserved* once every region has promised to refuse it to anyone else.
 
 These hold in each region, whatever messages it gets.
-- No directory has two owners with the same normalized name.
-- A name is only final, and its owner is only told so, when every region has confirmed the request,
-  in a report that's past it.
-- A region only tells an owner that they no longer have a name when it shows none for them.
-- A region only tells an owner that a name is free if it lists them as having lost that name,
-  spelled that way, and would grant their rename to it at that moment.
-- A directory is the outcome of all the events that its region has, each applied once, in order.
-- When events are applied to a directory, a claim wins unless someone else has chosen that name, or
-  has it as a fallback that every region has reserved. No event takes a chosen name from another
-  owner, a lost rename keeps a chosen or fully reserved name, and a loser always has some name.
-- A region refuses a name that it shows for someone else or has settled as someone else's fallback,
-  a claim by an owner who has a name there, and a rename or a release by one who hasn't. It grants
-  every other request, unless it's retired.
-- A claim, a rename or a release is stamped after every report that its region has had. Its time is
-  also no earlier than any that the region has sent or been sent, plus what the timer has measured
-  since, whatever the clock does. It's no earlier than the clock either, and no later than those
-  three call for.
+- **Names are unique.** No directory has two owners with the same normalized name.
+- **A directory** is the outcome of all the events that its region has, each applied once, in order.
+- **Your request wins** unless someone else has chosen that name, or has it as a fully reserved
+  fallback. No later request of anyone else's takes a chosen name from you.
+- **If you lose, you still have a name.** A lost rename keeps a chosen name or a fully reserved
+  fallback.
+- **You're only refused for a reason.** Either the region is retired, or it shows the name for
+  someone else, or has settled it as their fallback, or you claim when you have a name there, or you
+  rename or release when you don't. In those cases, you're always refused.
+- **A name is only final,** and you're only told so, once every region has confirmed your request.
+- **You're only told that you no longer have a name** by a region that shows none for you.
+- **You're only told that a name is free** by a region that lists you as having lost it, spelled
+  that way, and would grant your rename to it at that moment.
+- **Your request is never stamped too early.** It comes after every report that its region has had.
+  It's no earlier than the region's clock, or than any time that the region has sent or been sent,
+  plus however long ago that was.
+- **It's stamped no later** than the clock, those reports or the region's running time call for. But
+  it's only tested that this running time doesn't get ahead of all that the region has read or
+  heard.
 
 These hold of the remaining regions together, at every moment of every script, whatever the network
 and the clocks do (src/guarantees.stet). Events that are lost with a retired region don't count.
-- **No event is missed.** A region has every event that the reports it has had cover, and none that
-  was never recorded. No message ever starts later than what its receiver has already heard.
-- **Just the requests that no remaining region had heard of are listed as lost.** No region stops
-  waiting for a retired one until it has every request that counts, and none gets a lost one.
+- **No event is missed or made up.** A region has every event that's covered by the reports it has
+  had, and none that never happened.
+- **A retirement loses just the requests that no remaining region had heard of,** and lists them. No
+  region gets a lost one, or stops waiting for the retired region before it has all that are kept.
 - **Regions agree.** Two that have heard past a time have the same events up to it, in the same
-  order. Two whose reports cover every event show the same directory.
+  order. Two that have had reports of every event show the same directory.
 - **The earliest claim wins, and no fallback displaces a chosen name,** even a fully reserved one.
-  In every region, the chosen names are just those that its requests give under the plain rule of
-  first come, first served, which knows nothing of fallbacks (src/first_come.stet).
-- **A final name stays** final and unchanged in its region, until that region learns of a new
-  rename, release or claim by its owner. Retiring another region doesn't disturb it. Any request
-  that it has yet to learn of was made in a region that had already heard of the owner's latest
-  claim or rename.
-- **No region is behind a final name.** When one calls a name final, every remaining region really
-  has the request for it.
-- **A final name holds in the other regions too.** Each one that has heard past the name's last
-  change shows it for the same owner, unless it knows of a later request of theirs. One that hasn't
-  heard that far may still show it for someone else. But two regions never call it final for
-  different owners, unless one of them knows of a later request by the other's owner.
-- **The list of regions that a name waits for** is empty just when the name is final. For a chosen
-  name, it has the regions whose confirmation hasn't arrived, and no others. For a fallback, it has
-  those that haven't reported past its last change, or if there are none, those that aren't known to
-  have reserved it, or if there are none of those, the same as for a chosen name. In place of a
-  retired region, it has those whose report since the retirement is missing.
-
-The proofs say that nothing wrong happens, and not that messages get through or that a run can't
-panic. They end at the regions' state and notices, before those are printed.
+  In every region, the chosen names are just those that first come, first served would give if there
+  were no fallbacks (src/first_come.stet).
+- **Your final name stays** final and unchanged in its region, until that region learns of a new
+  request of yours. Retiring another region doesn't disturb it. Any request that it has yet to learn
+  of was made in a region that had already heard of your latest claim or rename.
+- **Every region has the request** for a name that any of them calls final.
+- **Your final name holds in the other regions too,** once they've heard past its last change,
+  unless they know of a later request of yours. Until then, they may show it for someone else. If
+  two regions call it final for different owners, one of them knows that the other's owner has made
+  a later request.
+- **A name waits for some region until it's final, and no longer.**
+  - A chosen name waits for just the regions whose confirmation hasn't arrived.
+  - A fallback waits first for those that haven't reported past its last change, then for those
+    whose promise hasn't arrived, and then as a chosen name does.
+  - In place of a retired region, it waits for those whose report since the retirement is missing.
 
 ## What's only tested
 - How names are normalized. The proofs use the program's own idea of when two names are the same.
