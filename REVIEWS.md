@@ -1,5 +1,84 @@
 # Reviews
 
+## 2027-01-07, second review, of f878714
+Two more bugs, both about time. I found no wrong directory, lost name or panic. The code is the same
+as in the first review, below, so its bugs are still open.
+
+### What I tried
+- 40,000 random scripts in which owners crowd around a few names and their fallbacks, with cuts,
+  faults, retirements and clocks up to a year out, and a `show` after each wait. I checked what the
+  first review didn't list: that each "lost with" list is the end of that region's granted requests,
+  that each notice names a name, a winner and a release that really were asked for, and that no
+  waiting list is empty or names its own region or a retired one. Where the clocks were right, the
+  chosen names were those of first come, first served by the true time.
+- Large scripts with waits between the requests, with long delays, with 10 regions, with 40,000
+  releases in another region, and with a retirement after thousands of claims or collisions.
+- Two busy scripts of collisions, one with releases, on the build from before "is free again".
+  Today's is as fast.
+- A script reached through a link, a pipe or a loop of links, one cut short, doubled or in UTF-16,
+  the program's own output as its input, and a full or closed output.
+- Greek, Arabic, Hebrew and Hawaiian names, and text that looks like a comment.
+
+### Bugs
+**1. Claims that are spread over time take minutes, where the same claims in a burst take seconds.**
+
+    awk 'BEGIN { print "regions eu us ap"; split("eu us ap", r)
+      for (i = 1; i <= 20000; i++) { print "claim", r[i % 3 + 1], "o" i, "n" i "x"; print "wait 1s" }
+      print "wait 1s" }' | tmp/main > /dev/null
+
+This is one sign-up a second for under six hours, on a sound network, with no collisions. It should
+take seconds. README.md's "Limits" says that "10,000 claims in three regions take a second, and
+50,000 take 30", and that a day's wait takes about a second. It took **258 s**, and every name became
+final. Without the first `wait 1s`, it took 4 s.
+
+| Claims | In a burst | A second apart |
+|-|-|-|
+| 10,000 | 1 to 2 s | 41 to 124 s, in three runs |
+| 20,000 | 4 s | 258 s |
+
+The machine's speed varied, but in each pair of runs the spread claims took 30 to 70 times as
+long. With `wait 100ms`, 10,000 took 104 s. In a burst that's followed by `wait 10000s`, they took 2 s.
+
+**2. After a retirement that frees over 500 fallbacks, names are final later than README.md says.**
+This is minor.
+
+    awk 'BEGIN { print "regions eu us ap"; print "partition eu | us | ap"
+      for (i = 1; i <= 10000; i++) { print "claim eu a" i " n" i "x"; print "claim us b" i " n" i "x" }
+      print "partition ap\nwait 1m\nretire ap\nwait 300ms\nclaim eu ann Acme\nwait 1m" }' |
+      tmp/main | grep -E 'retired|to ann|to b10000:.*final'
+
+For a minute, eu and us have had a sound link and right clocks, and have waited only for ap. README.md
+says that such a fallback is final a round after the next round of gossip, which is at 80.210s. It
+also says that a chosen name takes two rounds on a sound network, so ann's should be final at
+80.510s. Neither it nor NOTES.md makes an exception for numbers. Both took about 4 s longer:
+
+    80.000s ap is retired
+    80.301s eu to ann: "Acme" is yours for now
+    84.110s us to b10000: "n10000x-2" is final
+    84.310s eu to ann: "Acme" is final
+
+With 400 collisions, every name is on time. With 600, the last 101 fallbacks are late.
+
+### Known gaps, for the owner to decide
+These follow from rules in README.md or NOTES.md, and aren't in the first review's list.
+
+- **A region can blame "another region" for a release that it took itself.** `regions eu us`,
+  `claim us ann Acme`, `wait 1s`, `partition us`, `release eu ann`, `wait 1h`, `retire us`. An hour
+  after eu told ann that her name is released, it tells her `you no longer have "Acme", after your
+  release in another region`. She made no other release, and may think that someone else did. It's
+  speaking for us, as NOTES.md says it will. 533 of the 40,000 random scripts had such a notice.
+- **A Greek name in capitals can have a second owner.** Accents count, and Greek drops them in
+  capitals. So "Αθήνα" and "ΑΘΗΝΑ" are both granted, though Turkish capitals are allowed for. So are
+  "محمد" and "محـمد", which only has a stretched letter, and "Hawaiʻi" and "Hawai‘i".
+- **One invisible direction mark rejects the whole script.** U+200E and U+200F often come along with
+  pasted Hebrew or Arabic. A name with one gives "it has a control character" and exit 1, where
+  README.md says that invisible characters make no difference to a name.
+- **A comment at the end of a line is silently taken as data.** `regions eu us # two` makes four
+  regions, two of them called "#" and "two". `claim eu ann Acme # first` claims "Acme # first".
+- **A ring of one-way links stays costly while nothing happens.** With three regions, `cut us eu`,
+  `cut ap us`, `cut eu ap` and 1,000 claims, `wait 1d` took 96 s. README.md only warns of such a cost
+  for a region that's cut off.
+
 ## 2027-01-07, of 5d805c0
 Two bugs, both about time. I found no wrong directory, wrong notice or panic.
 
