@@ -1136,6 +1136,78 @@ test "all of a name's losers are told after the answer to a rename that frees it
   expect_output(input, output)
 }
 
+test "a Greek name is taken in capitals too, but other letters' marks count" with scenarios {
+  input = """
+    regions eu
+    claim eu ann Αθήνα
+    claim eu bob ΑΘΗΝΑ
+    claim eu bob Αθηνά
+    claim eu bob Μάιος
+    claim eu cat ΜΑΪΟΣ
+    claim eu cat ᾠδή
+    claim eu dan ΩΙΔΗ
+    claim eu dan café
+    claim eu eve CAFE
+    claim eu fay мой
+    claim eu gus мои
+    rename eu ann ΑΘΗΝΑ
+    """
+  output = """
+    0.001s eu to ann: "Αθήνα" is yours for now
+    0.001s eu to ann: "Αθήνα" is final
+    0.002s eu to bob: refused, since ann has that name
+    0.003s eu to bob: refused, since ann has that name
+    0.004s eu to bob: "Μάιος" is yours for now
+    0.004s eu to bob: "Μάιος" is final
+    0.005s eu to cat: refused, since bob has that name
+    0.006s eu to cat: "ᾠδή" is yours for now
+    0.006s eu to cat: "ᾠδή" is final
+    0.007s eu to dan: refused, since cat has that name
+    0.008s eu to dan: "café" is yours for now
+    0.008s eu to dan: "café" is final
+    0.009s eu to eve: "CAFE" is yours for now
+    0.009s eu to eve: "CAFE" is final
+    0.010s eu to fay: "мой" is yours for now
+    0.010s eu to fay: "мой" is final
+    0.011s eu to gus: "мои" is yours for now
+    0.011s eu to gus: "мои" is final
+    0.012s eu to ann: "ΑΘΗΝΑ" is yours for now
+    0.012s eu to ann: "ΑΘΗΝΑ" is final
+
+    """
+  expect_output(input, output)
+}
+
+test "a Greek name and its capitals collide across a partition" with scenarios {
+  input = """
+    regions eu us
+    partition eu | us
+    claim eu ann Αθήνα
+    claim us bob ΑΘΗΝΑ
+    heal
+    wait 150ms
+    show
+    """
+  output = """
+    0.001s eu to ann: "Αθήνα" is yours for now
+    0.002s us to bob: "ΑΘΗΝΑ" is yours for now
+    0.110s us to bob: "ΑΘΗΝΑ" went to ann, so you have "ΑΘΗΝΑ-2" for now
+
+    == Directories at 0.152s ==
+    eu
+      Αθήνα    ann  chosen    provisional, waiting for us
+      ΑΘΗΝΑ-2  bob  fallback  provisional, waiting for us
+      displaced: bob lost "ΑΘΗΝΑ" to ann
+    us
+      Αθήνα    ann  chosen    final
+      ΑΘΗΝΑ-2  bob  fallback  provisional, waiting for eu
+      displaced: bob lost "ΑΘΗΝΑ" to ann
+
+
+    """
+  expect_output(input, output)
+}
+
 test "a seed changes when things happen, but not how they end" with scenarios {
   with_tool(() => {
     first = run_command("storm --seed 1").stdout
