@@ -39,6 +39,43 @@ test "no character makes a different name in another case, or when it's typed an
   expect faulty == []
 }
 
+const iota_subscript = '\u{345}'
+
+fn chars_where(is_wanted: fn(Char) -> Bool) -> List<Char> {
+  List.filled_by(0x20000, code => Char.of(u32(code))).filter_map(c => c).filter(is_wanted)
+}
+
+// These are the marks that can be seen. An iota subscript is left out, since it counts as a letter.
+fn visible_marks() -> List<Char> {
+  chars_where(c => {
+    unicode.category(c) is :nonspacing_mark | :spacing_mark | :enclosing_mark
+      and not unicode.is_default_ignorable(c)
+      and c != iota_subscript
+  })
+}
+
+test "every Greek letter is the same as its bare capital, with an iota for any subscript" {
+  faulty = chars_where(c => unicode.is_letter(c) and unicode.script(c) is :greek).filter(c => {
+    parts = unicode.nfd("{c}").char_list()
+    iota = if parts.has(iota_subscript) { "Ι" } else { "" }
+    normalize("{c}") != normalize("{unicode.upper_char(parts[0])}{iota}")
+  })
+
+  expect faulty == []
+}
+
+test "no mark counts on a Greek letter, and every mark counts on another letter beside it" {
+  greek = each("α", "Ω", "ΐ", "ς", "ᾳ", "µ", "ϝ", "ε\u{200d}")
+  other = each("a", "и", "ש", "ⲁ")
+  faulty = visible_marks().filter(mark => {
+    bare = normalize("{greek}{other}{greek}")
+    normalize("{greek}{mark}{other}{greek}{mark}{mark}") != bare
+      or normalize("{greek}{other}{mark}{greek}") == bare
+  })
+
+  expect faulty == []
+}
+
 // Letters with odd capitals, marks, symbols that take marks, and invisible characters.
 const awkward = "aeiIıİßςΣᾳǰé\u{301}\u{307}\u{328}\u{338}\u{345}\u{20e3}=≠#- \u{200d}\u{fe0f}"
 
@@ -105,6 +142,7 @@ test "letters, accents and digits do" {
   expect normalize("café") != normalize("cafe")
   expect normalize("acme 2") != normalize("acme")
   expect normalize("í") != normalize("i") and normalize("ż") != normalize("z")
+  expect normalize("ᾳ") != normalize("α")
   expect normalize("कि") != normalize("क")
   expect normalize("東京") != normalize("京都")
 }
