@@ -1,12 +1,11 @@
 # Notes
 
 ## Open questions
-- **Should "final" be said again after "is free again"?** It is today, if the owner's name is final.
-  The ticket doesn't mention rule 6, by which "final" is the last thing that an owner is told, and
-  this keeps both. If rule 6 may set the new notice aside, as it does refusals, the repeat can go.
+None.
 
 ## Rules that must always hold
-1. No region ever shows my name for someone else too, in any case, width or punctuation.
+1. No region ever shows my name for someone else too, in any case, width or punctuation, even in
+   Greek capitals.
 2. My name is called final only when every region has reported past my claim, in a report that it
    made after it had heard of my latest claim or rename.
 3. Once my name is final, only a request of my own, made in a region that had heard of my latest
@@ -40,7 +39,7 @@ means the remaining ones.
 - Of two requests with the same stamp, the one in the region that's listed first is the earlier.
 - A region's events are stamped at least a microsecond apart. So if it reserves thousands of
   fallbacks at once, a request right after that counts as a few milliseconds later than it was.
-- Accents count, so "café" and "cafe" differ. Symbols don't, so "C++" and "C" are the same.
+- Symbols don't count, so "C++" and "C" are the same.
 - A mark that's on punctuation, a symbol or a space is ignored along with it.
 - The dot on an i doesn't count, so that a Turkish name is the same in capitals. "Işık", "IŞIK" and
   "işik" are one name.

@@ -65,6 +65,8 @@ file that can't be read, and with 3 if it can't write. A refused request is an o
 - **Names** are the same if they differ only in case, width, punctuation, symbols, spaces or
   invisible characters (src/names.stet). So "ＡＣＭＥ" is "Acme", and "ｶﾞｲﾄﾞ" is "ガイド". The letter
   ʼ (U+02BC) counts as punctuation. A name is shown as it was typed.
+- **Accents and other marks** count, so "café" isn't "cafe", except on a Greek letter. So "Αθήνα",
+  "Αθηνά" and "ΑΘΗΝΑ" are one name, as are "Μάιος" and "ΜΑΪΟΣ". An iota subscript counts as an iota.
 - **Each request is an event,** stamped with its region's time (src/timekeeper.stet). Regions
   gossip events, how far each region has reported, and a *receipt* from each that says what it had
   heard of by then (src/journal.stet).

@@ -24,7 +24,7 @@ pub fn Name.numbered(self, number: Int) -> Name {
 }
 
 // Drops punctuation, symbols and spaces, any marks that are on those, and invisible characters. It
-// ignores the case and the width of the rest.
+// ignores the case and the width of the rest, and the marks on Greek letters.
 pub fn normalize(text: Str) -> Text {
   // Turkish pairs ı with I, and i with İ. Others pair i with I, so the dot on an i can't count.
   folded = unicode.nfd(unicode.name_key(in_ordinary_width(text))).replace("ı", "i")
@@ -32,11 +32,18 @@ pub fn normalize(text: Str) -> Text {
   var base: Char = ' '  // The character that a mark would be on.
   for c in folded.chars {
     if unicode.is_default_ignorable(c) { continue }
-    if not is_mark(c) { base = c }
-    if is_significant(base) and not (base == 'i' and c == dot_above) { key.push_char(c) }
+    if not is_mark(c) { base = c } else if is_lost_in_capitals(c, base) { continue }
+    if is_significant(base) { key.push_char(c) }
   }
 
   unicode.nfc(key)
+}
+
+// Greek capitals drop their accents, and may gain a diaeresis. An iota subscript doesn't get here,
+// since ignoring case has made it an iota.
+fn is_lost_in_capitals(mark: Char, base: Char) -> Bool {
+  (base == 'i' and mark == dot_above)
+    or (unicode.script(base) is :greek and unicode.is_letter(base))
 }
 
 // NFKD is only used on the full-width and half-width forms, since it would also merge ² with 2.
