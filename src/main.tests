@@ -1208,6 +1208,38 @@ test "a Greek name and its capitals collide across a partition" with scenarios {
   expect_output(input, output)
 }
 
+test "a name is read, and printed, without its direction marks" with scenarios {
+  input = """
+    regions eu
+    claim eu ann \u{200f}שלום\u{200f}
+    claim eu bob שלום
+    claim eu bob Ac\u{200e}me \u{200e}
+    claim eu cat ACME
+    rename eu ann \u{61c}محمد
+    """
+  output = """
+    0.001s eu to ann: "שלום" is yours for now
+    0.001s eu to ann: "שלום" is final
+    0.002s eu to bob: refused, since ann has that name
+    0.003s eu to bob: "Acme" is yours for now
+    0.003s eu to bob: "Acme" is final
+    0.004s eu to cat: refused, since bob has that name
+    0.005s eu to ann: "محمد" is yours for now
+    0.005s eu to ann: "محمد" is final
+
+    """
+  expect_output(input, output)
+}
+
+test "a direction mark outside a name is a mistake, as is another control character in one"
+    with scenarios {
+  line = each("claim eu bob\u{200e} Zed", "claim eu bob Z\u{202e}ed")
+  with_tool(() => {
+    expect run_command("", input: "regions eu\nclaim eu ann Acme\n{line}\n")
+      == CommandResult { exit_code: 1, stderr: "names: line 3: it has a control character\n" }
+  })
+}
+
 test "a seed changes when things happen, but not how they end" with scenarios {
   with_tool(() => {
     first = run_command("storm --seed 1").stdout
