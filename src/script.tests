@@ -1,3 +1,5 @@
+import random
+import unicode
 import ./helpers { ap, eu, name, us }
 
 fn command(line: Str) -> Command { parse("regions eu us ap\n{line}").commands[0] }
@@ -60,6 +62,55 @@ test "a mistake is reported with its line" {
   expect mistake("wait soon") == "2: soon isn't a duration, such as 250ms or 2s"
   expect mistake("skew eu -2y") == "2: -2y is more than a year"
   expect mistake("dance").starts_with("2: expected claim, rename")
+}
+
+const direction_marks = "\u{200e}\u{200f}\u{61c}"
+
+test "a line means the same with any direction marks anywhere in its name" (seed: Int) {
+  var rng = random.new(seed)
+  var plain = each("claim eu ann ", " rename\tus  claim\t")
+  var marked = copy plain
+  marks = direction_marks.char_list()
+  chars = "aש1-#  \t\u{a0}\u{301}\u{202e}".char_list()
+  for _ in 0..8 {
+    if rng.chance(0.5) {
+      marked.push_char(marks[rng.below(marks.size)])
+    } else {
+      c = chars[rng.below(chars.size)]
+      plain.push_char(c)
+      marked.push_char(c)
+    }
+
+    expect mistake(marked) == mistake(plain)
+    if mistake(plain) == "accepted" { expect command(marked) == command(plain) }
+  }
+}
+
+test "a direction mark is a mistake anywhere else" {
+  (line, name_text) = each(
+    ("claim eu ann", " Acme"),
+    ("rename eu ann", " Acme"),
+    ("release eu ann ", ""),
+    ("faults loss=1% delay=1s duplicate=1% ", ""),
+    ("regions claim eu ann b", ""),
+  )
+
+  at = each(0..=line.size)
+  mark = direction_marks.char_list()[each(0..3)]
+  expect mistake("{line[..at]}{mark}{line[at..]}{name_text}") == "2: it has a control character"
+}
+
+test "a name may have any invisible character but a control other than those marks" {
+  for code in 0..0x10000 {
+    c = Char.of(u32(code)) else continue
+    if c is '\t' | '\n' or not (c.is_unsafe_to_print() or unicode.is_default_ignorable(c)) {
+      continue
+    }
+
+    is_control = c.is_unsafe_to_print() and not direction_marks.chars.has(c)
+    expect mistake("claim eu ann a{c}b")
+      == if is_control { "2: it has a control character" } else { "accepted" }
+  }
 }
 
 test "no line makes the parser panic" (rest: Text) {
