@@ -5,7 +5,7 @@ None.
 
 ## Rules that must always hold
 1. No region ever shows my name for someone else too, in any case, width or punctuation, even in
-   Greek capitals.
+   Greek capitals or with a direction mark.
 2. My name is called final only when every region has reported past my claim, in a report that it
    made after it had heard of my latest claim or rename.
 3. Once my name is final, only a request of my own, made in a region that had heard of my latest
@@ -44,7 +44,7 @@ means the remaining ones.
 - The dot on an i doesn't count, so that a Turkish name is the same in capitals. "Işık", "IŞIK" and
   "işik" are one name.
 - The half-width ﾞ and ﾟ are marks, as their ordinary forms are, so neither is a name by itself.
-- A name can't be all punctuation or have control characters. It has no limit on its length.
+- A name can't be all punctuation. It has no limit on its length.
 - Owners and regions are single words, and are compared exactly.
 - A fallback gives way to a name that someone chose, until every region has promised to refuse it to
   anyone else.

@@ -58,13 +58,17 @@ prints what regions tell owners, and each directory:
 A line that begins with `#` is a comment. A request takes 1 ms, regions gossip every 100 ms, and a
 message takes 10 ms. The same script and `--seed` give the same output.
 
+A name is read as if the direction marks U+200E, U+200F and U+061C weren't there, so they're never
+printed, and nor is a space that they leave at either end. Elsewhere in a command they're mistakes.
+So is any other control character, in a name too, apart from a tab between a command's words.
+
 It exits with 1 for a mistake in the script, before running any of it, with 2 for a wrong option or a
 file that can't be read, and with 3 if it can't write. A refused request is an ordinary answer.
 
 ## How it works
 - **Names** are the same if they differ only in case, width, punctuation, symbols, spaces or
   invisible characters (src/names.stet). So "ＡＣＭＥ" is "Acme", and "ｶﾞｲﾄﾞ" is "ガイド". The letter
-  ʼ (U+02BC) counts as punctuation. A name is shown as it was typed.
+  ʼ (U+02BC) counts as punctuation. A name is shown as it was typed, less any direction marks.
 - **Accents and other marks** count, so "café" isn't "cafe", except on a Greek letter. So "Αθήνα",
   "Αθηνά" and "ΑΘΗΝΑ" are one name, as are "Μάιος" and "ΜΑΪΟΣ". An iota subscript counts as an iota.
 - **Each request is an event,** stamped with its region's time (src/timekeeper.stet). Regions

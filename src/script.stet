@@ -1,5 +1,6 @@
 // Reads the script that drives a simulation. README.md describes its commands.
 import time
+import unicode
 import ./events { RegionId }
 import ./names { Name }
 import ./network { Faults, Link, Percent }
@@ -30,13 +31,10 @@ const regions_come_first = "a script begins with a line such as: regions eu us a
 pub fn parse(text: Str) -> Script fails InvalidScript {
   var regions = List<Text>(), commands = List<Command>()
   for index, padded in text.trim_prefix("\u{feff}").lines() {
-    line = padded.trim()
-    if line.is_empty() or line.starts_with("#") { continue }
+    typed = padded.trim()
+    if typed.is_empty() or typed.starts_with("#") { continue }
     {
-      if line.chars.any(c => c != '\t' and c.is_unsafe_to_print()) {
-        fail Mistake { reason: "it has a control character" }
-      }
-
+      line = printable(typed)
       if regions.is_empty() {
         regions = parse_regions(line)
       } else {
@@ -53,6 +51,25 @@ pub fn parse(text: Str) -> Script fails InvalidScript {
 
   Script { regions, commands }
 }
+
+// Returns the line without the direction marks in its name. Any other control character but a tab
+// is a mistake.
+fn printable(line: Str) -> Text {
+  controls = line.chars.filter(c => c != '\t' and c.is_unsafe_to_print())
+  if controls.is_empty() { return line }
+
+  if controls.all(is_direction_mark) and line.words().list() is ["claim" | "rename", _, _, _, ..] {
+    name_start = line.size - after_words(line, 3).size
+    if not line[..name_start].chars.any(is_direction_mark) {
+      return unicode.split_where(line, is_direction_mark).join("").trim()
+    }
+  }
+
+  fail Mistake { reason: "it has a control character" }
+}
+
+// These come along unseen with pasted Hebrew and Arabic.
+fn is_direction_mark(c: Char) -> Bool { c is '\u{200e}' | '\u{200f}' | '\u{61c}' }
 
 fn parse_regions(line: Str) -> List<Text> {
   words = line.words().list()
