@@ -1240,6 +1240,51 @@ test "a direction mark outside a name is a mistake, as is another control charac
   })
 }
 
+test "a region that takes over doesn't blame another for a release that it took itself"
+    with scenarios {
+  input = """
+    regions eu us
+    claim us ann Acme
+    wait 1s
+    partition us
+    release eu ann
+    wait 1m
+    retire us
+    wait 1s
+    """
+  output = """
+    0.001s us to ann: "Acme" is yours for now
+    0.210s us to ann: "Acme" is final
+    1.002s eu to ann: your name is released
+    61.002s us is retired
+    61.002s eu to ann: you no longer have "Acme", after your release
+
+    """
+  expect_output(input, output)
+}
+
+test "but it does say so if the release was made in another region" with scenarios {
+  input = """
+    regions eu us ap
+    claim us ann Acme
+    wait 1s
+    partition us
+    release ap ann
+    wait 1m
+    retire us
+    wait 1s
+    """
+  output = """
+    0.001s us to ann: "Acme" is yours for now
+    0.210s us to ann: "Acme" is final
+    1.002s ap to ann: your name is released
+    61.002s us is retired
+    61.002s eu to ann: you no longer have "Acme", after your release in another region
+
+    """
+  expect_output(input, output)
+}
+
 test "a seed changes when things happen, but not how they end" with scenarios {
   with_tool(() => {
     first = run_command("storm --seed 1").stdout
