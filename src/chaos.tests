@@ -46,6 +46,7 @@ type Trial {
   told_free: Set<(RegionId, Text)> = Set(),
   retaken: Int = 0,        // How often such a name was then taken again.
   checked_ahead: Int = 0,  // How many of the unread notices have been checked against that.
+  own_releases: Int = 0,   // How often a region said that a name was gone by a release made there.
 }
 
 fn Trial.new(region_count: Size, seed: Int, take rng: random.Rng) -> Trial {
@@ -194,6 +195,27 @@ fn Trial.speaker(self, taker: RegionId) -> RegionId {
 }
 
 // Checks the notices of one message, request or retirement, against the regions just after it.
+fn Trial.check_notices(edit self, regions: [Region], notices: [SentNotice]) {
+  @check_free_names(regions, notices)
+  for sent in notices {
+    if sent.notice.news is :gone { @check_release(regions[sent.region], sent.notice) }
+  }
+}
+
+// The notice says truly where the owner made the latest release that its region has heard of.
+fn Trial.check_release(edit self, region: Region, notice: Notice) {
+  latest = @grants.last_where(grant => {
+    grant.owner == notice.owner
+      and grant.wanted is none
+      and grant.time <= region.journal.heard[grant.region]
+  }) else panic("the owner has made a release")
+
+  is_here = latest.region == region.journal.id
+  ending = if is_here { "after your release" } else { "after your release in another region" }
+  expect notice.message() == "you no longer have \"{notice.name.text}\", {ending}"
+  if is_here { @own_releases += 1 }
+}
+
 fn Trial.check_free_names(edit self, regions: [Region], notices: [SentNotice]) {
   for sent in notices {
     owner = sent.notice.owner
@@ -224,7 +246,7 @@ fn Trial.check_free_names(edit self, regions: [Region], notices: [SentNotice]) {
 
 fn Trial.read_notices(edit self) {
   notices = @simulation.take_notices()
-  @check_free_names(@simulation.regions, notices[replace(edit @checked_ahead, 0)..])
+  @check_notices(@simulation.regions, notices[replace(edit @checked_ahead, 0)..])
   for sent in notices {
     region = @simulation.regions[sent.region]
     if sent.notice.news is :final and region.is_final(sent.notice.owner) {
@@ -252,7 +274,7 @@ fn Trial.watch_next_request(edit self) {
   while ahead.step(@simulation.now + 1000) {
     @note_clocks(ahead.regions)
     notices = ahead.take_notices()
-    @check_free_names(ahead.regions, notices)
+    @check_notices(ahead.regions, notices)
     @checked_ahead += notices.size
   }
 }
@@ -410,15 +432,16 @@ fn run_retiring_trial(seed: Int) -> Trial {
 
 test "the rules hold while regions are retired" {
   set_time_limit(120s)
-  var with_losses = 0, with_several = 0
+  var with_losses = 0, with_several = 0, own_releases = 0
   for seed in 0..300 {
     trial = run_retiring_trial(seed)
     if not trial.misinformed.is_empty() { with_losses += 1 }
     if trial.retirements.size > 1 { with_several += 1 }
+    own_releases += trial.own_releases
   }
 
   // These are the cases that this test is for, so it has to go on reaching them.
-  expect with_losses >= 10 and with_several >= 10
+  expect with_losses >= 10 and with_several >= 10 and own_releases >= 3
 }
 
 // Bursts of requests for two names and their fallbacks, with pauses in which some of those

@@ -43,6 +43,15 @@ spec fn is_free_again(region: Region, owner: Text, name: Name) -> Bool {
     and is_allowed(region, owner, :rename(name))
 }
 
+spec fn knows_release_elsewhere(region: Region, owner: Text) -> Bool {
+  any event: Event {
+    region.journal.knows(event)
+      and event.owner == owner
+      and event.action is :release
+      and event.stamp.region != region.journal.id
+  }
+}
+
 // Whether each notice that calls a name final, free or gone is right about it.
 spec fn is_truthful(notices: [Notice], region: Region) -> Bool {
   every notice in notices {
@@ -52,6 +61,7 @@ spec fn is_truthful(notices: [Notice], region: Region) -> Bool {
       is_free_again(region, notice.owner, name)
     } else {
       (notice.news is :released | :gone) != region.shown.holdings.has(notice.owner)
+        and if notice.news is :gone { knows_release_elsewhere(region, notice.owner) }
     }
   }
 }
