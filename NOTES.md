@@ -27,6 +27,7 @@ None.
 13. Once the network works, if I'm still listed as displaced and the name that I lost is free, I've
     been told so.
 14. Directories and refusals are just what they'd be without that notice.
+15. I'm only told of a release in another region if I made one there.
 
 Rules 6 and 9 also hold whatever the clocks do, but not for an owner who had a request lost with a
 retired region. A lost request counts for nothing in rules 4, 5 and 7.

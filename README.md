@@ -93,6 +93,10 @@ On a sound network, a claim at 0.001s is final at 0.210s, whatever the clocks do
 region it's final at once. Names also become final on a ring of one-way links. But a request stays
 provisional while any region can't hear of it, as when it's taken by one that can only listen.
 
+That notice ends "after your release in another region". But if your latest release that the region
+knows of was made in that very region, as it may be once that has taken over from a retired one, it
+ends "after your release".
+
 ## When a lost name comes free
 If you're listed as displaced, the region that sends your notices tells you as soon as it would
 grant you the name that you lost:
@@ -168,7 +172,8 @@ These hold in each region, whatever messages it gets.
   someone else, or has settled it as their fallback, or you claim when you have a name there, or you
   rename or release when you don't. In those cases, you're always refused.
 - **A name is only final,** and you're only told so, once every region has confirmed your request.
-- **You're only told that you no longer have a name** by a region that shows none for you.
+- **You're only told that you no longer have a name** by a region that shows none for you. It only
+  speaks of a release in another region if it knows of one that you made there.
 - **You're only told that a name is free** by a region that lists you as having lost it, spelled
   that way, and would grant your rename to it at that moment.
 - **Your request is never stamped too early.** It comes after every report that its region has had.
@@ -218,6 +223,7 @@ and the clocks do (src/guarantees.stet). Events that are lost with a retired reg
   region, and that this changes no directory and no refusal.
 - Which fallback a loser gets, who is listed as displaced, and the other notices that don't say
   "final", including that an owner who ends up with no name is told so.
+- That "you no longer have" goes by the latest release that its region knows of.
 - Which reason a refusal gives.
 - The simulated network's faults and timing, the parser, that each line of a script is passed on to
   the right region, and the output.

@@ -198,7 +198,7 @@ fn Trial.speaker(self, taker: RegionId) -> RegionId {
 fn Trial.check_notices(edit self, regions: [Region], notices: [SentNotice]) {
   @check_free_names(regions, notices)
   for sent in notices {
-    if sent.notice.news is :gone { @check_release(regions[sent.region], sent.notice) }
+    if sent.notice.news is :gone(_) { @check_release(regions[sent.region], sent.notice) }
   }
 }
 
@@ -253,7 +253,7 @@ fn Trial.read_notices(edit self) {
       @told_promises.add(promise_in(region, sent.notice.owner))
     }
 
-    if sent.notice.news is not :released | :gone {
+    if sent.notice.news is not :released | :gone(_) {
       @beliefs[sent.notice.owner] = sent
     } else {
       _ = @beliefs.swap_remove(sent.notice.owner)

@@ -12,8 +12,10 @@ pub type News =
   | moved(Name)  // It replaces this one, which they were told of before.
   | free(Name)   // It's what they keep for now, though they may ask again for this one.
   | final
-  | released  // They've just given it up in this region.
-  | gone      // A release in another region took it, perhaps before they were told of it.
+  | released     // They've just given it up in this region.
+  | gone(Place)  // Their latest release took it, perhaps before they were told of it.
+
+pub type Place = here | elsewhere
 
 pub data Notice { owner: Text, name: Name, news: News }
 
@@ -60,8 +62,8 @@ spec fn is_truthful(notices: [Notice], region: Region) -> Bool {
     } else if notice.news is :free(name) {
       is_free_again(region, notice.owner, name)
     } else {
-      (notice.news is :released | :gone) != region.shown.holdings.has(notice.owner)
-        and if notice.news is :gone { knows_release_elsewhere(region, notice.owner) }
+      (notice.news is :released | :gone(_)) != region.shown.holdings.has(notice.owner)
+        and if notice.news is :gone(:elsewhere) { knows_release_elsewhere(region, notice.owner) }
     }
   }
 }
@@ -74,7 +76,11 @@ pub fn Notifier.news_for_all(edit self, region: Region) -> List<Notice> {
   for owner, told in @told {
     if not region.shown.holdings.has(owner)
         and not region.journal.has_release_after(owner, told.time) {
-      notices.push(Notice { owner, name: told.holding.name, news: :gone })
+      notices.push(Notice {
+        owner,
+        name: told.holding.name,
+        news: :gone(place_of_release(region, owner)),
+      })
     }
   }
 
@@ -148,6 +154,13 @@ fn Notifier.news_for(edit self, region: Region, owner: Str) -> List<Notice> {
   }
 
   notices
+}
+
+fn place_of_release(region: Region, owner: Str) -> Place {
+  claim if result is :elsewhere { knows_release_elsewhere(region, owner) }
+
+  release = region.releases.latest.get(owner) else panic("only a release leaves an owner no name")
+  if release.stamp.region == region.journal.id { :here } else { :elsewhere }
 }
 
 fn lost_name_if_free(region: Region, owner: Str, holding: Holding) -> Name? {
@@ -240,6 +253,7 @@ pub fn Notice.message(self) -> Text {
     :free(wanted) => "\"{wanted.text}\" is free again, so you may ask for it"
     :final => "\"{@name.text}\" is final"
     :released => "your name is released"
-    :gone => "you no longer have \"{@name.text}\", after your release in another region"
+    :gone(:here) => "you no longer have \"{@name.text}\", after your release"
+    :gone(:elsewhere) => "you no longer have \"{@name.text}\", after your release in another region"
   }
 }

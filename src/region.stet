@@ -7,6 +7,7 @@ import ./journal {
   Journal, Message, has_advanced, has_only_recorded, has_receipts_from, has_taken_in, keeps_word,
 }
 import ./names { Name }
+import ./releases { Releases }
 import ./roster { Roster }
 import ./timekeeper { Reading, Timekeeper, keeps_pace }
 
@@ -26,6 +27,7 @@ pub data Gossip { time: Int, message: Message }
 pub type Region {
   pub readonly journal: Journal,
   pub readonly roster: Roster = Roster(),
+  pub readonly releases: Releases = Releases(),
   // Once this region is retired, how far the others had heard from it. Its later events are lost.
   pub readonly kept_through: Int? = none,
   timekeeper: Timekeeper = Timekeeper(),
@@ -51,6 +53,8 @@ pub type Region {
   // The roster names only real regions, and has only farewells that have arrived.
   claim every region in @roster.retired { region < @journal.heard.size }
   claim every _, farewell in @roster.farewells { @journal.knows(farewell) }
+
+  claim every _, release in @releases.latest { @journal.knows(release) }
 
 // Every event that this region knows of.
 pub spec fn Region.history(self) -> [Event] { @settled_events + @pending }
@@ -349,6 +353,7 @@ pub fn Region.receive(edit self, now: Reading, gossip: Gossip) -> Bool {
   fresh = @journal.receive(gossip.message)
   if not fresh.is_empty() {
     @roster.note(fresh)
+    @releases.note(fresh)
     @pending.extend(fresh)
     @pending.sort_by(event => event.stamp)
     @shown = replayed(@settled, @pending, @settled_events)
@@ -526,6 +531,7 @@ fn Region.record(edit self, now: Reading, owner: Str, take action: Action) {
   time = @timekeeper.catch_up(now.clock, now.timer)
   event = @journal.record(time, owner, action)
   @roster.note([event])
+  @releases.note([event])
   @shown.apply(event)
   @pending.push(event)
 }

@@ -65,7 +65,7 @@ test "a name isn't final while its owner's earlier release is at the end of a ba
   simulation.set_faults(Faults {})
   simulation.wait(2s)
   anns = simulation.take_notices().filter(sent => sent.notice.owner == "ann")
-  expect anns.map(sent => sent.notice.news) == [:gone]
+  expect anns.map(sent => sent.notice.news) == [:gone(:elsewhere)]
 }
 
 test "names go on becoming final when messages can only go round a ring" {
@@ -228,7 +228,7 @@ test "a release may also cross with the notice of a region that had taken over" 
   expect next_messages(edit simulation).last() == `0 to ann: "acme" is final`
   _ = simulation.retire(eu)
   expect next_messages(edit simulation)
-    == [`1 to ann: you no longer have "acme", after your release in another region`]
+    == [`1 to ann: you no longer have "acme", after your release`]
 }
 
 test "whoever takes over doesn't call a name final on the strength of a request that may be lost" {
