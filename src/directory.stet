@@ -1,5 +1,6 @@
 // Who has which name. A directory depends only on the events that it was given and their order, so
 // regions that apply the same events in order of their stamps settle collisions the same way.
+import ./edits { Edits }
 import ./events { Event, RegionId, Stamp }
 import ./names { Name }
 
@@ -42,6 +43,11 @@ pub type Directory {
   // Each key leads to one owner, so no two owners have the same name.
   claim every owner, holding in @holdings { @owners_by_key.get(holding.name.key) == owner }
   claim every key, owner in @owners_by_key { @holdings.get(owner)?.name.key == key }
+
+// What it takes to put a directory back as it was before one event.
+pub type Undo = edited(Log) | sealed(before: Box<Directory>)
+
+type Log { holdings: Edits<Text, Holding> = Edits(), owners_by_key: Edits<Text, Text> = Edits() }
 
 pub proof fn names_are_unique(directory: Directory, a: Text, b: Text) {
   claim if a != b and directory.holdings.has(a) and directory.holdings.has(b) {
@@ -106,7 +112,7 @@ spec fn is_same_fallback(before: Holding, after: Holding, owner: Text, event: Ev
     }
 }
 
-pub fn Directory.apply(edit self, event: Event) {
+pub fn Directory.apply(edit self, event: Event) -> ignorable Undo {
   // A chosen or fully reserved name is left alone by everything but its owner's own requests.
   claim every owner, held in old @holdings {
     if held.is_firm() and not event.is_request_by(owner) { @holdings.get(owner) == held }
@@ -183,31 +189,50 @@ pub fn Directory.apply(edit self, event: Event) {
       or ((old @holdings).get(owner) is some(held) and is_same_fallback(held, now, owner, event))
   }
 
+  var log = Log {}
   match event.action {
-    :choose(name) => @choose(event.owner, name, event.stamp)
-    :release => @remove(event.owner)
-    :reserve(given) => @reserve(event.owner, given, event.stamp)
+    :choose(name) => @choose(event.owner, name, event.stamp, edit log)
+    :release => @remove(event.owner, edit log)
+    :reserve(given) => @reserve(event.owner, given, event.stamp, edit log)
     :farewell(_, _) => {}
-    :seal => @seal(event.stamp)
+    :seal => {
+      before = Box.of(copy self)
+      @seal(event.stamp)
+      return :sealed(before)
+    }
+  }
+
+  :edited(log)
+}
+
+// Takes back the latest event that was applied.
+pub fn Directory.undo(edit self, take undo: Undo) {
+  match take undo {
+    :edited(log) => {
+      Log { holdings, owners_by_key } = take log
+      holdings.undo(edit @holdings)
+      owners_by_key.undo(edit @owners_by_key)
+    }
+    :sealed(before) => self = before.value
   }
 }
 
-fn Directory.choose(edit self, owner: Str, name: Name, stamp: Stamp) {
+fn Directory.choose(edit self, owner: Str, name: Name, stamp: Stamp, edit log: Log) {
   chosen = Holding.chosen(name, stamp)
-  rival = @rival(owner, name) else return @put(owner, chosen)
+  rival = @rival(owner, name) else return @put(owner, chosen, edit log)
   held = @holdings[rival]
   if held.is_firm() {
-    return @lose(owner, Loss { wanted: name, winner: rival }, stamp)
+    return @lose(owner, Loss { wanted: name, winner: rival }, stamp, edit log)
   }
 
   // The rival only had the name as a fallback, and so moves on to another.
   fallback = held.fallback else panic("a chosen name is firm")
-  @remove(rival)
-  @put(owner, chosen)
-  @give_fallback(rival, fallback.stem, held.asked, held.loss, stamp)
+  @remove(rival, edit log)
+  @put(owner, chosen, edit log)
+  @give_fallback(rival, fallback.stem, held.asked, held.loss, stamp, edit log)
 }
 
-fn Directory.lose(edit self, owner: Str, loss: Loss, stamp: Stamp) {
+fn Directory.lose(edit self, owner: Str, loss: Loss, stamp: Stamp, edit log: Log) {
   claim same_but_for(owner, old self, self)
   claim @holdings.get(owner) is some(now) and now.asked == stamp and now.changed == stamp.time
   claim if (old @holdings).get(owner) is some(held) and held.is_firm() {
@@ -217,10 +242,10 @@ fn Directory.lose(edit self, owner: Str, loss: Loss, stamp: Stamp) {
   }
 
   if @holdings.get(owner) is some(held) and held.is_firm() {
-    @put(owner, Holding { ..held, asked: stamp, loss, changed: stamp.time })
+    @put(owner, Holding { ..held, asked: stamp, loss, changed: stamp.time }, edit log)
   } else {
-    @remove(owner)
-    @give_fallback(owner, loss.wanted, stamp, loss, stamp)
+    @remove(owner, edit log)
+    @give_fallback(owner, loss.wanted, stamp, loss, stamp, edit log)
   }
 }
 
@@ -231,6 +256,7 @@ fn Directory.give_fallback(
   asked: Stamp,
   loss: Loss?,
   now: Stamp,
+  edit log: Log,
 ) {
   claim same_but_for(owner, old self, self)
   claim @holdings.get(owner) is some(given) and given.asked == asked and given.changed == now.time
@@ -238,16 +264,16 @@ fn Directory.give_fallback(
 
   name = @first_free_fallback(stem)
   fallback = Fallback { stem, given: now, awaited: @unsealed }
-  @put(owner, Holding { name, fallback, asked, loss, changed: now.time })
+  @put(owner, Holding { name, fallback, asked, loss, changed: now.time }, edit log)
 }
 
 // A promise counts for nothing if its fallback has gone, even if the owner has that name again.
-fn Directory.reserve(edit self, owner: Str, given: Stamp, stamp: Stamp) {
+fn Directory.reserve(edit self, owner: Str, given: Stamp, stamp: Stamp, edit log: Log) {
   held = @holdings.get(owner) else return
   fallback = held.fallback else return
   if fallback.given != given or not fallback.awaited.has(stamp.region) { return }
 
-  @put(owner, held.without_awaiting(stamp))
+  @put(owner, held.without_awaiting(stamp), edit log)
 }
 
 fn Directory.seal(edit self, stamp: Stamp) {
@@ -314,18 +340,24 @@ spec fn awaits_all(directory: Directory, owner: Text, given: Stamp) -> Bool {
 }
 
 // Frees any name that the owner had before.
-fn Directory.put(edit self, owner: Str, take holding: Holding) {
+fn Directory.put(edit self, owner: Str, take holding: Holding, edit log: Log) {
   proved require (@owners_by_key.get(holding.name.key) else owner) == owner
   claim same_but_for(owner, old self, self) and @holdings.get(owner) == old holding
 
-  @remove(owner)
-  @owners_by_key[holding.name.key] = owner
-  @holdings[owner] = holding
+  if @holdings.get(owner)?.name.key == holding.name.key {
+    log.holdings.remove(edit @holdings, owner)
+  } else {
+    @remove(owner, edit log)
+    log.owners_by_key.add(edit @owners_by_key, holding.name.key, owner)
+  }
+
+  log.holdings.add(edit @holdings, owner, holding)
 }
 
-fn Directory.remove(edit self, owner: Str) {
+fn Directory.remove(edit self, owner: Str, edit log: Log) {
   claim same_but_for(owner, old self, self) and not @holdings.has(owner)
 
-  holding = @holdings.swap_remove(owner) else return
-  _ = @owners_by_key.swap_remove(holding.name.key)
+  holding = @holdings.get(owner) else return
+  log.owners_by_key.remove(edit @owners_by_key, holding.name.key)
+  log.holdings.remove(edit @holdings, owner)
 }

@@ -1,3 +1,4 @@
+import random
 import ./events { Action, Receipt }
 import ./helpers { listing, name }
 
@@ -108,4 +109,32 @@ test "a fallback that's given after a seal never awaits that region" {
   stamp = Stamp { time: 60, region: 0 }
   directory.apply(Event { ..seal, stamp, owner: "bob", action: :choose(name("acme")) })
   expect directory.holdings["bob"].fallback?.awaited == [0]
+}
+
+// Few enough owners and names that they often collide, with each other and with fallbacks.
+fn random_event(edit rng: random.Rng, directory: Directory, time: Int) -> Event {
+  owner = "o{rng.below(8)}"
+  stamp = Stamp { time, region: rng.below(2) }
+  given = directory.holdings.get(owner)?.fallback?.given else stamp
+  action: Action = match rng.below(40) {
+    0 => :seal
+    1..=5 => :release
+    6..=15 => :reserve(given)
+    else => :choose(name(["a", "A", "a2", "a3", "b"][rng.below(5)]))
+  }
+
+  Event { stamp, owner, action, horizon: 0, receipt: Receipt.of([]) }
+}
+
+test "undoing events puts a directory back as it was, in the same order" (seed: Int) {
+  var rng = random.new(seed), directory = Directory.new(2), steps = List<(Directory, Undo)>()
+  for time in 0..100 {
+    if rng.chance(0.3) and steps.pop() is some((before, undo)) {
+      directory.undo(undo)
+      expect directory == before and directory.holdings.keys() == before.holdings.keys()
+    } else {
+      before = copy directory
+      steps.push((before, directory.apply(random_event(edit rng, before, time))))
+    }
+  }
 }
