@@ -10,6 +10,7 @@ import ./names { Name }
 import ./releases { Releases }
 import ./roster { Roster }
 import ./timekeeper { Reading, Timekeeper, keeps_pace }
+import ./trail { Trail }
 
 pub type Request = claim_name(Name) | rename(Name) | release
 
@@ -37,6 +38,7 @@ pub type Region {
   settled_events: ProofOnly<List<Event>> = proof_only([]),
   pending: List<Event>,           // The later events, in order.
   pub readonly shown: Directory,  // The outcome of both.
+  trail: Trail = Trail(),         // How to take the pending events back out of that.
 }
   claim is_within(@settled, @journal.heard)
   claim every method { keeps_pace(old @timekeeper, @timekeeper) }
@@ -354,9 +356,7 @@ pub fn Region.receive(edit self, now: Reading, gossip: Gossip) -> Bool {
   if not fresh.is_empty() {
     @roster.note(fresh)
     @releases.note(fresh)
-    @pending.extend(fresh)
-    @pending.sort_by(event => event.stamp)
-    @shown = replayed(@settled, @pending, @settled_events)
+    merge(fresh, edit @pending, edit @shown, edit @trail)
   }
 
   has_settled = @settle()
@@ -446,26 +446,16 @@ fn Region.close(edit self, retired: RegionId) {
   }
 
   seal = @journal.close(retired) else return
-  @pending.push(seal)
-  @pending.sort_by(event => event.stamp)
-  @shown = replayed(@settled, @pending, @settled_events)
+  merge([seal], edit @pending, edit @shown, edit @trail)
 }
 
-fn replayed(start: Directory, events: [Event], earlier: ProofOnly<List<Event>>) -> Directory {
-  proved require is_outcome(start, earlier)
-  claim is_outcome(result, earlier + events) and result.region_count == start.region_count
-  claim every owner: Text {
-    has_request_by(events, owner) or keeps_firm(start, result, owner)
-  }
-
-  var directory = copy start
-  for done, event in events {
-    invariant is_outcome(directory, earlier + events[..done])
-
-    directory.apply(event)
-  }
-
-  directory
+// Puts new events in their places among the pending ones, and in what's shown.
+fn merge(fresh: [Event], edit pending: List<Event>, edit shown: Directory, edit trail: Trail) {
+  earliest = fresh.min_by(event => event.stamp) else return
+  kept = pending.partition_point(event => event.stamp < earliest.stamp)
+  later = (pending.split_off(kept) + fresh).sorted_by(event => event.stamp)
+  trail.redo(edit shown, kept, later)
+  pending.append(later)
 }
 
 // Returns true if any event was ready to be settled.
@@ -486,6 +476,7 @@ fn Region.settle(edit self) -> Bool {
 
   @settled_events = proof_only(@settled_events + @pending[..count])
   @pending.remove_range(0, count)
+  @trail.forget(count)
   count > 0
 }
 
@@ -532,7 +523,7 @@ fn Region.record(edit self, now: Reading, owner: Str, take action: Action) {
   event = @journal.record(time, owner, action)
   @roster.note([event])
   @releases.note([event])
-  @shown.apply(event)
+  @trail.apply(edit @shown, event)
   @pending.push(event)
 }
 
