@@ -49,6 +49,31 @@ pub type Undo = edited(Log) | sealed(before: Box<Directory>)
 
 type Log { holdings: Edits<Text, Holding> = Edits(), owners_by_key: Edits<Text, Text> = Edits() }
 
+// The owners whose holdings may have changed, and the keys of the names that they had or have.
+pub data Changes { owners: Set<Text> = Set(), keys: Set<Text> = Set() }
+
+// Adds what an event changed, which is also what undoing it changes.
+pub fn Changes.note(edit self, undo: Undo) {
+  match undo {
+    :edited(log) => for change in log.holdings.list {
+      match change {
+        :added(owner) => @owners.add(owner)
+        :removed(owner, holding, _) => {
+          @owners.add(owner)
+          @keys.add(holding.name.key)
+        }
+      }
+    }
+    :sealed(before) => for owner, _ in before.value.holdings { @owners.add(owner) }
+  }
+
+  if undo is :edited(log) {
+    for change in log.owners_by_key.list {
+      if change is :added(key) { @keys.add(key) }
+    }
+  }
+}
+
 pub proof fn names_are_unique(directory: Directory, a: Text, b: Text) {
   claim if a != b and directory.holdings.has(a) and directory.holdings.has(b) {
     names.normalize(directory.holdings[a].name.text)
@@ -69,6 +94,11 @@ pub fn Directory.new(region_count: Size) -> Directory {
 pub fn Directory.rival(self, owner: Str, name: Name) -> Text? {
   holder = try @owners_by_key.get(name.key)
   if holder == owner { none } else { holder }
+}
+
+// Returns the positions in `holdings` of those of these owners who have a name, in order.
+pub fn Directory.positions(self, owners: Set<Text>) -> List<Int> {
+  owners.filter_map(owner => @holdings.position(owner)).sorted()
 }
 
 // Whether someone other than `owner` has a firm hold on this name.

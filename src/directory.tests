@@ -138,3 +138,22 @@ test "undoing events puts a directory back as it was, in the same order" (seed: 
     }
   }
 }
+
+test "an event's changes name every owner whose holding it alters, and their keys" (seed: Int) {
+  var rng = random.new(seed), directory = Directory.new(2)
+  for time in 0..100 {
+    before = copy directory
+    event = random_event(edit rng, before, time)
+    var changes = Changes {}
+    changes.note(directory.apply(event))
+    for owner in before.holdings.keys() + directory.holdings.keys() {
+      was = before.holdings.get(owner)
+      now = directory.holdings.get(owner)
+      if was == now { continue }
+      expect changes.owners.has(owner)
+      if event.action is :seal { continue }  // It only changes who is awaited.
+      if was is some(holding) { expect changes.keys.has(holding.name.key) }
+      if now is some(holding) { expect changes.keys.has(holding.name.key) }
+    }
+  }
+}

@@ -1,6 +1,6 @@
 // The rules that one region follows. It has no clock or network of its own, and is given the time
 // and its messages.
-import ./directory { Directory, is_others_fallback }
+import ./directory { Changes, Directory, is_others_fallback }
 import ./events { Action, Event, RegionId, is_in_order }
 import ./history { is_outcome, up_to }
 import ./journal {
@@ -359,9 +359,12 @@ pub fn Region.receive(edit self, now: Reading, gossip: Gossip) -> Bool {
     merge(fresh, edit @pending, edit @shown, edit @trail)
   }
 
-  has_settled = @settle()
-  if has_settled { @reserve_fallbacks(now, given_after: old_horizon) }
-  has_settled or not fresh.is_empty() or @receipted() > old_receipted
+  settled = @settle()
+  if settled is some(changes) {
+    @reserve_fallbacks(now, changes.owners, given_after: old_horizon)
+  }
+
+  settled is not none or not fresh.is_empty() or @receipted() > old_receipted
 }
 
 // This grows whenever the receipts cover more of this region's own requests, or of those that it
@@ -430,8 +433,10 @@ pub fn Region.stop_waiting(edit self, now: Reading) -> Bool {
 
   old_horizon = @journal.horizon()
   @close(retired)
-  _ = @settle()
-  @reserve_fallbacks(now, given_after: old_horizon)
+  if @settle() is some(changes) {
+    @reserve_fallbacks(now, changes.owners, given_after: old_horizon)
+  }
+
   _ = @settle()  // The last region's promises needn't wait.
   true
 }
@@ -458,30 +463,34 @@ fn merge(fresh: [Event], edit pending: List<Event>, edit shown: Directory, edit 
   pending.append(later)
 }
 
-// Returns true if any event was ready to be settled.
-fn Region.settle(edit self) -> Bool {
+// Returns what has changed in the settled directory, or none if no event was ready to be settled.
+fn Region.settle(edit self) -> Changes? {
   claim every owner: Text { stays_final(old self, self, owner) }
   claim @history() == (old self).history() and @is_caught_up()
 
   horizon = @journal.horizon()
   count = @pending.find_where(event => event.stamp.time > horizon) else @pending.size
+  if count == 0 { return none }
+
+  var changes = Changes {}
   for done, event in @pending[..count] {
     invariant is_outcome(@settled, @settled_events + @pending[..done])
     invariant every owner: Text {
       has_request_by(@pending, owner) or keeps_firm(old @settled, @settled, owner)
     }
 
-    @settled.apply(event)
+    changes.note(@settled.apply(event))
   }
 
   @settled_events = proof_only(@settled_events + @pending[..count])
   @pending.remove_range(0, count)
   @trail.forget(count)
-  count > 0
+  changes
 }
 
-// Promises to refuse the fallbacks that have just been settled.
-fn Region.reserve_fallbacks(edit self, now: Reading, given_after: Int) {
+// Promises to refuse the fallbacks that have just been settled, which are among these owners'. It
+// goes in the directory's order, which decides whose promises are in the first piece of a backlog.
+fn Region.reserve_fallbacks(edit self, now: Reading, owners: Set<Text>, given_after: Int) {
   claim every owner: Text { stays_final(old self, self, owner) }
   claim @roster.retired == old @roster.retired
   claim only_reserves(old self, self) and has_only_recorded(old @journal, @journal)
@@ -489,9 +498,9 @@ fn Region.reserve_fallbacks(edit self, now: Reading, given_after: Int) {
   claim if @journal.has_peer() and (old self).is_caught_up() { @is_caught_up() }
 
   proof settled_is_reported_past(self)
-  due = @settled.holdings.filter_map((owner, holding) => {
-    given = (try holding.fallback).given
-    if given.time > given_after { (copy owner, given) } else { none }
+  due = @settled.positions(owners).filter_map(position => {
+    given = (try @settled.holdings.value_at(position).fallback).given
+    if given.time > given_after { (copy @settled.holdings.key_at(position), given) } else { none }
   })
 
   // These steps only make the proof quicker.
