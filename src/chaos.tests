@@ -184,6 +184,10 @@ fn Trial.check(edit self) {
     if @is_retired(id) { continue }
     @check_region(id, region)
     @check_against_model(id, region)
+
+    // A region only looks at some owners after a message, but looking at all would find no more.
+    var notifier = copy @simulation.notifiers[id]
+    expect notifier.news_for_all(region) == []
   }
 
   @read_notices()

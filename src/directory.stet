@@ -74,6 +74,11 @@ pub fn Changes.note(edit self, undo: Undo) {
   }
 }
 
+pub fn Changes.add_all(edit self, other: Changes) {
+  @owners.add_all(other.owners)
+  @keys.add_all(other.keys)
+}
+
 pub proof fn names_are_unique(directory: Directory, a: Text, b: Text) {
   claim if a != b and directory.holdings.has(a) and directory.holdings.has(b) {
     names.normalize(directory.holdings[a].name.text)

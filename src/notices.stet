@@ -1,6 +1,6 @@
 // Tells owners what has become of their names. Each owner hears from the region that took their
 // latest claim or rename, or from the first remaining region if that one is retired.
-import ./directory { Holding, Loss }
+import ./directory { Changes, Holding, Loss }
 import ./events { Event, Receipt, RegionId }
 import ./journal { Journal }
 import ./names { Name }
@@ -29,10 +29,12 @@ data Told {
 // Remembers what one region has told its owners, so that it says each thing once.
 pub type Notifier {
   told: Map<Text, Told> = Map(),
-  // Who has been told of losing each name, by its key, so that a request needn't look at every
+  // Who has been told of losing each name, by its key, so that nothing need look at every
   // owner. Some may have moved on since.
   losers: Map<Text, Set<Text>> = Map(),
   taken_over: Map<RegionId, Size> = Map(),  // How many of each retired region's events it has seen.
+  confirmed: Map<RegionId, Size> = Map(),  // How many of each region's it has seen confirmed.
+  held_back: Set<Text> = Set(),  // Those whose final names may rest on an event that could be lost.
 }
 
 pub fn Notifier.new() -> Notifier { Notifier {} }
@@ -68,13 +70,54 @@ spec fn is_truthful(notices: [Notice], region: Region) -> Bool {
   }
 }
 
+// Looks at every owner, since any name may depend on a retirement.
 pub fn Notifier.news_for_all(edit self, region: Region) -> List<Notice> {
   claim is_truthful(result, region)
 
   @take_over(region)
+  @news_for_each(region, Set.of(@told.keys() + region.shown.holdings.keys()))
+}
+
+// Gives the same news after a message, but looks only at the owners that it can have affected.
+pub fn Notifier.news_after(edit self, take changes: Changes, region: Region) -> List<Notice> {
+  claim is_truthful(result, region)
+
+  @take_over(region)
+  var owners = take changes.owners
+  for key in changes.keys {
+    if @losers.get(key) is some(losers) { owners.add_all(losers) }
+  }
+
+  @add_newly_confirmed(region, region.journal.id, edit owners)
+  for retired in region.roster.inherited_by(region.journal.id) {
+    @add_newly_confirmed(region, retired, edit owners)
+  }
+
+  owners.add_all(replace(edit @held_back, Set()))
+  @news_for_each(region, owners)
+}
+
+// Adds the owners of those of the origin's events that every receipt has come to cover.
+fn Notifier.add_newly_confirmed(
+  edit self,
+  region: Region,
+  origin: RegionId,
+  edit owners: Set<Text>,
+) {
+  feed = region.journal.feeds[origin]
+  through = region.journal.receipted_through(origin)
+  count = feed.partition_point(event => event.stamp.time <= through)
+  seen = @confirmed.put(origin, count) else 0
+  for event in feed[seen..count] { owners.add(event.owner) }
+}
+
+fn Notifier.news_for_each(edit self, region: Region, owners: Set<Text>) -> List<Notice> {
+  claim is_truthful(result, region)
+
   var notices = List<Notice>()
-  for owner, told in @told {
+  for owner in owners {
     if not region.shown.holdings.has(owner)
+        and @told.swap_remove(owner) is some(told)
         and not region.journal.has_release_after(owner, told.time) {
       notices.push(Notice {
         owner,
@@ -84,8 +127,10 @@ pub fn Notifier.news_for_all(edit self, region: Region) -> List<Notice> {
     }
   }
 
-  @told.retain((owner, _) => region.shown.holdings.has(owner))
-  for owner, _ in region.shown.holdings { notices.append(@news_for(region, owner)) }
+  for position in region.shown.positions(owners) {
+    notices.append(@news_for(region, region.shown.holdings.key_at(position)))
+  }
+
   notices
 }
 
@@ -130,7 +175,12 @@ fn Notifier.news_for(edit self, region: Region, owner: Str) -> List<Notice> {
 
   told: read Told? = @told.get(owner)
   change = change_since(told?.holding, holding)
-  is_final = region.is_final(owner) and not may_rest_on_lost_event(holding, region)
+  var is_final = region.is_final(owner)
+  if is_final and may_rest_on_lost_event(holding, region) {
+    @held_back.add(owner)
+    is_final = false
+  }
+
   var notices = List<Notice>()
   if change is some(news) { notices.push(Notice { owner, name: holding.name, news }) }
   if change is some(:lost(loss)) { @losers.get_or_insert(loss.wanted.key, Set()).add(owner) }

@@ -319,9 +319,9 @@ fn batch_size(unanswered: Int) -> Size {
   journal.default_batch_size << max(unanswered.trailing_zeros() - 2, 0)
 }
 
-// Returns true if a name may have changed, or one whose owner hears from this region may have
-// become final.
-pub fn Region.receive(edit self, now: Reading, gossip: Gossip) -> Bool {
+// Returns what may have changed, in what's shown or settled. It's none if nothing has, and no name
+// whose owner hears from this region can have become final.
+pub fn Region.receive(edit self, now: Reading, gossip: Gossip) -> Changes? {
   proved require gossip.message.leaves_no_gap(@journal)
   claim journal.only_credits_sender(old @journal, @journal, gossip.message)
   claim has_receipts_from(old @journal, @journal, gossip.message.reports)
@@ -353,18 +353,21 @@ pub fn Region.receive(edit self, now: Reading, gossip: Gossip) -> Bool {
   old_horizon = @journal.horizon()
   old_receipted = @receipted()
   fresh = @journal.receive(gossip.message)
+  var changes = Changes {}
   if not fresh.is_empty() {
     @roster.note(fresh)
     @releases.note(fresh)
-    merge(fresh, edit @pending, edit @shown, edit @trail)
+    changes = merge(fresh, edit @pending, edit @shown, edit @trail)
   }
 
-  settled = @settle()
-  if settled is some(changes) {
-    @reserve_fallbacks(now, changes.owners, given_after: old_horizon)
+  if @settle() is some(settled) {
+    @reserve_fallbacks(now, settled.owners, given_after: old_horizon)
+    changes.add_all(settled)
+  } else if fresh.is_empty() and @receipted() <= old_receipted {
+    return none
   }
 
-  settled is not none or not fresh.is_empty() or @receipted() > old_receipted
+  changes
 }
 
 // This grows whenever the receipts cover more of this region's own requests, or of those that it
@@ -451,16 +454,22 @@ fn Region.close(edit self, retired: RegionId) {
   }
 
   seal = @journal.close(retired) else return
-  merge([seal], edit @pending, edit @shown, edit @trail)
+  _ = merge([seal], edit @pending, edit @shown, edit @trail)
 }
 
 // Puts new events in their places among the pending ones, and in what's shown.
-fn merge(fresh: [Event], edit pending: List<Event>, edit shown: Directory, edit trail: Trail) {
-  earliest = fresh.min_by(event => event.stamp) else return
+fn merge(
+  fresh: [Event],
+  edit pending: List<Event>,
+  edit shown: Directory,
+  edit trail: Trail,
+) -> Changes {
+  earliest = fresh.min_by(event => event.stamp) else return Changes {}
   kept = pending.partition_point(event => event.stamp < earliest.stamp)
   later = (pending.split_off(kept) + fresh).sorted_by(event => event.stamp)
-  trail.redo(edit shown, kept, later)
+  changes = trail.redo(edit shown, kept, later)
   pending.append(later)
+  changes
 }
 
 // Returns what has changed in the settled directory, or none if no event was ready to be settled.

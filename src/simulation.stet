@@ -28,7 +28,7 @@ pub type Simulation {
   pub readonly now: Int = 0,
   pub readonly regions: List<Region>,
   network: Network<Gossip>,
-  notifiers: List<Notifier>,
+  pub readonly notifiers: List<Notifier>,
   skews: List<Duration>,
   next_gossip: Int,
   outbox: List<SentNotice> = [],
@@ -232,7 +232,7 @@ fn Simulation.deliver(edit self, packet: Packet<Gossip>) {
   proved require has_true_receipts(packet.message.message, @regions)
 
   region = packet.link.to
-  has_news = @regions[region].receive(@reading(region), packet.message)
+  changes = @regions[region].receive(@reading(region), packet.message)
   proof agreement.receiving_keeps_step(old @regions, @regions, region, packet.message.message)
   proof agreement.messages_stay_true(old @regions, @regions, region)
   proof acknowledgments.receiving_keeps_credits(
@@ -247,9 +247,10 @@ fn Simulation.deliver(edit self, packet: Packet<Gossip>) {
   proof farewells.moving_keeps_retirements(old @regions, @regions, region)
   proof promises.reserving_keeps_promises((old @regions)[region], @regions[region])
   prove @regions[region].journal.heard[packet.message.message.from] < journal.end_of_time
-  has_stopped_waiting = @stop_waiting(region)
-  if has_news or has_stopped_waiting {
+  if @stop_waiting(region) {
     @post(region, @notifiers[region].news_for_all(@regions[region]))
+  } else if take changes is some(changed) {
+    @post(region, @notifiers[region].news_after(changed, @regions[region]))
   }
 }
 

@@ -1,5 +1,5 @@
 // Lets a directory take in events that arrive late, by undoing just those that come after them.
-import ./directory { Directory, Undo }
+import ./directory { Changes, Directory, Undo }
 import ./events { Event }
 
 // How to undo each of the latest events that one directory was given. The latest is last.
@@ -12,12 +12,17 @@ pub fn Trail.apply(edit self, edit directory: Directory, event: Event) {
 }
 
 // Undoes all but the first `kept` of the trail's events, and applies these in their place.
-pub fn Trail.redo(edit self, edit directory: Directory, kept: Size, events: [Event]) {
+pub fn Trail.redo(edit self, edit directory: Directory, kept: Size, events: [Event]) -> Changes {
+  var changes = Changes {}
   while @undos.size > kept {
-    directory.undo(@undos.pop() else panic("there's more than none"))
+    undo = @undos.pop() else panic("there's more than none")
+    changes.note(undo)
+    directory.undo(undo)
   }
 
   for event in events { @apply(edit directory, event) }
+  for undo in @undos[kept..] { changes.note(undo) }
+  changes
 }
 
 // Gives up on undoing the first `count` of the trail's events.
