@@ -333,15 +333,6 @@ pub fn Journal.first_unshared(self, after: Int) -> read Event? {
   events_after(@feeds[@id], max(after, @receipted_through(@id))).first()
 }
 
-// Returns true if the owner has made a release that certainly came after this region's clock showed
-// this time, whatever the other clocks do, since its region had had a later report from this one.
-pub fn Journal.has_release_after(self, owner: Str, time: Int) -> Bool {
-  @feeds.any(feed => {
-    events_after(feed, time)
-      .any(event => event.action is :release and event.owner == owner and event.horizon > time)
-  })
-}
-
 // The clock follows `now`, but never goes back, since other regions rely on what it has reported.
 pub fn Journal.advance_clock(edit self, now: Int) {
   claim only_clock_advanced(old self, self) and @feeds == old @feeds

@@ -118,7 +118,7 @@ fn Notifier.news_for_each(edit self, region: Region, owners: Set<Text>) -> List<
   for owner in owners {
     if not region.shown.holdings.has(owner)
         and @told.swap_remove(owner) is some(told)
-        and not region.journal.has_release_after(owner, told.time) {
+        and not region.releases.has_one_after(owner, told.time) {
       notices.push(Notice {
         owner,
         name: told.holding.name,
