@@ -4,7 +4,7 @@ import ./names { Name }
 import ./region { Region, Request }
 import ./timekeeper { Reading }
 
-pub fn name(text: Str) -> Name { Name.parse(text) else panic("a test's names are valid") }
+pub fn name(text: Str) -> Name { names.parse(text) else panic("a test's names are valid") }
 
 // Lists a directory by owner, as in "ann=Acme bob=acme-2".
 pub fn listing(directory: Directory) -> Text {

@@ -6,21 +6,24 @@ const letter_apostrophe = '\u{2bc}'  // Unicode counts ʼ as a letter.
 const hangul_letters = "ㄱㄲㄳㄴㄵㄶㄷㄸㄹㄺㄻㄼㄽㄾㄿㅀㅁㅂㅃㅄㅅㅆㅇㅈㅉㅊㅋㅌㅍㅎㅏㅐㅑㅒㅓㅔㅕㅖㅗㅘㅙㅚㅛㅜㅝㅞㅟㅠㅡㅢㅣ"
 
 // A name as its owner spelled it. Two names are the same if their keys are.
-pub type Name { pub readonly text: Text, pub readonly key: Text }
+pub type Spelling { pub readonly text: Text, pub readonly key: Text }
   claim @key == normalize(@text)
 
+// Events, holdings and notices all share a name, since they're copied far more often than made.
+pub type Name = Frozen<Spelling>
+
 // Returns none if the text can't be printed safely, or if it has nothing but punctuation.
-pub fn Name.parse(text: Str) -> Name? {
+pub fn parse(text: Str) -> Name? {
   if text.chars.any(c => c.is_unsafe_to_print()) { return none }
   key = normalize(text)
-  if key.is_empty() { none } else { Name { text, key } }
+  if key.is_empty() { none } else { Frozen.of(Spelling { text, key }) }
 }
 
 // Returns a fallback for this name, such as "Acme-2".
-pub fn Name.numbered(self, number: Int) -> Name {
+pub fn Spelling.numbered(self, number: Int) -> Name {
   text = "{@text}-{number}"
   key = normalize(text)
-  Name { text, key }
+  Frozen.of(Spelling { text, key })
 }
 
 // Drops punctuation, symbols and spaces, any marks that are on those, and invisible characters. It

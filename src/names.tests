@@ -13,7 +13,7 @@ test "nor do invisible characters, or the way that an accent was typed" {
 
 test "a mark that's on a symbol or on punctuation goes with it" {
   expect normalize(each("a≠b", "a=\u{338}b", "a#\u{fe0f}\u{20e3}b", "a-\u{301}b")) == "ab"
-  expect Name.parse(each("#\u{fe0f}\u{20e3}", "\u{301}")) is none
+  expect parse(each("#\u{fe0f}\u{20e3}", "\u{301}")) is none
 }
 
 test "a Turkish name is the same in capitals" {
@@ -147,20 +147,20 @@ test "letters, accents and digits do" {
   expect normalize("東京") != normalize("京都")
 }
 
-test "a name keeps its spelling" { expect Name.parse("Acme, Inc.")?.text == "Acme, Inc." }
+test "a name keeps its spelling" { expect parse("Acme, Inc.")?.text == "Acme, Inc." }
 
 test "a name needs more than punctuation, and has no control characters" {
-  expect Name.parse(each("", " ", "-.!", "\u{200b}", "a\u{1b}[2J", "a\u{202e}b")) is none
+  expect parse(each("", " ", "-.!", "\u{200b}", "a\u{1b}[2J", "a\u{202e}b")) is none
 }
 
 test "a fallback can be the same as another name" {
-  acme = Name.parse("Acme") else panic("it's a name")
+  acme = parse("Acme") else panic("it's a name")
   expect acme.numbered(2).text == "Acme-2"
   expect acme.numbered(2).key == normalize("acme2")
 }
 
 // The search for a free fallback ends because of this.
 test "each number gives a different fallback" (text: Text, a: u16, b: u16) {
-  name = Name.parse(text) else return
+  name = parse(text) else return
   expect (name.numbered(a).key == name.numbered(b).key) == (a == b)
 }

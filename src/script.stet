@@ -131,7 +131,8 @@ fn find(regions: [Text], word: Str) -> RegionId {
 }
 
 fn parse_name(text: Str) -> Name {
-  Name.parse(text) else fail Mistake { reason: "a name needs a letter or a digit, and has no tabs" }
+  names.parse(text)
+    else fail Mistake { reason: "a name needs a letter or a digit, and has no tabs" }
 }
 
 // The regions that aren't listed make up one more side.
