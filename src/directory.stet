@@ -49,28 +49,18 @@ pub type Undo = edited(Log) | sealed(before: Box<Directory>)
 
 type Log { holdings: Edits<Text, Holding> = Edits(), owners_by_key: Edits<Text, Text> = Edits() }
 
-// The owners whose holdings may have changed, and the keys of the names that they had or have.
+// The owners whose holdings may have changed, and the keys of the names that may have been taken,
+// freed or chosen.
 pub data Changes { owners: Set<Text> = Set(), keys: Set<Text> = Set() }
 
 // Adds what an event changed, which is also what undoing it changes.
 pub fn Changes.note(edit self, undo: Undo) {
   match undo {
-    :edited(log) => for change in log.holdings.list {
-      match change {
-        :added(owner) => @owners.add(owner)
-        :removed(owner, holding, _) => {
-          @owners.add(owner)
-          @keys.add(holding.name.key)
-        }
-      }
+    :edited(log) => {
+      for change in log.holdings.list { @owners.add(change.key()) }
+      for change in log.owners_by_key.list { @keys.add(change.key()) }
     }
     :sealed(before) => for owner, _ in before.value.holdings { @owners.add(owner) }
-  }
-
-  if undo is :edited(log) {
-    for change in log.owners_by_key.list {
-      if change is :added(key) { @keys.add(key) }
-    }
   }
 }
 
@@ -304,11 +294,12 @@ fn Directory.give_fallback(
 
 // A promise counts for nothing if its fallback has gone, even if the owner has that name again.
 fn Directory.reserve(edit self, owner: Str, given: Stamp, stamp: Stamp, edit log: Log) {
-  held = @holdings.get(owner) else return
+  position = @holdings.position(owner) else return
+  held = @holdings.value_at(position)
   fallback = held.fallback else return
   if fallback.given != given or not fallback.awaited.has(stamp.region) { return }
 
-  @put(owner, held.without_awaiting(stamp), edit log)
+  log.holdings.renew(edit @holdings, position, held.without_awaiting(stamp))
 }
 
 fn Directory.seal(edit self, stamp: Stamp) {
@@ -379,13 +370,8 @@ fn Directory.put(edit self, owner: Str, take holding: Holding, edit log: Log) {
   proved require (@owners_by_key.get(holding.name.key) else owner) == owner
   claim same_but_for(owner, old self, self) and @holdings.get(owner) == old holding
 
-  if @holdings.get(owner)?.name.key == holding.name.key {
-    log.holdings.remove(edit @holdings, owner)
-  } else {
-    @remove(owner, edit log)
-    log.owners_by_key.add(edit @owners_by_key, holding.name.key, owner)
-  }
-
+  @remove(owner, edit log)
+  log.owners_by_key.add(edit @owners_by_key, holding.name.key, owner)
   log.holdings.add(edit @holdings, owner, holding)
 }
 

@@ -151,7 +151,7 @@ test "an event's changes name every owner whose holding it alters, and their key
       now = directory.holdings.get(owner)
       if was == now { continue }
       expect changes.owners.has(owner)
-      if event.action is :seal { continue }  // It only changes who is awaited.
+      if event.action is :reserve(_) | :seal { continue }  // These only change who is awaited.
       if was is some(holding) { expect changes.keys.has(holding.name.key) }
       if now is some(holding) { expect changes.keys.has(holding.name.key) }
     }

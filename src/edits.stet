@@ -1,6 +1,15 @@
 // Changes to a map that can be undone exactly, so that its entries are back in their old order too.
 
-pub type Edit<K, V> = added(K) | removed(K, V, position: Size)
+pub type Edit<K, V> =
+  | added(K)
+  | removed(K, V, position: Size)
+  | renewed(K, V, position: Size)  // It was removed, and then added with another value.
+
+pub fn Edit.key(self) -> read K {
+  match self {
+    :added(key) | :removed(key, _, _) | :renewed(key, _, _) => key
+  }
+}
 
 // The changes that have been made to one map. The latest is last.
 pub type Edits<K: Key + Copy + Owned, V: Copy + Owned> { pub readonly list: List<Edit<K, V>> = [] }
@@ -20,27 +29,35 @@ pub fn Edits.remove(edit self, edit map: Map<K, V>, key: K) {
   @list.push(:removed(key, value, position))
 }
 
+// Does the same as a removal and an addition, but is quicker to undo.
+pub fn Edits.renew(edit self, edit map: Map<K, V>, position: Size, take value: V) {
+  key = copy map.key_at(position)
+  was = map.swap_remove(key) else panic("it was just seen")
+  map.put(key, value)
+  @list.push(:renewed(key, was, position))
+}
+
 pub fn Edits.undo(take self, edit map: Map<K, V>) {
   var list = take @list
   while list.pop() is some(last) {
     match take last {
       :added(key) => map.swap_remove(key)
-      :removed(key, value, position) => put_back(edit map, key, value, position)
+      :removed(key, value, position) => {
+        map.put(key, value)
+        swap_with_last(edit map, position)
+      }
+      :renewed(_, value, position) => {
+        map.value_at(map.size - 1) = value
+        swap_with_last(edit map, position)
+      }
     }
   }
 }
 
-// The removal moved the last entry into this position, so that one has to go back to the end.
-fn put_back<K: Key + Copy + Owned, V: Copy + Owned>(
-  edit map: Map<K, V>,
-  take key: K,
-  take value: V,
-  position: Size,
-) {
-  map.put(key, value)
+fn swap_with_last<K: Key + Copy + Owned, V: Copy + Owned>(edit map: Map<K, V>, position: Size) {
   if position == map.size - 1 { return }
 
-  moved = copy map.key_at(position)
-  moved_value = map.swap_remove(moved) else panic("it was just seen")
-  map.put(moved, moved_value)
+  key = copy map.key_at(position)
+  value = map.swap_remove(key) else panic("it was just seen")
+  map.put(key, value)
 }
