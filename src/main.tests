@@ -1285,6 +1285,42 @@ test "but it does say so if the release was made in another region" with scenari
   expect_output(input, output)
 }
 
+test "a numbered name's fallback moves past the numbered names that others choose" with scenarios {
+  input = """
+    regions eu us
+    claim eu ann team1
+    claim us bob team1
+    claim eu cat team12
+    claim us dan team13
+    wait 150ms
+    show
+    """
+  output = """
+    0.001s eu to ann: "team1" is yours for now
+    0.002s us to bob: "team1" is yours for now
+    0.003s eu to cat: "team12" is yours for now
+    0.004s us to dan: "team13" is yours for now
+    0.110s us to bob: "team1" went to ann, so you have "team1-4" for now
+
+    == Directories at 0.154s ==
+    eu
+      team1    ann  chosen    provisional, waiting for us
+      team12   cat  chosen    provisional, waiting for us
+      team13   dan  chosen    final
+      team1-4  bob  fallback  provisional, waiting for us
+      displaced: bob lost "team1" to ann
+    us
+      team1    ann  chosen    final
+      team12   cat  chosen    final
+      team13   dan  chosen    provisional, waiting for eu
+      team1-4  bob  fallback  provisional, waiting for eu
+      displaced: bob lost "team1" to ann
+
+
+    """
+  expect_output(input, output)
+}
+
 test "a seed changes when things happen, but not how they end" with scenarios {
   with_tool(() => {
     first = run_command("storm --seed 1").stdout
