@@ -157,3 +157,39 @@ test "an event's changes name every owner whose holding it alters, and their key
     }
   }
 }
+
+fn choose(owner: Str, text: Str, time: Int) -> Event {
+  stamp = Stamp { time, region: 0 }
+  Event { stamp, owner, action: :choose(name(text)), horizon: 0, receipt: Receipt.of([]) }
+}
+
+// The stems are each other's fallbacks, and most of the numbers up to 1,200 or so are taken.
+test "a loser gets the first free number, whatever has been taken, freed and undone" {
+  set_time_limit(120s)
+  var rng = random.new(each(0..8)), directory = Directory.new(2), undos = List<Undo>()
+  last = rng.between(1100, 1300)
+  var numbers = List.filled_by(last, number => number)
+  rng.shuffle(edit numbers)
+  for number in numbers { directory.apply(choose("o{number}", "é{number}", 0)) }
+  directory.apply(choose("ann", "é", 0))
+
+  for time in 1..200 {
+    number = if rng.chance(0.5) { rng.below(last) } else { last + rng.below(9) }
+    event = choose("o{number}", "é{number}", time)
+    match rng.below(10) {
+      0 | 1 => undos.push(directory.apply(Event { ..event, action: :release }))
+      2..=6 => undos.push(directory.apply(event))
+      else => while rng.chance(0.8) and undos.pop() is some(undo) { directory.undo(undo) }
+    }
+
+    stem = name(["É", "é-1", "É1.0", "é0", "é11"][rng.below(5)])
+    taken = Set.of(directory.holdings.map((_, holding) => holding.name.key))
+    if not taken.has(stem.key) { continue }
+    var expected = 2
+    while taken.has("{stem.key}{expected}") { expected += 1 }
+    undos.push(directory.apply(choose("loser{time}", stem.text, time)))
+    if directory.holdings["loser{time}"].fallback is not none {
+      expect directory.holdings["loser{time}"].name.text == "{stem.text}-{expected}"
+    }
+  }
+}

@@ -159,6 +159,11 @@ test "a fallback can be the same as another name" {
   expect acme.numbered(2).key == normalize("acme2")
 }
 
+test "a fallback's key is its name's key and then its number" (text: Text, number: u16) {
+  name = parse(text) else return
+  expect name.numbered(number).key == "{name.key}{number}"
+}
+
 // The search for a free fallback ends because of this.
 test "each number gives a different fallback" (text: Text, a: u16, b: u16) {
   name = parse(text) else return
