@@ -3,6 +3,7 @@
 import ./edits { Edits }
 import ./events { Event, RegionId, Stamp }
 import ./names { Name }
+import ./numbers { Block, FullBlocks }
 
 // The name that an owner asked for and didn't get, and who had it.
 pub data Loss { wanted: Name, winner: Text }
@@ -38,6 +39,7 @@ pub type Directory {
   pub readonly region_count: Size,
   pub readonly holdings: Map<Text, Holding>,
   owners_by_key: Map<Text, Text>,
+  full_blocks: FullBlocks = Map(),        // Of those keys.
   pub readonly unsealed: List<RegionId>,  // The regions that have to reserve a new fallback.
 }
   // Each key leads to one owner, so no two owners have the same name.
@@ -47,7 +49,11 @@ pub type Directory {
 // What it takes to put a directory back as it was before one event.
 pub type Undo = edited(Log) | sealed(before: Box<Directory>)
 
-type Log { holdings: Edits<Text, Holding> = Edits(), owners_by_key: Edits<Text, Text> = Edits() }
+type Log {
+  holdings: Edits<Text, Holding> = Edits(),
+  owners_by_key: Edits<Text, Text> = Edits(),
+  full_blocks: Edits<Block, ()> = Edits(),
+}
 
 // The owners whose holdings may have changed, and the keys of the names that may have been taken,
 // freed or chosen.
@@ -234,9 +240,10 @@ pub fn Directory.apply(edit self, event: Event) -> ignorable Undo {
 pub fn Directory.undo(edit self, take undo: Undo) {
   match take undo {
     :edited(log) => {
-      Log { holdings, owners_by_key } = take log
+      Log { holdings, owners_by_key, full_blocks } = take log
       holdings.undo(edit @holdings)
       owners_by_key.undo(edit @owners_by_key)
+      full_blocks.undo(edit @full_blocks)
     }
     :sealed(before) => self = before.value
   }
@@ -343,8 +350,10 @@ fn Holding.without_awaiting(self, stamp: Stamp) -> Holding {
 fn Directory.first_free_fallback(self, stem: Name) -> Name {
   claim not @owners_by_key.has(result.key)
 
+  // This ends in its first round. It's a loop so that names are unique whatever the blocks say.
   var number = 2
   loop {
+    number = numbers.first_free(@full_blocks, stem.key, number, @owners_by_key)
     name = stem.numbered(number)
     if not @owners_by_key.has(name.key) { return name }
     number += 1
@@ -372,6 +381,7 @@ fn Directory.put(edit self, owner: Str, take holding: Holding, edit log: Log) {
 
   @remove(owner, edit log)
   log.owners_by_key.add(edit @owners_by_key, holding.name.key, owner)
+  numbers.fill(edit @full_blocks, holding.name.key, @owners_by_key, edit log.full_blocks)
   log.holdings.add(edit @holdings, owner, holding)
 }
 
@@ -380,5 +390,6 @@ fn Directory.remove(edit self, owner: Str, edit log: Log) {
 
   holding = @holdings.get(owner) else return
   log.owners_by_key.remove(edit @owners_by_key, holding.name.key)
+  numbers.free(edit @full_blocks, holding.name.key, edit log.full_blocks)
   log.holdings.remove(edit @holdings, owner)
 }
