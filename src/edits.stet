@@ -2,12 +2,11 @@
 
 pub type Edit<K, V> =
   | added(K)
-  | removed(K, V, position: Size)
-  | renewed(K, V, position: Size)  // It was removed, and then added with another value.
+  | removed(K, V, position: Size)  // The key may have been put back at the end, with a new value.
 
 pub fn Edit.key(self) -> read K {
   match self {
-    :added(key) | :removed(key, _, _) | :renewed(key, _, _) => key
+    :added(key) | :removed(key, _, _) => key
   }
 }
 
@@ -34,7 +33,7 @@ pub fn Edits.renew(edit self, edit map: Map<K, V>, position: Size, take value: V
   key = copy map.key_at(position)
   was = map.swap_remove(key) else panic("it was just seen")
   map.put(key, value)
-  @list.push(:renewed(key, was, position))
+  @list.push(:removed(key, was, position))
 }
 
 pub fn Edits.undo(take self, edit map: Map<K, V>) {
@@ -44,10 +43,6 @@ pub fn Edits.undo(take self, edit map: Map<K, V>) {
       :added(key) => map.swap_remove(key)
       :removed(key, value, position) => {
         map.put(key, value)
-        swap_with_last(edit map, position)
-      }
-      :renewed(_, value, position) => {
-        map.value_at(map.size - 1) = value
         swap_with_last(edit map, position)
       }
     }
