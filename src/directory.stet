@@ -55,6 +55,42 @@ type Log {
   full_blocks: Edits<Block, ()> = Edits(),
 }
 
+// Whether both have the same entries in the same order. Their hash tables may still differ, but no
+// code can see those.
+pub spec fn Directory.has_entries_of(self, other: Directory) -> Bool {
+  @region_count == other.region_count
+    and @unsealed == other.unsealed
+    and identical(@holdings.entry_list(), other.holdings.entry_list())
+    and identical(@owners_by_key.entry_list(), other.owners_by_key.entry_list())
+    and identical(@full_blocks.entry_list(), other.full_blocks.entry_list())
+}
+
+pub spec fn Undo.leads_back(self, after: Directory, before: Directory) -> Bool {
+  match self {
+    :edited(log) => after.region_count == before.region_count
+      and after.unsealed == before.unsealed
+      and identical(log.holdings.origin(after.holdings), before.holdings.entry_list())
+      and identical(
+        log.owners_by_key.origin(after.owners_by_key),
+        before.owners_by_key.entry_list(),
+      )
+      and identical(log.full_blocks.origin(after.full_blocks), before.full_blocks.entry_list())
+    :sealed(saved) => saved.value.has_entries_of(before)
+  }
+}
+
+// Whether undoing each directory's log would give the same entries in the same order.
+spec fn have_same_origin(a: Directory, a_log: Log, b: Directory, b_log: Log) -> Bool {
+  a.region_count == b.region_count
+    and a.unsealed == b.unsealed
+    and identical(a_log.holdings.origin(a.holdings), b_log.holdings.origin(b.holdings))
+    and identical(
+      a_log.owners_by_key.origin(a.owners_by_key),
+      b_log.owners_by_key.origin(b.owners_by_key),
+    )
+    and identical(a_log.full_blocks.origin(a.full_blocks), b_log.full_blocks.origin(b.full_blocks))
+}
+
 // The owners whose holdings may have changed, and the keys of the names that may have been taken,
 // freed or chosen.
 pub data Changes { owners: Set<Text> = Set(), keys: Set<Text> = Set() }
@@ -220,6 +256,8 @@ pub fn Directory.apply(edit self, event: Event) -> ignorable Undo {
       or ((old @holdings).get(owner) is some(held) and is_same_fallback(held, now, owner, event))
   }
 
+  claim result.leads_back(self, old self)
+
   var log = Log {}
   match event.action {
     :choose(name) => @choose(event.owner, name, event.stamp, edit log)
@@ -238,6 +276,11 @@ pub fn Directory.apply(edit self, event: Event) -> ignorable Undo {
 
 // Takes back the latest event that was applied.
 pub fn Directory.undo(edit self, take undo: Undo) {
+  proved require any before: Directory { undo.leads_back(self, before) }
+  claim every before: Directory {
+    if (old undo).leads_back(old self, before) { @has_entries_of(before) }
+  }
+
   match take undo {
     :edited(log) => {
       Log { holdings, owners_by_key, full_blocks } = take log
@@ -250,6 +293,8 @@ pub fn Directory.undo(edit self, take undo: Undo) {
 }
 
 fn Directory.choose(edit self, owner: Str, name: Name, stamp: Stamp, edit log: Log) {
+  claim have_same_origin(self, log, old self, old log)
+
   chosen = Holding.chosen(name, stamp)
   rival = @rival(owner, name) else return @put(owner, chosen, edit log)
   held = @holdings[rival]
@@ -265,6 +310,7 @@ fn Directory.choose(edit self, owner: Str, name: Name, stamp: Stamp, edit log: L
 }
 
 fn Directory.lose(edit self, owner: Str, loss: Loss, stamp: Stamp, edit log: Log) {
+  claim have_same_origin(self, log, old self, old log)
   claim same_but_for(owner, old self, self)
   claim @holdings.get(owner) is some(now) and now.asked == stamp and now.changed == stamp.time
   claim if (old @holdings).get(owner) is some(held) and held.is_firm() {
@@ -290,6 +336,7 @@ fn Directory.give_fallback(
   now: Stamp,
   edit log: Log,
 ) {
+  claim have_same_origin(self, log, old self, old log)
   claim same_but_for(owner, old self, self)
   claim @holdings.get(owner) is some(given) and given.asked == asked and given.changed == now.time
   claim awaits_all(self, owner, now)
@@ -301,6 +348,8 @@ fn Directory.give_fallback(
 
 // A promise counts for nothing if its fallback has gone, even if the owner has that name again.
 fn Directory.reserve(edit self, owner: Str, given: Stamp, stamp: Stamp, edit log: Log) {
+  claim have_same_origin(self, log, old self, old log)
+
   position = @holdings.position(owner) else return
   held = @holdings.value_at(position)
   fallback = held.fallback else return
@@ -377,6 +426,7 @@ spec fn awaits_all(directory: Directory, owner: Text, given: Stamp) -> Bool {
 // Frees any name that the owner had before.
 fn Directory.put(edit self, owner: Str, take holding: Holding, edit log: Log) {
   proved require (@owners_by_key.get(holding.name.key) else owner) == owner
+  claim have_same_origin(self, log, old self, old log)
   claim same_but_for(owner, old self, self) and @holdings.get(owner) == old holding
 
   @remove(owner, edit log)
@@ -386,6 +436,7 @@ fn Directory.put(edit self, owner: Str, take holding: Holding, edit log: Log) {
 }
 
 fn Directory.remove(edit self, owner: Str, edit log: Log) {
+  claim have_same_origin(self, log, old self, old log)
   claim same_but_for(owner, old self, self) and not @holdings.has(owner)
 
   holding = @holdings.get(owner) else return

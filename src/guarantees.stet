@@ -52,6 +52,8 @@ pub proof fn regions_agree(simulation: Simulation, a: RegionId, b: RegionId) {
   require is_up_to_date(simulation.regions[b], simulation.regions)
   claim identical(simulation.regions[a].shown, simulation.regions[b].shown)
 
+  region.shown_is_outcome(simulation.regions[a])
+  region.shown_is_outcome(simulation.regions[b])
   history.order_is_unique(simulation.regions[a].history(), simulation.regions[b].history())
 }
 
@@ -60,6 +62,7 @@ pub proof fn final_name_is_at_rest(simulation: Simulation, id: RegionId, owner: 
   require is_remaining(id, simulation.regions), simulation.regions[id].is_final(owner)
   claim region.is_at_rest(simulation.regions[id], owner)
 
+  region.shown_is_outcome(simulation.regions[id])
   history.asked_is_latest_request(simulation.regions.size, simulation.regions[id].history(), owner)
 }
 
@@ -93,7 +96,18 @@ pub proof fn no_region_is_behind_a_final_name(
       event.is_request_by(owner) and event.stamp == held.asked
     }
 
+  region.shown_is_outcome(simulation.regions[a])
   history.asked_is_a_request(simulation.regions.size, simulation.regions[a].history(), owner)
+  if simulation.regions[a].shown.holdings.get(owner) is some(held) {
+    prove simulation.regions[a].journal.receipts[b].covers(held.asked)
+    prove simulation.regions[b].journal.receipts[b].covers(held.asked)
+    prove every event in simulation.regions[a].history() {
+      if event.stamp == held.asked { simulation.regions[b].history().has(event) }
+    } by {
+      no_event_is_missed(simulation, a, event)
+      no_event_is_missed(simulation, b, event)
+    }
+  }
 }
 
 // A name that's final in one region is its owner's in every region that has heard as far, unless
@@ -115,6 +129,8 @@ pub proof fn final_name_holds_everywhere(
   spec here = simulation.regions[a]
   spec there = simulation.regions[b]
   spec count = simulation.regions.size
+  region.shown_is_outcome(here)
+  region.shown_is_outcome(there)
   region.final_name_is_reported_past(here, owner)
   if here.shown.holdings.get(owner) is some(held)
       and there.has_reports_past(held.changed)
@@ -167,6 +183,7 @@ pub proof fn earliest_claim_wins(simulation: Simulation, id: RegionId, owner: Te
   }
 
   prove every event in events { first_come.respects_seal(event, events) }
+  region.shown_is_outcome(simulation.regions[id])
   first_come.chosen_names_are_winners(simulation.regions.size, events)
 }
 
@@ -199,6 +216,7 @@ pub proof fn waits_until_final(simulation: Simulation, id: RegionId, owner: Text
 
   spec here = simulation.regions[id]
   if here.is_final(owner) { region.final_name_is_reported_past(here, owner) }
+  region.shown_is_outcome(here)
   region.settled_is_up_to_horizon(here)
   history.dates_from_its_change(
     simulation.regions.size,
@@ -243,6 +261,7 @@ pub proof fn waits_for_reports(simulation: Simulation, id: RegionId, owner: Text
     }
   }
 
+  region.shown_is_outcome(simulation.regions[id])
   history.times_are_of_events(simulation.regions.size, simulation.regions[id].history(), owner)
 }
 
@@ -265,6 +284,7 @@ pub proof fn waits_for_promises(simulation: Simulation, id: RegionId, owner: Tex
         }
   }
 
+  region.shown_is_outcome(simulation.regions[id])
   history.times_are_of_events(simulation.regions.size, simulation.regions[id].history(), owner)
   history.awaits_missing_promises(
     simulation.regions.size,

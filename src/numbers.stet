@@ -10,6 +10,8 @@ pub type FullBlocks = Map<Block, ()>
 
 // Call this once the key has been added to `taken`.
 pub fn fill(edit full: FullBlocks, key: Str, taken: Map<Text, Text>, edit log: Edits<Block, ()>) {
+  claim identical(log.origin(full), (old log).origin(old full))
+
   for digits in 1..=final_run(key, byte => byte.is_digit()) {
     prefix = key[..key.size - digits]
 
@@ -24,6 +26,8 @@ pub fn fill(edit full: FullBlocks, key: Str, taken: Map<Text, Text>, edit log: E
 }
 
 pub fn free(edit full: FullBlocks, key: Str, edit log: Edits<Block, ()>) {
+  claim identical(log.origin(full), (old log).origin(old full))
+
   for digits in 1..=final_run(key, byte => byte.is_digit()) {
     block = Block { prefix: key[..key.size - digits], digits }
     if not full.has(block) { return }

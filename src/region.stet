@@ -1,7 +1,7 @@
 // The rules that one region follows. It has no clock or network of its own, and is given the time
 // and its messages.
 import ./directory { Changes, Directory, is_others_fallback }
-import ./events { Action, Event, RegionId, is_in_order }
+import ./events { Action, Event, RegionId, is_in_order, precedes }
 import ./history { is_outcome, up_to }
 import ./journal {
   Journal, Message, has_advanced, has_only_recorded, has_receipts_from, has_taken_in, keeps_word,
@@ -10,7 +10,7 @@ import ./names { Name }
 import ./releases { Releases }
 import ./roster { Roster }
 import ./timekeeper { Reading, Timekeeper, keeps_pace }
-import ./trail { Trail }
+import ./trail { Trail, is_reached }
 
 pub type Request = claim_name(Name) | rename(Name) | release
 
@@ -46,11 +46,15 @@ pub type Region {
   // What's shown is the outcome of just the events that have arrived, in order of their stamps.
   claim is_in_order(@history())
   claim every event: Event { @history().has(event) == @journal.knows(event) }
-  claim is_outcome(@shown, @history()) and @shown.region_count == @journal.heard.size
+  claim is_reached(@shown, @history(), @trail.undos) and @trail.undos.size == @pending.size
+  claim @shown.region_count == @journal.heard.size
 
   // What's settled is the outcome of the first of those, which every region has reported past.
   claim is_outcome(@settled, @settled_events) and @settled.region_count == @journal.heard.size
   claim every event in @settled_events { @journal.heard.all(time => event.stamp.time <= time) }
+  claim every event in @settled_events {
+    every later in @pending { event.stamp.time < later.stamp.time }
+  }
 
   // The roster names only real regions, and has only farewells that have arrived.
   claim every region in @roster.retired { region < @journal.heard.size }
@@ -352,22 +356,51 @@ pub fn Region.receive(edit self, now: Reading, gossip: Gossip) -> Changes? {
   @unanswered[gossip.message.from] = 0
   old_horizon = @journal.horizon()
   old_receipted = @receipted()
-  fresh = @journal.receive(gossip.message)
   var changes = Changes {}
-  if not fresh.is_empty() {
-    @roster.note(fresh)
-    @releases.note(fresh)
-    changes = merge(fresh, edit @pending, edit @shown, edit @trail)
-  }
-
+  has_new_events = @take_in(gossip.message, edit changes)
   if @settle() is some(settled) {
     @reserve_fallbacks(now, settled.owners, given_after: old_horizon)
     changes.add_all(settled)
-  } else if fresh.is_empty() and @receipted() <= old_receipted {
+  } else if not has_new_events and @receipted() <= old_receipted {
     return none
   }
 
   changes
+}
+
+// Returns true if the message has any new event, and adds what that changes in what's shown.
+fn Region.take_in(edit self, message: Message, edit changes: Changes) -> Bool {
+  proved require message.leaves_no_gap(@journal)
+  claim journal.only_credits_sender(old @journal, @journal, message)
+  claim has_receipts_from(old @journal, @journal, message.reports)
+  claim has_taken_in(old @journal, @journal, message) and @roster.retired == old @roster.retired
+  claim every owner: Text {
+    brings_request_by(message, old @journal.heard, owner) or stays_final(old self, self, owner)
+  }
+
+  claim every event: Event {
+    if (old @journal).knows(event) {
+      @journal.knows(event)
+    } else if @journal.knows(event) {
+      not (old @journal).has_heard_past(event) and message.carries(event)
+    }
+  }
+
+  proof final_name_predates_pending(self)
+  fresh = @journal.receive(message)
+  if fresh.is_empty() { return false }
+
+  @roster.note(fresh)
+  @releases.note(fresh)
+  merge(fresh, edit @pending, edit @shown, edit @trail, edit changes, @settled_events)
+  prove every owner: Text {
+    if is_at_rest(old self, owner) and not brings_request_by(message, old @journal.heard, owner) {
+      not has_request_by(@pending, owner)
+        and @shown.holdings.get(owner) == (old @shown).holdings.get(owner)
+    }
+  }
+
+  true
 }
 
 // This grows whenever the receipts cover more of this region's own requests, or of those that it
@@ -453,8 +486,16 @@ fn Region.close(edit self, retired: RegionId) {
     event.stamp.region != @journal.id or @journal.knows(event) == (old @journal).knows(event)
   }
 
+  proof final_name_predates_pending(self)
   seal = @journal.close(retired) else return
-  _ = merge([seal], edit @pending, edit @shown, edit @trail)
+  var changes = Changes {}  // Any name may depend on a retirement, so these aren't passed on.
+  merge([seal], edit @pending, edit @shown, edit @trail, edit changes, @settled_events)
+  prove every owner: Text {
+    if is_at_rest(old self, owner) {
+      not has_request_by(@pending, owner)
+        and @shown.holdings.get(owner) == (old @shown).holdings.get(owner)
+    }
+  }
 }
 
 // Puts new events in their places among the pending ones, and in what's shown.
@@ -463,13 +504,62 @@ fn merge(
   edit pending: List<Event>,
   edit shown: Directory,
   edit trail: Trail,
-) -> Changes {
-  earliest = fresh.min_by(event => event.stamp) else return Changes {}
+  edit changes: Changes,
+  settled: ProofOnly<List<Event>>,
+) {
+  proved require is_reached(shown, settled + pending, trail.undos)
+    and trail.undos.size == pending.size
+  proved require is_in_order(settled + pending)
+  proved require every event in settled {
+    every later in fresh { event.stamp.time < later.stamp.time }
+  }
+
+  proved require every later in 0..fresh.size {
+    every earlier in 0..later { fresh[earlier].stamp != fresh[later].stamp }
+  }
+
+  proved require every event in fresh {
+    every other in pending { event.stamp != other.stamp }
+  }
+
+  claim is_reached(shown, settled + pending, trail.undos) and trail.undos.size == pending.size
+  claim shown.region_count == old shown.region_count
+  claim is_in_order(settled + pending)
+  claim every event: Event {
+    (settled + pending).has(event) == ((settled + old pending).has(event) or fresh.has(event))
+  }
+
+  claim every event: Event {
+    pending.has(event) == ((old pending).has(event) or fresh.has(event))
+  }
+
+  claim every owner, held in old shown.holdings {
+    if held.is_firm()
+        and not has_request_by(pending, owner)
+        and every event in old pending { event.stamp.time != held.changed } {
+      shown.holdings.get(owner) == held
+    }
+  }
+
+  prove is_in_order(pending)
+  prove every event in settled {
+    every later in pending { precedes(event.stamp, later.stamp) }
+  }
+
+  earliest = fresh.min_by(event => event.stamp) else return
   kept = pending.partition_point(event => event.stamp < earliest.stamp)
-  later = (pending.split_off(kept) + fresh).sorted_by(event => event.stamp)
-  changes = trail.redo(edit shown, kept, later)
+  var later = pending.split_off(kept)
+  prove identical(settled + pending + later, settled + old pending)
+  trail.rewind(edit shown, kept, edit changes, proof_only(settled + pending), proof_only(later))
+  later.extend(fresh)
+  later.sort_by(event => event.stamp)
+  trail.replay(edit shown, later, edit changes, proof_only(settled + pending))
+  prove identical(settled + pending + later, settled + (pending + later))
   pending.append(later)
-  changes
+  prove is_in_order(pending)
+  prove every event in settled {
+    every other in pending { precedes(event.stamp, other.stamp) }
+  }
 }
 
 // Returns what has changed in the settled directory, or none if no event was ready to be settled.
@@ -493,6 +583,7 @@ fn Region.settle(edit self) -> Changes? {
 
   @settled_events = proof_only(@settled_events + @pending[..count])
   @pending.remove_range(0, count)
+  proof trail.fewer_undos_lead_back(@shown, (old self).history(), @trail.undos, count)
   @trail.forget(count)
   changes
 }
@@ -541,7 +632,7 @@ fn Region.record(edit self, now: Reading, owner: Str, take action: Action) {
   event = @journal.record(time, owner, action)
   @roster.note([event])
   @releases.note([event])
-  @trail.apply(edit @shown, event)
+  @trail.apply(edit @shown, event, proof_only(@settled_events + @pending))
   @pending.push(event)
 }
 
@@ -582,6 +673,24 @@ proof fn settled_is_reported_past(region: Region) {
   } by {
     history.times_are_of_events(region.journal.heard.size, region.settled_events, owner)
   }
+}
+
+// So undoing pending events leaves it alone.
+proof fn final_name_predates_pending(region: Region) {
+  claim every owner, held in region.shown.holdings {
+    if region.is_final(owner) {
+      held.is_firm() and every event in region.pending { held.changed < event.stamp.time }
+    }
+  } by {
+    history.times_are_of_events(region.journal.heard.size, region.settled_events, owner)
+  }
+}
+
+// What's shown is what applying each event once, in order, would give.
+pub proof fn shown_is_outcome(region: Region) {
+  claim is_outcome(region.shown, region.history())
+
+  trail.reached_is_outcome(region.shown, region.history(), region.trail.undos)
 }
 
 pub proof fn settled_is_up_to_horizon(region: Region) {
