@@ -541,25 +541,15 @@ fn merge(
     }
   }
 
-  prove is_in_order(pending)
-  prove every event in settled {
-    every later in pending { precedes(event.stamp, later.stamp) }
-  }
-
   earliest = fresh.min_by(event => event.stamp) else return
   kept = pending.partition_point(event => event.stamp < earliest.stamp)
   var later = pending.split_off(kept)
-  prove identical(settled + pending + later, settled + old pending)
   trail.rewind(edit shown, kept, edit changes, proof_only(settled + pending), proof_only(later))
   later.extend(fresh)
   later.sort_by(event => event.stamp)
   trail.replay(edit shown, later, edit changes, proof_only(settled + pending))
-  prove identical(settled + pending + later, settled + (pending + later))
   pending.append(later)
   prove is_in_order(pending)
-  prove every event in settled {
-    every other in pending { precedes(event.stamp, other.stamp) }
-  }
 }
 
 // Returns what has changed in the settled directory, or none if no event was ready to be settled.

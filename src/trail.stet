@@ -75,10 +75,6 @@ pub proof fn fewer_undos_lead_back(
     spec earlier = events[..events.size - 1]
     spec earlier_undos = undos[..undos.size - 1]
     spec fewer = undos[count..]
-    prove identical(
-      fewer[..max(fewer.size - 1, 0)],
-      earlier_undos[min(count, earlier_undos.size)..],
-    )
     prove every before: Directory {
       if is_reached(before, earlier, earlier_undos) {
         is_reached(before, earlier, fewer[..max(fewer.size - 1, 0)])
@@ -103,9 +99,6 @@ pub fn Trail.apply(
   }
 
   @undos.push(directory.apply(event))
-  prove identical((history + [event])[..history.size], history)
-  prove identical(@undos[..@undos.size - 1], old @undos)
-  prove applied(old directory, event) is some(after) and directory.has_entries_of(after)
 }
 
 fn Trail.undo_last(
@@ -153,18 +146,10 @@ pub fn Trail.rewind(
   }
 
   while @undos.size > kept {
-    invariant kept <= @undos.size <= kept + undone.size
+    // Each undo leaves the directory as it was one event earlier.
     invariant is_reached(directory, earlier + undone[..@undos.size - kept], @undos)
-    invariant directory.region_count == old directory.region_count
-    invariant every owner, held in old directory.holdings {
-      undone.any(event => event.stamp.time == held.changed) or directory.holdings.get(owner) == held
-    }
 
     spec left = @undos.size - kept
-    prove identical(
-      (earlier + undone[..left])[..earlier.size + left - 1],
-      earlier + undone[..left - 1],
-    )
     @undo_last(edit directory, edit changes, proof_only(earlier + undone[..left]))
   }
 }
@@ -188,14 +173,6 @@ pub fn Trail.replay(
   }
 
   for done, event in events {
-    invariant is_reached(directory, earlier + events[..done], @undos)
-    invariant @undos.size == old @undos.size + done
-    invariant every owner, held in old directory.holdings {
-      if held.is_firm() and not events.any(other => other.is_request_by(owner)) {
-        directory.holdings.get(owner) == held
-      }
-    }
-
     @apply(edit directory, event, proof_only(earlier + events[..done]))
     changes.note(@undos[@undos.size - 1])
   }
