@@ -392,7 +392,9 @@ fn Holding.without_awaiting(self, stamp: Stamp) -> Holding {
   fallback = @fallback else return self
   if not fallback.awaited.has(stamp.region) { return self }
 
-  awaited = fallback.awaited.filter(region => region != stamp.region)
+  // With many regions, this is quicker than a filter, which grows its list as it goes.
+  var awaited = copy fallback.awaited
+  awaited.retain(region => region != stamp.region)
   Holding { ..self, fallback: Fallback { ..fallback, awaited }, changed: stamp.time }
 }
 
