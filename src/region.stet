@@ -356,20 +356,21 @@ pub fn Region.receive(edit self, now: Reading, gossip: Gossip) -> Changes? {
   @unanswered[gossip.message.from] = 0
   old_horizon = @journal.horizon()
   old_receipted = @receipted()
-  var changes = Changes {}
-  has_new_events = @take_in(gossip.message, edit changes)
-  if @settle() is some(settled) {
+  in_shown = @take_in(gossip.message)
+  in_settled = @settle()
+  if in_shown is none and in_settled is none and @receipted() <= old_receipted { return none }
+
+  var changes = in_shown else Changes {}
+  if in_settled is some(settled) {
     @reserve_fallbacks(now, settled.owners, given_after: old_horizon)
     changes.add_all(settled)
-  } else if not has_new_events and @receipted() <= old_receipted {
-    return none
   }
 
   changes
 }
 
-// Returns true if the message has any new event, and adds what that changes in what's shown.
-fn Region.take_in(edit self, message: Message, edit changes: Changes) -> Bool {
+// Returns what has changed in what's shown, or none if the message has no new event.
+fn Region.take_in(edit self, message: Message) -> Changes? {
   proved require message.leaves_no_gap(@journal)
   claim journal.only_credits_sender(old @journal, @journal, message)
   claim has_receipts_from(old @journal, @journal, message.reports)
@@ -388,8 +389,9 @@ fn Region.take_in(edit self, message: Message, edit changes: Changes) -> Bool {
 
   proof final_name_predates_pending(self)
   fresh = @journal.receive(message)
-  if fresh.is_empty() { return false }
+  if fresh.is_empty() { return none }
 
+  var changes = Changes {}
   @roster.note(fresh)
   @releases.note(fresh)
   merge(fresh, edit @pending, edit @shown, edit @trail, edit changes, @settled_events)
@@ -400,7 +402,7 @@ fn Region.take_in(edit self, message: Message, edit changes: Changes) -> Bool {
     }
   }
 
-  true
+  changes
 }
 
 // This grows whenever the receipts cover more of this region's own requests, or of those that it
