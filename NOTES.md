@@ -28,6 +28,7 @@ None.
     been told so.
 14. Directories and refusals are just what they'd be without that notice.
 15. I'm only told of a release in another region if I made one there.
+16. Making the program faster never changes my name, my notices or their simulated times.
 
 Rules 6 and 9 also hold whatever the clocks do, but not for an owner who had a request lost with a
 retired region. A lost request counts for nothing in rules 4, 5 and 7.
@@ -84,6 +85,8 @@ means the remaining ones.
   had from it, since it may have done so and called one final. So an owner whose rename has lost
   since then gets back a fallback that the others had reserved, in place of the new one.
 - A piece of a backlog only counts as a report made since a retirement if it reaches that far.
+- One region's notices to different owners at the same instant have no set order, unless a rule
+  above gives one.
 - An owner is listed as displaced until a later request of theirs wins, or they release the name.
 - Requests get through a link that only works one way, but more slowly as they add up: at most a
   second more for every 500 that one region has taken since it last had an answer.

@@ -76,7 +76,9 @@ file that can't be read, and with 3 if it can't write. A refused request is an o
   heard of by then (src/journal.stet).
 - **A directory is those events applied in order of their stamps** (src/directory.stet). The earlier
   claim wins, and the loser gets the first free one of NAME-2, NAME-3 and so on. If someone else
-  chooses that name, the fallback moves on. The loser of a rename keeps the old name.
+  chooses that name, the fallback moves on. The loser of a rename keeps the old name. When an
+  event arrives late, the region undoes those that come after it, and applies them again
+  (src/trail.stet).
 - **A chosen name is final** in a region once every other has *confirmed* its owner's latest claim
   or rename, by a report that it made after hearing of that (src/region.stet). Reports may come
   through other regions. By then no earlier claim can still turn up, and nor can anything that the
@@ -163,7 +165,9 @@ one that's no longer waited for.
 
 These hold in each region, whatever messages it gets.
 - **Names are unique.** No directory has two owners with the same normalized name.
-- **A directory** is the outcome of all the events that its region has, each applied once, in order.
+- **A directory** is the outcome of all the events that its region has, each applied once, in order,
+  however often some were undone and redone. This, and what follows from it below, assumes Stet's
+  model of a Map, in which only the entries and their order matter.
 - **Your request wins** unless someone else has chosen that name, or has it as a fully reserved
   fallback. No later request of anyone else's takes a chosen name from you.
 - **If you lose, you still have a name.** A lost rename keeps a chosen name or a fully reserved
@@ -209,7 +213,8 @@ and the clocks do (src/guarantees.stet). Events that are lost with a retired reg
   - In place of a retired region, it waits for those whose report since the retirement is missing.
 
 ## What's only tested
-- How names are normalized. The proofs use the program's own idea of when two names are the same.
+- How names are read and normalized. The proofs use the program's own idea of when two names are the
+  same.
 - That the earlier time belongs to whoever really asked first, within the limits above.
 - That once the network works, every region hears of every event and reserves each fallback, so that
   every name does become final, and that this is the last thing that its owner is told.
@@ -224,6 +229,7 @@ and the clocks do (src/guarantees.stet). Events that are lost with a retired reg
 - Which fallback a loser gets, who is listed as displaced, and the other notices that don't say
   "final", including that an owner who ends up with no name is told so.
 - That "you no longer have" goes by the latest release that its region knows of.
+- That a region misses no news by looking only at the owners that a message can have affected.
 - Which reason a refusal gives.
 - The simulated network's faults and timing, the parser, that each line of a script is passed on to
   the right region, and the output.
@@ -237,6 +243,9 @@ each owner was last told, and of who has been told that a name is free.
 
 src/races.tests runs 550 random races with wrong clocks, and judges them by the true time. Of those,
 150 have releases, and 150 lose messages. It also times 200 retirements.
+
+The scripts in test/ run tens of thousands of requests through the built program. Those for steady
+traffic and numbered names have time limits, which only catch a run that's many times too slow.
 
 ## Limits
 Other characters that only look alike make different names. "Acme" and "Аcme" with a Cyrillic А can
@@ -252,9 +261,23 @@ from the second region.
 A retired region's own `show` may have called a name final on the strength of a request that's lost
 with it, such as someone else's release of that name. No owner will have been told so.
 
-A region copies its directory whenever events arrive, so time grows with the square of a script's
-length: 10,000 claims in three regions take a second, and 50,000 take 30. Every region relays to
-every other, so 30 regions that all claim one name take under a second, and 100 take 40 s and 10 GB.
+A message costs time for what it changes, and not for every name. But a region redoes all that comes
+after an event that arrives late, and a backlog arrives 500 events at a time. So the time to heal a
+partition grows with the square of the requests made during it. These times are from one machine:
 
-Every round of gossip is simulated. With three regions, a day's wait takes about a second, or over a
-minute if a region is cut off from a thousand requests.
+| Script | Regions | Time |
+|-|-|-|
+| 50,000 claims in a burst | 3 | 0.5 s |
+| 20,000 claims a second apart | 3 | 0.7 s |
+| 200,000 claims a second apart | 3 | 8 s |
+| 20,000 names claimed on both sides of a partition, as team1x, team2x… | 2 | 4 s |
+| The same, with a third, idle region | 3 | 8 s |
+| 20,000 such names as team1, team2…, which are each other's fallbacks | 2 | 8 s |
+| The same, with a third, idle region | 3 | 14 s |
+
+Every region relays to every other, so 30 regions that all claim one name take under a second, and
+100 take 40 s and 12 GB.
+
+Every round of gossip is simulated. With three regions, a day's wait takes about a second, or about a
+minute if a region is cut off from a thousand requests. So 20,000 claims a second apart take 25 s if
+a region is cut off throughout.

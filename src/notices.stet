@@ -29,8 +29,8 @@ data Told {
 // Remembers what one region has told its owners, so that it says each thing once.
 pub type Notifier {
   told: Map<Text, Told> = Map(),
-  // Who has been told of losing each name, by its key, so that nothing need look at every
-  // owner. Some may have moved on since.
+  // Who has been told of losing each name, by its key, so that a request or a message needn't look
+  // at every owner. Some may have moved on since.
   losers: Map<Text, Set<Text>> = Map(),
   taken_over: Map<RegionId, Size> = Map(),  // How many of each retired region's events it has seen.
   confirmed: Map<RegionId, Size> = Map(),  // How many of each region's it has seen confirmed.

@@ -25,6 +25,7 @@ pub fn fill(edit full: FullBlocks, key: Str, taken: Map<Text, Text>, edit log: E
   }
 }
 
+// Call this when the key is no longer taken.
 pub fn free(edit full: FullBlocks, key: Str, edit log: Edits<Block, ()>) {
   claim identical(log.origin(full), (old log).origin(old full))
 

@@ -1,6 +1,5 @@
 #!/bin/sh
-# Runs the built program, $PROGRAM, on one sign-up a second. It takes a few seconds, and took minutes
-# while each message went over every name.
+# Runs the built program, $PROGRAM, on one sign-up a second. It should take seconds.
 set -eu
 
 names=20000
