@@ -278,6 +278,6 @@ partition grows with the square of the requests made during it. These times are 
 Every region relays to every other, so 30 regions that all claim one name take under a second, and
 100 take 40 s and 12 GB.
 
-Every round of gossip is simulated. With three regions, a day's wait takes about a second, or about a
-minute if a region is cut off from a thousand requests. So 20,000 claims a second apart take 25 s if
-a region is cut off throughout.
+Every round of gossip is simulated. With three regions, a day's wait takes about a second, or about
+a minute if a region is cut off from a thousand requests. So 20,000 claims a second apart take 25 s
+if a region is cut off throughout.
