@@ -1351,3 +1351,272 @@ test "a reader that goes away ends the tool with 141" with scenarios {
     expect process.wait_for_exit(1m) == 141
   })
 }
+
+test "an owner is refused a second name, and is unknown where the claim hasn't arrived"
+    with scenarios {
+  input = """
+    regions eu us
+    claim eu ann Acme
+    claim eu ann Zenith
+    rename us ann Zenith
+    release us ann
+    wait 1s
+    rename us ann Zenith
+    wait 1s
+    show
+    """
+  output = """
+    0.001s eu to ann: "Acme" is yours for now
+    0.002s eu to ann: refused, since you already have "Acme", which you can rename
+    0.003s us to ann: refused, since you have no name here
+    0.004s us to ann: refused, since you have no name here
+    0.210s eu to ann: "Acme" is final
+    1.005s us to ann: "Zenith" is yours for now
+    1.210s us to ann: "Zenith" is final
+
+    == Directories at 2.005s ==
+    eu
+      Zenith  ann  chosen  final
+    us
+      Zenith  ann  chosen  final
+
+
+    """
+  expect_output(input, output)
+}
+
+test "a fallback stays reserved while its owner's rename may still lose" with scenarios {
+  input = """
+    regions eu us
+    partition eu | us
+    claim eu ann Acme
+    claim us bob ACME
+    heal
+    cut us eu
+    wait 1s
+    heal
+    wait 1s
+    partition eu | us
+    claim eu cat Zenith
+    rename us bob zenith
+    claim us dan Acme 2
+    heal
+    cut us eu
+    wait 1s
+    show
+    """
+  output = """
+    0.001s eu to ann: "Acme" is yours for now
+    0.002s us to bob: "ACME" is yours for now
+    0.110s us to bob: "ACME" went to ann, so you have "ACME-2" for now
+    1.110s eu to ann: "Acme" is final
+    1.210s us to bob: "ACME-2" is final
+    2.003s eu to cat: "Zenith" is yours for now
+    2.004s us to bob: "zenith" is yours for now
+    2.005s us to dan: refused, since that name is still reserved for bob
+    2.110s us to bob: "zenith" went to cat, so you have "ACME-2" for now
+
+    == Directories at 3.005s ==
+    eu
+      Acme    ann  chosen    final
+      ACME-2  bob  fallback  final
+      Zenith  cat  chosen    provisional, waiting for us
+      displaced: bob lost "ACME" to ann
+    us
+      Acme    ann  chosen    final
+      ACME-2  bob  fallback  provisional, waiting for eu
+      Zenith  cat  chosen    final
+      displaced: bob lost "zenith" to cat
+
+
+    """
+  expect_output(input, output)
+}
+
+test "of two claims with the same stamp, the one in the first region wins" with scenarios {
+  input = """
+    regions eu us
+    skew eu -1ms
+    claim us ann Acme
+    claim eu bob ACME
+    wait 150ms
+    show
+    """
+  output = """
+    0.001s us to ann: "Acme" is yours for now
+    0.002s eu to bob: "ACME" is yours for now
+    0.110s us to ann: "Acme" went to bob, so you have "Acme-2" for now
+
+    == Directories at 0.152s ==
+    eu
+      ACME    bob  chosen    provisional, waiting for us
+      Acme-2  ann  fallback  provisional, waiting for us
+      displaced: ann lost "Acme" to bob
+    us
+      ACME    bob  chosen    final
+      Acme-2  ann  fallback  provisional, waiting for eu
+      displaced: ann lost "Acme" to bob
+
+
+    """
+  expect_output(input, output)
+}
+
+test "an owner's second claim, made in another region, acts as a rename" with scenarios {
+  input = """
+    regions eu us
+    partition eu | us
+    claim eu ann Acme
+    claim us ann Zenith
+    heal
+    wait 1s
+    claim eu bob ACME
+    wait 1s
+    show
+    """
+  output = """
+    0.001s eu to ann: "Acme" is yours for now
+    0.002s us to ann: "Zenith" is yours for now
+    0.210s us to ann: "Zenith" is final
+    1.003s eu to bob: "ACME" is yours for now
+    1.210s eu to bob: "ACME" is final
+
+    == Directories at 2.003s ==
+    eu
+      ACME    bob  chosen  final
+      Zenith  ann  chosen  final
+    us
+      ACME    bob  chosen  final
+      Zenith  ann  chosen  final
+
+
+    """
+  expect_output(input, output)
+}
+
+test "the loser of a rename keeps the old name against someone who has claimed it since"
+    with scenarios {
+  input = """
+    regions eu us ap
+    claim us bob Bobs
+    wait 1s
+    partition ap
+    claim ap ann Acme
+    rename us bob ACME
+    wait 1s
+    partition eu
+    claim eu cat bobs
+    wait 1s
+    heal
+    cut eu us
+    cut eu ap
+    wait 1s
+    show
+    """
+  output = """
+    0.001s us to bob: "Bobs" is yours for now
+    0.210s us to bob: "Bobs" is final
+    1.002s ap to ann: "Acme" is yours for now
+    1.003s us to bob: "ACME" is yours for now
+    2.004s eu to cat: "bobs" is yours for now
+    2.110s us to bob: "ACME" went to ann, so you have "Bobs" for now
+    2.210s us to bob: "Bobs" is final
+    3.110s eu to cat: "bobs" went to bob, so you have "bobs-2" for now
+
+    == Directories at 4.004s ==
+    eu
+      Acme    ann  chosen    final
+      Bobs    bob  chosen    final
+      bobs-2  cat  fallback  provisional, waiting for us, ap
+      displaced: bob lost "ACME" to ann
+      displaced: cat lost "bobs" to bob
+    us
+      Acme  ann  chosen  provisional, waiting for eu
+      Bobs  bob  chosen  final
+      displaced: bob lost "ACME" to ann
+    ap
+      Acme  ann  chosen  provisional, waiting for eu
+      Bobs  bob  chosen  final
+      displaced: bob lost "ACME" to ann
+
+
+    """
+  expect_output(input, output)
+}
+
+test "symbols, the dot on an i and ß make no difference, but a # is part of a name" with scenarios {
+  input = """
+    regions eu
+    claim eu ann C++
+    claim eu bob C#
+    claim eu bob Işık
+    claim eu cat IŞIK
+    claim eu cat işik
+    claim eu cat Straße
+    claim eu dan STRASSE
+    claim eu Ann Acme # first
+    show
+    """
+  output = """
+    0.001s eu to ann: "C++" is yours for now
+    0.001s eu to ann: "C++" is final
+    0.002s eu to bob: refused, since ann has that name
+    0.003s eu to bob: "Işık" is yours for now
+    0.003s eu to bob: "Işık" is final
+    0.004s eu to cat: refused, since bob has that name
+    0.005s eu to cat: refused, since bob has that name
+    0.006s eu to cat: "Straße" is yours for now
+    0.006s eu to cat: "Straße" is final
+    0.007s eu to dan: refused, since cat has that name
+    0.008s eu to Ann: "Acme # first" is yours for now
+    0.008s eu to Ann: "Acme # first" is final
+
+    == Directories at 0.008s ==
+    eu
+      Acme # first  Ann  chosen  final
+      C++           ann  chosen  final
+      Işık          bob  chosen  final
+      Straße        cat  chosen  final
+
+
+    """
+  expect_output(input, output)
+}
+
+test "a script's file may have comments, tabs and Windows line endings" with scenarios {
+  lines = [
+    "# Every message is lost, and later every one is repeated.",
+    "",
+    "regions eu us",
+    "faults loss=100%",
+    "claim\teu\tann\tAcme",
+    "wait 1s",
+    "show",
+    "  # This also turns the loss off.",
+    "faults duplicate=100%",
+    "wait 1s",
+  ]
+  output = """
+    0.001s eu to ann: "Acme" is yours for now
+
+    == Directories at 1.001s ==
+    eu
+      Acme  ann  chosen  provisional, waiting for us
+    us
+      (no names)
+
+    1.210s eu to ann: "Acme" is final
+
+    """
+  with_tool(() => {
+    scenarios.write_file("outage.txt", lines.join("\r\n") + "\r\n")
+    expect run_command("outage.txt --seed 7") == CommandResult { stdout: output }
+  })
+}
+
+test "a missing file is reported by name, with exit code 2" with scenarios {
+  with_tool(() => {
+    expect run_command("missing.txt")
+      == CommandResult { exit_code: 2, stderr: "names: \"missing.txt\": no such file or folder\n" }
+  })
+}
