@@ -101,10 +101,10 @@ fn Trial.check_against_model(edit self, id: RegionId, region: Region) {
   reports = @latest_reports(id, region.journal.heard)
   open = @open_retirement(id)
   model = @models.get_or_insert_by((id, feeds.sum(feed => feed.size)), () => Model.of(feeds))
-  expect region.shown.holdings.size == model.seats.size
+  expect region.timeline.shown.holdings.size == model.seats.size
   for owner, seat in model.seats {
-    expect region.shown.holdings.get(owner)?.name.text == seat.name
-    expect region.shown.holdings[owner].loss?.wanted.text == seat.lost
+    expect region.timeline.shown.holdings.get(owner)?.name.text == seat.name
+    expect region.timeline.shown.holdings[owner].loss?.wanted.text == seat.lost
     var waiting = seat.waiting_for(reports)
     if open is some((retired, missing)) and waiting.has(retired) {
       waiting = Set.of(waiting.filter(other => other != retired) + missing).keys().sorted()
@@ -133,13 +133,13 @@ fn due_refusal(region: Region, through: Int, owner: Str, request: Request) -> Re
 }
 
 fn promise_in(region: Region, owner: Str) -> Promise {
-  holding = region.shown.holdings[owner]
+  holding = region.timeline.shown.holdings[owner]
   asked = (holding.asked.time, holding.asked.region)
   Promise { region: region.journal.id, owner, name: holding.name.text, asked }
 }
 
 fn Trial.check_region(edit self, id: RegionId, region: Region) {
-  holdings = region.shown.holdings
+  holdings = region.timeline.shown.holdings
   expect Set.of(holdings.map((_, holding) => plain(holding.name.text))).size == holdings.size
 
   for owner, holding in holdings {
@@ -235,7 +235,7 @@ fn Trial.check_free_names(edit self, regions: [Region], notices: [SentNotice]) {
 
   // Nobody is kept waiting for the news.
   for id, region in regions {
-    for owner, holding in region.shown.holdings {
+    for owner, holding in region.timeline.shown.holdings {
       loss = holding.loss else continue
       if @speaker(holding.asked.region) != id { continue }
       if region.would_grant(owner, loss.wanted) {
@@ -287,7 +287,7 @@ fn Trial.make_request(edit self, texts: [Text]) {
   region = @any_region()
   owner = owners[@rng.below(owners.size)]
   text = texts[@rng.below(texts.size)]
-  request: Request = if not @simulation.regions[region].shown.holdings.has(owner) {
+  request: Request = if not @simulation.regions[region].timeline.shown.holdings.has(owner) {
     :claim_name(name(text))
   } else if @rng.chance(0.6) {
     :rename(name(text))
@@ -376,16 +376,17 @@ fn Trial.check_outcome(self) {
   remaining = @remaining()
   for id in remaining {
     region = @simulation.regions[id]
-    expect region.shown.holdings == @simulation.regions[remaining[0]].shown.holdings
+    expect region.timeline.shown.holdings
+      == @simulation.regions[remaining[0]].timeline.shown.holdings
     for promise in @promises.union(@told_promises) {
       expect @has_asked_since(promise)
-        or region.shown.holdings.get(promise.owner)?.name.text == promise.name
+        or region.timeline.shown.holdings.get(promise.owner)?.name.text == promise.name
     }
 
     for owner in owners {
       latest = @grants.last_where(grant => grant.owner == owner)
       if latest is some(grant) and grant.wanted is not none {
-        holding = region.shown.holdings[owner]
+        holding = region.timeline.shown.holdings[owner]
         chosen: Text? = if holding.fallback is none { holding.name.text } else { none }
         expect chosen == expected.get(owner)
         expect region.is_final(owner)
@@ -398,7 +399,7 @@ fn Trial.check_outcome(self) {
         expect @beliefs.get(owner)?.notice == Notice { owner, name: holding.name, news: :final }
         expect @beliefs[owner].region == @speaker(grant.region)
       } else {
-        expect not region.shown.holdings.has(owner)
+        expect not region.timeline.shown.holdings.has(owner)
         expect not @beliefs.has(owner) or @misinformed.has(owner)
       }
     }

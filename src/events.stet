@@ -94,6 +94,10 @@ pub fn Event.is_request_by(self, owner: Str) -> Bool {
   @owner == owner and @action is :choose(_) | :release
 }
 
+pub spec fn has_request_by(events: [Event], owner: Text) -> Bool {
+  any event in events { event.is_request_by(owner) }
+}
+
 // Whether this is that region's promise about the fallback that this owner was given at this stamp.
 pub spec fn Event.is_promise(self, region: Int, owner: Text, given: Stamp) -> Bool {
   @stamp.region == region and @owner == owner and @action == :reserve(given)

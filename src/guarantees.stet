@@ -50,7 +50,7 @@ pub proof fn regions_agree(simulation: Simulation, a: RegionId, b: RegionId) {
   require is_remaining(a, simulation.regions), is_remaining(b, simulation.regions)
   require is_up_to_date(simulation.regions[a], simulation.regions)
   require is_up_to_date(simulation.regions[b], simulation.regions)
-  claim identical(simulation.regions[a].shown, simulation.regions[b].shown)
+  claim identical(simulation.regions[a].timeline.shown, simulation.regions[b].timeline.shown)
 
   region.shown_is_outcome(simulation.regions[a])
   region.shown_is_outcome(simulation.regions[b])
@@ -77,7 +77,7 @@ pub proof fn no_older_request_is_on_its_way(
   require is_remaining(id, simulation.regions), simulation.regions[id].is_final(owner)
   require event.action is not :seal
   require was_recorded(event, simulation.regions), not simulation.regions[id].history().has(event)
-  claim simulation.regions[id].shown.holdings.get(owner) is some(held)
+  claim simulation.regions[id].timeline.shown.holdings.get(owner) is some(held)
     and event.receipt.covers(held.asked)
 }
 
@@ -91,14 +91,14 @@ pub proof fn no_region_is_behind_a_final_name(
 ) {
   require is_remaining(a, simulation.regions), is_remaining(b, simulation.regions)
   require simulation.regions[a].is_final(owner)
-  claim simulation.regions[a].shown.holdings.get(owner) is some(held)
+  claim simulation.regions[a].timeline.shown.holdings.get(owner) is some(held)
     and any event in simulation.regions[b].history() {
       event.is_request_by(owner) and event.stamp == held.asked
     }
 
   region.shown_is_outcome(simulation.regions[a])
   history.asked_is_a_request(simulation.regions.size, simulation.regions[a].history(), owner)
-  if simulation.regions[a].shown.holdings.get(owner) is some(held) {
+  if simulation.regions[a].timeline.shown.holdings.get(owner) is some(held) {
     prove simulation.regions[a].journal.receipts[b].covers(held.asked)
     prove simulation.regions[b].journal.receipts[b].covers(held.asked)
     prove every event in simulation.regions[a].history() {
@@ -120,9 +120,9 @@ pub proof fn final_name_holds_everywhere(
 ) {
   require is_remaining(a, simulation.regions), is_remaining(b, simulation.regions)
   require simulation.regions[a].is_final(owner)
-  claim simulation.regions[a].shown.holdings.get(owner) is some(held)
+  claim simulation.regions[a].timeline.shown.holdings.get(owner) is some(held)
     and if simulation.regions[b].has_reports_past(held.changed) {
-      simulation.regions[b].shown.holdings.get(owner) == held
+      simulation.regions[b].timeline.shown.holdings.get(owner) == held
         or knows_later_request(simulation.regions[b], owner, held.asked.time)
     }
 
@@ -132,7 +132,7 @@ pub proof fn final_name_holds_everywhere(
   region.shown_is_outcome(here)
   region.shown_is_outcome(there)
   region.final_name_is_reported_past(here, owner)
-  if here.shown.holdings.get(owner) is some(held)
+  if here.timeline.shown.holdings.get(owner) is some(held)
       and there.has_reports_past(held.changed)
       and not knows_later_request(there, owner, held.asked.time) {
     history.times_are_of_events(count, here.history(), owner)
@@ -153,8 +153,8 @@ pub proof fn no_name_is_final_for_two(
 ) {
   require is_remaining(a, simulation.regions), is_remaining(b, simulation.regions), first != second
   require simulation.regions[a].is_final(first), simulation.regions[b].is_final(second)
-  claim simulation.regions[a].shown.holdings.get(first) is some(firsts)
-    and simulation.regions[b].shown.holdings.get(second) is some(seconds)
+  claim simulation.regions[a].timeline.shown.holdings.get(first) is some(firsts)
+    and simulation.regions[b].timeline.shown.holdings.get(second) is some(seconds)
     and if firsts.name.key == seconds.name.key {
       knows_later_request(simulation.regions[b], first, firsts.asked.time)
         or knows_later_request(simulation.regions[a], second, seconds.asked.time)
@@ -174,7 +174,7 @@ pub proof fn no_name_is_final_for_two(
 // earliest claim wins, and no fallback ever costs anyone a name that they chose.
 pub proof fn earliest_claim_wins(simulation: Simulation, id: RegionId, owner: Text) {
   require is_remaining(id, simulation.regions)
-  claim simulation.regions[id].shown.chosen_name(owner)
+  claim simulation.regions[id].timeline.shown.chosen_name(owner)
     == first_come.winners(simulation.regions[id].history()).get(owner)
 
   spec events = simulation.regions[id].history()
@@ -210,7 +210,7 @@ proof fn promises_add_up(simulation: Simulation, id: RegionId, event: Event) {
 
 // A name waits for somebody until it's final, and no longer.
 pub proof fn waits_until_final(simulation: Simulation, id: RegionId, owner: Text) {
-  require id < simulation.regions.size, simulation.regions[id].shown.holdings.has(owner)
+  require id < simulation.regions.size, simulation.regions[id].timeline.shown.holdings.has(owner)
   claim simulation.regions[id].waiting_for(owner).is_empty()
     == simulation.regions[id].is_final(owner)
 
@@ -251,7 +251,7 @@ spec fn has_vouched(region: Region, peer: Int, asked: Stamp) -> Bool {
 // each whose report was made before it had heard of that request, and for no other.
 pub proof fn waits_for_reports(simulation: Simulation, id: RegionId, owner: Text, peer: RegionId) {
   require id < simulation.regions.size, peer < simulation.regions.size
-  claim if simulation.regions[id].shown.holdings.get(owner) is some(held) {
+  claim if simulation.regions[id].timeline.shown.holdings.get(owner) is some(held) {
     is_listed = simulation.regions[id].needed_for(owner).has(peer)
     if simulation.regions[id].journal.heard[peer] < held.asked.time {
       is_listed
@@ -270,7 +270,7 @@ pub proof fn waits_for_reports(simulation: Simulation, id: RegionId, owner: Text
 // either, it waits as a chosen name does.
 pub proof fn waits_for_promises(simulation: Simulation, id: RegionId, owner: Text, peer: RegionId) {
   require id < simulation.regions.size, peer < simulation.regions.size
-  claim if simulation.regions[id].shown.holdings.get(owner) is some(held)
+  claim if simulation.regions[id].timeline.shown.holdings.get(owner) is some(held)
       and held.fallback is some(fallback) {
     here = simulation.regions[id]
     (not held.is_firm() or is_bound(here.history(), peer, owner, fallback.given))

@@ -41,7 +41,7 @@ pub fn Notifier.new() -> Notifier { Notifier {} }
 
 // Whether the region lists the owner as having lost this very name, and would grant it to them.
 spec fn is_free_again(region: Region, owner: Text, name: Name) -> Bool {
-  region.shown.holdings.get(owner) is some(held)
+  region.timeline.shown.holdings.get(owner) is some(held)
     and held.loss is some(loss)
     and loss.wanted == name
     and is_allowed(region, owner, :rename(name))
@@ -60,11 +60,12 @@ spec fn knows_release_elsewhere(region: Region, owner: Text) -> Bool {
 spec fn is_truthful(notices: [Notice], region: Region) -> Bool {
   every notice in notices {
     if notice.news is :final {
-      region.is_final(notice.owner) and region.shown.holdings.get(notice.owner)?.name == notice.name
+      region.is_final(notice.owner)
+        and region.timeline.shown.holdings.get(notice.owner)?.name == notice.name
     } else if notice.news is :free(name) {
       is_free_again(region, notice.owner, name)
     } else {
-      (notice.news is :released | :gone(_)) != region.shown.holdings.has(notice.owner)
+      (notice.news is :released | :gone(_)) != region.timeline.shown.holdings.has(notice.owner)
         and if notice.news is :gone(:elsewhere) { knows_release_elsewhere(region, notice.owner) }
     }
   }
@@ -75,7 +76,7 @@ pub fn Notifier.news_for_all(edit self, region: Region) -> List<Notice> {
   claim is_truthful(result, region)
 
   @take_over(region)
-  @news_for_each(region, Set.of(@told.keys() + region.shown.holdings.keys()))
+  @news_for_each(region, Set.of(@told.keys() + region.timeline.shown.holdings.keys()))
 }
 
 // Gives the same news after a message, but looks only at the owners that it can have affected.
@@ -116,7 +117,7 @@ fn Notifier.news_for_each(edit self, region: Region, owners: Set<Text>) -> List<
 
   var notices = List<Notice>()
   for owner in owners {
-    if not region.shown.holdings.has(owner)
+    if not region.timeline.shown.holdings.has(owner)
         and @told.swap_remove(owner) is some(told)
         and not region.releases.has_one_after(owner, told.time) {
       notices.push(Notice {
@@ -127,8 +128,8 @@ fn Notifier.news_for_each(edit self, region: Region, owners: Set<Text>) -> List<
     }
   }
 
-  for position in region.shown.positions(owners) {
-    notices.append(@news_for(region, region.shown.holdings.key_at(position)))
+  for position in region.timeline.shown.positions(owners) {
+    notices.append(@news_for(region, region.timeline.shown.holdings.key_at(position)))
   }
 
   notices
@@ -139,7 +140,7 @@ fn Notifier.news_for_each(edit self, region: Region, owners: Set<Text>) -> List<
 pub fn Notifier.answer(edit self, region: Region, owner: Str, had: Name?) -> List<Notice> {
   claim is_truthful(result, region)
 
-  has = region.shown.holdings.get(owner)?.name
+  has = region.timeline.shown.holdings.get(owner)?.name
   var notices = @news_for(region, owner)
   if has is none {
     _ = @told.swap_remove(owner)
@@ -158,7 +159,7 @@ fn Notifier.news_for_losers(edit self, region: Region, name: Name) -> List<Notic
   claim is_truthful(result, region)
 
   edit losers = @losers.get(name.key) else return []
-  losers.retain(owner => region.shown.holdings.get(owner)?.loss?.wanted.key == name.key)
+  losers.retain(owner => region.timeline.shown.holdings.get(owner)?.loss?.wanted.key == name.key)
   var notices = List<Notice>()
   for owner in losers.keys() { notices.append(@news_for(region, owner)) }
   notices
@@ -167,7 +168,7 @@ fn Notifier.news_for_losers(edit self, region: Region, name: Name) -> List<Notic
 fn Notifier.news_for(edit self, region: Region, owner: Str) -> List<Notice> {
   claim is_truthful(result, region)
 
-  holding = region.shown.holdings.get(owner) else return []
+  holding = region.timeline.shown.holdings.get(owner) else return []
   if holding.asked.region != region.journal.id
       and not region.roster.inherited_by(region.journal.id).has(holding.asked.region) {
     return []

@@ -50,7 +50,7 @@ test "a lost name that has become a settled fallback isn't free until its releas
   regions.claim_name(ap, "fay", "acme")
   regions.claim_name(eu, "eve", "acme")
   regions.sync([eu, us, ap])
-  expect regions.all[us].shown.holdings["eve"].name.text == "acme-2"
+  expect regions.all[us].timeline.shown.holdings["eve"].name.text == "acme-2"
   expect at_us.messages(regions.all[us])
     == [`bob: "ACME-2" went to dan, so you have "ACME-2-2" for now`, `bob: "ACME-2-2" is final`]
 

@@ -73,7 +73,7 @@ fn Race.connect_from_first(edit self, order: [RegionId]) -> Int {
 }
 
 fn Race.ask_for_acme(edit self, region: RegionId, owner: Str) {
-  has_name = @simulation.regions[region].shown.holdings.has(owner)
+  has_name = @simulation.regions[region].timeline.shown.holdings.has(owner)
   request: Request = if has_name { :rename(name("acme")) } else { :claim_name(name("acme")) }
   @simulation.request(region, owner, request)
 }
@@ -129,11 +129,11 @@ fn winner(seed: Int, is_lossy: Bool) -> Text? {
   race.simulation.wait(if is_lossy { 6s } else { 2s })
   regions = race.simulation.regions
   for region in regions {
-    expect region.shown.holdings == regions[0].shown.holdings
+    expect region.timeline.shown.holdings == regions[0].timeline.shown.holdings
     expect region.is_final("ann") and region.is_final("bob")
   }
 
-  regions[0].shown.rival("nobody", name("acme"))
+  regions[0].timeline.shown.rival("nobody", name("acme"))
 }
 
 test "whoever asks first wins, once both regions have heard from a fast one" {
@@ -158,14 +158,14 @@ fn follows_true_order(seed: Int) -> Bool {
   var race = Race(seed), expected = Map<Text, Text>()
   course = race.prepare(is_lossy: seed % 3 == 0, has_backlog: false)
   for region in race.simulation.regions {
-    for owner, text in chosen_names(region.shown) { expected[owner] = text }
+    for owner, text in chosen_names(region.timeline.shown) { expected[owner] = text }
   }
 
   for _ in 0..10 {
     race.simulation.wait(course.margin)
     region = if race.rng.chance(0.5) { course.anns } else { course.bobs }
     owner = if race.rng.chance(0.5) { "ann" } else { "bob" }
-    has_name = race.simulation.regions[region].shown.holdings.has(owner)
+    has_name = race.simulation.regions[region].timeline.shown.holdings.has(owner)
     if has_name and race.rng.chance(0.7) {
       race.simulation.request(region, owner, :release)
       grant(edit expected, owner, none)
@@ -177,7 +177,7 @@ fn follows_true_order(seed: Int) -> Bool {
 
   race.simulation.heal()
   race.simulation.wait(3s)
-  race.simulation.regions.all(region => chosen_names(region.shown) == expected)
+  race.simulation.regions.all(region => chosen_names(region.timeline.shown) == expected)
 }
 
 test "releases count in the order that they were really made, too" {
@@ -202,7 +202,7 @@ test "between regions that have never spoken, the clocks decide, whatever they s
   race.simulation.wait(1s)
   (_, earliest) = readings.min() else panic("a race has regions")
   for region in race.simulation.regions {
-    expect region.shown.rival("nobody", name("acme")) == "from{earliest}"
+    expect region.timeline.shown.rival("nobody", name("acme")) == "from{earliest}"
   }
 }
 
@@ -250,10 +250,10 @@ test "on a sound network a retirement frees names in one round, or two for a fal
     rounds.push(race.simulation.regions)
 
     for id, region in before {
-      for owner, held in region.shown.holdings {
+      for owner, held in region.timeline.shown.holdings {
         if id == retired or region.waiting_for(owner) != [retired] { continue }
         if before.any(
-          other => other.journal.id != retired and other.shown.holdings.get(owner) != held
+          other => other.journal.id != retired and other.timeline.shown.holdings.get(owner) != held
         ) {
           continue
         }

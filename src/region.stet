@@ -1,7 +1,7 @@
 // The rules that one region follows. It has no clock or network of its own, and is given the time
 // and its messages.
 import ./directory { Changes, Directory, is_others_fallback }
-import ./events { Action, Event, RegionId, is_in_order, precedes }
+import ./events { Action, Event, RegionId, has_request_by }
 import ./history { is_outcome, up_to }
 import ./journal {
   Journal, Message, has_advanced, has_only_recorded, has_receipts_from, has_taken_in, keeps_word,
@@ -10,7 +10,7 @@ import ./names { Name }
 import ./releases { Releases }
 import ./roster { Roster }
 import ./timekeeper { Reading, Timekeeper, keeps_pace }
-import ./trail { Trail, is_reached }
+import ./timeline { Timeline }
 
 pub type Request = claim_name(Name) | rename(Name) | release
 
@@ -33,27 +33,17 @@ pub type Region {
   pub readonly kept_through: Int? = none,
   timekeeper: Timekeeper = Timekeeper(),
   unanswered: List<Int>,  // How many messages each peer has been sent since one came from it.
-  // The outcome of the events that every region has reported past. Nothing can come before those.
-  settled: Directory,
-  settled_events: ProofOnly<List<Event>> = proof_only([]),
-  pending: List<Event>,           // The later events, in order.
-  pub readonly shown: Directory,  // The outcome of both.
-  trail: Trail = Trail(),         // How to take the pending events back out of that.
+  pub readonly timeline: Timeline,
 }
-  claim is_within(@settled, @journal.heard)
+  claim is_within(@timeline.settled, @journal.heard)
   claim every method { keeps_pace(old @timekeeper, @timekeeper) }
 
-  // What's shown is the outcome of just the events that have arrived, in order of their stamps.
-  claim is_in_order(@history())
+  // The timeline has just the events that have arrived, and has only settled those that every
+  // region has reported past.
   claim every event: Event { @history().has(event) == @journal.knows(event) }
-  claim is_reached(@shown, @history(), @trail.undos) and @trail.undos.size == @pending.size
-  claim @shown.region_count == @journal.heard.size
-
-  // What's settled is the outcome of the first of those, which every region has reported past.
-  claim is_outcome(@settled, @settled_events) and @settled.region_count == @journal.heard.size
-  claim every event in @settled_events { @journal.heard.all(time => event.stamp.time <= time) }
-  claim every event in @settled_events {
-    every later in @pending { event.stamp.time < later.stamp.time }
+  claim @timeline.shown.region_count == @journal.heard.size
+  claim every event in @timeline.settled_events {
+    @journal.heard.all(time => event.stamp.time <= time)
   }
 
   // The roster names only real regions, and has only farewells that have arrived.
@@ -63,7 +53,7 @@ pub type Region {
   claim every _, release in @releases.latest { @journal.knows(release) }
 
 // Every event that this region knows of.
-pub spec fn Region.history(self) -> [Event] { @settled_events + @pending }
+pub spec fn Region.history(self) -> [Event] { @timeline.history() }
 
 // Whether every region has reported at least as far as this time.
 pub spec fn Region.has_reports_past(self, time: Int) -> Bool {
@@ -72,7 +62,7 @@ pub spec fn Region.has_reports_past(self, time: Int) -> Bool {
 
 // Whether every event that could be settled has been.
 pub spec fn Region.is_caught_up(self) -> Bool {
-  every event in @pending { not @has_reports_past(event.stamp.time) }
+  every event in @timeline.pending { not @has_reports_past(event.stamp.time) }
 }
 
 // Whether a later state has all of this one's events, and no others that it had heard past.
@@ -127,7 +117,7 @@ pub spec fn Region.has_granted_one(self, after: Region) -> Bool {
     and after.history() == @history() + [event]
     and event.horizon == @journal.horizon()
     and match event.action {
-      :choose(name) => not is_others_fallback(name, event.owner, @settled)
+      :choose(name) => not is_others_fallback(name, event.owner, @timeline.settled)
       :release => true
       :reserve(_) | :farewell(_, _) | :seal => false
     }
@@ -138,10 +128,6 @@ spec fn is_within(directory: Directory, heard: [Int]) -> Bool {
   every _, holding in directory.holdings { heard.all(time => holding.asked.time <= time) }
 }
 
-spec fn has_request_by(events: [Event], owner: Text) -> Bool {
-  any event in events { event.is_request_by(owner) }
-}
-
 spec fn brings_request_by(message: Message, heard: [Int], owner: Text) -> Bool {
   any event: Event {
     event.is_request_by(owner) and journal.is_new_in(message, heard, event)
@@ -150,24 +136,26 @@ spec fn brings_request_by(message: Message, heard: [Int], owner: Text) -> Bool {
 
 // Whether this owner has a final name, and no request that's still open.
 pub spec fn is_at_rest(region: Region, owner: Text) -> Bool {
-  region.is_final(owner) and not has_request_by(region.pending, owner)
+  region.is_final(owner) and not has_request_by(region.timeline.pending, owner)
 }
 
 spec fn stays_final(before: Region, after: Region, owner: Text) -> Bool {
   if is_at_rest(before, owner) {
-    is_at_rest(after, owner) and after.shown.holdings.get(owner) == before.shown.holdings.get(owner)
+    is_at_rest(after, owner)
+      and after.timeline.shown.holdings.get(owner) == before.timeline.shown.holdings.get(owner)
   }
 }
 
 // Whether nobody else is shown with this name, or has it as a settled fallback.
 spec fn is_open_to(region: Region, owner: Text, name: Name) -> Bool {
-  (every other, held in region.shown.holdings { other == owner or held.name.key != name.key })
-    and not is_others_fallback(name, owner, region.settled)
+  (every other, held in region.timeline.shown.holdings {
+    other == owner or held.name.key != name.key
+  }) and not is_others_fallback(name, owner, region.timeline.settled)
 }
 
 // Whether the region grants this request, as `Region.request` claims.
 pub spec fn is_allowed(region: Region, owner: Text, request: Request) -> Bool {
-  has_name = region.shown.holdings.has(owner)
+  has_name = region.timeline.shown.holdings.has(owner)
   region.kept_through is none and match request {
     :claim_name(name) => not has_name and is_open_to(region, owner, name)
     :rename(name) => has_name and is_open_to(region, owner, name)
@@ -182,25 +170,16 @@ spec fn is_event_of(event: Event, region: RegionId, owner: Text, request: Reques
   }
 }
 
-spec fn keeps_firm(before: Directory, after: Directory, owner: Text) -> Bool {
-  if before.holdings.get(owner) is some(held) and held.is_firm() {
-    after.holdings.get(owner) == held
-  }
-}
-
 pub fn Region.new(id: RegionId, region_count: Size) -> Region {
   // It has had no reports, so none can push back its first request, however slow its clock is.
   claim every time: Int {
     time <= Int.min_value() or not result.journal.heard.has(time)
   }
 
-  empty = Directory.new(region_count)
   Region {
     journal: Journal.new(id, region_count),
     unanswered: List.filled(region_count, 0),
-    settled: empty,
-    pending: [],
-    shown: empty,
+    timeline: Timeline(region_count),
   }
 }
 
@@ -212,7 +191,7 @@ pub fn Region.request(edit self, now: Reading, owner: Str, request: Request) fai
   // A request is only refused for a good reason, and a refusal changes nothing.
   claim succeeds == is_allowed(old self, owner, request)
   claim if succeeds and request is :claim_name(name) | :rename(name) {
-    @shown.holdings.get(owner)?.name == name
+    @timeline.shown.holdings.get(owner)?.name == name
   }
 
   claim if fails { identical(self, old self) }
@@ -220,17 +199,10 @@ pub fn Region.request(edit self, now: Reading, owner: Str, request: Request) fai
   claim has_only_recorded(old @journal, @journal) and has_receipts_from(old @journal, @journal, [])
   claim if succeeds { (old self).has_granted_one(self) and @is_caught_up() }
 
-  // A region never grants a name that it has settled as someone else's fallback.
-  claim if succeeds and request is :claim_name(name) | :rename(name) {
-    every other, held in (old @settled).holdings {
-      other == owner or held.fallback is none or held.name.key != name.key
-    }
-  }
-
   // A claim or a rename comes after all that's been reported here. It also comes after any time
   // that was read or heard, by at least as long as has passed since.
   claim if succeeds and request is not :release {
-    @shown.holdings.get(owner) is some(held)
+    @timeline.shown.holdings.get(owner) is some(held)
       and journal.is_after_reports(held.asked.time, old @journal.heard)
       and (old @timekeeper).is_not_ahead_of(held.asked.time, now.timer)
   }
@@ -265,7 +237,8 @@ pub fn Region.request(edit self, now: Reading, owner: Str, request: Request) fai
   })
 
   // This step only makes the proof quicker.
-  prove request is :release or @shown.holdings.get(owner)?.asked.time == @journal.heard[@journal.id]
+  prove request is :release
+    or @timeline.shown.holdings.get(owner)?.asked.time == @journal.heard[@journal.id]
   _ = @settle()  // A region that has no peers needn't wait.
 }
 
@@ -279,7 +252,7 @@ pub fn Region.would_grant(self, owner: Str, name: Name) -> Bool {
 fn Region.refusal(self, owner: Str, request: Request) -> Refusal? {
   if @is_retired() { return :retired }
 
-  held = @shown.holdings.get(owner)
+  held = @timeline.shown.holdings.get(owner)
   match request {
     :claim_name(name) => if held is some(holding) {
       :has_name(holding.name)
@@ -292,12 +265,12 @@ fn Region.refusal(self, owner: Str, request: Request) -> Refusal? {
 }
 
 fn Region.obstacle(self, owner: Str, name: Name) -> Refusal? {
-  if @shown.rival(owner, name) is some(rival) { return :taken_by(rival) }
+  if @timeline.shown.rival(owner, name) is some(rival) { return :taken_by(rival) }
 
   // This keeps the promise of a `reserve`. The fallback's owner seems to have moved on, but would
   // be back if that rename lost.
-  rival = try @settled.rival(owner, name)
-  if @settled.holdings[rival].fallback is none { none } else { :reserved_for(rival) }
+  rival = try @timeline.settled.rival(owner, name)
+  if @timeline.settled.holdings[rival].fallback is none { none } else { :reserved_for(rival) }
 }
 
 // Reports to a peer that this region has got as far as its present time.
@@ -387,22 +360,12 @@ fn Region.take_in(edit self, message: Message) -> Changes? {
     }
   }
 
-  proof final_name_predates_pending(self)
   fresh = @journal.receive(message)
   if fresh.is_empty() { return none }
 
-  var changes = Changes {}
   @roster.note(fresh)
   @releases.note(fresh)
-  merge(fresh, edit @pending, edit @shown, edit @trail, edit changes, @settled_events)
-  prove every owner: Text {
-    if is_at_rest(old self, owner) and not brings_request_by(message, old @journal.heard, owner) {
-      not has_request_by(@pending, owner)
-        and @shown.holdings.get(owner) == (old @shown).holdings.get(owner)
-    }
-  }
-
-  changes
+  @timeline.merge(fresh)
 }
 
 // This grows whenever the receipts cover more of this region's own requests, or of those that it
@@ -488,70 +451,8 @@ fn Region.close(edit self, retired: RegionId) {
     event.stamp.region != @journal.id or @journal.knows(event) == (old @journal).knows(event)
   }
 
-  proof final_name_predates_pending(self)
   seal = @journal.close(retired) else return
-  var changes = Changes {}  // Any name may depend on a retirement, so these aren't passed on.
-  merge([seal], edit @pending, edit @shown, edit @trail, edit changes, @settled_events)
-  prove every owner: Text {
-    if is_at_rest(old self, owner) {
-      not has_request_by(@pending, owner)
-        and @shown.holdings.get(owner) == (old @shown).holdings.get(owner)
-    }
-  }
-}
-
-// Puts new events in their places among the pending ones, and in what's shown.
-fn merge(
-  fresh: [Event],
-  edit pending: List<Event>,
-  edit shown: Directory,
-  edit trail: Trail,
-  edit changes: Changes,
-  settled: ProofOnly<List<Event>>,
-) {
-  proved require is_reached(shown, settled + pending, trail.undos)
-    and trail.undos.size == pending.size
-  proved require is_in_order(settled + pending)
-  proved require every event in settled {
-    every later in fresh { event.stamp.time < later.stamp.time }
-  }
-
-  proved require every later in 0..fresh.size {
-    every earlier in 0..later { fresh[earlier].stamp != fresh[later].stamp }
-  }
-
-  proved require every event in fresh {
-    every other in pending { event.stamp != other.stamp }
-  }
-
-  claim is_reached(shown, settled + pending, trail.undos) and trail.undos.size == pending.size
-  claim shown.region_count == old shown.region_count
-  claim is_in_order(settled + pending)
-  claim every event: Event {
-    (settled + pending).has(event) == ((settled + old pending).has(event) or fresh.has(event))
-  }
-
-  claim every event: Event {
-    pending.has(event) == ((old pending).has(event) or fresh.has(event))
-  }
-
-  claim every owner, held in old shown.holdings {
-    if held.is_firm()
-        and not has_request_by(pending, owner)
-        and every event in old pending { event.stamp.time != held.changed } {
-      shown.holdings.get(owner) == held
-    }
-  }
-
-  earliest = fresh.min_by(event => event.stamp) else return
-  kept = pending.partition_point(event => event.stamp < earliest.stamp)
-  var later = pending.split_off(kept)
-  trail.rewind(edit shown, kept, edit changes, proof_only(settled + pending), proof_only(later))
-  later.extend(fresh)
-  later.sort_by(event => event.stamp)
-  trail.replay(edit shown, later, edit changes, proof_only(settled + pending))
-  pending.append(later)
-  prove is_in_order(pending)
+  _ = @timeline.merge([seal])  // Any name may depend on a retirement, so these aren't passed on.
 }
 
 // Returns what has changed in the settled directory, or none if no event was ready to be settled.
@@ -559,25 +460,7 @@ fn Region.settle(edit self) -> Changes? {
   claim every owner: Text { stays_final(old self, self, owner) }
   claim @history() == (old self).history() and @is_caught_up()
 
-  horizon = @journal.horizon()
-  count = @pending.find_where(event => event.stamp.time > horizon) else @pending.size
-  if count == 0 { return none }
-
-  var changes = Changes {}
-  for done, event in @pending[..count] {
-    invariant is_outcome(@settled, @settled_events + @pending[..done])
-    invariant every owner: Text {
-      has_request_by(@pending, owner) or keeps_firm(old @settled, @settled, owner)
-    }
-
-    changes.note(@settled.apply(event))
-  }
-
-  @settled_events = proof_only(@settled_events + @pending[..count])
-  @pending.remove_range(0, count)
-  proof trail.fewer_undos_lead_back(@shown, (old self).history(), @trail.undos, count)
-  @trail.forget(count)
-  changes
+  @timeline.settle(through: @journal.horizon())
 }
 
 // Promises to refuse the fallbacks that have just been settled, which are among these owners'. It
@@ -590,9 +473,13 @@ fn Region.reserve_fallbacks(edit self, now: Reading, owners: Set<Text>, given_af
   claim if @journal.has_peer() and (old self).is_caught_up() { @is_caught_up() }
 
   proof settled_is_reported_past(self)
-  due = @settled.positions(owners).filter_map(position => {
-    given = (try @settled.holdings.value_at(position).fallback).given
-    if given.time > given_after { (copy @settled.holdings.key_at(position), given) } else { none }
+  due = @timeline.settled.positions(owners).filter_map(position => {
+    given = (try @timeline.settled.holdings.value_at(position).fallback).given
+    if given.time > given_after {
+      (copy @timeline.settled.holdings.key_at(position), given)
+    } else {
+      none
+    }
   })
 
   // These steps only make the proof quicker.
@@ -624,8 +511,7 @@ fn Region.record(edit self, now: Reading, owner: Str, take action: Action) {
   event = @journal.record(time, owner, action)
   @roster.note([event])
   @releases.note([event])
-  @trail.apply(edit @shown, event, proof_only(@settled_events + @pending))
-  @pending.push(event)
+  @timeline.push(event)
 }
 
 // A name is final if it's firm and settled, and its owner hasn't since asked to change it. Every
@@ -635,23 +521,23 @@ pub fn Region.is_final(self, owner: Str) -> Bool {
   // Every region that's still waited for has reported past the owner's request, and had heard of
   // it.
   claim if result {
-    @shown.holdings.get(owner) is some(held)
+    @timeline.shown.holdings.get(owner) is some(held)
       and @journal.heard.all(time => held.asked.time <= time)
       and every region, receipt in @journal.receipts {
         receipt.covers(held.asked) or @journal.is_closed(region)
       }
   }
 
-  holding = @shown.holdings.get(owner) else return false
+  holding = @timeline.shown.holdings.get(owner) else return false
   holding.is_firm()
-    and @settled.holdings.get(owner) == holding
+    and @timeline.settled.holdings.get(owner) == holding
     and @journal.unconfirmed(holding.asked).is_empty()
 }
 
 // Every region has also reported past the last event that a final name depends on.
 pub proof fn final_name_is_reported_past(region: Region, owner: Text) {
   require region.is_final(owner)
-  claim region.shown.holdings.get(owner) is some(held)
+  claim region.timeline.shown.holdings.get(owner) is some(held)
     and held.is_firm()
     and region.has_reports_past(held.changed)
 
@@ -659,35 +545,24 @@ pub proof fn final_name_is_reported_past(region: Region, owner: Text) {
 }
 
 proof fn settled_is_reported_past(region: Region) {
-  claim every owner, held in region.settled.holdings {
+  claim every owner, held in region.timeline.settled.holdings {
     region.has_reports_past(held.changed)
       and if held.fallback is some(fallback) { region.has_reports_past(fallback.given.time) }
   } by {
-    history.times_are_of_events(region.journal.heard.size, region.settled_events, owner)
-  }
-}
-
-// So undoing pending events leaves it alone.
-proof fn final_name_predates_pending(region: Region) {
-  claim every owner, held in region.shown.holdings {
-    if region.is_final(owner) {
-      held.is_firm() and every event in region.pending { held.changed < event.stamp.time }
-    }
-  } by {
-    history.times_are_of_events(region.journal.heard.size, region.settled_events, owner)
+    history.times_are_of_events(region.journal.heard.size, region.timeline.settled_events, owner)
   }
 }
 
 // What's shown is what applying each event once, in order, would give.
 pub proof fn shown_is_outcome(region: Region) {
-  claim is_outcome(region.shown, region.history())
+  claim is_outcome(region.timeline.shown, region.history())
 
-  trail.reached_is_outcome(region.shown, region.history(), region.trail.undos)
+  timeline.shown_is_outcome(region.timeline)
 }
 
 pub proof fn settled_is_up_to_horizon(region: Region) {
   require region.is_caught_up()
-  claim is_outcome(region.settled, up_to(region.history(), region.journal.horizon()))
+  claim is_outcome(region.timeline.settled, up_to(region.history(), region.journal.horizon()))
 }
 
 // Returns the regions that have to be heard from next, before this owner's name can be final.
@@ -719,7 +594,7 @@ fn Region.without_retired(self, needed: [RegionId]) -> List<RegionId> {
 
 // Returns the regions, retired or not, that this owner's name next needs a word from.
 pub fn Region.needed_for(self, owner: Str) -> List<RegionId> {
-  holding = @shown.holdings.get(owner) else return []
+  holding = @timeline.shown.holdings.get(owner) else return []
   if holding.fallback is some(fallback) {
     behind = @journal.behind(holding.changed)
     if not behind.is_empty() { return behind }

@@ -26,7 +26,7 @@ test "a name waits for the last region, which may have an earlier claim" {
   expect not regions.all[eu].is_final("bob") and regions.all[eu].waiting_for("bob") == [ap]
   regions.sync([eu, us, ap])
   for region in regions.all {
-    expect listing(region.shown) == "ann=ACME bob=acme-2"
+    expect listing(region.timeline.shown) == "ann=ACME bob=acme-2"
     expect region.is_final("ann") and region.is_final("bob")
   }
 }
@@ -36,7 +36,9 @@ test "of two claims at the same moment, the one in the first region wins" {
   regions.all[us].request(right_at(5), "ann", :claim_name(name("acme")))
   regions.all[eu].request(right_at(5), "bob", :claim_name(name("acme")))
   regions.sync([eu, us])
-  for region in regions.all { expect listing(region.shown) == "ann=acme-2 bob=acme" }
+  for region in regions.all {
+    expect listing(region.timeline.shown) == "ann=acme-2 bob=acme"
+  }
 }
 
 test "a settled fallback isn't final while a region that hasn't heard of it might grant it" {
@@ -49,13 +51,13 @@ test "a settled fallback isn't final while a region that hasn't heard of it migh
   }
 
   regions.send(ap, eu)
-  expect listing(regions.all[eu].settled) == "ann=acme bob=acme-2"
+  expect listing(regions.all[eu].timeline.settled) == "ann=acme bob=acme-2"
   expect not regions.all[eu].is_final("ann") and not regions.all[eu].is_final("bob")
   expect regions.all[eu].waiting_for("bob") == [ap]
 
   regions.claim_name(ap, "cat", "Acme2")
   regions.sync([eu, us, ap])
-  expect listing(regions.all[eu].shown) == "ann=acme bob=acme-3 cat=Acme2"
+  expect listing(regions.all[eu].timeline.shown) == "ann=acme bob=acme-3 cat=Acme2"
   expect regions.all[eu].is_final("bob")
 }
 
@@ -68,7 +70,7 @@ test "a reserved fallback isn't granted while its owner's rename may still lose"
   regions.ask(us, "bob", :rename(name("beta")))
   expect regions.claim_name(us, "cat", "acme-2") fails :reserved_for("bob")
   regions.sync([eu, us])
-  expect listing(regions.all[us].shown) == "ann=beta bob=acme-2"
+  expect listing(regions.all[us].timeline.shown) == "ann=beta bob=acme-2"
   expect regions.all[us].is_final("bob")
 }
 
@@ -81,7 +83,7 @@ test "a name that's kept after a lost rename waits for every region to hear of t
   regions.ask(us, "bob", :rename(name("gamma")))
   regions.sync([eu, us])
   regions.send(ap, us)
-  expect regions.all[us].settled.holdings["bob"].loss?.winner == "cat"
+  expect regions.all[us].timeline.settled.holdings["bob"].loss?.winner == "cat"
   expect not regions.all[us].is_final("bob") and regions.all[us].waiting_for("bob") == [ap]
   regions.send(us, ap)
   regions.send(ap, us)
@@ -93,7 +95,7 @@ test "of an owner's requests in two regions, the later one counts" {
   regions.claim_name(us, "ann", "acme")
   regions.claim_name(eu, "ann", "beta")
   regions.sync([eu, us])
-  for region in regions.all { expect listing(region.shown) == "ann=beta" }
+  for region in regions.all { expect listing(region.timeline.shown) == "ann=beta" }
 }
 
 test "a burst of events that's stamped past the time doesn't put any region ahead for good" {
@@ -104,9 +106,9 @@ test "a burst of events that's stamped past the time doesn't put any region ahea
 
   _ = regions.all[us].receive(right_at(6), regions.all[eu].gossip(right_at(5), us))
   regions.all[us].request(right_at(7), "ann", :claim_name(name("acme")))
-  expect regions.all[us].shown.holdings["ann"].asked.time == 55
+  expect regions.all[us].timeline.shown.holdings["ann"].asked.time == 55
   regions.all[us].request(right_at(900), "bob", :claim_name(name("beta")))
-  expect regions.all[us].shown.holdings["bob"].asked.time == 900
+  expect regions.all[us].timeline.shown.holdings["bob"].asked.time == 900
 }
 
 test "in place of a retired region, a name waits for the missing reports, by any route" {
@@ -135,7 +137,8 @@ test "a report that was made before a retirement doesn't end the wait" {
   expect not regions.all[eu].stop_waiting(right_at(regions.now))
   expect regions.all[eu].waiting_for("bob") == [us]
   regions.sync([eu, us])
-  expect listing(regions.all[eu].shown) == "ann=ACME bob=acme-2" and regions.all[eu].is_final("bob")
+  expect listing(regions.all[eu].timeline.shown) == "ann=ACME bob=acme-2"
+    and regions.all[eu].is_final("bob")
 }
 
 test "a retired region's claim moves a fallback that the others have reserved" {
@@ -144,7 +147,7 @@ test "a retired region's claim moves a fallback that the others have reserved" {
   regions.claim_name(us, "bob", "acme")
   regions.send(ap, eu)
   regions.sync([eu, us])
-  expect regions.all[eu].shown.holdings["bob"].fallback?.awaited == [ap]
+  expect regions.all[eu].timeline.shown.holdings["bob"].fallback?.awaited == [ap]
 
   // Its clock is far ahead, so the claim is stamped after the retirement.
   regions.all[ap].request(right_at(1h.micros()), "cat", :claim_name(name("Acme2")))
@@ -152,7 +155,7 @@ test "a retired region's claim moves a fallback that the others have reserved" {
   regions.retire(ap, remaining: [eu, us])
   regions.sync([eu, us])
   for id in [eu, us] {
-    expect listing(regions.all[id].shown) == "ann=acme bob=acme-3 cat=Acme2"
+    expect listing(regions.all[id].timeline.shown) == "ann=acme bob=acme-3 cat=Acme2"
     expect regions.all[id].is_final("bob")
   }
 }
@@ -171,10 +174,10 @@ test "a final fallback outlasts a lost rename, though the retired region's promi
   regions.claim_name(eu, "cat", "beta")
   regions.ask(us, "bob", :rename(name("beta")))
   regions.sync([eu, us])
-  expect listing(regions.all[us].shown) == "ann=acme bob=beta-2 cat=beta"
+  expect listing(regions.all[us].timeline.shown) == "ann=acme bob=beta-2 cat=beta"
   regions.retire(ap, remaining: [eu, us])
   regions.sync([eu, us])
-  expect listing(regions.all[us].shown) == "ann=acme bob=acme-2 cat=beta"
+  expect listing(regions.all[us].timeline.shown) == "ann=acme bob=acme-2 cat=beta"
 }
 
 test "the last region makes every name final at once" {
@@ -184,7 +187,7 @@ test "the last region makes every name final at once" {
   regions.claim_name(eu, "bob", "beta")
   regions.retire(us, remaining: [eu])
   regions.claim_name(eu, "cat", "gamma")
-  expect regions.all[eu].shown.holdings.all((owner, _) => regions.all[eu].is_final(owner))
+  expect regions.all[eu].timeline.shown.holdings.all((owner, _) => regions.all[eu].is_final(owner))
 }
 
 test "a fallback that lacks a retired region's promise waits for all to pass its fast clock" {

@@ -19,7 +19,7 @@ pub fn directories(now: Int, regions: [Region], region_names: [Text]) -> Text {
 fn directory_lines(region: Region, region_names: [Text]) -> List<Text> {
   if region.is_retired() { return ["(retired)"] }
 
-  entries = region.shown.holdings.entry_list().sorted_by(entry => entry.value.name.key[..])
+  entries = region.timeline.shown.holdings.entry_list().sorted_by(entry => entry.value.name.key[..])
   if entries.is_empty() { return ["(no names)"] }
 
   rows = entries.map(entry => row(region, entry.key, entry.value, region_names))

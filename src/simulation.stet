@@ -75,7 +75,7 @@ pub fn Simulation.heal(edit self) { @network.heal() }
 
 pub fn Simulation.request(edit self, region: RegionId, owner: Str, request: Request) {
   @wait(request_time)
-  had = @regions[region].shown.holdings.get(owner)?.name
+  had = @regions[region].timeline.shown.holdings.get(owner)?.name
   spec before = @regions
   @regions[region].request(@reading(region), owner, request)
   proof agreement.recording_keeps_step(before, @regions, region)

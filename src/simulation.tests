@@ -7,7 +7,10 @@ test "regions settle a collision by themselves, and tell both owners" {
   simulation.request(us, "ann", :claim_name(name("acme")))
   simulation.request(eu, "bob", :claim_name(name("ACME")))
   simulation.wait(1s)
-  for region in simulation.regions { expect listing(region.shown) == "ann=acme bob=ACME-2" }
+  for region in simulation.regions {
+    expect listing(region.timeline.shown) == "ann=acme bob=ACME-2"
+  }
+
   finals = simulation.take_notices().filter(sent => sent.notice.news is :final)
   expect finals.map(sent => (sent.region, sent.notice.owner)) == [(us, "ann"), (eu, "bob")]
 }
@@ -18,7 +21,9 @@ test "which claim is earlier goes by the regions' clocks" {
   simulation.request(us, "ann", :claim_name(name("acme")))
   simulation.request(eu, "bob", :claim_name(name("acme")))
   simulation.wait(1s)
-  for region in simulation.regions { expect listing(region.shown) == "ann=acme-2 bob=acme" }
+  for region in simulation.regions {
+    expect listing(region.timeline.shown) == "ann=acme-2 bob=acme"
+  }
 }
 
 test "the earlier claim wins while slow clocks show a time before the start" {
@@ -28,7 +33,9 @@ test "the earlier claim wins while slow clocks show a time before the start" {
   simulation.request(us, "ann", :claim_name(name("acme")))
   simulation.request(eu, "bob", :claim_name(name("acme")))
   simulation.wait(1s)
-  for region in simulation.regions { expect listing(region.shown) == "ann=acme bob=acme-2" }
+  for region in simulation.regions {
+    expect listing(region.timeline.shown) == "ann=acme bob=acme-2"
+  }
 }
 
 test "a backlog of several batches gets through a bad network" {
@@ -43,7 +50,7 @@ test "a backlog of several batches gets through a bad network" {
   simulation.wait(20s)
   for region in simulation.regions {
     for number in 0..600 {
-      expect region.shown.holdings["second{number}"].name.text == "n{number}x-2"
+      expect region.timeline.shown.holdings["second{number}"].name.text == "n{number}x-2"
       expect region.is_final("first{number}") and region.is_final("second{number}")
     }
   }
@@ -117,8 +124,9 @@ test "a backlog gets wherever the links lead, whether or not there's a way back"
   for id, region in simulation.regions {
     hears_all = List.filled_by(count, from => reach(from, links)).all(reached => reached.has(id))
     all_hear = reach(busy, links).size == count
-    expect region.shown.holdings.size == if reach(busy, links).has(id) { backlog } else { 0 }
-    expect region.shown.holdings.all(
+    expect region.timeline.shown.holdings.size
+      == if reach(busy, links).has(id) { backlog } else { 0 }
+    expect region.timeline.shown.holdings.all(
       (owner, _) => region.is_final(owner) == (all_hear and hears_all)
     )
   }

@@ -1,12 +1,8 @@
-// Lets a directory take in events that arrive late, by undoing just those that come after them.
-import ./directory { Changes, Directory, Undo }
+// Why undoing events and applying them again leaves a directory as if each had been applied once.
+// Only proofs use this module.
+import ./directory { Directory, Undo }
 import ./events { Event }
 import ./history { applied, empty, is_outcome }
-
-// How to undo each of the latest events that one directory was given. The latest is last.
-pub type Trail { pub readonly undos: List<Undo> = [] }
-
-pub fn Trail.new() -> Trail { Trail {} }
 
 // Whether the directory has come from applying these events in turn to an empty one, and the undos
 // lead back through the last of them. An undo restores a map's entries but not its hash table, so
@@ -85,102 +81,31 @@ pub proof fn fewer_undos_lead_back(
   }
 }
 
-// `history` is all the events that the directory has had.
-pub fn Trail.apply(
-  edit self,
-  edit directory: Directory,
-  event: Event,
-  history: ProofOnly<List<Event>>,
+// Undoing the latest event only touches the holdings that it changed.
+pub proof fn undoing_steps_back(
+  before: Directory,
+  after: Directory,
+  events: [Event],
+  undos: [Undo],
 ) {
-  proved require is_reached(directory, history, @undos)
-  claim is_reached(directory, history + [event], @undos) and @undos.size == old @undos.size + 1
-  claim every owner, held in old directory.holdings {
-    if held.is_firm() and not event.is_request_by(owner) { directory.holdings.get(owner) == held }
+  require is_reached(before, events, undos), undos.size > 0, events.size > 0
+  require every origin: Directory {
+    if undos[undos.size - 1].leads_back(before, origin) { after.has_entries_of(origin) }
   }
 
-  @undos.push(directory.apply(event))
-}
-
-fn Trail.undo_last(
-  edit self,
-  edit directory: Directory,
-  edit changes: Changes,
-  history: ProofOnly<List<Event>>,
-) {
-  proved require is_reached(directory, history, @undos) and @undos.size > 0 and history.size > 0
-  claim is_reached(directory, history[..history.size - 1], @undos)
-    and @undos.size == old @undos.size - 1
-  claim directory.region_count == old directory.region_count
-  claim every owner, held in old directory.holdings {
-    held.changed == history[history.size - 1].stamp.time or directory.holdings.get(owner) == held
+  claim is_reached(after, events[..events.size - 1], undos[..undos.size - 1])
+  claim after.region_count == before.region_count
+  claim every owner, held in before.holdings {
+    held.changed == events[events.size - 1].stamp.time or after.holdings.get(owner) == held
   }
 
-  undo = @undos.pop() else panic("there's an event to undo")
-  changes.note(undo)
-  directory.undo(undo)
-  prove every before: Directory {
-    if is_reached(before, history[..history.size - 1], @undos)
-        and directory.has_entries_of(before) {
-      is_reached(directory, history[..history.size - 1], @undos)
+  spec earlier = events[..events.size - 1]
+  spec earlier_undos = undos[..undos.size - 1]
+  prove every origin: Directory {
+    if is_reached(origin, earlier, earlier_undos) and after.has_entries_of(origin) {
+      is_reached(after, earlier, earlier_undos)
     }
   } by {
-    same_entries_are_reached(before, directory, history[..history.size - 1], @undos)
+    same_entries_are_reached(origin, after, earlier, earlier_undos)
   }
-}
-
-// Undoes all but the first `kept` of the trail's events, and adds what that changes.
-pub fn Trail.rewind(
-  edit self,
-  edit directory: Directory,
-  kept: Size,
-  edit changes: Changes,
-  earlier: ProofOnly<List<Event>>,
-  undone: ProofOnly<List<Event>>,
-) {
-  proved require is_reached(directory, earlier + undone, @undos)
-    and @undos.size == kept + undone.size
-  claim is_reached(directory, earlier, @undos) and @undos.size == kept
-  claim directory.region_count == old directory.region_count
-  claim every owner, held in old directory.holdings {
-    undone.any(event => event.stamp.time == held.changed) or directory.holdings.get(owner) == held
-  }
-
-  while @undos.size > kept {
-    // Each undo leaves the directory as it was one event earlier.
-    invariant is_reached(directory, earlier + undone[..@undos.size - kept], @undos)
-
-    spec left = @undos.size - kept
-    @undo_last(edit directory, edit changes, proof_only(earlier + undone[..left]))
-  }
-}
-
-// Applies these events, and adds what that changes.
-pub fn Trail.replay(
-  edit self,
-  edit directory: Directory,
-  events: [Event],
-  edit changes: Changes,
-  earlier: ProofOnly<List<Event>>,
-) {
-  proved require is_reached(directory, earlier, @undos)
-  claim is_reached(directory, earlier + events, @undos)
-    and @undos.size == old @undos.size + events.size
-  claim directory.region_count == old directory.region_count
-  claim every owner, held in old directory.holdings {
-    if held.is_firm() and not events.any(event => event.is_request_by(owner)) {
-      directory.holdings.get(owner) == held
-    }
-  }
-
-  for done, event in events {
-    @apply(edit directory, event, proof_only(earlier + events[..done]))
-    changes.note(@undos[@undos.size - 1])
-  }
-}
-
-// Gives up on undoing the first `count` of the trail's events.
-pub fn Trail.forget(edit self, count: Size) {
-  claim identical(@undos, (old @undos)[count..])
-
-  @undos.remove_range(0, count)
 }
