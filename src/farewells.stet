@@ -82,7 +82,7 @@ pub spec fn are_retirements_sound(regions: [Region]) -> Bool {
 }
 
 // Whether the region has only learned of real retirements, and said truly how far it had heard.
-spec fn is_truthful(before: Region, after: Region, regions: [Region]) -> Bool {
+pub spec fn has_honest_farewells(before: Region, after: Region, regions: [Region]) -> Bool {
   (every id in after.roster.retired { before.roster.retired.has(id) or is_retired(id, regions) })
     and every event: Event {
       if event.stamp.region == before.journal.id
@@ -96,7 +96,7 @@ spec fn is_truthful(before: Region, after: Region, regions: [Region]) -> Bool {
 
 pub proof fn moving_keeps_retirements(before: [Region], after: [Region], moved: Int) {
   require are_in_step(before), are_retirements_sound(before), only_one_moved(before, after, moved)
-  require is_truthful(before[moved], after[moved], before)
+  require has_honest_farewells(before[moved], after[moved], before)
   claim are_rosters_true(after)
   claim have_witnesses(after)
   claim are_pasts_kept(after)

@@ -16,7 +16,7 @@ pub data Faults {
 // One direction between two regions.
 pub data Link { from: RegionId, to: RegionId }
 
-pub data Packet<T> { arrival: Int, link: Link, message: T }
+pub data Packet<T> { arrival: Int, link: Link, payload: T }
 
 pub type Network<T: Copy + Owned> {
   pub faults: Faults = Faults {},
@@ -39,7 +39,7 @@ pub fn Network.heal(edit self) { @cut_links.clear() }
 pub fn Network.send(edit self, now: Int, link: Link, take message: T) {
   from message
   claim every packet in @packets() {
-    (identical(packet.message, old message) and packet.link == link)
+    (identical(packet.payload, old message) and packet.link == link)
       or any sent in (old self).packets() { identical(packet, sent) }
   }
 
@@ -52,7 +52,7 @@ fn Network.launch(edit self, now: Int, link: Link, take message: T) {
   from message
 
   arrival = now + latency.micros() + @rng.below(@faults.delay.micros() + 1)
-  @in_flight.push(Packet { arrival, link, message }, (a, b) => a.arrival < b.arrival)
+  @in_flight.push(Packet { arrival, link, payload: message }, (a, b) => a.arrival < b.arrival)
 }
 
 // Returns the next message to arrive, if one does by the deadline.

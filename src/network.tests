@@ -3,7 +3,7 @@ const back = Link { from: 1, to: 0 }
 
 fn drain(edit network: Network<Int>) -> List<Int> {
   var arrived = List<Int>()
-  while network.deliver(Int.max_value()) is some(packet) { arrived.push(packet.message) }
+  while network.deliver(Int.max_value()) is some(packet) { arrived.push(packet.payload) }
   arrived
 }
 
@@ -20,7 +20,7 @@ test "a sound network delivers each message once and in order, after its latency
   var network = Network.new<Int>(1)
   network.send(0, outward, 7)
   expect network.deliver(9_999) is none
-  expect network.deliver(10_000)?.message == 7
+  expect network.deliver(10_000)?.payload == 7
 }
 
 test "messages are lost, repeated and reordered as asked" {

@@ -48,14 +48,17 @@ proof fn settled_past_is_kept(before: Region, after: Region) {
   }
 }
 
-pub proof fn reserving_keeps_promises(before: Region, after: Region) {
-  require keeps_promises(before), before.is_followed_by(after)
-  require every event: Event {
+// Whether all that the region has recorded since is due promises and farewells.
+pub spec fn records_no_request(before: Region, after: Region) -> Bool {
+  every event: Event {
     if event.stamp.region == after.journal.id and after.journal.knows(event) {
       before.journal.knows(event) or after.is_due_promise(event) or event.action is :farewell(_, _)
     }
   }
+}
 
+pub proof fn reserving_keeps_promises(before: Region, after: Region) {
+  require keeps_promises(before), before.is_followed_by(after), records_no_request(before, after)
   claim keeps_promises(after)
 
   settled_past_is_kept(before, after)

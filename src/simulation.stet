@@ -1,14 +1,12 @@
 // Runs regions on a simulated network and clock. Times are in microseconds from the start.
-import ./acknowledgments { are_credits_true, can_arrive }
-import ./agreement { are_in_step, is_remaining, is_retired, is_true_message }
+import ./agreement { is_remaining, is_retired }
 import ./events { Event, RegionId }
-import ./farewells { are_retirements_sound }
+import ./farewells
 import ./journal
 import ./network { Faults, Link, Network, Packet }
 import ./notices { Notice, Notifier }
-import ./promises { keeps_promises }
-import ./receipts { are_receipts_true, has_true_receipts }
 import ./region { Gossip, Region, Request }
+import ./soundness { are_sound, can_cross }
 import ./timekeeper { Reading }
 
 const gossip_interval = 100ms
@@ -33,25 +31,9 @@ pub type Simulation {
   next_gossip: Int,
   outbox: List<SentNotice> = [],
 }
-  // Whatever is lost, repeated or overtaken, a region has every event that it has heard past.
-  claim are_in_step(@regions)
-  claim every packet in @network.packets() { is_true_message(packet.message.message, @regions) }
-  claim every region in @regions { region.is_caught_up() and keeps_promises(region) }
-
-  // No message would leave a gap in what its receiver has heard, whenever it arrives.
-  claim are_credits_true(@regions)
+  claim are_sound(@regions)
   claim every packet in @network.packets() {
-    can_arrive(packet.message.message, packet.link.to, @regions)
-  }
-
-  // No word that a region has heard of a request arrives ahead of what it did before that.
-  claim are_receipts_true(@regions)
-  claim every packet in @network.packets() { has_true_receipts(packet.message.message, @regions) }
-
-  // No region stops waiting for a retired one before it has all of its events that count.
-  claim are_retirements_sound(@regions)
-  claim every packet in @network.packets() {
-    packet.message.message.from == packet.link.from and packet.link.from != packet.link.to
+    can_cross(packet.payload.message, packet.link, @regions)
   }
 
 pub fn Simulation.new(region_count: Size, seed: Int) -> Simulation {
@@ -78,14 +60,7 @@ pub fn Simulation.request(edit self, region: RegionId, owner: Str, request: Requ
   had = @regions[region].timeline.shown.holdings.get(owner)?.name
   spec before = @regions
   @regions[region].request(@reading(region), owner, request)
-  proof agreement.recording_keeps_step(before, @regions, region)
-  proof agreement.messages_stay_true(before, @regions, region)
-  proof acknowledgments.recording_keeps_credits(before, @regions, region)
-  proof acknowledgments.messages_can_arrive_later(before, @regions, region)
-  proof receipts.recording_keeps_receipts(before, @regions, region)
-  proof receipts.messages_keep_true_receipts(before, @regions, region)
-  proof farewells.moving_keeps_retirements(before, @regions, region)
-  proof promises.granting_keeps_promises(before[region], @regions[region])
+  proof soundness.recording_keeps_sound(before, @regions, region)
   @post(region, @notifiers[region].answer(@regions[region], owner, had))
 }
 
@@ -113,11 +88,7 @@ pub fn Simulation.retire(edit self, retired: RegionId) -> List<Event> fails Obst
   if @unfinished_retirement() is some(earlier) { fail Obstacle.unfinished(earlier) }
 
   lost = @regions[retired].retire(@regions[best_informed].journal.heard[retired])
-  proof agreement.retiring_keeps_step(old @regions, @regions, retired)
-  proof acknowledgments.retiring_keeps_credits(old @regions, @regions, retired)
-  proof receipts.retiring_keeps_receipts(old @regions, @regions, retired)
-  proof farewells.retiring_keeps_retirements(old @regions, @regions, retired, best_informed)
-  proof promises.retiring_keeps_promises((old @regions)[retired], @regions[retired])
+  proof soundness.retiring_keeps_sound(old @regions, @regions, retired, best_informed)
   for region in others { @announce(region, retired) }
 
   lost
@@ -158,14 +129,7 @@ fn Simulation.announce(edit self, region: RegionId, retired: RegionId) {
   claim have_same_retired(old @regions, @regions)
 
   @regions[region].bid_farewell(@reading(region), retired)
-  proof agreement.recording_keeps_step(old @regions, @regions, region)
-  proof agreement.messages_stay_true(old @regions, @regions, region)
-  proof acknowledgments.recording_keeps_credits(old @regions, @regions, region)
-  proof acknowledgments.messages_can_arrive_later(old @regions, @regions, region)
-  proof receipts.recording_keeps_receipts(old @regions, @regions, region)
-  proof receipts.messages_keep_true_receipts(old @regions, @regions, region)
-  proof farewells.moving_keeps_retirements(old @regions, @regions, region)
-  proof promises.reserving_keeps_promises((old @regions)[region], @regions[region])
+  proof soundness.recording_keeps_sound(old @regions, @regions, region)
   _ = @stop_waiting(region)
   @post(region, @notifiers[region].news_for_all(@regions[region]))
 }
@@ -176,17 +140,7 @@ fn Simulation.stop_waiting(edit self, region: RegionId) -> Bool {
 
   if not @regions[region].stop_waiting(@reading(region)) { return false }
 
-  spec all_retired = (old @regions)[region].roster.retired
-  spec retired = all_retired[all_retired.size - 1]
-  proof farewells.farewells_bring_all_that_counts(old @regions, region, retired)
-  proof agreement.closing_keeps_step(old @regions, @regions, region, retired)
-  proof agreement.messages_stay_true(old @regions, @regions, region)
-  proof acknowledgments.recording_keeps_credits(old @regions, @regions, region)
-  proof acknowledgments.messages_can_arrive_later(old @regions, @regions, region)
-  proof receipts.recording_keeps_receipts(old @regions, @regions, region)
-  proof receipts.messages_keep_true_receipts(old @regions, @regions, region)
-  proof farewells.moving_keeps_retirements(old @regions, @regions, region)
-  proof promises.reserving_keeps_promises((old @regions)[region], @regions[region])
+  proof soundness.closing_keeps_sound(old @regions, @regions, region)
   true
 }
 
@@ -224,29 +178,13 @@ fn Simulation.joins_remaining(self, link: Link) -> Bool {
 }
 
 fn Simulation.deliver(edit self, packet: Packet<Gossip>) {
-  proved require is_remaining(packet.message.message.from, @regions)
-    and is_remaining(packet.link.to, @regions)
-    and packet.message.message.from != packet.link.to
-  proved require is_true_message(packet.message.message, @regions)
-  proved require can_arrive(packet.message.message, packet.link.to, @regions)
-  proved require has_true_receipts(packet.message.message, @regions)
+  proved require is_remaining(packet.link.from, @regions) and is_remaining(packet.link.to, @regions)
+  proved require can_cross(packet.payload.message, packet.link, @regions)
 
   region = packet.link.to
-  changes = @regions[region].receive(@reading(region), packet.message)
-  proof agreement.receiving_keeps_step(old @regions, @regions, region, packet.message.message)
-  proof agreement.messages_stay_true(old @regions, @regions, region)
-  proof acknowledgments.receiving_keeps_credits(
-    old @regions,
-    @regions,
-    region,
-    packet.message.message,
-  )
-  proof acknowledgments.messages_can_arrive_later(old @regions, @regions, region)
-  proof receipts.receiving_keeps_receipts(old @regions, @regions, region, packet.message.message)
-  proof receipts.messages_keep_true_receipts(old @regions, @regions, region)
-  proof farewells.moving_keeps_retirements(old @regions, @regions, region)
-  proof promises.reserving_keeps_promises((old @regions)[region], @regions[region])
-  prove @regions[region].journal.heard[packet.message.message.from] < journal.end_of_time
+  changes = @regions[region].receive(@reading(region), packet.payload)
+  prove @regions[region].journal.heard[packet.link.from] < journal.end_of_time
+  proof soundness.receiving_keeps_sound(old @regions, @regions, packet.link, packet.payload.message)
   if @stop_waiting(region) {
     @post(region, @notifiers[region].news_for_all(@regions[region]))
   } else if take changes is some(changed) {
@@ -269,25 +207,8 @@ fn Simulation.send(edit self, link: Link) {
     and link.from != link.to
 
   gossip = @regions[link.from].gossip(@reading(link.from), link.to)
-
-  // The sender has only moved its clock on, so every copy of its events is still true.
-  proof agreement.recording_keeps_step(old @regions, @regions, link.from)
-
-  // So is what each region takes the others to have heard.
-  proof acknowledgments.recording_keeps_credits(old @regions, @regions, link.from)
   prove @regions[link.from].journal.heard[link.to] < journal.end_of_time
-  proof farewells.moving_keeps_retirements(old @regions, @regions, link.from)
-  proof promises.reserving_keeps_promises((old @regions)[link.from], @regions[link.from])
-
-  // The messages that are on their way are still true.
-  proof agreement.messages_stay_true(old @regions, @regions, link.from)
-  proof acknowledgments.messages_can_arrive_later(old @regions, @regions, link.from)
-  proof receipts.messages_keep_true_receipts(old @regions, @regions, link.from)
-
-  // So is the new one.
-  proof agreement.sent_message_is_true(@regions, link.from, gossip.message)
-  proof acknowledgments.sent_message_can_arrive(@regions, link.from, link.to, gossip.message)
-  proof receipts.sent_receipts_are_true(@regions, link.from, gossip.message)
+  proof soundness.sending_keeps_sound(old @regions, @regions, link, gossip.message)
   @network.send(@now, link, gossip)
 }
 
