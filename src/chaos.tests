@@ -7,6 +7,7 @@ import ./model { LatestReport, Model, Retirement }
 import ./network { Faults, Link }
 import ./notices { Notice }
 import ./region { Refusal, Region, Request }
+import ./report
 import ./simulation { SentNotice, Simulation }
 
 const owners: List<Text> = ["ann", "bob", "cat", "dan", "eve", "fay"]
@@ -216,7 +217,7 @@ fn Trial.check_release(edit self, region: Region, notice: Notice) {
 
   is_here = latest.region == region.journal.id
   ending = if is_here { "after your release" } else { "after your release in another region" }
-  expect notice.message() == "you no longer have \"{notice.name.text}\", {ending}"
+  expect report.wording(notice) == "you no longer have \"{notice.name.text}\", {ending}"
   if is_here { @own_releases += 1 }
 }
 

@@ -294,17 +294,3 @@ fn change_since(told: Holding?, now: Holding) -> News? {
 
   if now.loss is some(loss) { :lost(loss) } else { :granted }
 }
-
-pub fn Notice.message(self) -> Text {
-  match @news {
-    :granted => "\"{@name.text}\" is yours for now"
-    :lost(loss) =>
-      "\"{loss.wanted.text}\" went to {loss.winner}, so you have \"{@name.text}\" for now"
-    :moved(was) => "you have \"{@name.text}\" for now, in place of \"{was.text}\""
-    :free(wanted) => "\"{wanted.text}\" is free again, so you may ask for it"
-    :final => "\"{@name.text}\" is final"
-    :released => "your name is released"
-    :gone(:here) => "you no longer have \"{@name.text}\", after your release"
-    :gone(:elsewhere) => "you no longer have \"{@name.text}\", after your release in another region"
-  }
-}

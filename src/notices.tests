@@ -1,7 +1,8 @@
 import ./helpers { Regions, ap, eu, name, us }
+import ./report
 
 fn Notifier.messages(edit self, region: Region) -> List<Text> {
-  @news_for_all(region).map(notice => "{notice.owner}: {notice.message()}")
+  @news_for_all(region).map(notice => "{notice.owner}: {report.wording(notice)}")
 }
 
 test "an owner hears once of the grant and once that it's final, from their own region" {

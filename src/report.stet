@@ -1,7 +1,8 @@
-// Words what the simulation has done. Each function returns whole lines.
+// Words what the simulation has done. Unless it says otherwise, each function returns whole lines.
 import unicode
 import ./directory { Holding }
 import ./events { Event, RegionId }
+import ./notices { Notice }
 import ./region { Refusal, Region }
 import ./simulation { Obstacle, SentNotice }
 
@@ -49,7 +50,22 @@ fn listed(ids: [RegionId], region_names: [Text]) -> Text {
 }
 
 pub fn notice(sent: SentNotice, region_names: [Text]) -> Text {
-  told(sent.time, region_names[sent.region], sent.notice.owner, sent.notice.message())
+  told(sent.time, region_names[sent.region], sent.notice.owner, wording(sent.notice))
+}
+
+// Returns what a notice says, which is only the end of a line.
+pub fn wording(said: Notice) -> Text {
+  name = said.name.text
+  match said.news {
+    :granted => "\"{name}\" is yours for now"
+    :lost(loss) => "\"{loss.wanted.text}\" went to {loss.winner}, so you have \"{name}\" for now"
+    :moved(was) => "you have \"{name}\" for now, in place of \"{was.text}\""
+    :free(wanted) => "\"{wanted.text}\" is free again, so you may ask for it"
+    :final => "\"{name}\" is final"
+    :released => "your name is released"
+    :gone(:here) => "you no longer have \"{name}\", after your release"
+    :gone(:elsewhere) => "you no longer have \"{name}\", after your release in another region"
+  }
 }
 
 pub fn refusal(now: Int, region_name: Str, owner: Str, reason: Refusal) -> Text {

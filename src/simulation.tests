@@ -1,6 +1,7 @@
 import random
 import ./helpers { ap, eu, listing, name, sa, us }
 import ./network { Faults, Link }
+import ./report
 
 test "regions settle a collision by themselves, and tell both owners" {
   var simulation = Simulation(2, seed: 1)
@@ -136,7 +137,7 @@ test "a backlog gets wherever the links lead, whether or not there's a way back"
 fn next_messages(edit simulation: Simulation) -> List<Text> {
   simulation.wait(1s)
   simulation.take_notices()
-    .map(sent => "{sent.region} to {sent.notice.owner}: {sent.notice.message()}")
+    .map(sent => "{sent.region} to {sent.notice.owner}: {report.wording(sent.notice)}")
 }
 
 fn cut_off(edit simulation: Simulation, region: RegionId) {
