@@ -328,6 +328,12 @@ pub fn Journal.receipted_through(self, origin: RegionId) -> Int {
   through
 }
 
+// Returns the origin's events with `after < time <= through`.
+pub fn Journal.events_between(self, origin: RegionId, after: Int, through: Int) -> [Event] {
+  later = events_after(@feeds[origin], after)
+  later[..later.partition_point(event => event.stamp.time <= through)]
+}
+
 // Returns this region's first event after this time that some other may not have heard of.
 pub fn Journal.first_unshared(self, after: Int) -> read Event? {
   events_after(@feeds[@id], max(after, @receipted_through(@id))).first()

@@ -5,6 +5,7 @@ import ./events { Event, Receipt, RegionId }
 import ./journal { Journal }
 import ./names { Name }
 import ./region { Region, is_allowed }
+import ./watchlist { Watchlist }
 
 pub type News =
   | granted      // The name is the one that the owner asked for.
@@ -29,15 +30,13 @@ data Told {
 // Remembers what one region has told its owners, so that it says each thing once.
 pub type Notifier {
   told: Map<Text, Told> = Map(),
-  // Who has been told of losing each name, by its key, so that a request or a message needn't look
-  // at every owner. Some may have moved on since.
-  losers: Map<Text, Set<Text>> = Map(),
+  watchlist: Watchlist,
   taken_over: Map<RegionId, Size> = Map(),  // How many of each retired region's events it has seen.
-  confirmed: Map<RegionId, Size> = Map(),  // How many of each region's it has seen confirmed.
-  held_back: Set<Text> = Set(),  // Those whose final names may rest on an event that could be lost.
 }
 
-pub fn Notifier.new() -> Notifier { Notifier {} }
+pub fn Notifier.new(region_count: Size) -> Notifier {
+  Notifier { watchlist: Watchlist(region_count) }
+}
 
 // Whether the region lists the owner as having lost this very name, and would grant it to them.
 spec fn is_free_again(region: Region, owner: Text, name: Name) -> Bool {
@@ -80,36 +79,12 @@ pub fn Notifier.news_for_all(edit self, region: Region) -> List<Notice> {
 }
 
 // Gives the same news after a message, but looks only at the owners that it can have affected.
-pub fn Notifier.news_after(edit self, take changes: Changes, region: Region) -> List<Notice> {
+pub fn Notifier.news_after(edit self, region: Region, take changes: Changes?) -> List<Notice> {
   claim is_truthful(result, region)
 
+  owners = @watchlist.affected(region, changes) else return []
   @take_over(region)
-  var owners = take changes.owners
-  for key in changes.keys {
-    if @losers.get(key) is some(losers) { owners.add_all(losers) }
-  }
-
-  @add_newly_confirmed(region, region.journal.id, edit owners)
-  for retired in region.roster.inherited_by(region.journal.id) {
-    @add_newly_confirmed(region, retired, edit owners)
-  }
-
-  owners.add_all(replace(edit @held_back, Set()))
   @news_for_each(region, owners)
-}
-
-// Adds the owners of those of the origin's events that every receipt has come to cover.
-fn Notifier.add_newly_confirmed(
-  edit self,
-  region: Region,
-  origin: RegionId,
-  edit owners: Set<Text>,
-) {
-  feed = region.journal.feeds[origin]
-  through = region.journal.receipted_through(origin)
-  count = feed.partition_point(event => event.stamp.time <= through)
-  seen = @confirmed.put(origin, count) else 0
-  for event in feed[seen..count] { owners.add(event.owner) }
 }
 
 fn Notifier.news_for_each(edit self, region: Region, owners: Set<Text>) -> List<Notice> {
@@ -158,10 +133,8 @@ pub fn Notifier.answer(edit self, region: Region, owner: Str, had: Name?) -> Lis
 fn Notifier.news_for_losers(edit self, region: Region, name: Name) -> List<Notice> {
   claim is_truthful(result, region)
 
-  edit losers = @losers.get(name.key) else return []
-  losers.retain(owner => region.timeline.shown.holdings.get(owner)?.loss?.wanted.key == name.key)
   var notices = List<Notice>()
-  for owner in losers.keys() { notices.append(@news_for(region, owner)) }
+  for owner in @watchlist.losers_of(region, name) { notices.append(@news_for(region, owner)) }
   notices
 }
 
@@ -178,13 +151,13 @@ fn Notifier.news_for(edit self, region: Region, owner: Str) -> List<Notice> {
   change = change_since(told?.holding, holding)
   var is_final = region.is_final(owner)
   if is_final and may_rest_on_lost_event(holding, region) {
-    @held_back.add(owner)
+    @watchlist.hold_back(owner)
     is_final = false
   }
 
   var notices = List<Notice>()
   if change is some(news) { notices.push(Notice { owner, name: holding.name, news }) }
-  if change is some(:lost(loss)) { @losers.get_or_insert(loss.wanted.key, Set()).add(owner) }
+  if change is some(:lost(loss)) { @watchlist.add_loser(owner, loss.wanted) }
 
   free = lost_name_if_free(region, owner, holding)
   knows_free = told?.is_free == true and change is not some(:lost(_))

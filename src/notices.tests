@@ -6,7 +6,7 @@ fn Notifier.messages(edit self, region: Region) -> List<Text> {
 }
 
 test "an owner hears once of the grant and once that it's final, from their own region" {
-  var regions = Regions(2), at_eu = Notifier(), at_us = Notifier()
+  var regions = Regions(2), at_eu = Notifier(2), at_us = Notifier(2)
   regions.claim_name(eu, "ann", "Acme")
   expect at_eu.messages(regions.all[eu]) == [`ann: "Acme" is yours for now`]
   expect at_eu.messages(regions.all[eu]).is_empty()
@@ -17,7 +17,7 @@ test "an owner hears once of the grant and once that it's final, from their own 
 }
 
 test "a loser hears of each fallback" {
-  var regions = Regions(3), at_us = Notifier()
+  var regions = Regions(3), at_us = Notifier(3)
   regions.claim_name(eu, "ann", "acme")
   regions.claim_name(us, "bob", "acme")
   regions.claim_name(ap, "cat", "acme2")
@@ -30,7 +30,7 @@ test "a loser hears of each fallback" {
 }
 
 test "the loser of a rename hears that the old name is final again" {
-  var regions = Regions(2), at_us = Notifier()
+  var regions = Regions(2), at_us = Notifier(2)
   regions.claim_name(us, "bob", "beta")
   regions.sync([eu, us])
   expect at_us.messages(regions.all[us]).last() == `bob: "beta" is final`
@@ -42,7 +42,7 @@ test "the loser of a rename hears that the old name is final again" {
 }
 
 test "a lost name that has become a settled fallback isn't free until its release is settled" {
-  var regions = Regions(3), at_us = Notifier()
+  var regions = Regions(3), at_us = Notifier(3)
   regions.claim_name(eu, "dan", "acme2")
   regions.claim_name(us, "bob", "ACME-2")
   regions.ask(eu, "dan", :release)

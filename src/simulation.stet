@@ -40,7 +40,7 @@ pub fn Simulation.new(region_count: Size, seed: Int) -> Simulation {
   Simulation {
     regions: List.filled_by(region_count, id => Region.new(id, region_count)),
     network: Network.new<Gossip>(seed),
-    notifiers: List.filled(region_count, Notifier()),
+    notifiers: List.filled(region_count, Notifier(region_count)),
     skews: List.filled(region_count, 0s),
     next_gossip: gossip_interval.micros(),
   }
@@ -187,8 +187,8 @@ fn Simulation.deliver(edit self, packet: Packet<Gossip>) {
   proof soundness.receiving_keeps_sound(old @regions, @regions, packet.link, packet.payload.message)
   if @stop_waiting(region) {
     @post(region, @notifiers[region].news_for_all(@regions[region]))
-  } else if take changes is some(changed) {
-    @post(region, @notifiers[region].news_after(changed, @regions[region]))
+  } else {
+    @post(region, @notifiers[region].news_after(@regions[region], changes))
   }
 }
 

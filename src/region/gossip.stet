@@ -34,8 +34,7 @@ fn batch_size(unanswered: Int) -> Size {
   journal.default_batch_size << max(unanswered.trailing_zeros() - 2, 0)
 }
 
-// Returns what may have changed, in what's shown or settled. It's none if nothing has, and no name
-// whose owner hears from this region can have become final.
+// Returns what may have changed in the directories, or none if no event was new or newly settled.
 pub fn Region.receive(edit self, now: Reading, gossip: Gossip) -> Changes? {
   proved require gossip.message.leaves_no_gap(@journal)
   claim journal.only_credits_sender(old @journal, @journal, gossip.message)
@@ -66,17 +65,12 @@ pub fn Region.receive(edit self, now: Reading, gossip: Gossip) -> Changes? {
   _ = @timekeeper.catch_up(gossip.time, now.timer)
   @unanswered[gossip.message.from] = 0
   old_horizon = @journal.horizon()
-  old_receipted = @receipted()
   in_shown = @take_in(gossip.message)
-  in_settled = @settle()
-  if in_shown is none and in_settled is none and @receipted() <= old_receipted { return none }
+  in_settled = @settle() else return in_shown
+  @reserve_fallbacks(now, in_settled.owners, given_after: old_horizon)
 
   var changes = in_shown else Changes {}
-  if in_settled is some(settled) {
-    @reserve_fallbacks(now, settled.owners, given_after: old_horizon)
-    changes.add_all(settled)
-  }
-
+  changes.add_all(in_settled)
   changes
 }
 
@@ -104,12 +98,4 @@ fn Region.take_in(edit self, message: Message) -> Changes? {
   @roster.note(fresh)
   @releases.note(fresh)
   @timeline.merge(fresh)
-}
-
-// This grows whenever the receipts cover more of this region's own requests, or of those that it
-// has taken over.
-fn Region.receipted(self) -> i128 {
-  var total = i128(@journal.receipted_through(@journal.id))
-  for region in @roster.inherited_by(@journal.id) { total += @journal.receipted_through(region) }
-  total
 }
