@@ -1,8 +1,8 @@
 // Tells owners what has become of their names. Each owner hears from the region that took their
 // latest claim or rename, or from the first remaining region if that one is retired.
 import ./directory { Changes, Holding, Loss }
-import ./events { Event, Receipt, RegionId }
-import ./journal { Journal }
+import ./events { Event }
+import ./handover { Handover }
 import ./names { Name }
 import ./region { Region, is_allowed }
 import ./watchlist { Watchlist }
@@ -31,7 +31,7 @@ data Told {
 pub type Notifier {
   told: Map<Text, Told> = Map(),
   watchlist: Watchlist,
-  taken_over: Map<RegionId, Size> = Map(),  // How many of each retired region's events it has seen.
+  handover: Handover = Handover(),
 }
 
 pub fn Notifier.new(region_count: Size) -> Notifier {
@@ -142,15 +142,12 @@ fn Notifier.news_for(edit self, region: Region, owner: Str) -> List<Notice> {
   claim is_truthful(result, region)
 
   holding = region.timeline.shown.holdings.get(owner) else return []
-  if holding.asked.region != region.journal.id
-      and not region.roster.inherited_by(region.journal.id).has(holding.asked.region) {
-    return []
-  }
+  if not handover.speaks_for(region, holding) { return [] }
 
   told: read Told? = @told.get(owner)
   change = change_since(told?.holding, holding)
   var is_final = region.is_final(owner)
-  if is_final and may_rest_on_lost_event(holding, region) {
+  if is_final and handover.may_rest_on_lost_event(region, holding) {
     @watchlist.hold_back(owner)
     is_final = false
   }
@@ -192,59 +189,8 @@ fn lost_name_if_free(region: Region, owner: Str, holding: Holding) -> Name? {
   if region.would_grant(owner, loss.wanted) { loss.wanted } else { none }
 }
 
-// A retired region's fast clock can put its request after one that this region takes later. That
-// would be lost if this region were retired before any other had heard of it, and the name might go
-// with it. Events before its farewell are safe, since it can't be retired until those have arrived.
-fn may_rest_on_lost_event(holding: Holding, region: Region) -> Bool {
-  farewell = region.roster.farewells.get(region.journal.id) else return false
-  region.journal.first_unshared(after: farewell.stamp.time) is some(event)
-    and event.stamp < holding.asked
-}
-
-// Carries on from the retired regions' claims and renames, as they arrive.
 fn Notifier.take_over(edit self, region: Region) {
-  var requests = List<Event>()
-  for retired in region.roster.inherited_by(region.journal.id) {
-    feed = region.journal.feeds[retired]
-    seen = @taken_over.put(retired, feed.size) else 0
-    requests.extend(feed[seen..].filter(event => event.action is :choose(_)))
-  }
-
-  if requests.is_empty() { return }
-
-  // If these are from several regions, then the last to be retired had taken over the others.
-  speaker = region.roster.retired.last() else panic("a retired region took those requests")
-  receipt = region.journal.receipts[speaker]
-  known = latest_requests(region.journal, receipt)
-  now = region.journal.heard[region.journal.id]
-  for request in requests.sorted_by(event => event.stamp) {
-    var spoke_until = now
-    if receipt.covers(request.stamp) and known.get(request.owner) is some(latest) {
-      // The speaker knew that the owner had no name, and had said so if it needed to.
-      if latest.action is :release { continue }
-
-      // If the owner had moved to a remaining region, the speaker fell silent when it heard that.
-      if not region.roster.retired.has(latest.stamp.region) {
-        spoke_until = receipt.heard.value[speaker]
-      }
-    }
-
-    @assume_granted(request, spoke_until)
-  }
-}
-
-// Returns each owner's latest request that the receipt covers. It's empty if some of those may be
-// further on in a backlog.
-fn latest_requests(journal: Journal, receipt: Receipt) -> Map<Text, Event> {
-  var latest = Map<Text, Event>()
-  if not Receipt.of(journal.heard).is_newer_than(receipt) { return latest }
-
-  covered = journal.feeds.flat_map(feed => feed.filter(event => receipt.covers(event.stamp)))
-  for event in covered.sorted_by(event => event.stamp) {
-    if event.action is :choose(_) | :release { latest[event.owner] = event }
-  }
-
-  latest
+  for grant in @handover.new_grants(region) { @assume_granted(grant.request, grant.spoken_until) }
 }
 
 // Remembers a claim or a rename as if this region had said "yours for now" as late as this time.
