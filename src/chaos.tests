@@ -188,7 +188,7 @@ fn Trial.check(edit self) {
 
     // A region only looks at some owners after a message, but looking at all would find no more.
     var notifier = copy @simulation.notifiers[id]
-    expect notifier.news_for_all(region) == []
+    expect notifier.after_retirement(region) == []
   }
 
   @read_notices()

@@ -4,7 +4,8 @@ import ./events { Event, RegionId }
 import ./farewells
 import ./journal
 import ./network { Faults, Link, Network, Packet }
-import ./notices { Notice, Notifier }
+import ./notices { Notice }
+import ./notifier { Notifier }
 import ./region { Gossip, Region, Request }
 import ./soundness { are_sound, can_cross }
 import ./timekeeper { Reading }
@@ -61,7 +62,7 @@ pub fn Simulation.request(edit self, region: RegionId, owner: Str, request: Requ
   spec before = @regions
   @regions[region].request(@reading(region), owner, request)
   proof soundness.recording_keeps_sound(before, @regions, region)
-  @post(region, @notifiers[region].answer(@regions[region], owner, had))
+  @post(region, @notifiers[region].after_request(@regions[region], owner, had))
 }
 
 // Stops a region for good, and tells the others at once. Returns the requests that are lost.
@@ -131,7 +132,7 @@ fn Simulation.announce(edit self, region: RegionId, retired: RegionId) {
   @regions[region].bid_farewell(@reading(region), retired)
   proof soundness.recording_keeps_sound(old @regions, @regions, region)
   _ = @stop_waiting(region)
-  @post(region, @notifiers[region].news_for_all(@regions[region]))
+  @post(region, @notifiers[region].after_retirement(@regions[region]))
 }
 
 fn Simulation.stop_waiting(edit self, region: RegionId) -> Bool {
@@ -186,9 +187,9 @@ fn Simulation.deliver(edit self, packet: Packet<Gossip>) {
   prove @regions[region].journal.heard[packet.link.from] < journal.end_of_time
   proof soundness.receiving_keeps_sound(old @regions, @regions, packet.link, packet.payload.message)
   if @stop_waiting(region) {
-    @post(region, @notifiers[region].news_for_all(@regions[region]))
+    @post(region, @notifiers[region].after_retirement(@regions[region]))
   } else {
-    @post(region, @notifiers[region].news_after(@regions[region], changes))
+    @post(region, @notifiers[region].after_message(@regions[region], changes))
   }
 }
 

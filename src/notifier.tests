@@ -1,8 +1,9 @@
 import ./helpers { Regions, ap, eu, name, us }
 import ./report
 
+// Looks at every owner, as a region does after a retirement.
 fn Notifier.messages(edit self, region: Region) -> List<Text> {
-  @news_for_all(region).map(notice => "{notice.owner}: {report.wording(notice)}")
+  @after_retirement(region).map(notice => "{notice.owner}: {report.wording(notice)}")
 }
 
 test "an owner hears once of the grant and once that it's final, from their own region" {
