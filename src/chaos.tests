@@ -27,14 +27,14 @@ data Grant {
 }
 
 // A region called this name final, for the request that was made at `asked`.
-data Promise { region: RegionId, owner: Text, name: Text, asked: (Int, RegionId) }
+data FinalName { region: RegionId, owner: Text, name: Text, asked: (Int, RegionId) }
 
 type Trial {
   simulation: Simulation,
   rng: random.Rng,
   grants: List<Grant> = [],  // The earliest is first. Those that are lost are taken out.
-  promises: Set<Promise> = Set(),
-  told_promises: Set<Promise> = Set(),  // Those that were also sent to their owners.
+  finals: Set<FinalName> = Set(),
+  told_finals: Set<FinalName> = Set(),  // Those that were also sent to their owners.
   retirements: List<Retirement> = [],
   misinformed: Set<Text> = Set(),  // The owners who've had a request lost, and none granted since.
   // The last thing that each owner was told by any region, unless it was that they have no name.
@@ -133,10 +133,10 @@ fn due_refusal(region: Region, through: Int, owner: Str, request: Request) -> Re
   if rival != owner and settled.seats[rival].stem is not none { :reserved_for(rival) } else { none }
 }
 
-fn promise_in(region: Region, owner: Str) -> Promise {
+fn final_in(region: Region, owner: Str) -> FinalName {
   holding = region.timeline.shown.holdings[owner]
   asked = (holding.asked.time, holding.asked.region)
-  Promise { region: region.journal.id, owner, name: holding.name.text, asked }
+  FinalName { region: region.journal.id, owner, name: holding.name.text, asked }
 }
 
 fn Trial.check_region(edit self, id: RegionId, region: Region) {
@@ -152,31 +152,31 @@ fn Trial.check_region(edit self, id: RegionId, region: Region) {
     expect @remaining().all(other => @simulation.regions[other].journal.heard[other] >= asked.time)
     chosen: Text? = if holding.fallback is none { holding.name.text } else { none }
     expect chosen_at(@grants, asked.time).get(owner) == chosen
-    promise = promise_in(region, owner)
-    if not @promises.has(promise) { @add_promise(promise) }
+    called = final_in(region, owner)
+    if not @finals.has(called) { @add_final(called) }
   }
 
-  for promise in @promises {
-    if promise.region != id or @has_asked_since(promise) { continue }
-    expect holdings.get(promise.owner)?.name.text == promise.name and region.is_final(promise.owner)
+  for called in @finals {
+    if called.region != id or @has_asked_since(called) { continue }
+    expect holdings.get(called.owner)?.name.text == called.name and region.is_final(called.owner)
   }
 }
 
 // No two regions call a name final for different owners, unless one of those has moved on.
-fn Trial.add_promise(edit self, promise: Promise) {
-  for other in @promises {
-    if other.owner != promise.owner and plain(other.name) == plain(promise.name) {
-      expect @has_asked_since(other) or @has_asked_since(promise)
+fn Trial.add_final(edit self, called: FinalName) {
+  for other in @finals {
+    if other.owner != called.owner and plain(other.name) == plain(called.name) {
+      expect @has_asked_since(other) or @has_asked_since(called)
     }
   }
 
-  @promises.add(promise)
+  @finals.add(called)
 }
 
-// Only a request in a region that had heard of the promised one counts, whatever its stamp.
-fn Trial.has_asked_since(self, promise: Promise) -> Bool {
-  (time, region) = promise.asked
-  @grants.any(grant => grant.owner == promise.owner and grant.heard[region] >= time)
+// Only a request in a region that had heard of the final one counts, whatever its stamp.
+fn Trial.has_asked_since(self, called: FinalName) -> Bool {
+  (time, region) = called.asked
+  @grants.any(grant => grant.owner == called.owner and grant.heard[region] >= time)
 }
 
 fn Trial.check(edit self) {
@@ -255,7 +255,7 @@ fn Trial.read_notices(edit self) {
   for sent in notices {
     region = @simulation.regions[sent.region]
     if sent.notice.news is :final and region.is_final(sent.notice.owner) {
-      @told_promises.add(promise_in(region, sent.notice.owner))
+      @told_finals.add(final_in(region, sent.notice.owner))
     }
 
     if sent.notice.news is not :released | :gone(_) {
@@ -349,7 +349,7 @@ fn Trial.retire(edit self) {
     @misinformed.extend(lost.map(grant => grant.owner))
 
     // What only the retired region's own directory called final may rest on a lost request.
-    @promises.retain(promise => promise.region != region or @told_promises.has(promise))
+    @finals.retain(called => called.region != region or @told_finals.has(called))
   }
 
   @check()
@@ -379,9 +379,9 @@ fn Trial.check_outcome(self) {
     region = @simulation.regions[id]
     expect region.timeline.shown.holdings
       == @simulation.regions[remaining[0]].timeline.shown.holdings
-    for promise in @promises.union(@told_promises) {
-      expect @has_asked_since(promise)
-        or region.timeline.shown.holdings.get(promise.owner)?.name.text == promise.name
+    for called in @finals.union(@told_finals) {
+      expect @has_asked_since(called)
+        or region.timeline.shown.holdings.get(called.owner)?.name.text == called.name
     }
 
     for owner in owners {

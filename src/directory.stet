@@ -37,6 +37,8 @@ pub fn Holding.is_firm(self) -> Bool {
 
 pub type Directory {
   pub readonly region_count: Size,
+  // A region goes through these in order to send notices and to make promises. The order of its
+  // promises decides which are in each piece of a backlog, and so when each fallback is final.
   pub readonly holdings: Map<Text, Holding>,
   owners_by_key: Map<Text, Text>,
   full_blocks: FullBlocks = Map(),        // Of those keys.
@@ -46,7 +48,10 @@ pub type Directory {
   claim every owner, holding in @holdings { @owners_by_key.get(holding.name.key) == owner }
   claim every key, owner in @owners_by_key { @holdings.get(owner)?.name.key == key }
 
-// What it takes to put a directory back as it was before one event.
+// What it takes to put a directory back as it was before one event. Most events change a few
+// entries, so those are logged. A seal changes `unsealed`, and may change every holding where it
+// stands, which a log has no edits for. It goes through them all anyway, and there's only one for
+// each retirement, so it keeps a whole copy.
 pub type Undo = edited(Log) | sealed(before: Box<Directory>)
 
 type Log {
@@ -355,7 +360,9 @@ fn Directory.reserve(edit self, owner: Str, given: Stamp, stamp: Stamp, edit log
   fallback = held.fallback else return
   if fallback.given != given or not fallback.awaited.has(stamp.region) { return }
 
-  log.holdings.renew(edit @holdings, position, held.without_awaiting(stamp))
+  // The holding goes to the end, as it would if it were `put`. Changing it in place would give
+  // another order, which could change when fallbacks are final.
+  log.holdings.move_to_end(edit @holdings, position, held.without_awaiting(stamp))
 }
 
 fn Directory.seal(edit self, stamp: Stamp) {

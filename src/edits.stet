@@ -1,12 +1,16 @@
 // Changes to a map that can be undone exactly, so that its entries are back in their old order too.
+// A directory's order has effects (see `Directory.holdings`), so it mustn't depend on what was
+// undone.
 
 pub type Edit<K, V> =
   | added(K)
-  | removed(K, V, position: Size)  // The key may have been put back at the end, with a new value.
+  // The entry left this position, either for good or for the end of the map. Putting it back and
+  // swapping it with the last entry undoes either.
+  | vacated(K, V, position: Size)
 
 pub fn Edit.key(self) -> read K {
   match self {
-    :added(key) | :removed(key, _, _) => key
+    :added(key) | :vacated(key, _, _) => key
   }
 }
 
@@ -33,7 +37,7 @@ spec fn before_edit<K: Key, V: Any>(
 ) -> [MapEntry<K, V>] {
   match last {
     :added(key) => map_without_key(entries, key)
-    :removed(key, value, position) => swapped(map_with_entry(entries, key, value), position)
+    :vacated(key, value, position) => swapped(map_with_entry(entries, key, value), position)
   }
 }
 
@@ -58,17 +62,18 @@ pub fn Edits.remove(edit self, edit map: Map<K, V>, key: K) {
 
   position = map.position(key) else return
   value = map.swap_remove(key) else panic("it was just seen")
-  @list.push(:removed(key, value, position))
+  @list.push(:vacated(key, value, position))
 }
 
-// Does the same as a removal and an addition, but is quicker to undo.
-pub fn Edits.renew(edit self, edit map: Map<K, V>, position: Size, take value: V) {
+// Gives an entry a new value, and leaves the entries in the same order as a removal and an addition
+// would. It's quicker to undo than those, since it logs one edit.
+pub fn Edits.move_to_end(edit self, edit map: Map<K, V>, position: Size, take value: V) {
   claim identical(@origin(map), (old self).origin(old map))
 
   key = copy map.key_at(position)
   was = map.swap_remove(key) else panic("it was just seen")
   map.put(key, value)
-  @list.push(:removed(key, was, position))
+  @list.push(:vacated(key, was, position))
 }
 
 pub fn Edits.undo(take self, edit map: Map<K, V>) {
@@ -80,7 +85,7 @@ pub fn Edits.undo(take self, edit map: Map<K, V>) {
 
     match take last {
       :added(key) => map.swap_remove(key)
-      :removed(key, value, position) => {
+      :vacated(key, value, position) => {
         map.put(key, value)
         swap_with_last(edit map, position)
       }

@@ -13,9 +13,9 @@ const unreported = Int.min_value()
 // How far a retired region has reported once its feed is closed. No clock gets this far.
 pub const end_of_time = Int.max_value()
 
-// All the events that one region recorded with `after < time <= through`, in order. That region has
-// promised to record no more in that span. It records any later event having heard all that the
-// receipt covers.
+// All the events that one region recorded with `after < time <= through`, in order. That region
+// will record no more in that span. It records any later event having heard all that the receipt
+// covers.
 pub data Report { after: Int, through: Int, events: List<Event>, receipt: Receipt }
 
 // Both lists have an item for each region.

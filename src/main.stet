@@ -85,7 +85,7 @@ fn ask(
 
 fn retire(edit simulation: Simulation, at: RegionId, region_names: [Text]) -> Text {
   lost = simulation.retire(at) catch reason {
-    return report.obstacle(simulation.now, at, reason, region_names)
+    return report.retirement_refusal(simulation.now, at, reason, region_names)
   }
 
   report.retirement(simulation.now, region_names[at], lost)

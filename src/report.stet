@@ -4,7 +4,7 @@ import ./directory { Holding }
 import ./events { Event, RegionId }
 import ./notices { Notice }
 import ./region { Refusal, Region }
-import ./simulation { Obstacle, SentNotice }
+import ./simulation { RetirementRefusal, SentNotice }
 
 // Shows each region's directory, its displaced owners and the regions that finality is waiting for.
 pub fn directories(now: Int, regions: [Region], region_names: [Text]) -> Text {
@@ -95,7 +95,12 @@ pub fn retirement(now: Int, region_name: Str, lost: [Event]) -> Text {
   text
 }
 
-pub fn obstacle(now: Int, region: RegionId, reason: Obstacle, region_names: [Text]) -> Text {
+pub fn retirement_refusal(
+  now: Int,
+  region: RegionId,
+  reason: RetirementRefusal,
+  region_names: [Text],
+) -> Text {
   why = match reason {
     :already_retired => "it's already retired"
     :last_region => "it's the last region"

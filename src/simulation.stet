@@ -18,7 +18,7 @@ const request_time = 1ms
 pub data SentNotice { time: Int, region: RegionId, notice: Notice }
 
 // Why a region can't be retired.
-pub type Obstacle =
+pub type RetirementRefusal =
   | already_retired
   | last_region
   | unfinished(RegionId)  // Some region still waits for this one, which was retired before.
@@ -66,7 +66,7 @@ pub fn Simulation.request(edit self, region: RegionId, owner: Str, request: Requ
 }
 
 // Stops a region for good, and tells the others at once. Returns the requests that are lost.
-pub fn Simulation.retire(edit self, retired: RegionId) -> List<Event> fails Obstacle {
+pub fn Simulation.retire(edit self, retired: RegionId) -> List<Event> fails RetirementRefusal {
   claim if fails { identical(@regions, old @regions) }
 
   // A request is lost just if no remaining region had heard of it.
@@ -82,11 +82,11 @@ pub fn Simulation.retire(edit self, retired: RegionId) -> List<Event> fails Obst
     }
   }
 
-  if @regions[retired].is_retired() { fail Obstacle.already_retired }
+  if @regions[retired].is_retired() { fail RetirementRefusal.already_retired }
   others = @remaining().filter(id => id != retired)
   best_informed =
-    others.max_by(id => @regions[id].journal.heard[retired]) else fail Obstacle.last_region
-  if @unfinished_retirement() is some(earlier) { fail Obstacle.unfinished(earlier) }
+    others.max_by(id => @regions[id].journal.heard[retired]) else fail RetirementRefusal.last_region
+  if @unfinished_retirement() is some(earlier) { fail RetirementRefusal.unfinished(earlier) }
 
   lost = @regions[retired].retire(@regions[best_informed].journal.heard[retired])
   proof soundness.retiring_keeps_sound(old @regions, @regions, retired, best_informed)

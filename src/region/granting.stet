@@ -109,7 +109,7 @@ pub fn Region.request(edit self, now: Reading, owner: Str, request: Request) fai
 pub fn Region.would_grant(self, owner: Str, name: Name) -> Bool {
   claim result == (@kept_through is none and is_open_to(self, owner, name))
 
-  not @is_retired() and @obstacle(owner, name) is none
+  not @is_retired() and @name_refusal(owner, name) is none
 }
 
 fn Region.refusal(self, owner: Str, request: Request) -> Refusal? {
@@ -120,14 +120,14 @@ fn Region.refusal(self, owner: Str, request: Request) -> Refusal? {
     :claim_name(name) => if held is some(holding) {
       :has_name(holding.name)
     } else {
-      @obstacle(owner, name)
+      @name_refusal(owner, name)
     }
-    :rename(name) => if held is none { :has_no_name } else { @obstacle(owner, name) }
+    :rename(name) => if held is none { :has_no_name } else { @name_refusal(owner, name) }
     :release => if held is none { :has_no_name } else { none }
   }
 }
 
-fn Region.obstacle(self, owner: Str, name: Name) -> Refusal? {
+fn Region.name_refusal(self, owner: Str, name: Name) -> Refusal? {
   if @timeline.shown.rival(owner, name) is some(rival) { return :taken_by(rival) }
 
   // This keeps the promise of a `reserve`. The fallback's owner seems to have moved on, but would
