@@ -1,10 +1,10 @@
 #!/bin/sh
 # Runs the built program, $PROGRAM, on a script in which every name is lost and then released. Half
 # are released in the losers' own region, and the news of the rest crosses a bad network.
-set -eu
+. "$(dirname "$0")/helpers.sh"
 
 names=4000
-awk -v names=$names 'BEGIN {
+play "lost names that are released" 60 -v names=$names 'BEGIN {
   print "regions eu us ap"
   print "faults loss=30% duplicate=10% delay=300ms"
   print "partition eu | us | ap"
@@ -17,13 +17,7 @@ awk -v names=$names 'BEGIN {
   for (i = 0; i < names; i++) print "release " (i % 2 ? "eu" : "us") " first" i
   print "wait 1m"
   print "show"
-}' > script
-"$PROGRAM" script > out
-
-expect_count() {
-  count=$(grep -cE -- "$2" out || true)
-  [ "$count" = "$1" ] || { echo "expected $1 lines like '$2', but got $count"; exit 1; }
-}
+}'
 
 expect_count $names ' is free again'
 expect_count $names ' us to second([0-9]+): "team-\1-x" is free again, so you may ask for it$'

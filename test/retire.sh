@@ -1,10 +1,10 @@
 #!/bin/sh
 # Runs the built program, $PROGRAM, on a retirement with long backlogs on a bad network. Only us has
 # heard the first half of ap's claims, and nobody the second.
-set -eu
+. "$(dirname "$0")/helpers.sh"
 
 names=2000
-awk -v names=$names 'BEGIN {
+play "a retirement with backlogs" 60 -v names=$names 'BEGIN {
   print "regions eu us ap"
   print "partition eu"
   for (i = 0; i < 2 * names; i++) {
@@ -17,13 +17,7 @@ awk -v names=$names 'BEGIN {
   print "heal"
   print "wait 1m"
   print "show"
-}' > script
-"$PROGRAM" script > out
-
-expect_count() {
-  count=$(grep -cE -- "$2" out || true)
-  [ "$count" = "$1" ] || { echo "expected $1 lines like '$2', but got $count"; exit 1; }
-}
+}'
 
 expect_count $names ' lost with ap: '
 expect_count $names ' eu to first[0-9]+: .* is final$'

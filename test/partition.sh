@@ -1,9 +1,9 @@
 #!/bin/sh
 # Runs the built program, $PROGRAM, on a long partition in which every name is claimed three times.
-set -eu
+. "$(dirname "$0")/helpers.sh"
 
 names=3000
-awk -v names=$names 'BEGIN {
+play "a long partition" 60 -v names=$names 'BEGIN {
   print "regions eu us ap"
   print "faults loss=30% duplicate=10% delay=300ms"
   print "partition eu | us | ap"
@@ -15,13 +15,7 @@ awk -v names=$names 'BEGIN {
   print "heal"
   print "wait 1m"
   print "show"
-}' > script
-"$PROGRAM" script > out
-
-expect_count() {
-  count=$(grep -cE -- "$2" out || true)
-  [ "$count" = "$1" ] || { echo "expected $1 lines like '$2', but got $count"; exit 1; }
-}
+}'
 
 expect_count $((3 * names)) ' is final$'
 expect_count $((3 * names)) '^  Team [0-9]+ X +first[0-9]+ +chosen +final$'
