@@ -2,6 +2,13 @@ import random
 import ./events { Action, Receipt }
 import ./helpers { listing, name }
 
+// A directory doesn't look at an event's horizon or its receipt.
+fn event_at(time: Int, owner: Str, take action: Action, region: RegionId = 0) -> Event {
+  Event { stamp: Stamp { time, region }, owner, action, horizon: 0, receipt: Receipt.of([]) }
+}
+
+fn choose(owner: Str, text: Str, time: Int) -> Event { event_at(time, owner, :choose(name(text))) }
+
 // Applies steps such as "ann acme", which chooses a name, and "ann", which releases it. Their times
 // are 1, 2 and so on.
 fn after(steps: [Str]) -> Directory {
@@ -9,13 +16,7 @@ fn after(steps: [Str]) -> Directory {
   for index, step in steps {
     (owner, wanted) = step.cut(' ')
     action: Action = if wanted is some(text) { :choose(name(text)) } else { :release }
-    directory.apply(Event {
-      stamp: Stamp { time: index + 1, region: 0 },
-      owner,
-      action,
-      horizon: 0,
-      receipt: Receipt.of([]),
-    })
+    directory.apply(event_at(index + 1, owner, action))
   }
 
   directory
@@ -67,14 +68,7 @@ test "two regions may both release the same name" {
 }
 
 fn reserve_for_bob(edit directory: Directory, region: RegionId, given_at: Int) {
-  action: Action = :reserve(Stamp { time: given_at, region: 0 })
-  directory.apply(Event {
-    stamp: Stamp { time: 100, region },
-    owner: "bob",
-    action,
-    horizon: 0,
-    receipt: Receipt.of([]),
-  })
+  directory.apply(event_at(100, "bob", :reserve(Stamp { time: given_at, region: 0 }), region))
 }
 
 test "a fallback is firm once every region has reserved it" {
@@ -104,10 +98,8 @@ test "a fallback stops awaiting a region at its seal, and only that one" {
 
 test "a fallback that's given after a seal never awaits that region" {
   var directory = after(["ann acme"])
-  seal = Event.seal_of(1, kept_through: 50)
-  directory.apply(seal)
-  stamp = Stamp { time: 60, region: 0 }
-  directory.apply(Event { ..seal, stamp, owner: "bob", action: :choose(name("acme")) })
+  directory.apply(Event.seal_of(1, kept_through: 50))
+  directory.apply(choose("bob", "acme", 60))
   expect directory.holdings["bob"].fallback?.awaited == [0]
 }
 
@@ -123,7 +115,7 @@ fn random_event(edit rng: random.Rng, directory: Directory, time: Int) -> Event 
     else => :choose(name(["a", "A", "a2", "a3", "b"][rng.below(5)]))
   }
 
-  Event { stamp, owner, action, horizon: 0, receipt: Receipt.of([]) }
+  event_at(time, owner, action, stamp.region)
 }
 
 test "undoing events puts a directory back as it was, in the same order" (seed: Int) {
@@ -158,11 +150,6 @@ test "an event's changes name every owner whose holding it alters, and their key
   }
 }
 
-fn choose(owner: Str, text: Str, time: Int) -> Event {
-  stamp = Stamp { time, region: 0 }
-  Event { stamp, owner, action: :choose(name(text)), horizon: 0, receipt: Receipt.of([]) }
-}
-
 // The stems are each other's fallbacks, and most of the numbers up to 1,200 or so are taken.
 test "a loser gets the first free number, whatever has been taken, freed and undone" {
   set_time_limit(120s)
@@ -177,7 +164,7 @@ test "a loser gets the first free number, whatever has been taken, freed and und
     number = if rng.chance(0.5) { rng.below(last) } else { last + rng.below(9) }
     event = choose("o{number}", "é{number}", time)
     match rng.below(10) {
-      0 | 1 => undos.push(directory.apply(Event { ..event, action: :release }))
+      0 | 1 => undos.push(directory.apply(event_at(time, event.owner, :release)))
       2..=6 => undos.push(directory.apply(event))
       else => while rng.chance(0.8) and undos.pop() is some(undo) { directory.undo(undo) }
     }
