@@ -1,17 +1,7 @@
-// These tests run the real main on a simulated machine.
+// The command itself: its input, its output and its exit codes. The tests in src/end_to_end/ take
+// the rules through it, a subject to a file.
 import server/scenarios { CommandResult, run_command, start_command }
-
-const storm: [u8] = embed "../examples/storm.txt"
-
-fn with_tool(scene: fn()) {
-  scenarios.run(main, autostart: false, files: [("storm", storm.utf8_lossy())], scene)
-}
-
-fn expect_output(input: Str, output: Str) {
-  with_tool(() => {
-    expect run_command("", input: input) == CommandResult { stdout: output }
-  })
-}
+import ./end_to_end/tool { expect_output, with_tool }
 
 test "it shows each directory, who was displaced and what finality waits for" with scenarios {
   input = """
@@ -70,184 +60,6 @@ test "a refusal is an ordinary answer, and the script goes on" with scenarios {
       Acme  ann  chosen  final
 
     0.005s eu to ann: your name is released
-
-    """
-  expect_output(input, output)
-}
-
-test "a partition replaces earlier cuts, and a skewed clock decides who was first" with scenarios {
-  input = """
-    regions eu us ap
-    partition eu
-    skew eu 1m
-    claim eu ann acme
-    claim us bob acme
-    partition ap
-    wait 1s
-    """
-  with_tool(() => {
-    expect run_command("", input: input).stdout.contains(`eu to ann: "acme" went to bob`)
-  })
-}
-
-test "a third region's fast clock doesn't cost the first claimant the name" with scenarios {
-  input = """
-    regions eu us ap
-    skew eu 5s
-    wait 1s
-    partition eu | us | ap
-    claim ap ann Acme
-    wait 3s
-    claim us bob ACME
-    heal
-    wait 150ms
-    """
-  output = """
-    1.001s ap to ann: "Acme" is yours for now
-    4.002s us to bob: "ACME" is yours for now
-    4.110s us to bob: "ACME" went to ann, so you have "ACME-2" for now
-
-    """
-  expect_output(input, output)
-}
-
-test "the first claimant wins in a busier region, after a fast clock is put right" with scenarios {
-  input = """
-    regions eu us ap
-    skew eu 1h
-    claim eu zed Zenith
-    wait 1s
-    skew eu 0s
-    partition eu | us | ap
-    wait 2s
-    claim us cat Contoso
-    claim us dan Fabrikam
-    claim us ann Acme
-    wait 10m
-    claim ap bob a.c.m.e
-    partition eu
-    wait 1s
-    show
-    """
-  output = """
-    0.001s eu to zed: "Zenith" is yours for now
-    0.210s eu to zed: "Zenith" is final
-    3.002s us to cat: "Contoso" is yours for now
-    3.003s us to dan: "Fabrikam" is yours for now
-    3.004s us to ann: "Acme" is yours for now
-    603.005s ap to bob: "a.c.m.e" is yours for now
-    603.110s ap to bob: "a.c.m.e" went to ann, so you have "a.c.m.e-2" for now
-
-    == Directories at 604.005s ==
-    eu
-      Zenith  zed  chosen  final
-    us
-      Acme       ann  chosen    provisional, waiting for eu
-      a.c.m.e-2  bob  fallback  provisional, waiting for eu
-      Contoso    cat  chosen    provisional, waiting for eu
-      Fabrikam   dan  chosen    provisional, waiting for eu
-      Zenith     zed  chosen    final
-      displaced: bob lost "a.c.m.e" to ann
-    ap
-      Acme       ann  chosen    provisional, waiting for eu
-      a.c.m.e-2  bob  fallback  provisional, waiting for eu
-      Contoso    cat  chosen    provisional, waiting for eu
-      Fabrikam   dan  chosen    provisional, waiting for eu
-      Zenith     zed  chosen    final
-      displaced: bob lost "a.c.m.e" to ann
-
-
-    """
-  expect_output(input, output)
-}
-
-test "a third region's fast clock doesn't decide between two renames" with scenarios {
-  input = """
-    regions eu us ap
-    claim ap ann Northwind
-    wait 1s
-    claim us bob Contoso
-    wait 1s
-    skew eu 30s
-    claim eu zed Zenith
-    wait 1s
-    partition eu | us | ap
-    wait 2s
-    rename ap ann Blue Sky
-    wait 5s
-    rename us bob blue-sky
-    partition eu
-    wait 1s
-    """
-  output = """
-    0.001s ap to ann: "Northwind" is yours for now
-    0.210s ap to ann: "Northwind" is final
-    1.002s us to bob: "Contoso" is yours for now
-    1.210s us to bob: "Contoso" is final
-    2.003s eu to zed: "Zenith" is yours for now
-    2.210s eu to zed: "Zenith" is final
-    5.004s ap to ann: "Blue Sky" is yours for now
-    10.005s us to bob: "blue-sky" is yours for now
-    10.110s us to bob: "blue-sky" went to ann, so you have "Contoso" for now
-
-    """
-  expect_output(input, output)
-}
-
-test "a region whose fast clock was put right doesn't win with a later claim" with scenarios {
-  input = """
-    regions eu us
-    skew eu 1h
-    claim eu zed Zenith
-    wait 1s
-    skew eu 0s
-    wait 1s
-    partition eu | us
-    claim us ann Acme
-    wait 1m
-    claim eu bob ACME
-    heal
-    cut eu us
-    wait 1s
-    """
-  output = """
-    0.001s eu to zed: "Zenith" is yours for now
-    0.210s eu to zed: "Zenith" is final
-    2.002s us to ann: "Acme" is yours for now
-    62.003s eu to bob: "ACME" is yours for now
-    62.110s eu to bob: "ACME" went to ann, so you have "ACME-2" for now
-
-    """
-  expect_output(input, output)
-}
-
-test "a name from a fast region can be released, claimed again and made final" with scenarios {
-  input = """
-    regions eu us ap
-    skew eu 1h
-    claim eu ann Acme
-    wait 1s
-    release eu ann
-    wait 1s
-    claim us bob ACME
-    wait 1s
-    show
-    """
-  output = """
-    0.001s eu to ann: "Acme" is yours for now
-    0.210s eu to ann: "Acme" is final
-    1.002s eu to ann: your name is released
-    2.003s us to bob: "ACME" is yours for now
-    2.210s us to bob: "ACME" is final
-
-    == Directories at 3.003s ==
-    eu
-      ACME  bob  chosen  final
-    us
-      ACME  bob  chosen  final
-    ap
-      ACME  bob  chosen  final
-
 
     """
   expect_output(input, output)
@@ -444,37 +256,6 @@ test "a new fallback is final as soon as the name that it lost to" with scenario
     0.110s us to bob: "ACME" went to ann, so you have "ACME-2" for now
     0.210s us to bob: "ACME-2" is final
     0.210s eu to ann: "Acme" is final
-
-    """
-  expect_output(input, output)
-}
-
-test "a name is the same in another width or with ʼ, but not in another script" with scenarios {
-  input = """
-    regions eu
-    claim eu ann Acme
-    claim eu bob ＡＣＭＥ
-    claim eu cat Аcme
-    claim eu dan O’Brien
-    claim eu eve OʼBrien
-    claim eu fay ｶﾞｲﾄﾞ
-    claim eu gus ガイド
-    claim eu hal カイト
-    """
-  output = """
-    0.001s eu to ann: "Acme" is yours for now
-    0.001s eu to ann: "Acme" is final
-    0.002s eu to bob: refused, since ann has that name
-    0.003s eu to cat: "Аcme" is yours for now
-    0.003s eu to cat: "Аcme" is final
-    0.004s eu to dan: "O’Brien" is yours for now
-    0.004s eu to dan: "O’Brien" is final
-    0.005s eu to eve: refused, since dan has that name
-    0.006s eu to fay: "ｶﾞｲﾄﾞ" is yours for now
-    0.006s eu to fay: "ｶﾞｲﾄﾞ" is final
-    0.007s eu to gus: refused, since fay has that name
-    0.008s eu to hal: "カイト" is yours for now
-    0.008s eu to hal: "カイト" is final
 
     """
   expect_output(input, output)
@@ -1136,101 +917,6 @@ test "all of a name's losers are told after the answer to a rename that frees it
   expect_output(input, output)
 }
 
-test "a Greek name is taken in capitals too, but other letters' marks count" with scenarios {
-  input = """
-    regions eu
-    claim eu ann Αθήνα
-    claim eu bob ΑΘΗΝΑ
-    claim eu bob Αθηνά
-    claim eu bob Μάιος
-    claim eu cat ΜΑΪΟΣ
-    claim eu cat ᾠδή
-    claim eu dan ΩΙΔΗ
-    claim eu dan café
-    claim eu eve CAFE
-    claim eu fay мой
-    claim eu gus мои
-    rename eu ann ΑΘΗΝΑ
-    """
-  output = """
-    0.001s eu to ann: "Αθήνα" is yours for now
-    0.001s eu to ann: "Αθήνα" is final
-    0.002s eu to bob: refused, since ann has that name
-    0.003s eu to bob: refused, since ann has that name
-    0.004s eu to bob: "Μάιος" is yours for now
-    0.004s eu to bob: "Μάιος" is final
-    0.005s eu to cat: refused, since bob has that name
-    0.006s eu to cat: "ᾠδή" is yours for now
-    0.006s eu to cat: "ᾠδή" is final
-    0.007s eu to dan: refused, since cat has that name
-    0.008s eu to dan: "café" is yours for now
-    0.008s eu to dan: "café" is final
-    0.009s eu to eve: "CAFE" is yours for now
-    0.009s eu to eve: "CAFE" is final
-    0.010s eu to fay: "мой" is yours for now
-    0.010s eu to fay: "мой" is final
-    0.011s eu to gus: "мои" is yours for now
-    0.011s eu to gus: "мои" is final
-    0.012s eu to ann: "ΑΘΗΝΑ" is yours for now
-    0.012s eu to ann: "ΑΘΗΝΑ" is final
-
-    """
-  expect_output(input, output)
-}
-
-test "a Greek name and its capitals collide across a partition" with scenarios {
-  input = """
-    regions eu us
-    partition eu | us
-    claim eu ann Αθήνα
-    claim us bob ΑΘΗΝΑ
-    heal
-    wait 150ms
-    show
-    """
-  output = """
-    0.001s eu to ann: "Αθήνα" is yours for now
-    0.002s us to bob: "ΑΘΗΝΑ" is yours for now
-    0.110s us to bob: "ΑΘΗΝΑ" went to ann, so you have "ΑΘΗΝΑ-2" for now
-
-    == Directories at 0.152s ==
-    eu
-      Αθήνα    ann  chosen    provisional, waiting for us
-      ΑΘΗΝΑ-2  bob  fallback  provisional, waiting for us
-      displaced: bob lost "ΑΘΗΝΑ" to ann
-    us
-      Αθήνα    ann  chosen    final
-      ΑΘΗΝΑ-2  bob  fallback  provisional, waiting for eu
-      displaced: bob lost "ΑΘΗΝΑ" to ann
-
-
-    """
-  expect_output(input, output)
-}
-
-test "a name is read, and printed, without its direction marks" with scenarios {
-  input = """
-    regions eu
-    claim eu ann \u{200f}שלום\u{200f}
-    claim eu bob שלום
-    claim eu bob Ac\u{200e}me \u{200e}
-    claim eu cat ACME
-    rename eu ann \u{61c}محمد
-    """
-  output = """
-    0.001s eu to ann: "שלום" is yours for now
-    0.001s eu to ann: "שלום" is final
-    0.002s eu to bob: refused, since ann has that name
-    0.003s eu to bob: "Acme" is yours for now
-    0.003s eu to bob: "Acme" is final
-    0.004s eu to cat: refused, since bob has that name
-    0.005s eu to ann: "محمد" is yours for now
-    0.005s eu to ann: "محمد" is final
-
-    """
-  expect_output(input, output)
-}
-
 test "a direction mark outside a name is a mistake, as is another control character in one"
     with scenarios {
   line = each("claim eu bob\u{200e} Zed", "claim eu bob Z\u{202e}ed")
@@ -1285,42 +971,6 @@ test "but it does say so if the release was made in another region" with scenari
   expect_output(input, output)
 }
 
-test "a numbered name's fallback moves past the numbered names that others choose" with scenarios {
-  input = """
-    regions eu us
-    claim eu ann team1
-    claim us bob team1
-    claim eu cat team12
-    claim us dan team13
-    wait 150ms
-    show
-    """
-  output = """
-    0.001s eu to ann: "team1" is yours for now
-    0.002s us to bob: "team1" is yours for now
-    0.003s eu to cat: "team12" is yours for now
-    0.004s us to dan: "team13" is yours for now
-    0.110s us to bob: "team1" went to ann, so you have "team1-4" for now
-
-    == Directories at 0.154s ==
-    eu
-      team1    ann  chosen    provisional, waiting for us
-      team12   cat  chosen    provisional, waiting for us
-      team13   dan  chosen    final
-      team1-4  bob  fallback  provisional, waiting for us
-      displaced: bob lost "team1" to ann
-    us
-      team1    ann  chosen    final
-      team12   cat  chosen    final
-      team13   dan  chosen    provisional, waiting for eu
-      team1-4  bob  fallback  provisional, waiting for eu
-      displaced: bob lost "team1" to ann
-
-
-    """
-  expect_output(input, output)
-}
-
 test "a seed changes when things happen, but not how they end" with scenarios {
   with_tool(() => {
     first = run_command("storm --seed 1").stdout
@@ -1350,237 +1000,6 @@ test "a reader that goes away ends the tool with 141" with scenarios {
     process.close_output()
     expect process.wait_for_exit(1m) == 141
   })
-}
-
-test "an owner is refused a second name, and is unknown where the claim hasn't arrived"
-    with scenarios {
-  input = """
-    regions eu us
-    claim eu ann Acme
-    claim eu ann Zenith
-    rename us ann Zenith
-    release us ann
-    wait 1s
-    rename us ann Zenith
-    wait 1s
-    show
-    """
-  output = """
-    0.001s eu to ann: "Acme" is yours for now
-    0.002s eu to ann: refused, since you already have "Acme", which you can rename
-    0.003s us to ann: refused, since you have no name here
-    0.004s us to ann: refused, since you have no name here
-    0.210s eu to ann: "Acme" is final
-    1.005s us to ann: "Zenith" is yours for now
-    1.210s us to ann: "Zenith" is final
-
-    == Directories at 2.005s ==
-    eu
-      Zenith  ann  chosen  final
-    us
-      Zenith  ann  chosen  final
-
-
-    """
-  expect_output(input, output)
-}
-
-test "a fallback stays reserved while its owner's rename may still lose" with scenarios {
-  input = """
-    regions eu us
-    partition eu | us
-    claim eu ann Acme
-    claim us bob ACME
-    heal
-    cut us eu
-    wait 1s
-    heal
-    wait 1s
-    partition eu | us
-    claim eu cat Zenith
-    rename us bob zenith
-    claim us dan Acme 2
-    heal
-    cut us eu
-    wait 1s
-    show
-    """
-  output = """
-    0.001s eu to ann: "Acme" is yours for now
-    0.002s us to bob: "ACME" is yours for now
-    0.110s us to bob: "ACME" went to ann, so you have "ACME-2" for now
-    1.110s eu to ann: "Acme" is final
-    1.210s us to bob: "ACME-2" is final
-    2.003s eu to cat: "Zenith" is yours for now
-    2.004s us to bob: "zenith" is yours for now
-    2.005s us to dan: refused, since that name is still reserved for bob
-    2.110s us to bob: "zenith" went to cat, so you have "ACME-2" for now
-
-    == Directories at 3.005s ==
-    eu
-      Acme    ann  chosen    final
-      ACME-2  bob  fallback  final
-      Zenith  cat  chosen    provisional, waiting for us
-      displaced: bob lost "ACME" to ann
-    us
-      Acme    ann  chosen    final
-      ACME-2  bob  fallback  provisional, waiting for eu
-      Zenith  cat  chosen    final
-      displaced: bob lost "zenith" to cat
-
-
-    """
-  expect_output(input, output)
-}
-
-test "of two claims with the same stamp, the one in the first region wins" with scenarios {
-  input = """
-    regions eu us
-    skew eu -1ms
-    claim us ann Acme
-    claim eu bob ACME
-    wait 150ms
-    show
-    """
-  output = """
-    0.001s us to ann: "Acme" is yours for now
-    0.002s eu to bob: "ACME" is yours for now
-    0.110s us to ann: "Acme" went to bob, so you have "Acme-2" for now
-
-    == Directories at 0.152s ==
-    eu
-      ACME    bob  chosen    provisional, waiting for us
-      Acme-2  ann  fallback  provisional, waiting for us
-      displaced: ann lost "Acme" to bob
-    us
-      ACME    bob  chosen    final
-      Acme-2  ann  fallback  provisional, waiting for eu
-      displaced: ann lost "Acme" to bob
-
-
-    """
-  expect_output(input, output)
-}
-
-test "an owner's second claim, made in another region, acts as a rename" with scenarios {
-  input = """
-    regions eu us
-    partition eu | us
-    claim eu ann Acme
-    claim us ann Zenith
-    heal
-    wait 1s
-    claim eu bob ACME
-    wait 1s
-    show
-    """
-  output = """
-    0.001s eu to ann: "Acme" is yours for now
-    0.002s us to ann: "Zenith" is yours for now
-    0.210s us to ann: "Zenith" is final
-    1.003s eu to bob: "ACME" is yours for now
-    1.210s eu to bob: "ACME" is final
-
-    == Directories at 2.003s ==
-    eu
-      ACME    bob  chosen  final
-      Zenith  ann  chosen  final
-    us
-      ACME    bob  chosen  final
-      Zenith  ann  chosen  final
-
-
-    """
-  expect_output(input, output)
-}
-
-test "the loser of a rename keeps the old name against someone who has claimed it since"
-    with scenarios {
-  input = """
-    regions eu us ap
-    claim us bob Bobs
-    wait 1s
-    partition ap
-    claim ap ann Acme
-    rename us bob ACME
-    wait 1s
-    partition eu
-    claim eu cat bobs
-    wait 1s
-    heal
-    cut eu us
-    cut eu ap
-    wait 1s
-    show
-    """
-  output = """
-    0.001s us to bob: "Bobs" is yours for now
-    0.210s us to bob: "Bobs" is final
-    1.002s ap to ann: "Acme" is yours for now
-    1.003s us to bob: "ACME" is yours for now
-    2.004s eu to cat: "bobs" is yours for now
-    2.110s us to bob: "ACME" went to ann, so you have "Bobs" for now
-    2.210s us to bob: "Bobs" is final
-    3.110s eu to cat: "bobs" went to bob, so you have "bobs-2" for now
-
-    == Directories at 4.004s ==
-    eu
-      Acme    ann  chosen    final
-      Bobs    bob  chosen    final
-      bobs-2  cat  fallback  provisional, waiting for us, ap
-      displaced: bob lost "ACME" to ann
-      displaced: cat lost "bobs" to bob
-    us
-      Acme  ann  chosen  provisional, waiting for eu
-      Bobs  bob  chosen  final
-      displaced: bob lost "ACME" to ann
-    ap
-      Acme  ann  chosen  provisional, waiting for eu
-      Bobs  bob  chosen  final
-      displaced: bob lost "ACME" to ann
-
-
-    """
-  expect_output(input, output)
-}
-
-test "symbols, the dot on an i and ß make no difference, but a # is part of a name" with scenarios {
-  input = """
-    regions eu
-    claim eu ann C++
-    claim eu bob C#
-    claim eu bob Işık
-    claim eu cat IŞIK
-    claim eu cat işik
-    claim eu cat Straße
-    claim eu dan STRASSE
-    claim eu Ann Acme # first
-    show
-    """
-  output = """
-    0.001s eu to ann: "C++" is yours for now
-    0.001s eu to ann: "C++" is final
-    0.002s eu to bob: refused, since ann has that name
-    0.003s eu to bob: "Işık" is yours for now
-    0.003s eu to bob: "Işık" is final
-    0.004s eu to cat: refused, since bob has that name
-    0.005s eu to cat: refused, since bob has that name
-    0.006s eu to cat: "Straße" is yours for now
-    0.006s eu to cat: "Straße" is final
-    0.007s eu to dan: refused, since cat has that name
-    0.008s eu to Ann: "Acme # first" is yours for now
-    0.008s eu to Ann: "Acme # first" is final
-
-    == Directories at 0.008s ==
-    eu
-      Acme # first  Ann  chosen  final
-      C++           ann  chosen  final
-      Işık          bob  chosen  final
-      Straße        cat  chosen  final
-
-
-    """
-  expect_output(input, output)
 }
 
 test "a script's file may have comments, tabs and Windows line endings" with scenarios {
