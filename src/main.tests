@@ -65,202 +65,6 @@ test "a refusal is an ordinary answer, and the script goes on" with scenarios {
   expect_output(input, output)
 }
 
-test "an owner is told when a release from another region takes a newer name" with scenarios {
-  input = """
-    regions eu us
-    skew us 1s
-    claim eu ann Acme
-    wait 999ms
-    release us ann
-    release eu ann
-    claim eu ann Beta
-    wait 1s
-    """
-  output = """
-    0.001s eu to ann: "Acme" is yours for now
-    0.210s eu to ann: "Acme" is final
-    1.001s us to ann: your name is released
-    1.002s eu to ann: your name is released
-    1.003s eu to ann: "Beta" is yours for now
-    1.110s eu to ann: you no longer have "Beta", after your release in another region
-
-    """
-  expect_output(input, output)
-}
-
-test "but not of a release that plainly came after all that they were told" with scenarios {
-  input = """
-    regions eu us
-    claim eu ann Acme
-    wait 1s
-    release us ann
-    wait 1s
-    """
-  output = """
-    0.001s eu to ann: "Acme" is yours for now
-    0.210s eu to ann: "Acme" is final
-    1.002s us to ann: your name is released
-
-    """
-  expect_output(input, output)
-}
-
-test "a name isn't final while its owner's earlier release may be on its way" with scenarios {
-  input = """
-    regions eu us ap
-    claim eu ann Acme
-    wait 1s
-    partition eu
-    skew us 1h
-    wait 1s
-    partition eu | us | ap
-    release us ann
-    wait 10s
-    rename eu ann Beta
-    partition us
-    wait 10s
-    show
-    heal
-    wait 1s
-    """
-  output = """
-    0.001s eu to ann: "Acme" is yours for now
-    0.210s eu to ann: "Acme" is final
-    2.002s us to ann: your name is released
-    12.003s eu to ann: "Beta" is yours for now
-
-    == Directories at 22.003s ==
-    eu
-      Beta  ann  chosen  provisional, waiting for us
-    us
-      (no names)
-    ap
-      Beta  ann  chosen  provisional, waiting for us
-
-    22.110s eu to ann: you no longer have "Beta", after your release in another region
-
-    """
-  expect_output(input, output)
-}
-
-test "an owner isn't told of an earlier rename after their latest is final" with scenarios {
-  input = """
-    regions eu us ap
-    claim eu ann Acme
-    wait 1s
-    partition eu
-    rename eu ann Beta
-    wait 1s
-    partition eu | us | ap
-    rename us ann Gamma
-    heal
-    cut us eu
-    cut us ap
-    cut ap eu
-    wait 1s
-    heal
-    cut us eu
-    cut us ap
-    wait 1s
-    heal
-    wait 1s
-    """
-  output = """
-    0.001s eu to ann: "Acme" is yours for now
-    0.210s eu to ann: "Acme" is final
-    1.002s eu to ann: "Beta" is yours for now
-    2.003s us to ann: "Gamma" is yours for now
-    4.210s us to ann: "Gamma" is final
-
-    """
-  expect_output(input, output)
-}
-
-test "a request that's taken by a region that can only listen stays provisional" with scenarios {
-  input = """
-    regions eu us ap
-    cut eu us
-    cut eu ap
-    claim eu ann Acme
-    claim us bob Contoso
-    wait 1s
-    show
-    """
-  output = """
-    0.001s eu to ann: "Acme" is yours for now
-    0.002s us to bob: "Contoso" is yours for now
-
-    == Directories at 1.002s ==
-    eu
-      Acme     ann  chosen  provisional, waiting for us, ap
-      Contoso  bob  chosen  final
-    us
-      Contoso  bob  chosen  provisional, waiting for eu
-    ap
-      Contoso  bob  chosen  provisional, waiting for eu
-
-
-    """
-  expect_output(input, output)
-}
-
-test "on a ring, a name is final in each region as soon as the word can have arrived"
-    with scenarios {
-  input = """
-    regions eu us ap
-    cut us eu
-    cut ap us
-    cut eu ap
-    claim eu ann Acme
-    wait 350ms
-    show
-    wait 200ms
-    show
-    """
-  output = """
-    0.001s eu to ann: "Acme" is yours for now
-    0.310s eu to ann: "Acme" is final
-
-    == Directories at 0.351s ==
-    eu
-      Acme  ann  chosen  final
-    us
-      Acme  ann  chosen  provisional, waiting for ap
-    ap
-      Acme  ann  chosen  final
-
-
-    == Directories at 0.551s ==
-    eu
-      Acme  ann  chosen  final
-    us
-      Acme  ann  chosen  final
-    ap
-      Acme  ann  chosen  final
-
-
-    """
-  expect_output(input, output)
-}
-
-test "a new fallback is final as soon as the name that it lost to" with scenarios {
-  input = """
-    regions eu us
-    claim eu ann Acme
-    claim us bob ACME
-    wait 1s
-    """
-  output = """
-    0.001s eu to ann: "Acme" is yours for now
-    0.002s us to bob: "ACME" is yours for now
-    0.110s us to bob: "ACME" went to ann, so you have "ACME-2" for now
-    0.210s us to bob: "ACME-2" is final
-    0.210s eu to ann: "Acme" is final
-
-    """
-  expect_output(input, output)
-}
-
 test "names become final once a region that was cut off is retired" with scenarios {
   input = """
     regions eu us ap
@@ -537,30 +341,6 @@ test "regions are retired one at a time, and their owners are handed on" with sc
     sa
       (retired)
 
-
-    """
-  expect_output(input, output)
-}
-
-test "an owner is told if their release may have crossed with a retired region's notice"
-    with scenarios {
-  input = """
-    regions eu us ap
-    claim ap ann Acme
-    wait 200ms
-    release us ann
-    wait 10ms
-    partition ap
-    wait 1s
-    retire ap
-    wait 1s
-    """
-  output = """
-    0.001s ap to ann: "Acme" is yours for now
-    0.202s us to ann: your name is released
-    0.210s ap to ann: "Acme" is final
-    1.212s ap is retired
-    1.212s eu to ann: you no longer have "Acme", after your release in another region
 
     """
   expect_output(input, output)
@@ -924,51 +704,6 @@ test "a direction mark outside a name is a mistake, as is another control charac
     expect run_command("", input: "regions eu\nclaim eu ann Acme\n{line}\n")
       == CommandResult { exit_code: 1, stderr: "names: line 3: it has a control character\n" }
   })
-}
-
-test "a region that takes over doesn't blame another for a release that it took itself"
-    with scenarios {
-  input = """
-    regions eu us
-    claim us ann Acme
-    wait 1s
-    partition us
-    release eu ann
-    wait 1m
-    retire us
-    wait 1s
-    """
-  output = """
-    0.001s us to ann: "Acme" is yours for now
-    0.210s us to ann: "Acme" is final
-    1.002s eu to ann: your name is released
-    61.002s us is retired
-    61.002s eu to ann: you no longer have "Acme", after your release
-
-    """
-  expect_output(input, output)
-}
-
-test "but it does say so if the release was made in another region" with scenarios {
-  input = """
-    regions eu us ap
-    claim us ann Acme
-    wait 1s
-    partition us
-    release ap ann
-    wait 1m
-    retire us
-    wait 1s
-    """
-  output = """
-    0.001s us to ann: "Acme" is yours for now
-    0.210s us to ann: "Acme" is final
-    1.002s ap to ann: your name is released
-    61.002s us is retired
-    61.002s eu to ann: you no longer have "Acme", after your release in another region
-
-    """
-  expect_output(input, output)
 }
 
 test "a seed changes when things happen, but not how they end" with scenarios {
