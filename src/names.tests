@@ -5,7 +5,7 @@ test "case, punctuation and spacing don't make a different name" {
   expect normalize(spelling) == "acmecorp"
 }
 
-test "nor do invisible characters, or the way that an accent was typed" {
+test "invisible characters, and the way that an accent was typed, don't make a different name" {
   expect normalize("ac\u{200b}me\u{fe0f}") == "acme"
   expect normalize("CAFE\u{301}") == normalize("café")
   expect normalize("Straße") == normalize("STRASSE")
@@ -79,7 +79,7 @@ test "no mark counts on a Greek letter, and every mark counts on another letter 
 // Letters with odd capitals, marks, symbols that take marks, and invisible characters.
 const awkward = "aeiIıİßςΣᾳǰé\u{301}\u{307}\u{328}\u{338}\u{345}\u{20e3}=≠#- \u{200d}\u{fe0f}"
 
-test "nor does any mix of them, and punctuation adds nothing, whatever marks it has" (seed: Int) {
+test "no mix of awkward characters differs by case or form, or by marked punctuation" (seed: Int) {
   var rng = random.new(seed), text = ""
   chars = awkward.char_list()
   for _ in 0..8 {
@@ -132,13 +132,13 @@ test "ʼ is an apostrophe, wherever it stands" (before: Text, after: Text) {
   expect normalize("{before}\u{2bc}{after}") == normalize("{before}'{after}")
 }
 
-test "other look-alikes make a different name" {
+test "look-alikes that differ in more than width make a different name" {
   (a, b) =
     each(("Аcme", "Acme"), ("x²", "x2"), ("①", "1"), ("𝐀", "A"), ("a\u{2bb}", "a"), ("ﾡￂ", "가"))
   expect normalize(a) != normalize(b)
 }
 
-test "letters, accents and digits do" {
+test "letters, accents and digits make a different name" {
   expect normalize("café") != normalize("cafe")
   expect normalize("acme 2") != normalize("acme")
   expect normalize("í") != normalize("i") and normalize("ż") != normalize("z")

@@ -172,7 +172,7 @@ test "whoever takes over repeats that a name went to someone else" {
     == [`0 to bob: "ACME" went to ann, so you have "ACME-2" for now`, `0 to bob: "ACME-2" is final`]
 }
 
-test "it also repeats that the name is free" {
+test "whoever takes over repeats that a lost name is free" {
   var simulation = Simulation(3, seed: 1)
   simulation.request(us, "ann", :claim_name(name("acme")))
   simulation.request(ap, "bob", :claim_name(name("ACME")))
@@ -196,7 +196,7 @@ test "whoever takes over says nothing of a release that the retired region had h
   expect next_messages(edit simulation) == []
 }
 
-test "nor of one that plainly came after the retired region had heard of a rename elsewhere" {
+test "whoever takes over says nothing of a release made after the retired one heard of a rename" {
   var simulation = Simulation(3, seed: 1)
   simulation.request(ap, "ann", :claim_name(name("acme")))
   simulation.wait(1s)
@@ -209,7 +209,7 @@ test "nor of one that plainly came after the retired region had heard of a renam
   expect next_messages(edit simulation) == []
 }
 
-test "but it does if the retired region hadn't heard of that rename, and may have spoken last" {
+test "whoever takes over tells of a release if the retired one missed the rename before it" {
   var simulation = Simulation(3, seed: 1)
   simulation.request(ap, "ann", :claim_name(name("acme")))
   simulation.wait(200ms)
@@ -223,7 +223,7 @@ test "but it does if the retired region hadn't heard of that rename, and may hav
     == [`0 to ann: you no longer have "acme", after your release in another region`]
 }
 
-test "a release may also cross with the notice of a region that had taken over" {
+test "a release may cross with the notice of a region that had taken over" {
   var simulation = Simulation(4, seed: 1)
   simulation.request(sa, "ann", :claim_name(name("acme")))
   simulation.wait(50ms)
