@@ -1,5 +1,7 @@
 // Who has which name. A directory depends only on the events that it was given and their order, so
 // regions that apply the same events in order of their stamps settle collisions the same way.
+part directory/entries
+
 import ./edits { Edits }
 import ./events { Event, RegionId, Stamp }
 import ./names { Name }
@@ -262,6 +264,7 @@ pub fn Directory.apply(edit self, event: Event) -> ignorable Undo {
   }
 
   claim result.leads_back(self, old self)
+  claim identical(@entries(), (old self).entries().after(event))
 
   var log = Log {}
   match event.action {
@@ -299,6 +302,7 @@ pub fn Directory.undo(edit self, take undo: Undo) {
 
 fn Directory.choose(edit self, owner: Str, name: Name, stamp: Stamp, edit log: Log) {
   claim have_same_origin(self, log, old self, old log)
+  claim identical(@entries(), (old self).entries().after_choose(owner, name, stamp))
 
   chosen = Holding.chosen(name, stamp)
   rival = @rival(owner, name) else return @put(owner, chosen, edit log)
@@ -316,6 +320,7 @@ fn Directory.choose(edit self, owner: Str, name: Name, stamp: Stamp, edit log: L
 
 fn Directory.lose(edit self, owner: Str, loss: Loss, stamp: Stamp, edit log: Log) {
   claim have_same_origin(self, log, old self, old log)
+  claim identical(@entries(), (old self).entries().after_lose(owner, loss, stamp))
   claim same_but_for(owner, old self, self)
   claim @holdings.get(owner) is some(now) and now.asked == stamp and now.changed == stamp.time
   claim if (old @holdings).get(owner) is some(held) and held.is_firm() {
@@ -342,6 +347,7 @@ fn Directory.give_fallback(
   edit log: Log,
 ) {
   claim have_same_origin(self, log, old self, old log)
+  claim identical(@entries(), (old self).entries().after_fallback(owner, stem, asked, loss, now))
   claim same_but_for(owner, old self, self)
   claim @holdings.get(owner) is some(given) and given.asked == asked and given.changed == now.time
   claim awaits_all(self, owner, now)
@@ -354,6 +360,7 @@ fn Directory.give_fallback(
 // A promise counts for nothing if its fallback has gone, even if the owner has that name again.
 fn Directory.reserve(edit self, owner: Str, given: Stamp, stamp: Stamp, edit log: Log) {
   claim have_same_origin(self, log, old self, old log)
+  claim identical(@entries(), (old self).entries().after_reserve(owner, given, stamp))
 
   position = @holdings.position(owner) else return
   held = @holdings.value_at(position)
@@ -366,6 +373,7 @@ fn Directory.reserve(edit self, owner: Str, given: Stamp, stamp: Stamp, edit log
 }
 
 fn Directory.seal(edit self, stamp: Stamp) {
+  claim identical(@entries(), (old self).entries().after_seal(stamp))
   claim @unsealed == (old @unsealed).filter(region => region != stamp.region)
   claim every owner: Text { @holdings.has(owner) == (old @holdings).has(owner) }
   claim every owner, now in @holdings {
@@ -373,7 +381,19 @@ fn Directory.seal(edit self, stamp: Stamp) {
   }
 
   @unsealed.retain(region => region != stamp.region)
-  for _, edit holding in @holdings { holding = holding.without_awaiting(stamp) }
+  for _, edit holding in @holdings {
+    invariant @holdings.size == old @holdings.size
+      and every at, was in (old @holdings).entry_list() {
+        now = @holdings.entry_list()[at]
+        now.key == was.key
+          and identical(
+            now.value,
+            if _rest.has(was.key) { was.value } else { was.value.without_awaiting(stamp) },
+          )
+      }
+
+    holding = holding.without_awaiting(stamp)
+  }
 }
 
 // Whether the stamp's region is no longer awaited, and nothing else has changed.
@@ -407,10 +427,13 @@ fn Holding.without_awaiting(self, stamp: Stamp) -> Holding {
 
 fn Directory.first_free_fallback(self, stem: Name) -> Name {
   claim not @owners_by_key.has(result.key)
+  claim identical(@entries().free_fallback(stem, 2), some(result))
 
   // This ends in its first round. It's a loop so that names are unique whatever the blocks say.
   var number = 2
   loop {
+    invariant identical(@entries().free_fallback(stem, number), @entries().free_fallback(stem, 2))
+
     number = numbers.first_free(@full_blocks, stem.key, number, @owners_by_key)
     name = stem.numbered(number)
     if not @owners_by_key.has(name.key) { return name }
@@ -436,6 +459,7 @@ spec fn awaits_all(directory: Directory, owner: Text, given: Stamp) -> Bool {
 fn Directory.put(edit self, owner: Str, take holding: Holding, edit log: Log) {
   proved require (@owners_by_key.get(holding.name.key) else owner) == owner
   claim have_same_origin(self, log, old self, old log)
+  claim identical(@entries(), (old self).entries().after_put(owner, old holding))
   claim same_but_for(owner, old self, self) and @holdings.get(owner) == old holding
 
   @remove(owner, edit log)
@@ -446,6 +470,7 @@ fn Directory.put(edit self, owner: Str, take holding: Holding, edit log: Log) {
 
 fn Directory.remove(edit self, owner: Str, edit log: Log) {
   claim have_same_origin(self, log, old self, old log)
+  claim identical(@entries(), (old self).entries().after_remove(owner))
   claim same_but_for(owner, old self, self) and not @holdings.has(owner)
 
   holding = @holdings.get(owner) else return
