@@ -1,8 +1,8 @@
 // The plain rule that the first to ask for a name gets it, and the proof that fallbacks make no
 // difference to that. Only proofs use this module.
-import ./directory { is_taken }
+import ./directory { Directory, is_taken }
 import ./events { Event, is_in_order }
-import ./history { holding_after, outcome, up_to }
+import ./history { applied, holding_after, is_outcome, up_to }
 import ./names { Name }
 import ./promises { respects_promises }
 
@@ -38,30 +38,55 @@ pub spec fn is_honest(region_count: Size, events: [Event]) -> Bool {
   }
 }
 
-pub proof fn chosen_names_are_winners(region_count: Size, events: [Event]) {
-  require is_in_order(events), is_honest(region_count, events)
-  claim if outcome(region_count, events) is some(directory) {
-    every owner: Text { directory.chosen_name(owner) == winners(events).get(owner) }
-  }
+pub proof fn chosen_names_are_winners(directory: Directory, events: [Event]) {
+  require is_in_order(events), is_honest(directory.region_count, events)
+  require is_outcome(directory, events)
+  claim every owner: Text { directory.chosen_name(owner) == winners(events).get(owner) }
+  decreases events.size
 
   if events.last() is some(last) {
     spec earlier = events[..events.size - 1]
 
     // Leaving off the last event breaks no promise, so the rule already holds of the rest.
-    earlier_events_are_honest(region_count, events)
-    chosen_names_are_winners(region_count, earlier)
-    if last.action is :choose(name) and outcome(region_count, earlier) is some(before) {
-      prove every other, held in before.holdings {
-        if other != last.owner and held.name.key == name.key and held.is_firm() {
-          held.fallback is none
-        }
-      } by {
-        last_request_meets_no_firm_fallback(region_count, events, other)
+    earlier_events_are_honest(directory.region_count, events)
+    prove every before: Directory {
+      if before.region_count == directory.region_count
+          and is_outcome(before, earlier)
+          and applied(before, last) is some(after) {
+        every owner: Text { after.chosen_name(owner) == winners(events).get(owner) }
       }
-
-      prove is_taken(before, last.owner, name)
-        == any other, held in winners(earlier) { other != last.owner and held.key == name.key }
+    } by {
+      chosen_names_are_winners(before, earlier)
+      last_event_keeps_winners(before, events)
     }
+  }
+}
+
+proof fn last_event_keeps_winners(before: Directory, events: [Event]) {
+  require is_in_order(events), is_honest(before.region_count, events), events.size > 0
+  require is_outcome(before, events[..events.size - 1])
+  require every owner: Text {
+    before.chosen_name(owner) == winners(events[..events.size - 1]).get(owner)
+  }
+
+  claim if applied(before, events[events.size - 1]) is some(after) {
+    every owner: Text { after.chosen_name(owner) == winners(events).get(owner) }
+  }
+
+  spec last = events[events.size - 1]
+  if last.action is :choose(name) {
+    prove every other, held in before.holdings {
+      if other != last.owner and held.name.key == name.key and held.is_firm() {
+        held.fallback is none
+      }
+    } by {
+      last_request_meets_no_firm_fallback(before.region_count, events, other)
+    }
+
+    prove is_taken(before, last.owner, name)
+      == any other, held in winners(events[..events.size - 1]) {
+        other != last.owner and held.key == name.key
+      }
   }
 }
 

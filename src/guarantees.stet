@@ -45,12 +45,12 @@ pub proof fn regions_agree_on_the_past(
   history.pasts_are_equal(simulation.regions[a].history(), simulation.regions[b].history(), time)
 }
 
-// Two regions that have heard past every event show the same directory.
+// Two regions that have heard past every event show the same directory, in the same order.
 pub proof fn regions_agree(simulation: Simulation, a: RegionId, b: RegionId) {
   require is_remaining(a, simulation.regions), is_remaining(b, simulation.regions)
   require is_up_to_date(simulation.regions[a], simulation.regions)
   require is_up_to_date(simulation.regions[b], simulation.regions)
-  claim identical(simulation.regions[a].timeline.shown, simulation.regions[b].timeline.shown)
+  claim simulation.regions[a].timeline.shown.has_entries_of(simulation.regions[b].timeline.shown)
 
   region.shown_is_outcome(simulation.regions[a])
   region.shown_is_outcome(simulation.regions[b])
@@ -184,7 +184,7 @@ pub proof fn earliest_claim_wins(simulation: Simulation, id: RegionId, owner: Te
 
   prove every event in events { first_come.respects_seal(event, events) }
   region.shown_is_outcome(simulation.regions[id])
-  first_come.chosen_names_are_winners(simulation.regions.size, events)
+  first_come.chosen_names_are_winners(simulation.regions[id].timeline.shown, events)
 }
 
 // What justified a grant in the region that made it is known wherever that grant has arrived.
@@ -218,12 +218,19 @@ pub proof fn waits_until_final(simulation: Simulation, id: RegionId, owner: Text
   if here.is_final(owner) { region.final_name_is_reported_past(here, owner) }
   region.shown_is_outcome(here)
   region.settled_is_up_to_horizon(here)
-  history.dates_from_its_change(
-    simulation.regions.size,
-    here.history(),
-    owner,
-    here.journal.horizon(),
-  )
+  history.times_are_of_events(simulation.regions.size, here.history(), owner)
+  if here.timeline.shown.holdings.get(owner) is some(held) and here.waiting_for(owner).is_empty() {
+    prove here.needed_for(owner).is_empty()
+    prove held.is_firm() and here.journal.unconfirmed(held.asked).is_empty()
+    prove held.changed <= here.journal.horizon()
+    history.dates_from_its_change(
+      simulation.regions.size,
+      here.history(),
+      owner,
+      here.journal.horizon(),
+    )
+    prove here.timeline.settled.holdings.get(owner) == held
+  }
 }
 
 // It lists the regions that it needs a word from, as the next two claims give them. But in place of

@@ -1,18 +1,25 @@
 // What a list of events comes to. Only proofs use this module.
-import ./directory { Directory, Holding }
+import ./directory { Directory, Entries, Holding }
 import ./events { Event, RegionId, Stamp, has_seal, is_in_order, precedes }
 
-// The directory that these events give, if they're applied in turn to an empty one. It's none only
-// if memory would run out.
-pub spec fn outcome(region_count: Size, events: [Event]) -> Directory? {
+// The entries of the directory that these events give, if they're applied in turn to an empty one.
+// Each step has to be one that the real code can take, so that its claims hold of it. It's none
+// only if memory would run out.
+pub spec fn outcome(region_count: Size, events: [Event]) -> Entries? {
   opaque
 
-  last = events.last() else return empty(region_count)
-  applied(try outcome(region_count, events[..events.size - 1]), last)
+  last = events.last() else return (try empty(region_count)).entries()
+  before = try outcome(region_count, events[..events.size - 1])
+  is_real = any directory: Directory {
+    identical(directory.entries(), before) and applied(directory, last) is not none
+  }
+
+  if is_real { before.after(last) } else { none }
 }
 
 pub spec fn is_outcome(directory: Directory, events: [Event]) -> Bool {
-  outcome(directory.region_count, events) is some(expected) and identical(directory, expected)
+  outcome(directory.region_count, events) is some(expected)
+    and identical(directory.entries(), expected)
 }
 
 pub fn empty(region_count: Size) -> Directory? { Directory.new(region_count) }
@@ -56,7 +63,7 @@ pub proof fn last_is_in_or_out(events: [Event], time: Int) {
 }
 
 pub spec fn holding_after(region_count: Size, events: [Event], owner: Text) -> Holding? {
-  (try outcome(region_count, events)).holdings.get(owner)
+  (try outcome(region_count, events)).holding(owner)
 }
 
 // A holding has been as it is ever since the time that it says it changed.
@@ -110,8 +117,8 @@ pub spec fn has_promise(events: [Event], region: Int, owner: Text, given: Stamp)
 
 proof fn is_unsealed_until_its_seal(region_count: Size, events: [Event], region: RegionId) {
   require region < region_count
-  claim if outcome(region_count, events) is some(directory) {
-    directory.unsealed.has(region) != has_seal(events, region)
+  claim if outcome(region_count, events) is some(entries) {
+    entries.regions.unsealed.has(region) != has_seal(events, region)
   }
 
   if events.size > 0 {

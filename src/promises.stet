@@ -1,8 +1,8 @@
 // Why a fully reserved fallback never stands in the way of a name that someone chose: the region
 // that granted the name would have had to break its promise. Only proofs use this module.
-import ./directory { is_others_fallback }
+import ./directory { Directory, is_others_fallback }
 import ./events { Event }
-import ./history { outcome, up_to }
+import ./history { is_outcome, up_to }
 import ./region { Region }
 
 // Whether every fallback that this event's region had reserved before it was settled by then.
@@ -20,9 +20,11 @@ spec fn follows_settled_promises(event: Event, events: [Event]) -> Bool {
 // all that it had reserved.
 pub spec fn respects_promises(event: Event, region_count: Size, events: [Event]) -> Bool {
   if event.action is :choose(name) {
-    follows_settled_promises(event, events)
-      and outcome(region_count, up_to(events, event.horizon)) is some(settled)
-      and not is_others_fallback(name, event.owner, settled)
+    follows_settled_promises(event, events) and any settled: Directory {
+      settled.region_count == region_count
+        and is_outcome(settled, up_to(events, event.horizon))
+        and not is_others_fallback(name, event.owner, settled)
+    }
   }
 }
 

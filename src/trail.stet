@@ -23,23 +23,10 @@ pub spec fn is_reached(directory: Directory, events: [Event], undos: [Undo]) -> 
   }
 }
 
-proof fn same_entries_are_identical(a: Directory, b: Directory) {
-  require a.has_entries_of(b)
-  claim identical(a, b)
-
-  maps_go_by_entries()
-}
-
 // However often it was undone and redone, it's what applying each event once would have given.
 pub proof fn reached_is_outcome(directory: Directory, events: [Event], undos: [Undo]) {
   require is_reached(directory, events, undos)
   claim is_outcome(directory, events)
-
-  prove every other: Directory {
-    if directory.has_entries_of(other) { identical(directory, other) }
-  } by {
-    same_entries_are_identical(directory, other)
-  }
 
   if events.size > 0 {
     spec earlier = events[..events.size - 1]
