@@ -40,12 +40,19 @@ pub fn Notifier.after_request(edit self, region: Region, owner: Str, had: Name?)
   sent
 }
 
-// Looks only at the owners that the message can have affected, given what it changed.
-pub fn Notifier.after_message(edit self, region: Region, take changes: Changes?) -> List<Notice> {
+// Looks only at the owners that the message can have affected, given what it changed. It's
+// inline because most messages bring nothing new, and a call for each slows a long wait.
+pub inline fn Notifier.after_message(
+  edit self,
+  region: Region,
+  take changes: Changes?,
+) -> List<Notice> {
   claim are_justified(result, region)
 
-  owners = @watchlist.affected(region, changes) else return []
+  if changes is none and not @watchlist.has_new_receipts(region) { return [] }
+
   @take_over(region)
+  owners = @watchlist.affected(region, changes else Changes {})
   @catch_up(region, owners)
 }
 

@@ -99,7 +99,8 @@ fn block_of(key: Str, digits: Int) -> Block {
 
 // The tenth of that block that goes on with this digit.
 fn part_of(key: Str, digits: Int, digit: Int) -> Block {
-  Block { prefix: "{key.first_bytes(key.size - digits)}{digit}", digits: digits - 1 }
+  prefix = key.first_bytes(key.size - digits)
+  Block { prefix: "{prefix}{digit}", digits: digits - 1 }
 }
 
 fn final_digits(key: Str) -> Int { final_run(key, byte => byte.is_digit()) }

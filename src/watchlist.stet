@@ -34,24 +34,30 @@ pub fn Watchlist.losers_of(edit self, region: Region, name: Name) -> List<Text> 
   losers.keys()
 }
 
+// Returns true if the receipts have come to cover more of the events whose owners hear from this
+// region, since `affected` was last called.
+pub fn Watchlist.has_new_receipts(self, region: Region) -> Bool {
+  @has_moved(region.journal, region.journal.id)
+    or region.roster.inherited_by(region.journal.id)
+      .any(retired => @has_moved(region.journal, retired))
+}
+
+fn Watchlist.has_moved(self, journal: Journal, origin: RegionId) -> Bool {
+  journal.receipted_through(origin) > @receipted_through[origin]
+}
+
 // Returns the owners that a message can have affected, given what it changed in the directories.
-// Most messages bring nothing new, and for those it's none, which is quicker than an empty set.
-pub fn Watchlist.affected(edit self, region: Region, take changes: Changes?) -> Set<Text>? {
-  var confirmed = List<Text>()
-  @add_newly_confirmed(region.journal, region.journal.id, edit confirmed)
-  for retired in region.roster.inherited_by(region.journal.id) {
-    @add_newly_confirmed(region.journal, retired, edit confirmed)
-  }
-
-  if changes is none and confirmed.is_empty() { return none }
-
-  changed = changes else Changes {}
-  var owners = take changed.owners
-  for key in changed.keys {
+pub fn Watchlist.affected(edit self, region: Region, take changes: Changes) -> Set<Text> {
+  var owners = take changes.owners
+  for key in changes.keys {
     if @losers.get(key) is some(losers) { owners.add_all(losers) }
   }
 
-  for owner in take confirmed { owners.add(owner) }
+  @add_newly_confirmed(region.journal, region.journal.id, edit owners)
+  for retired in region.roster.inherited_by(region.journal.id) {
+    @add_newly_confirmed(region.journal, retired, edit owners)
+  }
+
   owners.add_all(replace(edit @held_back, Set()))
   owners
 }
@@ -61,11 +67,9 @@ fn Watchlist.add_newly_confirmed(
   edit self,
   journal: Journal,
   origin: RegionId,
-  edit owners: List<Text>,
+  edit owners: Set<Text>,
 ) {
   through = journal.receipted_through(origin)
   after = replace(edit @receipted_through[origin], through)
-  if through == after { return }
-
-  for event in journal.events_between(origin, after, through) { owners.push(event.owner) }
+  for event in journal.events_between(origin, after, through) { owners.add(event.owner) }
 }
