@@ -1,14 +1,21 @@
 # Unique names claimed apart
 
-Regions grant workspace names without asking each other, and later settle collisions the same way
-everywhere. This tool runs such regions on a simulated faulty network, from a script.
+A service that runs in several regions needs each workspace's name to be unique, but it also wants
+sign-ups to go on while the regions can't reach each other. This program has the rules that such
+regions follow, and a command that runs them on a simulated faulty network.
+
+Each region keeps a *directory* of who has which name, and grants a name at once, without asking the
+others. That name is *provisional*. If it turns out that someone asked for it earlier in another
+region, the earlier claim wins. The loser is then listed as *displaced*, and is given a *fallback*,
+which is a name made up for them, such as "Acme-2". Once no other claim can take a name, its owner
+is told that it's *final*.
+
+## Running it
+Build the command, and give it a script of requests and network faults. In this one, ann and bob
+claim the same name in two regions, while a third is cut off:
 
     stet build
-    tmp/main examples/partition.txt
-    tmp/main examples/storm.txt --seed 7
-
-With no file, it reads standard input. This script:
-
+    tmp/main <<'END'
     regions eu us ap
     partition ap
     claim eu ann Acme
@@ -17,8 +24,9 @@ With no file, it reads standard input. This script:
     show
     heal
     wait 1s
+    END
 
-prints what regions tell owners, and each directory:
+It prints the *notices* that regions send to owners, and each directory as it was at the `show`:
 
     0.001s eu to ann: "Acme" is yours for now
     0.002s us to bob: "a.c.m.e" is yours for now
@@ -39,7 +47,15 @@ prints what regions tell owners, and each directory:
     1.210s us to bob: "a.c.m.e-2" is final
     1.210s eu to ann: "Acme" is final
 
+The command reads standard input unless you name a file. There are two longer scripts to try, and
+`--seed` chooses which messages the second one's network loses, repeats and delays:
+
+    tmp/main examples/partition.txt
+    tmp/main examples/storm.txt --seed 7
+
 ## Scripts
+A script has one command on each line.
+
 | Line | What it does |
 |-|-|
 | `regions eu us ap` | Lists the regions. It comes first. |
@@ -55,15 +71,20 @@ prints what regions tell owners, and each directory:
 | `wait 2s` | Lets simulated time pass. |
 | `show` | Prints each directory, its displaced owners and the regions that each name is waiting for. |
 
-A line that begins with `#` is a comment. A request takes 1 ms, regions gossip every 100 ms, and a
-message takes 10 ms. The same script and `--seed` give the same output.
+A line that begins with `#` is a comment. After a command's first word, a `#` is data like any other
+character, so `claim eu ann Acme # first` claims the name "Acme # first".
+
+A request takes 1 ms. Regions *gossip* every 100 ms, which means that each sends every other a
+message with what it knows, and a message takes 10 ms. The same script and `--seed` give the same
+output.
 
 A name is read as if the direction marks U+200E, U+200F and U+061C weren't there, so they're never
 printed, and nor is a space that they leave at either end. Elsewhere in a command they're mistakes.
 So is any other control character, in a name too, apart from a tab between a command's words.
 
-It exits with 1 for a mistake in the script, before running any of it, with 2 for a wrong option or a
-file that can't be read, and with 3 if it can't write. A refused request is an ordinary answer.
+The command exits with 1 for a mistake in the script, before running any of it. It exits with 2 for
+a wrong option or a file that can't be read, and with 3 if it can't write. A refused request is an
+ordinary answer.
 
 ## How it works
 - **Names** are the same if they differ only in case, width, punctuation, symbols, spaces or
@@ -71,19 +92,25 @@ file that can't be read, and with 3 if it can't write. A refused request is an o
   ʼ (U+02BC) counts as punctuation. A name is shown as it was typed, less any direction marks.
 - **Accents and other marks** count, so "café" isn't "cafe", except on a Greek letter. So "Αθήνα",
   "Αθηνά" and "ΑΘΗΝΑ" are one name, as are "Μάιος" and "ΜΑΪΟΣ". An iota subscript counts as an iota.
-- **Each request is an event,** stamped with its region's time (src/timekeeper.stet). Regions
-  gossip events, how far each region has reported, and a *receipt* from each that says what it had
-  heard of by then (src/journal.stet).
+- **Each request is an event,** stamped with its region's time (src/timekeeper.stet). Gossip
+  carries a *report* for each region, which has that region's events up to some time, and a
+  *receipt* that says what it had heard of by then (src/journal.stet). Events that a peer has yet to
+  acknowledge are a *backlog*, which is sent 500 of each region's at a time.
 - **A directory is those events applied in order of their stamps** (src/directory.stet). The earlier
   claim wins, and the loser gets the first free one of NAME-2, NAME-3 and so on. If someone else
   chooses that name, the fallback moves on. The loser of a rename keeps the old name. When an
   event arrives late, the region undoes those that come after it, and applies them again
-  (src/trail.stet).
+  (src/timeline.stet).
 - **A chosen name is final** in a region once every other has *confirmed* its owner's latest claim
-  or rename, by a report that it made after hearing of that (src/region.stet). Reports may come
-  through other regions. By then no earlier claim can still turn up, and nor can anything that the
-  owner asked for in a region that didn't know. `show` lists the regions that haven't confirmed it.
-- **A fallback** also has to be reserved by every region, which promises to refuse it to others.
+  or rename, by a report that it made after hearing of that (src/region/finality.stet). Reports
+  may come through other regions. By then no earlier claim can still turn up, and nor can anything
+  that the owner asked for in a region that didn't know. `show` lists the regions that haven't
+  confirmed it.
+- **A fallback** also has to be *reserved* by every region before it's final. Each records a
+  *promise* to refuse it to anyone else, and once all have, it no longer moves for a chosen name.
+- **Notices** come from the region that took the owner's latest claim or rename (src/notifier.stet).
+
+NOTES.md has the rules that must always hold, and the finer points that this page leaves out.
 
 ## What "final" means
 Once your name is final, only a request of your own takes it from you, and only one that's made in a
@@ -91,13 +118,17 @@ region that had already heard of your latest claim or rename. Such a request sti
 it crosses with the notice. So if you release a name in one region just after claiming it in
 another, you may be told that it's final, and then that you no longer have it.
 
+The notice that you no longer have a name ends "after your release in another region". But if your
+latest release that the region knows of was made in that very region, as it may be once that has
+taken over from a retired one, it ends "after your release".
+
 On a sound network, a claim at 0.001s is final at 0.210s, whatever the clocks do, and with one
 region it's final at once. Names also become final on a ring of one-way links. But a request stays
 provisional while any region can't hear of it, as when it's taken by one that can only listen.
 
-That notice ends "after your release in another region". But if your latest release that the region
-knows of was made in that very region, as it may be once that has taken over from a retired one, it
-ends "after your release".
+A backlog delays finality even on a sound network, by about 0.2 s for every 500 events in it, and
+promises count as events. So after a retirement that frees 10,000 fallbacks, the last of them, and
+any new claim, are final about 4 s later than the times given here and under "Retiring a region".
 
 ## When a lost name comes free
 If you're listed as displaced, the region that sends your notices tells you as soon as it would
@@ -106,12 +137,12 @@ grant you the name that you lost:
     1.110s us to bob: "ACME" is free again, so you may ask for it
     1.110s us to bob: "ACME-2" is final
 
-It's no promise. Nothing is held for you, and you keep the name that you have. You ask by `rename`,
+Nothing is held for you or handed to you, and you keep the name that you have. You ask by `rename`,
 and may be refused or lose like anyone else. If your name is final, you're told that again, so that
 it's still the last thing that you hear.
 
-It's said once, and again only if the name has since been taken there and freed, or you've been told
-anew that it went to someone.
+You're told once that the name is free, and again only if it has since been taken there and freed,
+or you've been told anew that it went to someone.
 
 ## Retiring a region
 `retire ap` takes no time, and every other region knows at once, even across cuts. Messages to or
@@ -127,7 +158,7 @@ from ap are dropped, it refuses requests, and `show` prints `(retired)` for it.
   lists in its place those whose report is missing. Afterward, "every region" means the rest.
 - **On a sound network,** a name that waited only for it is final at the next round of gossip, or a
   round later if it's a fallback that the others have yet to reserve. With one region left, it's
-  final at once. NOTES.md has two cases in which a fast clock can make you wait a little longer.
+  final at once. A backlog makes it later, and NOTES.md has two cases in which a fast clock can.
 - **The first remaining region takes over its owners,** as if it had only said "yours for now". So
   it may repeat that a name went to someone else, is free again, or is final.
 - **Regions are retired one at a time.** `retire` changes nothing, and says why, while any remaining
@@ -154,10 +185,10 @@ There are two limits.
   time, even if the fast clock was put right long ago.
 
 ## What's proved
-The proofs say that nothing wrong happens. They don't say that messages get through, or that a run
-can't panic, and they stop before anything is printed. Here, "earlier" and "later" go by the times
-that regions stamp on requests, which needn't be the true order. "Every region" leaves out a retired
-one that's no longer waited for.
+`stet prove` checks the proofs, which say that nothing wrong happens. They don't say that messages
+get through, or that a run can't panic or run out of memory, and they stop before anything is
+printed. Here, "earlier" and "later" go by the times that regions stamp on requests, which needn't
+be the true order. "Every region" leaves out a retired one that's no longer waited for.
 
 - A region has *heard past* a time once it has a report from every region that reaches that time.
   What happened up to then is *settled* there.
@@ -166,8 +197,7 @@ one that's no longer waited for.
 These hold in each region, whatever messages it gets.
 - **Names are unique.** No directory has two owners with the same normalized name.
 - **A directory** is the outcome of all the events that its region has, each applied once, in order,
-  however often some were undone and redone. This, and what follows from it below, assumes Stet's
-  model of a Map, in which only the entries and their order matter.
+  however often some were undone and redone.
 - **Your request wins** unless someone else has chosen that name, or has it as a fully reserved
   fallback. No later request of anyone else's takes a chosen name from you.
 - **If you lose, you still have a name.** A lost rename keeps a chosen name or a fully reserved
@@ -213,6 +243,7 @@ and the clocks do (src/guarantees.stet). Events that are lost with a retired reg
   - In place of a retired region, it waits for those whose report since the retirement is missing.
 
 ## What's only tested
+`stet test --scripts` runs the tests. These things are tested, but not proved:
 - How names are read and normalized. The proofs use the program's own idea of when two names are the
   same.
 - That the earlier time belongs to whoever really asked first, within the limits above.
@@ -244,8 +275,9 @@ each owner was last told, and of who has been told that a name is free.
 src/races.tests runs 550 random races with wrong clocks, and judges them by the true time. Of those,
 150 have releases, and 150 lose messages. It also times 200 retirements.
 
-The scripts in test/ run tens of thousands of requests through the built program. Those for steady
-traffic and numbered names have time limits, which only catch a run that's many times too slow.
+The tests in src/end_to_end/ play short scripts through the command, and check what it prints. The
+scripts in test/ run tens of thousands of requests through the built program. They have time limits,
+which only catch a run that's many times too slow.
 
 ## Limits
 Other characters that only look alike make different names. "Acme" and "Аcme" with a Cyrillic А can
@@ -278,6 +310,7 @@ partition grows with the square of the requests made during it. These times are 
 Every region relays to every other, so 30 regions that all claim one name take under a second, and
 100 take 40 s and 12 GB.
 
-Every round of gossip is simulated. With three regions, a day's wait takes about a second, or about
-a minute if a region is cut off from a thousand requests. So 20,000 claims a second apart take 25 s
-if a region is cut off throughout.
+Every round of gossip is simulated. With three regions, a day's wait takes about a second. But a
+backlog that's never acknowledged is sent again in every round. So after 1,000 claims, an idle day
+takes about a minute if a region is cut off, or if the regions are on a ring of one-way links. For
+the same reason, 20,000 claims a second apart take 25 s if a region is cut off throughout.
