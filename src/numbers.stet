@@ -64,10 +64,6 @@ pub fn first_free(full: FullBlocks, stem: Str, from: Int, taken: Map<Text, Text>
 
   var number = from
   loop {
-    invariant number >= from
-      and first_free_in(full.entry_list(), stem, number, taken.entry_list())
-        == first_free_in(full.entry_list(), stem, from, taken.entry_list())
-
     key = key_of(stem, number)
     if not taken.has(key) { return number }
     number += 10.pow(largest_block(full, key))

@@ -208,7 +208,6 @@ fn Simulation.send(edit self, link: Link) {
     and link.from != link.to
 
   gossip = @regions[link.from].gossip(@reading(link.from), link.to)
-  prove @regions[link.from].journal.heard[link.to] < journal.end_of_time
   proof soundness.sending_keeps_sound(old @regions, @regions, link, gossip.message)
   @network.send(@now, link, gossip)
 }

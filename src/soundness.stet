@@ -93,6 +93,8 @@ pub proof fn sending_keeps_sound(before: [Region], after: [Region], link: Link, 
 
   recording_keeps_sound(before, after, link.from)
   agreement.sent_message_is_true(after, link.from, message)
+
+  // The new message starts from what its receiver has acknowledged, so it leaves no gap.
   acknowledgments.sent_message_can_arrive(after, link.from, link.to, message)
   receipts.sent_receipts_are_true(after, link.from, message)
 }

@@ -1,7 +1,7 @@
 // The events that one region knows of, in order of their stamps, and the directories that they
 // give. When an event arrives late, just those that come after it are undone and applied again.
 import ./directory { Changes, Directory, Undo }
-import ./events { Event, Stamp, has_request_by, is_in_order, precedes }
+import ./events { Event, has_request_by, is_in_order, precedes }
 import ./history { is_outcome }
 import ./trail { is_reached }
 
